@@ -1,0 +1,44 @@
+// Days, stays, and the dates on which a restriction is in force.
+import time
+
+// Dates are counted in days, since nearly all that's done with them is to add and subtract.
+pub type Day = time.DayNumber
+
+pub fn date_of(day: Day) -> time.Date { time.Date.from_day_number(day) }
+
+pub type Weekday = mon | tue | wed | thu | fri | sat | sun
+
+pub fn weekday_of(day: Day) -> Weekday {
+  Weekday.all[(day + 3).floor_mod(7)]  // Day 0 is a Thursday.
+}
+
+// A night is named by the day on which it begins, so a stay's nights are arrival..departure.
+pub data Stay { arrival: Day, departure: Day } where arrival < departure
+
+// Returns none unless the departure is after the arrival.
+pub fn Stay.between(arrival: time.Date, departure: time.Date) -> Stay? {
+  first = arrival.day_number()
+  end = departure.day_number()
+  if first < end { Stay { arrival: first, departure: end } } else { none }
+}
+
+pub fn Stay.nights(self) -> Int { @departure - @arrival }
+
+pub fn Stay.has_night(self, night: Int) -> Bool { @arrival <= night < @departure }
+
+// The days from `first` to `last`, including both, that fall on one of the weekdays.
+pub data Period { first: Day, last: Day, weekdays: List<Weekday> = Weekday.all }
+
+pub fn Period.has(self, day: Day) -> Bool {
+  @first <= day <= @last and @weekdays.has(weekday_of(day))
+}
+
+pub fn Period.has_night_of(self, stay: Stay) -> Bool {
+  claim result == any night in stay.arrival..stay.departure { @has(night) }
+
+  for night in max(@first, stay.arrival)..min(@last + 1, stay.departure) {
+    if @has(night) { return true }
+  }
+
+  false
+}

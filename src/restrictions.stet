@@ -1,0 +1,66 @@
+// One dated restriction, and whether a stay breaks it.
+import ./calendar { Day, Period, Stay }
+
+pub type Nights = Int where it >= 1
+
+// When a limit on length is tested: if the stay begins in the period, or if any of its nights is.
+pub type Trigger = arrival | any_night
+
+pub type Rule =
+  | closed
+  | no_arrival
+  | no_departure
+  | min_nights(Nights, Trigger)
+  | max_nights(Nights, Trigger)
+
+// The label is the booking office's name for the restriction, such as "Semana Santa".
+pub data Restriction { label: Text, period: Period, rule: Rule }
+
+// What a restriction demands, put one night at a time. Every claim about bookings rests on this.
+pub spec fn obeys(stay: Stay, restriction: Restriction) -> Bool {
+  period = restriction.period
+  length = stay.departure - stay.arrival
+  is_untouched = every night in stay.arrival..stay.departure { not period.has(night) }
+
+  match restriction.rule {
+    :closed => is_untouched
+    :no_arrival => not period.has(stay.arrival)
+    :no_departure => not period.has(stay.departure)
+    :min_nights(least, :arrival) => length >= least or not period.has(stay.arrival)
+    :min_nights(least, :any_night) => length >= least or is_untouched
+    :max_nights(most, :arrival) => length <= most or not period.has(stay.arrival)
+    :max_nights(most, :any_night) => length <= most or is_untouched
+  }
+}
+
+pub spec fn obeys_all(stay: Stay, restrictions: [Restriction]) -> Bool {
+  every restriction in restrictions { obeys(stay, restriction) }
+}
+
+pub fn Restriction.refuses(self, stay: Stay) -> Bool {
+  claim result == not obeys(stay, self)
+
+  // A restriction that begins on the day that a guest leaves can only forbid leaving.
+  claim if result and @period.first >= stay.departure { @rule is :no_departure }
+
+  match @rule {
+    :closed => @period.has_night_of(stay)
+    :no_arrival => @period.has(stay.arrival)
+    :no_departure => @period.has(stay.departure)
+    :min_nights(least, trigger) => stay.nights() < least and @is_triggered(trigger, stay)
+    :max_nights(most, trigger) => stay.nights() > most and @is_triggered(trigger, stay)
+  }
+}
+
+fn Restriction.is_triggered(self, trigger: Trigger, stay: Stay) -> Bool {
+  match trigger {
+    :arrival => @period.has(stay.arrival)
+    :any_night => @period.has_night_of(stay)
+  }
+}
+
+pub fn passes(stay: Stay, restrictions: [Restriction]) -> Bool {
+  claim result == obeys_all(stay, restrictions)
+
+  not restrictions.any(restriction => restriction.refuses(stay))
+}

@@ -1,0 +1,18 @@
+// Short ways to write the values that tests need. Dates are in March 2027, whose 1st is a Monday.
+import time
+import ./calendar { Day, Period, Stay }
+import ./restrictions { Restriction, Rule }
+
+// A number outside 1 to 31 runs into the months on either side.
+pub fn march(day: Int) -> Day {
+  first = time.Date.of(2027, 3, 1) else panic("that's a date")
+  first.day_number() + day - 1
+}
+
+pub fn stay(arrival: Int, departure: Int) -> Stay {
+  Stay { arrival: march(arrival), departure: march(departure) }
+}
+
+pub fn during(first: Int, last: Int, rule: Rule) -> Restriction {
+  Restriction { label: "sample", period: Period { first: march(first), last: march(last) }, rule }
+}
