@@ -1,0 +1,88 @@
+// A hotel with its rate plans, and the definition of a booking that it allows.
+import ./calendar { Day, Stay }
+import ./restrictions { Nights, Restriction, obeys_all }
+
+// A position in the hotel's list of plans.
+pub type PlanIndex = Size
+
+// `continues_on` lists the plans that a guest may move to from this one.
+pub data Plan { name: Text, restrictions: List<Restriction>, continues_on: List<PlanIndex> = [] }
+
+// `restrictions` are those of the chain and of the hotel, which hold on every plan.
+pub data Hotel { name: Text, max_nights: Nights, restrictions: List<Restriction>, plans: Plans }
+
+pub type Plans = List<Plan> where it.size > 0
+
+// An unbroken run of nights on one plan.
+pub data Leg { plan: PlanIndex, stay: Stay }
+
+pub data Booking { stay: Stay, legs: List<Leg> }
+
+// The hotel allows a booking if its own restrictions allow the whole stay, and the plans allow
+// their parts of it.
+pub spec fn is_allowed(hotel: Hotel, booking: Booking) -> Bool {
+  booking.stay.departure - booking.stay.arrival <= hotel.max_nights
+    and obeys_all(booking.stay, hotel.restrictions)
+    and suits_plans(hotel.plans, booking)
+}
+
+// The legs run from the arrival to the departure, each passes its own plan's restrictions, and each
+// joins the next.
+pub spec fn suits_plans(plans: [Plan], booking: Booking) -> Bool {
+  legs = booking.legs
+  legs.size > 0
+    and legs[0].stay.arrival == booking.stay.arrival
+    and legs[legs.size - 1].stay.departure == booking.stay.departure
+    and every leg in legs { suits_plan(plans, leg) }
+    and every i in 1..legs.size { joins(plans, legs[i - 1], legs[i]) }
+}
+
+pub spec fn suits_plan(plans: [Plan], leg: Leg) -> Bool {
+  leg.plan < plans.size and obeys_all(leg.stay, plans[leg.plan].restrictions)
+}
+
+// A plan never joins itself, or a guest could split a stay to get around that plan's maximum.
+pub spec fn joins(plans: [Plan], leg: Leg, next: Leg) -> Bool {
+  next.stay.arrival == leg.stay.departure
+    and next.plan != leg.plan
+    and leg.plan < plans.size
+    and plans[leg.plan].continues_on.has(next.plan)
+}
+
+pub proof fn legs_follow_arrival(plans: [Plan], booking: Booking, at: Int) {
+  require suits_plans(plans, booking), 0 <= at < booking.legs.size
+  decreases at
+  claim booking.legs[at].stay.arrival >= booking.stay.arrival
+
+  if at > 0 { legs_follow_arrival(plans, booking, at - 1) }
+}
+
+// Each night of an allowed booking is on exactly one plan, and no other day is on any. That
+// includes the day of departure.
+pub proof fn each_night_has_one_plan(hotel: Hotel, booking: Booking, day: Int) {
+  require is_allowed(hotel, booking)
+  claim booking.legs.count(leg => leg.stay.arrival <= day < leg.stay.departure)
+    == if booking.stay.arrival <= day < booking.stay.departure { 1 } else { 0 }
+
+  first_legs_cover_once(hotel.plans, booking, day, booking.legs.size)
+}
+
+proof fn first_legs_cover_once(plans: [Plan], booking: Booking, day: Int, count: Int) {
+  require suits_plans(plans, booking), 1 <= count <= booking.legs.size
+  decreases count
+  claim booking.legs[..count].count(leg => leg.stay.arrival <= day < leg.stay.departure)
+    == if booking.stay.arrival <= day < booking.legs[count - 1].stay.departure { 1 } else { 0 }
+
+  legs_follow_arrival(plans, booking, count - 1)
+  if count > 1 { first_legs_cover_once(plans, booking, day, count - 1) }
+}
+
+// No allowed booking puts a guest in the hotel, or on a plan, on a night when that's closed.
+pub proof fn nobody_sleeps_in_a_closure(hotel: Hotel, booking: Booking, leg: Leg, night: Day) {
+  require is_allowed(hotel, booking), booking.legs.has(leg), leg.stay.has_night(night)
+  claim every restriction in hotel.restrictions + hotel.plans[leg.plan].restrictions {
+    not (restriction.rule is :closed and restriction.period.has(night))
+  }
+
+  each_night_has_one_plan(hotel, booking, night)
+}

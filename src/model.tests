@@ -1,0 +1,108 @@
+// A slow model that tries every choice of plan for every night, and small hotels to try it on. It
+// shares the library's types, but calls none of its functions.
+import random
+import time
+import ./calendar { Period, Stay, Weekday }
+import ./hotels { Booking, Hotel, Plan }
+import ./restrictions { Restriction, Rule, Trigger }
+import ./samples { march }
+
+// The restrictions all begin from 1 to 10 March, so that they often overlap.
+pub fn random_hotel(seed: u64) -> Hotel {
+  var rng = random.new(seed), plans = List<Plan>()
+  plan_count = 1 + rng.below(3)
+  for index in 0..plan_count {
+    var continues_on = List<Size>()
+    for other in 0..plan_count {
+      if rng.below(3) > 0 { continues_on.push(other) }
+    }
+
+    plans.push(Plan { name: "p{index}", restrictions: random_layer(edit rng, 8), continues_on })
+  }
+
+  Hotel { name: "h", max_nights: 1 + rng.below(5), restrictions: random_layer(edit rng, 3), plans }
+}
+
+fn random_layer(edit rng: random.Rng, most: Size) -> List<Restriction> {
+  var layer = List<Restriction>()
+  for index in 0..rng.below(most + 1) {
+    first = march(1 + rng.below(10))
+    skipped = rng.below(14)
+    weekdays = Weekday.all.filter(weekday => Int(weekday) != skipped)
+    trigger: Trigger = if rng.below(2) == 0 { :arrival } else { :any_night }
+    rule: Rule = match rng.below(5) {
+      0 => :closed
+      1 => :no_arrival
+      2 => :no_departure
+      3 => :min_nights(2 + rng.below(3), trigger)
+      else => :max_nights(1 + rng.below(3), trigger)
+    }
+
+    period = Period { first, last: first + rng.below(4), weekdays }
+    layer.push(Restriction { label: "r{index}", period, rule })
+  }
+
+  layer
+}
+
+pub fn is_in_force(restriction: Restriction, day: Int) -> Bool {
+  period = restriction.period
+  weekday = time.Date.from_day_number(day).weekday()
+  period.first <= day <= period.last and period.weekdays.any(each => Int(each) + 1 == weekday)
+}
+
+fn layer_allows(layer: [Restriction], arrival: Int, departure: Int) -> Bool {
+  for restriction in layer {
+    for day in arrival..=departure {
+      if not is_in_force(restriction, day) { continue }
+      is_tested = match restriction.rule {
+        :no_arrival | :min_nights(_, :arrival) | :max_nights(_, :arrival) => day == arrival
+        :no_departure => day == departure
+        else => day != departure
+      }
+
+      is_met = match restriction.rule {
+        :min_nights(least, _) => departure - arrival >= least
+        :max_nights(most, _) => departure - arrival <= most
+        else => false
+      }
+
+      if is_tested and not is_met { return false }
+    }
+  }
+
+  true
+}
+
+// `choice` has a plan for each night.
+pub fn allows(hotel: Hotel, arrival: Int, choice: [Size]) -> Bool {
+  if choice.size > hotel.max_nights { return false }
+  var start = 0
+  for at, plan in choice {
+    next = choice.get(at + 1)
+    if next == plan { continue }
+    if next is some(other) and not hotel.plans[plan].continues_on.has(other) { return false }
+    if not layer_allows(hotel.plans[plan].restrictions, arrival + start, arrival + at + 1) {
+      return false
+    }
+
+    start = at + 1
+  }
+
+  layer_allows(hotel.restrictions, arrival, arrival + choice.size)
+}
+
+pub fn allowed_choices(hotel: Hotel, stay: Stay) -> List<List<Size>> {
+  if stay.departure - stay.arrival > hotel.max_nights { return [] }
+  var choices: List<List<Size>> = [[]]
+  for _ in stay.arrival..stay.departure {
+    choices = choices.flat_map(choice => List.filled_by(hotel.plans.size, plan => choice + [plan]))
+  }
+
+  choices.filter(choice => allows(hotel, stay.arrival, choice))
+}
+
+// Lists, for each night, every plan that the booking puts it on.
+pub fn choice_of(booking: Booking) -> List<Size> {
+  booking.legs.flat_map(leg => List.filled(leg.stay.departure - leg.stay.arrival, leg.plan))
+}

@@ -1,0 +1,62 @@
+import ./model
+import ./samples { during, hotel_with, march, plan, stay }
+
+fn plans_by_night(hotel: Hotel, wanted: Stay) -> List<Size>? {
+  model.choice_of(try book(hotel, wanted))
+}
+
+test "a stay stays on one plan if it can, and on the first that's listed" {
+  hotel = hotel_with([], [plan([during(12, 12, :closed)], [1]), plan([])])
+  expect plans_by_night(hotel, stay(10, 12)) == [0, 0]
+  expect plans_by_night(hotel, stay(10, 13)) == [1, 1, 1]
+  expect book(hotel, stay(1, 8)) is not none
+  expect book(hotel, stay(1, 9)) is none
+}
+
+test "plans are joined only in the direction that's permitted" {
+  early = [during(12, 31, :closed)]
+  late = [during(1, 11, :closed)]
+  expect plans_by_night(hotel_with([], [plan(early, [1]), plan(late)]), stay(10, 14))
+    == [0, 0, 1, 1]
+  expect book(hotel_with([], [plan(early), plan(late, [0])]), stay(10, 14)) is none
+}
+
+test "a plan's minimum counts only the nights on that plan" {
+  late = [during(1, 11, :closed), during(1, 31, :min_nights(3, :any_night))]
+  hotel = hotel_with([], [plan([during(12, 31, :closed)], [1]), plan(late)])
+  expect book(hotel, stay(10, 14)) is none
+  expect plans_by_night(hotel, stay(11, 15)) == [0, 1, 1, 1]
+}
+
+test "the hotel's restrictions see one stay, with no arrival or departure where the plan changes" {
+  hotel = hotel_with(
+    [during(12, 12, each(:no_arrival, :no_departure, :min_nights(3, :any_night)))],
+    [plan([during(12, 31, :closed)], [1]), plan([during(1, 11, :closed)])],
+  )
+  expect plans_by_night(hotel, stay(10, 13)) == [0, 0, 1]
+}
+
+test "a plan can't be joined to itself to get around its maximum" {
+  hotel = hotel_with([], [plan([during(1, 31, :max_nights(2, :arrival))], [0])])
+  expect book(hotel, stay(10, 13)) is none
+}
+
+test "a guest can return to a plan after a weekend on another" {
+  weekend = plan([during(1, 5, :closed), during(8, 12, :closed)], [0])
+  hotel = hotel_with([], [plan([during(6, 7, :closed)], [1]), weekend])
+  expect plans_by_night(hotel, stay(5, 9)) == [0, 1, 1, 0]
+}
+
+test "books just what the model allows, with the fewest changes of plan" (seed: u64) {
+  hotel = model.random_hotel(seed)
+  for arrival in 0..=12 {
+    for nights in 1..=6 {
+      wanted = stay(arrival, arrival + nights)
+      choices = model.allowed_choices(hotel, wanted)
+      booking = book(hotel, wanted)
+      expect booking.map(found => found.legs.size)
+        == choices.map(choice => choice.chunks_by(each => each).size).min()
+      if booking is some(found) { expect choices.has(model.choice_of(found)) }
+    }
+  }
+}
