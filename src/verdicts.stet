@@ -1,0 +1,61 @@
+// Accepts a stay, or says why it's refused.
+import ./calendar { Stay }
+import ./hotels { Booking, Hotel, Leg, PlanIndex, is_allowed }
+import ./restrictions { Restriction, obeys, obeys_all }
+import ./search
+
+pub type Verdict = accepted(Booking) | refused(List<Reason>)
+
+pub type Reason =
+  | too_long
+  | by_hotel(Restriction)  // This is one of the chain's or the hotel's.
+  | by_plan(PlanIndex, Restriction)
+
+pub spec fn is_true_of(reason: Reason, hotel: Hotel, stay: Stay) -> Bool {
+  match reason {
+    :too_long => stay.departure - stay.arrival > hotel.max_nights
+    :by_hotel(restriction) => hotel.restrictions.has(restriction) and not obeys(stay, restriction)
+    :by_plan(plan, restriction) => plan < hotel.plans.size
+      and hotel.plans[plan].restrictions.has(restriction)
+      and not obeys(stay, restriction)
+  }
+}
+
+// If the hotel itself refuses the stay, the reasons are all of its own. Otherwise they're what
+// keeps each plan from taking the whole stay.
+pub fn check(hotel: Hotel, stay: Stay) -> Verdict {
+  claim if result is :accepted(booking) { booking.stay == stay and is_allowed(hotel, booking) }
+  claim if result is :refused(_) {
+    every booking: Booking { not (booking.stay == stay and is_allowed(hotel, booking)) }
+  }
+
+  claim if result is :refused(reasons) {
+    reasons.size > 0 and every reason in reasons { is_true_of(reason, hotel, stay) }
+  }
+
+  if search.book(hotel, stay) is some(booking) { return :accepted(booking) }
+
+  var reasons = broken(hotel.restrictions, stay).map(restriction => Reason.by_hotel(restriction))
+  if stay.nights() > hotel.max_nights { reasons.insert(0, :too_long) }
+  if not reasons.is_empty() { return :refused(reasons) }
+
+  // The first plan must have a reason, or this booking would have been allowed.
+  prove not is_allowed(hotel, Booking { stay, legs: [Leg { plan: 0, stay }] })
+  for index, plan in hotel.plans {
+    invariant index == 0 or reasons.size > 0
+    invariant every reason in reasons { is_true_of(reason, hotel, stay) }
+
+    reasons += broken(plan.restrictions, stay).map(each => Reason.by_plan(index, each))
+  }
+
+  :refused(reasons)
+}
+
+fn broken(restrictions: [Restriction], stay: Stay) -> List<Restriction> {
+  claim result.is_empty() == obeys_all(stay, restrictions)
+  claim every restriction in result {
+    restrictions.has(restriction) and not obeys(stay, restriction)
+  }
+
+  restrictions.filter(restriction => restriction.refuses(stay))
+}
