@@ -1,0 +1,140 @@
+// A chain's hotels and restrictions as the booking office gives them, and how they're layered.
+import ./hotels { Hotel, Plan, PlanIndex, Plans }
+import ./restrictions { Nights, Restriction }
+
+// Permits a guest to move from one plan to another, but not back.
+pub data Join { from: Text, to: Text }
+
+pub data Listing { name: Text, plans: List<Text>, joins: List<Join> = [] }
+
+// With no hotel, a restriction holds in all of them. With no plan, it's about the whole stay.
+pub data Scoped { hotel: Text?, plan: Text?, restriction: Restriction }
+
+pub type Chain {
+  pub readonly max_nights: Nights,
+  pub readonly listings: List<Listing>,
+  pub readonly restrictions: List<Scoped>,
+}
+
+pub data ChainError { message: Text }
+
+// Refuses a name that matches nothing, since a misspelled one would quietly lift a restriction.
+pub fn Chain.new(
+  max_nights: Nights,
+  take listings: List<Listing>,
+  take restrictions: List<Scoped>,
+) -> Chain {
+  if first_repeat(listings.map(listing => listing.name)) is some(name) {
+    fail ChainError { message: "two hotels are named {name}" }
+  }
+
+  for listing in listings { listing.validate() }
+  for index, scoped in restrictions {
+    validate_scope(listings, scoped) catch e {
+      fail ChainError { message: "restrictions[{index}]: {e.message}" }
+    }
+  }
+
+  Chain { max_nights, listings, restrictions }
+}
+
+fn first_repeat(names: [Text]) -> Text? {
+  var seen = Set<Text>()
+  for name in names {
+    if not seen.add(name) { return name }
+  }
+
+  none
+}
+
+fn Listing.validate(self) {
+  if @plans.is_empty() { fail ChainError { message: "hotel {@name} has no plans" } }
+  if first_repeat(@plans) is some(plan) {
+    fail ChainError { message: "hotel {@name} has two plans named {plan}" }
+  }
+
+  for join in @joins {
+    @require_plan(join.from)
+    @require_plan(join.to)
+    if join.from == join.to {
+      fail ChainError { message: "hotel {@name} joins plan {join.from} to itself" }
+    }
+  }
+}
+
+fn Listing.require_plan(self, plan: Text) {
+  if not @plans.has(plan) {
+    fail ChainError { message: "hotel {@name} has no plan {plan}" }
+  }
+}
+
+fn validate_scope(listings: [Listing], scoped: Scoped) {
+  if scoped.hotel is some(name) {
+    listing = find_listing(listings, name)
+    if scoped.plan is some(plan) { listing.require_plan(plan) }
+  } else if scoped.plan is some(plan) and not listings.any(listing => listing.plans.has(plan)) {
+    fail ChainError { message: "no hotel has a plan {plan}" }
+  }
+}
+
+fn find_listing(listings: [Listing], name: Str) -> read Listing {
+  listings.first_where(listing => listing.name == name)
+    else fail ChainError { message: "there's no hotel {name}" }
+}
+
+// The layer has the restrictions with this plan, or with none, that hold in the hotel, and no
+// others.
+pub spec fn is_layer(layer: [Restriction], chain: Chain, hotel: Str, plan: Text?) -> Bool {
+  every scoped in chain.restrictions {
+    if reaches(scoped, hotel, plan) { layer.has(scoped.restriction) }
+  }
+    and every restriction in layer {
+      any scoped in chain.restrictions {
+        scoped.restriction == restriction and reaches(scoped, hotel, plan)
+      }
+    }
+}
+
+spec fn reaches(scoped: Scoped, hotel: Str, plan: Text?) -> Bool {
+  scoped.plan == plan and if scoped.hotel is some(name) { name == hotel }
+}
+
+// Gathers all that holds in one hotel. If `only_plans` isn't empty, the other plans are left out,
+// as for a guest who doesn't qualify for them.
+pub fn Chain.hotel(self, name: Str, only_plans: [Text] = []) -> Hotel {
+  claim if succeeds {
+    result.max_nights == @max_nights
+      and is_layer(result.restrictions, self, name, none)
+      and every plan in result.plans { is_layer(plan.restrictions, self, name, plan.name) }
+  }
+
+  listing = find_listing(@listings, name)
+  for plan in only_plans { listing.require_plan(plan) }
+
+  names = listing.plans.filter(plan => only_plans.is_empty() or only_plans.has(plan))
+  plans = names.map(plan => Plan {
+    name: plan,
+    restrictions: @layer(name, plan),
+    continues_on: listing.joins_from(plan, names),
+  })
+
+  Hotel {
+    name,
+    max_nights: @max_nights,
+    restrictions: @layer(name, none),
+    plans: Plans.of(plans) else panic("a chain's hotels all have plans"),
+  }
+}
+
+fn Chain.layer(self, hotel: Str, plan: Text?) -> List<Restriction> {
+  claim is_layer(result, self, hotel, plan)
+
+  @restrictions
+    .filter(scoped => (scoped.hotel is not some(name) or name == hotel) and scoped.plan == plan)
+    .map(scoped => scoped.restriction)
+}
+
+// Returns the positions, among `names`, of the plans that a guest may move to.
+fn Listing.joins_from(self, plan: Text, names: [Text]) -> List<PlanIndex> {
+  @joins.filter(join => join.from == plan).filter_map(join => names.find(join.to))
+}
