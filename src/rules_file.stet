@@ -1,0 +1,60 @@
+// Reads the booking office's JSON file, which README.md describes.
+import json { Json }
+import time
+import ./calendar { Period, Weekday }
+import ./chains { Chain, Listing, Scoped }
+import ./restrictions { Nights, Restriction, Rule, Trigger }
+
+data RulesFile { max_nights: Nights, hotels: List<Listing>, restrictions: List<Entry> }
+
+RulesFile is Json
+
+table Kind     | is_limit: Bool {
+  closed       | false
+  no_arrival   | false
+  no_departure | false
+  min_nights   | true
+  max_nights   | true
+}
+
+type Weekdays = List<Weekday> where it.size > 0, "can't be empty"
+
+data Entry {
+  label: Text,
+  hotel: Text?,
+  plan: Text?,
+  from: time.Date,
+  through: time.Date,
+  weekdays: Weekdays = Weekday.all,
+  rule: Kind,
+  nights: Nights?,
+  tested_on: Trigger?,
+}
+  where from <= through, "it ends before it begins",
+    not rule.is_limit or (nights is not none and tested_on is not none),
+    "this rule needs both nights and tested_on",
+    rule.is_limit or (nights is none and tested_on is none),
+    "this rule takes neither nights nor tested_on"
+
+// Refuses a field that it doesn't know, since a misspelled `hotel` would restrict the whole chain.
+pub fn parse(text: [u8]) -> Chain {
+  file = json.decode_strict<RulesFile>(text)
+  Chain(file.max_nights, file.hotels, file.restrictions.map(entry => entry.to_scoped()))
+}
+
+fn Entry.to_scoped(self) -> Scoped {
+  period = Period { first: @from.day_number(), last: @through.day_number(), weekdays: @weekdays }
+  restriction = Restriction { label: @label, period, rule: @to_rule() }
+  Scoped { hotel: @hotel, plan: @plan, restriction }
+}
+
+fn Entry.to_rule(self) -> Rule {
+  match (@rule, @nights, @tested_on) {
+    (:closed, _, _) => :closed
+    (:no_arrival, _, _) => :no_arrival
+    (:no_departure, _, _) => :no_departure
+    (:min_nights, some(nights), some(trigger)) => :min_nights(nights, trigger)
+    (:max_nights, some(nights), some(trigger)) => :max_nights(nights, trigger)
+    (:min_nights | :max_nights, _, _) => panic("an Entry with a limit has its nights and trigger")
+  }
+}
