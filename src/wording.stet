@@ -1,0 +1,68 @@
+// Puts the library's answers into lines of text.
+import ./calendar { Period, Stay, Weekday, date_of }
+import ./hotels { Booking, Hotel }
+import ./restrictions { Restriction, Rule, Trigger }
+import ./verdicts { Reason, Verdict }
+
+pub fn verdict_lines(hotel: Hotel, stay: Stay, verdict: Verdict) -> List<Text> {
+  match verdict {
+    :accepted(booking) => ["accepted: {booking_text(hotel, booking)}"]
+    :refused(reasons) => {
+      var lines: List<Text> = ["refused: {stay_text(stay)}"]
+      for reason in reasons { lines.push("  {reason_text(hotel, reason)}") }
+      lines
+    }
+  }
+}
+
+fn stay_text(stay: Stay) -> Text {
+  "{date_of(stay.arrival)} to {date_of(stay.departure)}, {stay.nights().with_noun("night")}"
+}
+
+fn booking_text(hotel: Hotel, booking: Booking) -> Text {
+  var text = stay_text(booking.stay)
+  for index, leg in booking.legs {
+    name = hotel.plans[leg.plan].name
+    text += if index == 0 { " on {name}" } else { ", then {name} from {date_of(leg.stay.arrival)}" }
+  }
+
+  text
+}
+
+fn reason_text(hotel: Hotel, reason: Reason) -> Text {
+  match reason {
+    :too_long => "no stay may be longer than {hotel.max_nights.with_noun("night")}"
+    :by_hotel(restriction) => restriction_text(restriction)
+    :by_plan(plan, restriction) => "on {hotel.plans[plan].name}, {restriction_text(restriction)}"
+  }
+}
+
+fn restriction_text(restriction: Restriction) -> Text {
+  "{restriction.label}: {rule_text(restriction.rule)} {period_text(restriction.period)}"
+}
+
+fn rule_text(rule: Rule) -> Text {
+  match rule {
+    :closed => "closed"
+    :no_arrival => "no arrivals"
+    :no_departure => "no departures"
+    :min_nights(least, trigger) => "at least {least.with_noun("night")} {trigger_text(trigger)}"
+    :max_nights(most, trigger) => "at most {most.with_noun("night")} {trigger_text(trigger)}"
+  }
+}
+
+table trigger_text(trigger: Trigger) -> Str {
+  :arrival   => "if arriving"
+  :any_night => "if staying any night"
+}
+
+fn period_text(period: Period) -> Text {
+  dates = if period.first == period.last {
+    "on {date_of(period.first)}"
+  } else {
+    "from {date_of(period.first)} through {date_of(period.last)}"
+  }
+
+  if period.weekdays == Weekday.all { return dates }
+  "{dates} ({period.weekdays.map(weekday => weekday.name).join(", ")})"
+}
