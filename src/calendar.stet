@@ -4,6 +4,9 @@ import time
 // Dates are counted in days, since nearly all that's done with them is to add and subtract.
 pub type Day = time.DayNumber
 
+pub const first_day: Day = -719_528  // 0000-01-01
+pub const last_day: Day = 2_932_896  // 9999-12-31
+
 pub fn date_of(day: Day) -> time.Date { time.Date.from_day_number(day) }
 
 pub type Weekday = mon | tue | wed | thu | fri | sat | sun

@@ -26,6 +26,10 @@ pub spec fn is_allowed(hotel: Hotel, booking: Booking) -> Bool {
     and suits_plans(hotel.plans, booking)
 }
 
+pub spec fn is_bookable(hotel: Hotel, stay: Stay) -> Bool {
+  any booking: Booking { booking.stay == stay and is_allowed(hotel, booking) }
+}
+
 // The legs run from the arrival to the departure, each passes its own plan's restrictions, and each
 // joins the next.
 pub spec fn suits_plans(plans: [Plan], booking: Booking) -> Bool {

@@ -2,9 +2,10 @@
 //
 // There are exponentially many ways to split a stay among plans. But how a booking can go on
 // depends only on its last plan and its departure, so it's enough to keep one for each of those.
-import ./calendar { Day, Stay }
+import ./calendar { Day, Stay, last_day }
 import ./hotels {
-  Booking, Hotel, Leg, Plan, PlanIndex, is_allowed, joins, legs_follow_arrival, suits_plans,
+  Booking, Hotel, Leg, Plan, PlanIndex, is_allowed, is_bookable, joins, legs_follow_arrival,
+  suits_plans,
 }
 import ./restrictions { passes }
 
@@ -21,6 +22,27 @@ pub fn book(hotel: Hotel, stay: Stay) -> Booking? {
 
   routes = routes_within(hotel.plans, stay)
   routes.filter(route => route.stay == stay).min_by(route => route.legs.size)
+}
+
+// Returns all the stays that can be booked with this arrival. It's quicker than booking each.
+pub fn stays_from(hotel: Hotel, arrival: Day) -> List<Stay> {
+  claim every stay in result { stay.arrival == arrival and is_bookable(hotel, stay) }
+  claim every stay: Stay {
+    if stay.arrival == arrival and is_bookable(hotel, stay) { result.has(stay) }
+  }
+
+  longest = min(hotel.max_nights, last_day - arrival)
+  stays = List.filled_by(longest, i => Stay { arrival, departure: arrival + i + 1 })
+  candidates = stays.filter(stay => passes(stay, hotel.restrictions))
+  prove every stay: Stay {
+    if stay.arrival == arrival and is_bookable(hotel, stay) {
+      stays[stay.departure - arrival - 1] == stay and candidates.has(stay)
+    }
+  }
+
+  window = candidates.max_by(stay => stay.departure) else return []
+  routes = routes_within(hotel.plans, window)
+  candidates.filter(stay => routes.any(route => route.stay == stay))
 }
 
 // A route is a booking that suits the plans, whatever the hotel's own restrictions say of it.

@@ -1,0 +1,142 @@
+// Finds the allowed stays that are closest to the one that a guest wants.
+import ./calendar { Day, Stay, first_day, last_day }
+import ./hotels { Booking, Hotel, is_allowed, is_bookable }
+import ./search
+
+pub const default_count = 3
+pub const default_max_distance = 60
+
+pub data Limits {
+  earliest: Day,  // No stay is offered that arrives before this, which is usually today.
+  count: Size = default_count,
+  max_distance: Size = default_max_distance,
+}
+
+// The days by which the arrival moves, plus those by which the departure does.
+pub fn distance(wanted: Stay, stay: Stay) -> Int {
+  (stay.arrival - wanted.arrival).abs() + (stay.departure - wanted.departure).abs()
+}
+
+// At the same distance, the stay whose length changes less comes first, and then the earlier one.
+pub fn is_closer(wanted: Stay, stay: Stay, other: Stay) -> Bool {
+  rank(wanted, stay) < rank(wanted, other)
+}
+
+fn rank(wanted: Stay, stay: Stay) -> (Int, Int, Int, Int) {
+  (distance(wanted, stay), (stay.nights() - wanted.nights()).abs(), stay.arrival, stay.departure)
+}
+
+pub fn Limits.admit(self, wanted: Stay, stay: Stay) -> Bool {
+  stay.arrival >= @earliest and distance(wanted, stay) <= @max_distance
+}
+
+// Returns a booking for each of the closest stays, closest first. If the wanted stay is itself
+// allowed, it's one of them.
+pub fn closest(hotel: Hotel, wanted: Stay, limits: Limits) -> List<Booking> {
+  claim every offer in result {
+    is_allowed(hotel, offer) and limits.admit(wanted, offer.stay)
+  }
+
+  claim result.size <= limits.count and is_ranked(wanted, result.map(offer => offer.stay))
+  claim every stay: Stay {
+    if is_bookable(hotel, stay) and limits.admit(wanted, stay) {
+      is_accounted_for(wanted, result.map(offer => offer.stay), limits.count, stay)
+    }
+  }
+
+  stays = closest_stays(hotel, wanted, limits)
+  offers = stays.map(stay => search.book(hotel, stay) else panic("these stays can be booked"))
+  prove offers.map(offer => offer.stay) == stays
+  offers
+}
+
+pub spec fn is_ranked(wanted: Stay, stays: [Stay]) -> Bool {
+  every j in 0..stays.size {
+    every i in 0..j { is_closer(wanted, stays[i], stays[j]) }
+  }
+}
+
+// The stay is on the list, or else the list is full of closer ones.
+pub spec fn is_accounted_for(wanted: Stay, stays: [Stay], count: Int, stay: Stay) -> Bool {
+  stays.has(stay)
+    or (stays.size == count and every other in stays { is_closer(wanted, other, stay) })
+}
+
+spec fn is_shortlist(hotel: Hotel, wanted: Stay, limits: Limits, stays: [Stay]) -> Bool {
+  stays.size <= limits.count
+    and is_ranked(wanted, stays)
+    and every stay in stays { is_bookable(hotel, stay) and limits.admit(wanted, stay) }
+}
+
+// Tries arrivals outward from the wanted one, until the shift alone is too far to make the list.
+fn closest_stays(hotel: Hotel, wanted: Stay, limits: Limits) -> List<Stay> {
+  claim is_shortlist(hotel, wanted, limits, result)
+  claim every stay: Stay {
+    if is_bookable(hotel, stay) and limits.admit(wanted, stay) {
+      is_accounted_for(wanted, result, limits.count, stay)
+    }
+  }
+
+  var best = List<Stay>()
+  for shift in 0..min(limits.max_distance, last_day - first_day) + 1 {
+    invariant is_shortlist(hotel, wanted, limits, best)
+    invariant every stay: Stay {
+      if is_bookable(hotel, stay) and limits.admit(wanted, stay) {
+        if (stay.arrival - wanted.arrival).abs() < shift {
+          is_accounted_for(wanted, best, limits.count, stay)
+        }
+      }
+    }
+
+    if best.size == limits.count and best.all(stay => distance(wanted, stay) < shift) { break }
+
+    add_arrival(edit best, hotel, wanted, limits, wanted.arrival - shift)
+    if shift > 0 {
+      add_arrival(edit best, hotel, wanted, limits, wanted.arrival + shift)
+    }
+  }
+
+  best
+}
+
+fn add_arrival(edit best: List<Stay>, hotel: Hotel, wanted: Stay, limits: Limits, arrival: Int) {
+  proved require is_shortlist(hotel, wanted, limits, best)
+  claim is_shortlist(hotel, wanted, limits, best)
+  claim every stay: Stay {
+    if is_accounted_for(wanted, old best, limits.count, stay)
+        or (stay.arrival == arrival and is_bookable(hotel, stay) and limits.admit(wanted, stay)) {
+      is_accounted_for(wanted, best, limits.count, stay)
+    }
+  }
+
+  if not (limits.earliest <= arrival <= last_day) { return }
+
+  found = search.stays_from(hotel, arrival)
+  for at, candidate in found {
+    invariant is_shortlist(hotel, wanted, limits, best)
+    invariant every stay: Stay {
+      if is_accounted_for(wanted, old best, limits.count, stay)
+          or (found[..at].has(stay) and limits.admit(wanted, stay)) {
+        is_accounted_for(wanted, best, limits.count, stay)
+      }
+    }
+
+    if limits.admit(wanted, candidate) { add_stay(edit best, wanted, limits.count, candidate) }
+  }
+}
+
+fn add_stay(edit best: List<Stay>, wanted: Stay, count: Size, candidate: Stay) {
+  proved require best.size <= count and is_ranked(wanted, best)
+  claim best.size <= count and is_ranked(wanted, best)
+  claim every stay in best { stay == candidate or (old best).has(stay) }
+  claim every stay: Stay {
+    if stay == candidate or is_accounted_for(wanted, old best, count, stay) {
+      is_accounted_for(wanted, best, count, stay)
+    }
+  }
+
+  at = best.find_where(stay => not is_closer(wanted, stay, candidate)) else best.size
+  if best.get(at) == candidate { return }
+  best.insert(at, candidate)
+  best.truncate(count)
+}

@@ -1,0 +1,63 @@
+import random
+import ./model
+import ./samples { during, hotel_with, march, plan, stay }
+
+fn offered(
+  hotel: Hotel,
+  wanted: Stay,
+  limits: Limits = Limits { earliest: first_day },
+) -> List<Stay> {
+  closest(hotel, wanted, limits).map(offer => offer.stay)
+}
+
+test "a stay that's too short for Easter is offered longer, and then moved" {
+  hotel = hotel_with([during(25, 27, :min_nights(3, :any_night))])
+  expect offered(hotel, stay(25, 27)) == [stay(24, 27), stay(25, 28), stay(23, 27)]
+}
+
+test "nothing is offered before the earliest day or beyond the greatest distance" {
+  hotel = hotel_with([during(10, 19, :closed)])
+  expect offered(hotel, stay(10, 11), Limits { earliest: march(10), count: 1 }) == [stay(20, 21)]
+  expect offered(hotel, stay(10, 11), Limits { earliest: march(10), max_distance: 19 }) == []
+}
+
+test "an alternative may join plans" {
+  plans = [plan([during(12, 31, :closed)], [1]), plan([during(1, 11, :closed)])]
+  hotel = hotel_with([during(11, 11, :no_arrival)], plans)
+  offers = closest(hotel, stay(11, 14), Limits { earliest: march(1), count: 1 })
+  expect offers.map(offer => model.choice_of(offer)) == [[0, 0, 1, 1]]
+}
+
+test "the search stops at each end of the calendar" {
+  hotel = Hotel { ..hotel_with([]), max_nights: 1 }
+  limits = Limits { earliest: first_day, count: 2, max_distance: 1 << 56 }
+  first = Stay { arrival: first_day, departure: first_day + 1 }
+  last = Stay { arrival: last_day - 1, departure: last_day }
+  expect offered(hotel, first, limits).map(each => each.arrival) == [first_day, first_day + 1]
+  expect offered(hotel, last, limits).map(each => each.arrival) == [last_day - 1, last_day - 2]
+}
+
+test "offers the closest stays that the model allows" (seed: u64, request_seed: u64) {
+  hotel = model.random_hotel(seed)
+  var rng = random.new(request_seed)
+  start = rng.below(12)
+  end = start + 1 + rng.below(7)
+  earliest = rng.below(12) - 5
+  limits = Limits { earliest: march(earliest), count: rng.below(6), max_distance: rng.below(10) }
+
+  var allowed = List<(Int, Int, Int, Int)>()
+  for arrival in earliest..25 {
+    for departure in arrival + 1..30 {
+      change = (arrival - start).abs() + (departure - end).abs()
+      if change > limits.max_distance { continue }
+      if model.allowed_choices(hotel, stay(arrival, departure)).is_empty() { continue }
+      allowed.push((change, ((departure - arrival) - (end - start)).abs(), arrival, departure))
+    }
+  }
+
+  allowed.sort()
+  offers = closest(hotel, stay(start, end), limits)
+  expect offers.map(offer => offer.stay)
+    == allowed.first_items(limits.count).map(each => stay(each.2, each.3))
+  expect offers.all(offer => model.allows(hotel, offer.stay.arrival, model.choice_of(offer)))
+}
