@@ -5,6 +5,8 @@ import json
 import printf
 import system
 import time
+import zone
+import ./alternatives { Limits }
 import ./calendar { Stay }
 import ./chains { Chain, ChainError }
 import ./rules_file
@@ -13,15 +15,24 @@ import ./wording
 
 // Decides which stays a hotel will accept.
 type Command =
-  // accept or refuse a stay
+  // accept a stay, or refuse it and offer others
   | check(rules: cli.File, hotel: Text, arrival: time.Date, departure: time.Date, CheckOptions)
 
 data CheckOptions {
   plans: List<Text>,  // use only this rate plan
+  offers: Size = alternatives.default_count,  // how many alternatives to offer
+  within: Size = alternatives.default_max_distance,  // how far they may move the two dates, in all
+  earliest: time.Date?,  // offer no arrival before this date, which is today by default
 }
 
 Command is cli.Cli
-CheckOptions is cli.Cli { plans as "--plan NAME" }
+
+CheckOptions is cli.Cli {
+  plans as "--plan NAME",
+  offers as "--offers N",
+  within as "--within DAYS",
+  earliest as "--earliest DATE"
+}
 
 // `is_clear` is false if a stay was refused.
 data Answer { lines: List<Text>, is_clear: Bool }
@@ -53,7 +64,20 @@ fn run(command: Command) -> Answer {
 fn check(chain: Chain, name: Str, stay: Stay, options: CheckOptions) -> Answer {
   hotel = chain.hotel(name, options.plans)
   verdict = verdicts.check(hotel, stay)
-  Answer { lines: wording.verdict_lines(hotel, stay, verdict), is_clear: verdict is :accepted(_) }
+  var lines = wording.verdict_lines(hotel, stay, verdict)
+  if verdict is :refused(_) and options.offers > 0 {
+    earliest = (options.earliest else today()).day_number()
+    limits = Limits { earliest, count: options.offers, max_distance: options.within }
+    lines += wording.offer_lines(hotel, limits, alternatives.closest(hotel, stay, limits))
+  }
+
+  Answer { lines, is_clear: verdict is :accepted(_) }
+}
+
+// This is the local date, since an evening in Mexico is already tomorrow in UTC.
+fn today() -> time.Date {
+  local = zone.local(system.time_zone()) catch e { fail BadInput { message: "{e}" } }
+  local.to_local(Clock.now()).date
 }
 
 fn main() -> u8 {

@@ -1,5 +1,5 @@
 // These tests run the real main on a simulated machine.
-import server/scenarios { CommandResult, run_command, write_file }
+import server/scenarios { CommandResult, move_clock, run_command, write_file }
 
 const example: [u8] = embed "../examples/chain.json"
 
@@ -29,16 +29,48 @@ test "an accepted stay shows its plans" with scenarios {
 
 test "a refused stay shows its reasons" with scenarios {
   with_tool(() => {
-    expect run_command("check chain.json oaxaca 2027-07-19 2027-08-19") == printed(1, [
+    expect run_command("check chain.json oaxaca 2027-07-19 2027-08-19 --offers 0") == printed(1, [
       "refused: 2027-07-19 to 2027-08-19, 31 nights",
       "  no stay may be longer than 21 nights",
       "  Guelaguetza: no arrivals from 2027-07-19 through 2027-07-26 (mon)",
     ])
-    expect run_command("check chain.json tulum 2027-07-20 2027-07-22") == printed(1, [
+    expect run_command("check chain.json tulum 2027-07-20 2027-07-22 --offers 0") == printed(1, [
       "refused: 2027-07-20 to 2027-07-22, 2 nights",
       "  on promo, summer blackout: closed from 2027-07-16 through 2027-08-15",
       "  on villa, villa weeks: at least 7 nights if arriving from 2027-01-01 through 2027-12-31",
     ])
+  })
+}
+
+test "a refusal comes with the closest alternatives" with scenarios {
+  with_tool(() => {
+    request = "check chain.json oaxaca 2027-07-19 2027-07-21"
+    refusal = [
+      "refused: 2027-07-19 to 2027-07-21, 2 nights",
+      "  Guelaguetza: no arrivals from 2027-07-19 through 2027-07-26 (mon)",
+    ]
+    expect run_command("{request} --earliest 2027-01-01") == printed(
+      1,
+      refusal + [
+        "alternative: 2027-07-18 to 2027-07-21, 3 nights on flexible",
+        "alternative: 2027-07-20 to 2027-07-21, 1 night on flexible",
+        "alternative: 2027-07-18 to 2027-07-20, 2 nights on flexible",
+      ],
+    )
+    expect run_command("{request} --earliest 2027-07-19 --plan promo --offers 1")
+      == printed(1, refusal + ["alternative: 2027-08-16 to 2027-08-17, 1 night on promo"])
+    expect run_command("{request} --earliest 2027-07-19 --plan promo --within 54")
+      == printed(1, refusal + ["no alternative within 54 days that arrives on or after 2027-07-19"])
+  })
+}
+
+test "alternatives begin today, by the local date" with scenarios {
+  with_tool(() => {
+    evening = time.parse("2027-07-18T21:00:00-06:00") else panic("that's a time")
+    move_clock(evening - Clock.now())
+    request = "check chain.json oaxaca 2027-07-19 2027-07-21 --offers 1"
+    expect run_command("TZ=CST6 {request}").stdout.contains("alternative: 2027-07-18 to 2027-07-21")
+    expect run_command("TZ=UTC {request}").stdout.contains("alternative: 2027-07-20 to 2027-07-21")
   })
 }
 
@@ -50,7 +82,7 @@ test "a label can't forge a line of output" with scenarios {
         + `"restrictions": [{"label": "x\naccepted", "rule": "no_departure", `
         + `"from": "2027-01-02", "through": "2027-01-02"}]}`,
     )
-    expect run_command("check odd.json h 2027-01-01 2027-01-02") == printed(1, [
+    expect run_command("check odd.json h 2027-01-01 2027-01-02 --offers 0") == printed(1, [
       "refused: 2027-01-01 to 2027-01-02, 1 night",
       "  x\u{fffd}accepted: no departures on 2027-01-02",
     ])

@@ -1,4 +1,5 @@
 // Puts the library's answers into lines of text.
+import ./alternatives { Limits }
 import ./calendar { Period, Stay, Weekday, date_of }
 import ./hotels { Booking, Hotel }
 import ./restrictions { Restriction, Rule, Trigger }
@@ -13,6 +14,15 @@ pub fn verdict_lines(hotel: Hotel, stay: Stay, verdict: Verdict) -> List<Text> {
       lines
     }
   }
+}
+
+pub fn offer_lines(hotel: Hotel, limits: Limits, offers: [Booking]) -> List<Text> {
+  if offers.is_empty() {
+    reach = limits.max_distance.with_noun("day")
+    return ["no alternative within {reach} that arrives on or after {date_of(limits.earliest)}"]
+  }
+
+  offers.map(offer => "alternative: {booking_text(hotel, offer)}")
 }
 
 fn stay_text(stay: Stay) -> Text {

@@ -32,11 +32,16 @@ END
 expect_exit 0 "$PROGRAM" check chain.json oaxaca 2027-03-25 2027-03-28
 expect_text out 'accepted: 2027-03-25 to 2027-03-28, 3 nights on flexible'
 
-expect_exit 1 "$PROGRAM" check chain.json oaxaca 2027-03-25 2027-03-27
+expect_exit 1 "$PROGRAM" check chain.json oaxaca 2027-03-25 2027-03-27 --earliest 2027-03-25
 expect_text out 'Semana Santa: at least 3 nights'
+expect_text out 'alternative: 2027-03-25 to 2027-03-28, 3 nights on flexible'
 
 expect_exit 2 "$PROGRAM" check missing oaxaca 2027-03-25 2027-03-27
 expect_text err 'no such file or folder'
 
 expect_exit 0 "$PROGRAM" --help
 expect_text out usage
+
+# With no --earliest, the command reads the real clock and time zone, and offers nothing in the past.
+expect_exit 1 "$PROGRAM" check chain.json oaxaca 2001-01-01 2001-02-01
+expect_text out 'no alternative within 60 days'
