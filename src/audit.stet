@@ -1,0 +1,89 @@
+// Finds open nights that the restrictions have made impossible to sell.
+import ./calendar { Day, Stay, first_day }
+import ./hotels { Hotel, is_bookable }
+import ./restrictions { Restriction }
+import ./search
+
+// A night that's closed for the whole hotel, or on every plan, was closed on purpose.
+pub fn is_open(hotel: Hotel, night: Day) -> Bool {
+  not is_closed(hotel.restrictions, night)
+    and hotel.plans.any(plan => not is_closed(plan.restrictions, night))
+}
+
+fn is_closed(restrictions: [Restriction], night: Day) -> Bool {
+  restrictions.any(restriction => restriction.rule is :closed and restriction.period.has(night))
+}
+
+pub spec fn is_sellable(hotel: Hotel, night: Int) -> Bool {
+  any stay: Stay {
+    stay.arrival <= night < stay.departure and is_bookable(hotel, stay)
+  }
+}
+
+// Returns, in order, the open nights of `span` that no allowed stay includes. A stay counts even if
+// it begins before the span or ends after it.
+pub fn unsellable_nights(hotel: Hotel, span: Stay) -> List<Day> {
+  claim every night in result {
+    span.has_night(night) and is_open(hotel, night) and not is_sellable(hotel, night)
+  }
+
+  claim every night in span.arrival..span.departure {
+    if is_open(hotel, night) and not is_sellable(hotel, night) { result.has(night) }
+  }
+
+  // The nights from this one up to `sold_until` can be sold, and no stay that arrives before
+  // `untried` can sell any more.
+  var unsellable = List<Day>(), sold_until: Int = span.arrival, untried: Int = first_day
+  for night in span.arrival..span.departure {
+    invariant first_day <= untried <= night
+    invariant every later in night..sold_until { is_sellable(hotel, later) }
+    invariant all_leave_by(hotel, untried, max(night, sold_until))
+    invariant every earlier in unsellable {
+      span.has_night(earlier) and is_open(hotel, earlier) and not is_sellable(hotel, earlier)
+    }
+
+    invariant every earlier in span.arrival..night {
+      if is_open(hotel, earlier) and not is_sellable(hotel, earlier) { unsellable.has(earlier) }
+    }
+
+    if night < sold_until or not is_open(hotel, night) { continue }
+
+    // Arriving on the night itself usually works, and settles many nights at once.
+    sold_until = last_departure(hotel, night)
+    if night - untried >= hotel.max_nights { untried = night - hotel.max_nights + 1 }
+    while sold_until <= night and untried < night {
+      invariant first_day <= untried <= night
+      invariant every later in night..sold_until { is_sellable(hotel, later) }
+      invariant all_leave_by(hotel, untried, max(night, sold_until))
+      invariant sold_until > night or last_departure(hotel, night) <= night
+
+      sold_until = last_departure(hotel, untried)
+      untried += 1
+    }
+
+    if sold_until <= night {
+      prove all_leave_by(hotel, night + 1, night)
+      prove not is_sellable(hotel, night)
+      unsellable.push(night)
+    }
+  }
+
+  unsellable
+}
+
+spec fn all_leave_by(hotel: Hotel, arriving_before: Int, day: Int) -> Bool {
+  every stay: Stay {
+    if stay.arrival < arriving_before and is_bookable(hotel, stay) { stay.departure <= day }
+  }
+}
+
+// Returns the end of the longest allowed stay with this arrival, or the arrival if there's none.
+fn last_departure(hotel: Hotel, arrival: Day) -> Day {
+  claim every night in arrival..result { is_sellable(hotel, night) }
+  claim every stay: Stay {
+    if stay.arrival == arrival and is_bookable(hotel, stay) { stay.departure <= result }
+  }
+
+  longest = search.stays_from(hotel, arrival).max_by(stay => stay.departure) else return arrival
+  longest.departure
+}

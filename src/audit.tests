@@ -1,0 +1,63 @@
+import ./calendar { last_day }
+import ./model
+import ./samples { during, hotel_with, march, plan, stay }
+
+fn unsellable_in_march(hotel: Hotel) -> List<Int> {
+  unsellable_nights(hotel, stay(1, 32)).map(night => night - march(0))
+}
+
+test "a gap between closures that's shorter than the minimum can't be sold" {
+  rules = [during(1, 31, :min_nights(3, :any_night)), during(5, 9, :closed)]
+  expect unsellable_in_march(hotel_with(rules + [during(12, 14, :closed)])) == [10, 11]
+  expect unsellable_in_march(hotel_with(rules + [during(13, 14, :closed)])) == []
+}
+
+test "a night with no arrivals is sold by a stay that began before the span" {
+  hotel = hotel_with([during(10, 20, :no_arrival)])
+  expect unsellable_nights(hotel, stay(15, 16)) == []
+  expect unsellable_in_march(hotel) == [16, 17, 18, 19, 20]
+}
+
+test "a minimum above the maximum length leaves its nights unsellable" {
+  expect unsellable_in_march(hotel_with([during(10, 11, :min_nights(8, :any_night))])) == [10, 11]
+  expect unsellable_in_march(hotel_with([during(10, 11, :min_nights(7, :any_night))])) == []
+}
+
+test "a night that only joined plans can sell is unsellable without the join" {
+  minimum = [during(1, 31, :min_nights(2, :any_night))]
+  early = [during(11, 31, :closed)]
+  late = [during(1, 10, :closed), during(12, 31, :closed)]
+  expect unsellable_in_march(hotel_with(minimum, [plan(early), plan(late)])) == [11]
+  expect unsellable_in_march(hotel_with(minimum, [plan(early, [1]), plan(late)])) == []
+}
+
+test "the audit reaches each end of the calendar" {
+  hotel = hotel_with([])
+  expect unsellable_nights(hotel, Stay { arrival: first_day, departure: first_day + 9 }) == []
+  expect unsellable_nights(hotel, Stay { arrival: last_day - 9, departure: last_day }) == []
+}
+
+fn closes(layer: [Restriction], day: Int) -> Bool {
+  layer.any(restriction => restriction.rule == :closed and model.is_in_force(restriction, day))
+}
+
+test "reports just the open nights that the model can't sell" (seed: u64, start: u8) {
+  hotel = model.random_hotel(seed)
+  var sold = Set<Int>()
+  for arrival in -6..16 {
+    for departure in arrival + 1..=arrival + 6 {
+      if model.allowed_choices(hotel, stay(arrival, departure)).is_empty() { continue }
+      for night in arrival..departure { sold.add(night) }
+    }
+  }
+
+  span = stay(start % 8, 8 + start / 32)
+  var expected = List<Day>()
+  for night in span.arrival..span.departure {
+    is_shut =
+      closes(hotel.restrictions, night) or hotel.plans.all(each => closes(each.restrictions, night))
+    if not is_shut and not sold.has(night - march(0)) { expected.push(night) }
+  }
+
+  expect unsellable_nights(hotel, span) == expected
+}
