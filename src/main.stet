@@ -7,16 +7,19 @@ import system
 import time
 import zone
 import ./alternatives { Limits }
+import ./audit
 import ./calendar { Stay }
 import ./chains { Chain, ChainError }
 import ./rules_file
 import ./verdicts
 import ./wording
 
-// Decides which stays a hotel will accept.
+// Decides which stays a hotel will accept, and finds nights that nobody can book.
 type Command =
   // accept a stay, or refuse it and offer others
   | check(rules: cli.File, hotel: Text, arrival: time.Date, departure: time.Date, CheckOptions)
+  // list the open nights from FIRST through LAST that can't be sold
+  | audit(rules: cli.File, first: time.Date, last: time.Date, AuditOptions)
 
 data CheckOptions {
   plans: List<Text>,  // use only this rate plan
@@ -25,7 +28,12 @@ data CheckOptions {
   earliest: time.Date?,  // offer no arrival before this date, which is today by default
 }
 
+data AuditOptions {
+  hotel: Text?,  // look at this hotel only
+}
+
 Command is cli.Cli
+AuditOptions is cli.Cli { hotel as "--hotel NAME" }
 
 CheckOptions is cli.Cli {
   plans as "--plan NAME",
@@ -34,7 +42,7 @@ CheckOptions is cli.Cli {
   earliest as "--earliest DATE"
 }
 
-// `is_clear` is false if a stay was refused.
+// `is_clear` is false if a stay was refused, or a night can't be sold.
 data Answer { lines: List<Text>, is_clear: Bool }
 
 data BadInput { message: Text }
@@ -58,6 +66,12 @@ fn run(command: Command) -> Answer {
         else fail BadInput { message: "the departure has to be after the arrival" }
       check(read_chain(rules), name, stay, options)
     }
+    :audit(rules, first, last, options) => {
+      end = last.plus_days(1) else fail BadInput { message: "the calendar has no day after {last}" }
+      span = Stay.between(first, end)
+        else fail BadInput { message: "the last night can't be before the first" }
+      audit_hotels(read_chain(rules), span, options)
+    }
   }
 }
 
@@ -72,6 +86,28 @@ fn check(chain: Chain, name: Str, stay: Stay, options: CheckOptions) -> Answer {
   }
 
   Answer { lines, is_clear: verdict is :accepted(_) }
+}
+
+fn audit_hotels(chain: Chain, span: Stay, options: AuditOptions) -> Answer {
+  names: List<Text> = if options.hotel is some(name) {
+    [name]
+  } else {
+    chain.listings.map(listing => listing.name)
+  }
+
+  var lines = List<Text>(), total = 0
+  for name in names {
+    hotel = chain.hotel(name)
+    for night in audit.unsellable_nights(hotel, span) {
+      verdict = verdicts.check(hotel, Stay { arrival: night, departure: night + 1 })
+      :refused(reasons) = verdict else panic("no stay includes an unsellable night")
+      lines += wording.unsellable_lines(hotel, night, reasons)
+      total += 1
+    }
+  }
+
+  lines.push("{total.with_noun("unsellable night")} in {names.size.with_noun("hotel")}")
+  Answer { lines, is_clear: total == 0 }
 }
 
 // This is the local date, since an evening in Mexico is already tomorrow in UTC.

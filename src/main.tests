@@ -74,6 +74,25 @@ test "alternatives begin today, by the local date" with scenarios {
   })
 }
 
+test "an audit lists each night that can't be sold, through the last one" with scenarios {
+  with_tool(() => {
+    easter =
+      "  Semana Santa: at least 3 nights if staying any night from 2027-03-25 through 2027-03-27"
+    expect run_command(
+      each("audit chain.json 2027-01-01 2027-12-31", "audit chain.json 2027-03-25 2027-03-26")
+    )
+      == printed(1, [
+        "unsellable: 2027-03-25 at tulum",
+        easter,
+        "unsellable: 2027-03-26 at tulum",
+        easter,
+        "2 unsellable nights in 2 hotels",
+      ])
+    expect run_command("audit chain.json 2027-01-01 2027-12-31 --hotel oaxaca")
+      == printed(0, ["0 unsellable nights in 1 hotel"])
+  })
+}
+
 test "a label can't forge a line of output" with scenarios {
   with_tool(() => {
     write_file(
@@ -100,6 +119,12 @@ test "a question that makes no sense exits with 2" with scenarios {
     expect run_command("check x oaxaca 2027-03-24 2027-03-25")
       == rejected(`"x": no such file or folder`)
     expect run_command("check chain.json oaxaca 2027-02-28 2027-02-29").exit_code == 2
+    expect run_command("audit chain.json 2027-03-02 2027-03-01")
+      == rejected("the last night can't be before the first")
+    expect run_command("audit chain.json 9999-12-01 9999-12-31")
+      == rejected("the calendar has no day after 9999-12-31")
+    expect run_command("audit chain.json 2027-03-01 2027-03-01 --hotel cancun")
+      == rejected("there's no hotel cancun")
 
     write_file("empty.json", `{"max_nights": 0, "hotels": [], "restrictions": []}`)
     expect run_command("check empty.json oaxaca 2027-03-24 2027-03-25")

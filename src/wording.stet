@@ -1,6 +1,6 @@
 // Puts the library's answers into lines of text.
 import ./alternatives { Limits }
-import ./calendar { Period, Stay, Weekday, date_of }
+import ./calendar { Day, Period, Stay, Weekday, date_of }
 import ./hotels { Booking, Hotel }
 import ./restrictions { Restriction, Rule, Trigger }
 import ./verdicts { Reason, Verdict }
@@ -8,12 +8,19 @@ import ./verdicts { Reason, Verdict }
 pub fn verdict_lines(hotel: Hotel, stay: Stay, verdict: Verdict) -> List<Text> {
   match verdict {
     :accepted(booking) => ["accepted: {booking_text(hotel, booking)}"]
-    :refused(reasons) => {
-      var lines: List<Text> = ["refused: {stay_text(stay)}"]
-      for reason in reasons { lines.push("  {reason_text(hotel, reason)}") }
-      lines
-    }
+    :refused(reasons) => with_reasons("refused: {stay_text(stay)}", hotel, reasons)
   }
+}
+
+// The reasons are those against a stay of just that night, which is where to start looking.
+pub fn unsellable_lines(hotel: Hotel, night: Day, reasons: [Reason]) -> List<Text> {
+  with_reasons("unsellable: {date_of(night)} at {hotel.name}", hotel, reasons)
+}
+
+fn with_reasons(heading: Str, hotel: Hotel, reasons: [Reason]) -> List<Text> {
+  var lines: List<Text> = [heading]
+  for reason in reasons { lines.push("  {reason_text(hotel, reason)}") }
+  lines
 }
 
 pub fn offer_lines(hotel: Hotel, limits: Limits, offers: [Booking]) -> List<Text> {
