@@ -64,3 +64,21 @@ pub fn passes(stay: Stay, restrictions: [Restriction]) -> Bool {
 
   not restrictions.any(restriction => restriction.refuses(stay))
 }
+
+// Leaves out the restrictions that can't affect any stay inside the window.
+pub fn near(window: Stay, restrictions: [Restriction]) -> List<Restriction> {
+  claim agree_within(window, result, restrictions)
+
+  restrictions.filter(
+    restriction => restriction.period.first <= window.departure
+      and restriction.period.last >= window.arrival
+  )
+}
+
+pub spec fn agree_within(window: Stay, these: [Restriction], those: [Restriction]) -> Bool {
+  every stay: Stay {
+    if window.arrival <= stay.arrival and stay.departure <= window.departure {
+      obeys_all(stay, these) == obeys_all(stay, those)
+    }
+  }
+}

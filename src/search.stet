@@ -7,7 +7,7 @@ import ./hotels {
   Booking, Hotel, Leg, Plan, PlanIndex, is_allowed, is_bookable, joins, legs_follow_arrival,
   suits_plans,
 }
-import ./restrictions { passes }
+import ./restrictions { Restriction, agree_within, near, passes }
 
 // Returns an allowed booking for the stay, with as few changes of plan as there can be.
 pub fn book(hotel: Hotel, stay: Stay) -> Booking? {
@@ -75,6 +75,8 @@ fn routes_within(plans: [Plan], window: Stay) -> List<Booking> {
   claim every route in result { is_route(plans, window.arrival, route) }
   claim is_complete_before(plans, result, window.arrival, window.departure + 1)
 
+  // A plan may have a restriction for each day of the year, and they're tested many times over.
+  layers = plans.map(plan => near(window, plan.restrictions))
   var routes = List<Booking>()
   for departure in window.arrival + 1..window.departure + 1 {
     invariant every route in routes { is_route(plans, window.arrival, route) }
@@ -90,7 +92,7 @@ fn routes_within(plans: [Plan], window: Stay) -> List<Booking> {
         }
       }
 
-      if best_route(plans, routes, stay, plan) is some(route) { routes.push(route) }
+      if best_route(plans, routes, stay, plan, layers[plan]) is some(route) { routes.push(route) }
     }
   }
 
@@ -98,8 +100,15 @@ fn routes_within(plans: [Plan], window: Stay) -> List<Booking> {
 }
 
 // Returns the route for the stay that has the fewest legs, of those that end on the plan.
-fn best_route(plans: [Plan], routes: [Booking], stay: Stay, plan: PlanIndex) -> Booking? {
-  proved require plan < plans.size
+// `layer` stands in for that plan's restrictions.
+fn best_route(
+  plans: [Plan],
+  routes: [Booking],
+  stay: Stay,
+  plan: PlanIndex,
+  layer: [Restriction],
+) -> Booking? {
+  proved require plan < plans.size and agree_within(stay, layer, plans[plan].restrictions)
   proved require every route in routes { is_route(plans, stay.arrival, route) }
   proved require is_complete_before(plans, routes, stay.arrival, stay.departure)
 
@@ -113,13 +122,13 @@ fn best_route(plans: [Plan], routes: [Booking], stay: Stay, plan: PlanIndex) -> 
     }
   }
 
-  if passes(stay, plans[plan].restrictions) { return Booking { stay, legs: [Leg { plan, stay }] } }
+  if passes(stay, layer) { return Booking { stay, legs: [Leg { plan, stay }] } }
 
   // Any rival changes plan, so what comes before its last leg is matched by a route that's here.
   prove every rival: Booking {
     if rival.stay == stay and suits_plans(plans, rival) and ends_on(rival, plan) {
       any route in routes {
-        can_continue(plans, route, plan, stay.departure) and route.legs.size < rival.legs.size
+        can_extend(plans, route, plan, layer, stay.departure) and route.legs.size < rival.legs.size
       }
     }
   } by {
@@ -136,17 +145,71 @@ fn best_route(plans: [Plan], routes: [Booking], stay: Stay, plan: PlanIndex) -> 
     prove is_matched(routes, shorter)
   }
 
-  start = try routes
-    .filter(route => can_continue(plans, route, plan, stay.departure))
-    .min_by(route => route.legs.size)
+  start = routes[try shortest_start(plans, routes, plan, layer, stay.departure)]
   rest = Stay { arrival: start.stay.departure, departure: stay.departure }
   Booking { stay, legs: start.legs + [Leg { plan, stay: rest }] }
 }
 
-fn can_continue(plans: [Plan], route: Booking, plan: PlanIndex, departure: Day) -> Bool {
-  last = route.legs[route.legs.size - 1]
-  last.stay.departure < departure
-    and last.plan != plan
-    and plans[last.plan].continues_on.has(plan)
-    and passes(Stay { arrival: last.stay.departure, departure }, plans[plan].restrictions)
+spec fn can_extend(
+  plans: [Plan],
+  route: Booking,
+  plan: PlanIndex,
+  layer: [Restriction],
+  departure: Day,
+) -> Bool {
+  suits_plans(plans, route)
+    and can_move(plans, route, plan)
+    and can_finish(layer, route.stay.departure, departure)
+}
+
+// Returns the position of the route with the fewest legs, of those that the plan can finish.
+fn shortest_start(
+  plans: [Plan],
+  routes: [Booking],
+  plan: PlanIndex,
+  layer: [Restriction],
+  departure: Day,
+) -> Size? {
+  proved require every route in routes { suits_plans(plans, route) }
+
+  claim if result is some(at) {
+    at < routes.size and can_extend(plans, routes[at], plan, layer, departure)
+  }
+
+  claim every route in routes {
+    if can_extend(plans, route, plan, layer, departure) {
+      result is some(at) and routes[at].legs.size <= route.legs.size
+    }
+  }
+
+  // Routes that end on the same day are side by side, so one refusal does for them all.
+  var best: Size? = none, refused: Day = departure
+  for index, route in routes {
+    invariant not can_finish(layer, refused, departure)
+    invariant if best is some(at) {
+      at < routes.size and can_extend(plans, routes[at], plan, layer, departure)
+    }
+
+    invariant every seen in routes[..index] {
+      if can_extend(plans, seen, plan, layer, departure) {
+        best is some(at) and routes[at].legs.size <= seen.legs.size
+      }
+    }
+
+    day = route.stay.departure
+    if best is some(at) and routes[at].legs.size <= route.legs.size { continue }
+    if day == refused or not can_move(plans, route, plan) { continue }
+    if can_finish(layer, day, departure) { best = index } else { refused = day }
+  }
+
+  best
+}
+
+fn can_move(plans: [Plan], route: Booking, plan: PlanIndex) -> Bool {
+  current = route.legs[route.legs.size - 1].plan
+  current != plan and plans[current].continues_on.has(plan)
+}
+
+fn can_finish(layer: [Restriction], start: Day, departure: Day) -> Bool {
+  start < departure and passes(Stay { arrival: start, departure }, layer)
 }
