@@ -84,11 +84,11 @@ fn find_listing(listings: [Listing], name: Str) -> read Listing {
 
 // The layer has the restrictions with this plan, or with none, that hold in the hotel, and no
 // others.
-pub spec fn is_layer(layer: [Restriction], chain: Chain, hotel: Str, plan: Text?) -> Bool {
+pub spec fn is_layer(found: [Restriction], chain: Chain, hotel: Str, plan: Text?) -> Bool {
   every scoped in chain.restrictions {
-    if reaches(scoped, hotel, plan) { layer.has(scoped.restriction) }
+    if reaches(scoped, hotel, plan) { found.has(scoped.restriction) }
   }
-    and every restriction in layer {
+    and every restriction in found {
       any scoped in chain.restrictions {
         scoped.restriction == restriction and reaches(scoped, hotel, plan)
       }
@@ -111,27 +111,32 @@ pub fn Chain.hotel(self, name: Str, only_plans: [Text] = []) -> Hotel {
   listing = find_listing(@listings, name)
   for plan in only_plans { listing.require_plan(plan) }
 
+  local = @restrictions.filter(scoped => scoped.hotel is not some(other) or other == name)
   names = listing.plans.filter(plan => only_plans.is_empty() or only_plans.has(plan))
   plans = names.map(plan => Plan {
     name: plan,
-    restrictions: @layer(name, plan),
+    restrictions: layer(local, plan),
     continues_on: listing.joins_from(plan, names),
   })
 
   Hotel {
     name,
     max_nights: @max_nights,
-    restrictions: @layer(name, none),
+    restrictions: layer(local, none),
     plans: Plans.of(plans) else panic("a chain's hotels all have plans"),
   }
 }
 
-fn Chain.layer(self, hotel: Str, plan: Text?) -> List<Restriction> {
-  claim is_layer(result, self, hotel, plan)
+fn layer(local: [Scoped], plan: Text?) -> List<Restriction> {
+  claim every scoped in local {
+    if scoped.plan == plan { result.has(scoped.restriction) }
+  }
 
-  @restrictions
-    .filter(scoped => (scoped.hotel is not some(name) or name == hotel) and scoped.plan == plan)
-    .map(scoped => scoped.restriction)
+  claim every restriction in result {
+    any scoped in local { scoped.restriction == restriction and scoped.plan == plan }
+  }
+
+  local.filter(scoped => scoped.plan == plan).map(scoped => scoped.restriction)
 }
 
 // Returns the positions, among `names`, of the plans that a guest may move to.
