@@ -111,7 +111,8 @@ fn add_arrival(edit best: List<Stay>, hotel: Hotel, wanted: Stay, limits: Limits
 
   if not (limits.earliest <= arrival <= last_day) { return }
 
-  found = search.stays_from(hotel, arrival)
+  reach = limits.max_distance
+  found = search.stays_from(hotel, arrival, wanted.departure - reach, wanted.departure + reach)
   for at, candidate in found {
     invariant is_shortlist(hotel, wanted, limits, best)
     invariant every stay: Stay {

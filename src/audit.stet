@@ -1,5 +1,5 @@
 // Finds open nights that the restrictions have made impossible to sell.
-import ./calendar { Day, Stay, first_day }
+import ./calendar { Day, Stay, first_day, last_day }
 import ./hotels { Hotel, is_bookable }
 import ./restrictions { Restriction }
 import ./search
@@ -49,15 +49,15 @@ pub fn unsellable_nights(hotel: Hotel, span: Stay) -> List<Day> {
     if night < sold_until or not is_open(hotel, night) { continue }
 
     // Arriving on the night itself usually works, and settles many nights at once.
-    sold_until = last_departure(hotel, night)
+    sold_until = last_departure(hotel, night, night)
     if night - untried >= hotel.max_nights { untried = night - hotel.max_nights + 1 }
     while sold_until <= night and untried < night {
       invariant first_day <= untried <= night
       invariant every later in night..sold_until { is_sellable(hotel, later) }
       invariant all_leave_by(hotel, untried, max(night, sold_until))
-      invariant sold_until > night or last_departure(hotel, night) <= night
+      invariant sold_until > night or last_departure(hotel, night, night) <= night
 
-      sold_until = last_departure(hotel, untried)
+      sold_until = last_departure(hotel, untried, night)
       untried += 1
     }
 
@@ -77,13 +77,15 @@ spec fn all_leave_by(hotel: Hotel, arriving_before: Int, day: Int) -> Bool {
   }
 }
 
-// Returns the end of the longest allowed stay with this arrival, or the arrival if there's none.
-fn last_departure(hotel: Hotel, arrival: Day) -> Day {
-  claim every night in arrival..result { is_sellable(hotel, night) }
+// Returns the end of the longest allowed stay from the arrival, if that includes the night.
+// Otherwise it returns a day that's no later than the night.
+fn last_departure(hotel: Hotel, arrival: Day, night: Day) -> Day {
+  claim every sold in arrival..result { is_sellable(hotel, sold) }
   claim every stay: Stay {
-    if stay.arrival == arrival and is_bookable(hotel, stay) { stay.departure <= result }
+    if stay.arrival == arrival and is_bookable(hotel, stay) { stay.departure <= max(result, night) }
   }
 
-  longest = search.stays_from(hotel, arrival).max_by(stay => stay.departure) else return arrival
+  stays = search.stays_from(hotel, arrival, night + 1, last_day)
+  longest = stays.max_by(stay => stay.departure) else return arrival
   longest.departure
 }

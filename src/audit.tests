@@ -1,4 +1,3 @@
-import ./calendar { last_day }
 import ./model
 import ./samples { during, hotel_with, march, plan, stay }
 

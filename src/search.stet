@@ -24,25 +24,42 @@ pub fn book(hotel: Hotel, stay: Stay) -> Booking? {
   routes.filter(route => route.stay == stay).min_by(route => route.legs.size)
 }
 
-// Returns all the stays that can be booked with this arrival. It's quicker than booking each.
-pub fn stays_from(hotel: Hotel, arrival: Day) -> List<Stay> {
+// Returns all the stays that can be booked with this arrival, and a departure from `soonest` to
+// `latest`. It's quicker than booking each.
+pub fn stays_from(hotel: Hotel, arrival: Day, soonest: Int, latest: Int) -> List<Stay> {
   claim every stay in result { stay.arrival == arrival and is_bookable(hotel, stay) }
   claim every stay: Stay {
-    if stay.arrival == arrival and is_bookable(hotel, stay) { result.has(stay) }
-  }
-
-  longest = min(hotel.max_nights, last_day - arrival)
-  stays = List.filled_by(longest, i => Stay { arrival, departure: arrival + i + 1 })
-  candidates = stays.filter(stay => passes(stay, hotel.restrictions))
-  prove every stay: Stay {
-    if stay.arrival == arrival and is_bookable(hotel, stay) {
-      stays[stay.departure - arrival - 1] == stay and candidates.has(stay)
+    if stay.arrival == arrival
+        and soonest <= stay.departure <= latest
+        and is_bookable(hotel, stay) {
+      result.has(stay)
     }
   }
 
-  window = candidates.max_by(stay => stay.departure) else return []
-  routes = routes_within(hotel.plans, window)
-  candidates.filter(stay => routes.any(route => route.stay == stay))
+  departure = latest_permitted(hotel, arrival, soonest, latest) else return []
+  routes = routes_within(hotel.plans, Stay { arrival, departure })
+  var stays = routes.map(route => route.stay)
+  stays.dedup()
+  stays.filter(stay => passes(stay, hotel.restrictions))
+}
+
+// Returns the last departure in the range that the hotel permits, whatever its plans say.
+fn latest_permitted(hotel: Hotel, arrival: Day, soonest: Int, latest: Int) -> Day? {
+  claim if result is some(departure) { arrival < departure <= arrival + hotel.max_nights }
+  claim every stay: Stay {
+    if stay.arrival == arrival
+        and soonest <= stay.departure <= latest
+        and is_bookable(hotel, stay) {
+      result is some(departure) and stay.departure <= departure
+    }
+  }
+
+  last = min(latest, arrival + min(hotel.max_nights, last_day - arrival))
+  for departure in reverse max(soonest, arrival + 1)..last + 1 {
+    if passes(Stay { arrival, departure }, hotel.restrictions) { return departure }
+  }
+
+  none
 }
 
 // A route is a booking that suits the plans, whatever the hotel's own restrictions say of it.
@@ -72,19 +89,28 @@ spec fn is_complete_before(plans: [Plan], routes: [Booking], arrival: Int, end: 
 
 // Returns the best route for each plan and departure in the window, all with the window's arrival.
 fn routes_within(plans: [Plan], window: Stay) -> List<Booking> {
-  claim every route in result { is_route(plans, window.arrival, route) }
+  claim every route in result {
+    is_route(plans, window.arrival, route) and route.stay.departure <= window.departure
+  }
+
   claim is_complete_before(plans, result, window.arrival, window.departure + 1)
 
   // A plan may have a restriction for each day of the year, and they're tested many times over.
   layers = plans.map(plan => near(window, plan.restrictions))
   var routes = List<Booking>()
   for departure in window.arrival + 1..window.departure + 1 {
-    invariant every route in routes { is_route(plans, window.arrival, route) }
+    invariant every route in routes {
+      is_route(plans, window.arrival, route) and route.stay.departure <= window.departure
+    }
+
     invariant is_complete_before(plans, routes, window.arrival, departure)
 
     stay = Stay { arrival: window.arrival, departure }
     for plan in 0..plans.size {
-      invariant every route in routes { is_route(plans, window.arrival, route) }
+      invariant every route in routes {
+        is_route(plans, window.arrival, route) and route.stay.departure <= window.departure
+      }
+
       invariant is_complete_before(plans, routes, window.arrival, departure)
       invariant every rival: Booking {
         if rival.stay == stay and suits_plans(plans, rival) {
