@@ -60,3 +60,12 @@ test "reports just the open nights that the model can't sell" (seed: u64, start:
 
   expect unsellable_nights(hotel, span) == expected
 }
+
+test "a maximum length of years doesn't hide a gap between closures" {
+  rules = [
+    during(1, 31, :min_nights(3, :any_night)),
+    during(5, 9, :closed),
+    during(12, 14, :closed),
+  ]
+  expect unsellable_in_march(Hotel { ..hotel_with(rules), max_nights: 999 }) == [10, 11]
+}
