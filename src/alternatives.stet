@@ -44,6 +44,18 @@ pub fn closest(hotel: Hotel, wanted: Stay, limits: Limits) -> List<Booking> {
     }
   }
 
+  // However stays are ranked, no guest is offered a past date, or told that there's nothing when
+  // there's something.
+  claim every offer in result { offer.stay.arrival >= limits.earliest }
+  claim if result.is_empty() and limits.count > 0 {
+    every stay: Stay {
+      if is_bookable(hotel, stay) and stay.arrival >= limits.earliest {
+        (stay.arrival - wanted.arrival).abs() + (stay.departure - wanted.departure).abs()
+          > limits.max_distance
+      }
+    }
+  }
+
   stays = closest_stays(hotel, wanted, limits)
   offers = stays.map(stay => search.book(hotel, stay) else panic("these stays can be booked"))
   prove offers.map(offer => offer.stay) == stays
@@ -140,4 +152,11 @@ fn add_stay(edit best: List<Stay>, wanted: Stay, count: Size, candidate: Stay) {
   if best.get(at) == candidate { return }
   best.insert(at, candidate)
   best.truncate(count)
+}
+
+// The ranking never puts a stay ahead of one that moves the guest's dates less.
+pub proof fn closer_means_fewer_days(wanted: Stay, stay: Stay, other: Stay) {
+  require is_closer(wanted, stay, other)
+  claim (stay.arrival - wanted.arrival).abs() + (stay.departure - wanted.departure).abs()
+    <= (other.arrival - wanted.arrival).abs() + (other.departure - wanted.departure).abs()
 }

@@ -1,6 +1,6 @@
 // Finds open nights that the restrictions have made impossible to sell.
 import ./calendar { Day, Stay, first_day, last_day }
-import ./hotels { Hotel, is_bookable }
+import ./hotels { Booking, Hotel, each_night_has_one_plan, is_allowed, is_bookable }
 import ./restrictions { Restriction }
 import ./search
 
@@ -8,6 +8,14 @@ import ./search
 pub fn is_open(hotel: Hotel, night: Day) -> Bool {
   not is_closed(hotel.restrictions, night)
     and hotel.plans.any(plan => not is_closed(plan.restrictions, night))
+}
+
+// A night that's treated as closed is never one that a guest could book.
+pub proof fn only_open_nights_are_sold(hotel: Hotel, booking: Booking, night: Day) {
+  require is_allowed(hotel, booking), booking.stay.has_night(night)
+  claim is_open(hotel, night)
+
+  each_night_has_one_plan(hotel, booking, night)
 }
 
 fn is_closed(restrictions: [Restriction], night: Day) -> Bool {
