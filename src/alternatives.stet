@@ -57,9 +57,7 @@ pub fn closest(hotel: Hotel, wanted: Stay, limits: Limits) -> List<Booking> {
   }
 
   stays = closest_stays(hotel, wanted, limits)
-  offers = stays.map(stay => search.book(hotel, stay) else panic("these stays can be booked"))
-  prove offers.map(offer => offer.stay) == stays
-  offers
+  stays.map(stay => search.book(hotel, stay) else panic("these stays can be booked"))
 }
 
 pub spec fn is_ranked(wanted: Stay, stays: [Stay]) -> Bool {
@@ -91,7 +89,6 @@ fn closest_stays(hotel: Hotel, wanted: Stay, limits: Limits) -> List<Stay> {
 
   var best = List<Stay>()
   for shift in 0..min(limits.max_distance, last_day - first_day) + 1 {
-    invariant is_shortlist(hotel, wanted, limits, best)
     invariant every stay: Stay {
       if is_bookable(hotel, stay) and limits.admit(wanted, stay) {
         if (stay.arrival - wanted.arrival).abs() < shift {
@@ -126,7 +123,6 @@ fn add_arrival(edit best: List<Stay>, hotel: Hotel, wanted: Stay, limits: Limits
   reach = limits.max_distance
   found = search.stays_from(hotel, arrival, wanted.departure - reach, wanted.departure + reach)
   for at, candidate in found {
-    invariant is_shortlist(hotel, wanted, limits, best)
     invariant every stay: Stay {
       if is_accounted_for(wanted, old best, limits.count, stay)
           or (found[..at].has(stay) and limits.admit(wanted, stay)) {

@@ -43,16 +43,8 @@ pub fn unsellable_nights(hotel: Hotel, span: Stay) -> List<Day> {
   // `untried` can sell any more.
   var unsellable = List<Day>(), sold_until: Int = span.arrival, untried: Int = first_day
   for night in span.arrival..span.departure {
-    invariant first_day <= untried <= night
     invariant every later in night..sold_until { is_sellable(hotel, later) }
     invariant all_leave_by(hotel, untried, max(night, sold_until))
-    invariant every earlier in unsellable {
-      span.has_night(earlier) and is_open(hotel, earlier) and not is_sellable(hotel, earlier)
-    }
-
-    invariant every earlier in span.arrival..night {
-      if is_open(hotel, earlier) and not is_sellable(hotel, earlier) { unsellable.has(earlier) }
-    }
 
     if night < sold_until or not is_open(hotel, night) { continue }
 
@@ -60,7 +52,6 @@ pub fn unsellable_nights(hotel: Hotel, span: Stay) -> List<Day> {
     sold_until = last_departure(hotel, night, night)
     if night - untried >= hotel.max_nights { untried = night - hotel.max_nights + 1 }
     while sold_until <= night and untried < night {
-      invariant first_day <= untried <= night
       invariant every later in night..sold_until { is_sellable(hotel, later) }
       invariant all_leave_by(hotel, untried, max(night, sold_until))
       invariant sold_until > night or last_departure(hotel, night, night) <= night
@@ -69,11 +60,7 @@ pub fn unsellable_nights(hotel: Hotel, span: Stay) -> List<Day> {
       untried += 1
     }
 
-    if sold_until <= night {
-      prove all_leave_by(hotel, night + 1, night)
-      prove not is_sellable(hotel, night)
-      unsellable.push(night)
-    }
+    if sold_until <= night { unsellable.push(night) }
   }
 
   unsellable

@@ -53,7 +53,7 @@ pub spec fn joins(plans: [Plan], leg: Leg, next: Leg) -> Bool {
     and plans[leg.plan].continues_on.has(next.plan)
 }
 
-pub proof fn legs_follow_arrival(plans: [Plan], booking: Booking, at: Int) {
+proof fn legs_follow_arrival(plans: [Plan], booking: Booking, at: Int) {
   require suits_plans(plans, booking), 0 <= at < booking.legs.size
   decreases at
   claim booking.legs[at].stay.arrival >= booking.stay.arrival

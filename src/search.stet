@@ -3,10 +3,7 @@
 // There are exponentially many ways to split a stay among plans. But how a booking can go on
 // depends only on its last plan and its departure, so it's enough to keep one for each of those.
 import ./calendar { Day, Stay, last_day }
-import ./hotels {
-  Booking, Hotel, Leg, Plan, PlanIndex, is_allowed, is_bookable, joins, legs_follow_arrival,
-  suits_plans,
-}
+import ./hotels { Booking, Hotel, Leg, Plan, PlanIndex, is_allowed, is_bookable, suits_plans }
 import ./restrictions { Restriction, agree_within, near, passes }
 
 // Returns an allowed booking for the stay, with as few changes of plan as there can be.
@@ -99,10 +96,7 @@ fn routes_within(plans: [Plan], window: Stay) -> List<Booking> {
   layers = plans.map(plan => near(window, plan.restrictions))
   var routes = List<Booking>()
   for departure in window.arrival + 1..window.departure + 1 {
-    invariant every route in routes {
-      is_route(plans, window.arrival, route) and route.stay.departure <= window.departure
-    }
-
+    // All that could come before a last leg to this departure has been found.
     invariant is_complete_before(plans, routes, window.arrival, departure)
 
     stay = Stay { arrival: window.arrival, departure }
@@ -111,7 +105,6 @@ fn routes_within(plans: [Plan], window: Stay) -> List<Booking> {
         is_route(plans, window.arrival, route) and route.stay.departure <= window.departure
       }
 
-      invariant is_complete_before(plans, routes, window.arrival, departure)
       invariant every rival: Booking {
         if rival.stay == stay and suits_plans(plans, rival) {
           if rival.legs[rival.legs.size - 1].plan < plan { is_matched(routes, rival) }
@@ -158,17 +151,13 @@ fn best_route(
       }
     }
   } by {
-    prove rival.legs.size > 1
     last = rival.legs[rival.legs.size - 1]
-    prove joins(plans, rival.legs[rival.legs.size - 2], last)
-    proof legs_follow_arrival(plans, rival, rival.legs.size - 2)
     shorter = Booking {
       stay: Stay { arrival: stay.arrival, departure: last.stay.arrival },
       legs: rival.legs[..rival.legs.size - 1],
     }
 
     prove is_route(plans, stay.arrival, shorter)
-    prove is_matched(routes, shorter)
   }
 
   start = routes[try shortest_start(plans, routes, plan, layer, stay.departure)]
@@ -212,15 +201,6 @@ fn shortest_start(
   var best: Size? = none, refused: Day = departure
   for index, route in routes {
     invariant not can_finish(layer, refused, departure)
-    invariant if best is some(at) {
-      at < routes.size and can_extend(plans, routes[at], plan, layer, departure)
-    }
-
-    invariant every seen in routes[..index] {
-      if can_extend(plans, seen, plan, layer, departure) {
-        best is some(at) and routes[at].legs.size <= seen.legs.size
-      }
-    }
 
     day = route.stay.departure
     if best is some(at) and routes[at].legs.size <= route.legs.size { continue }

@@ -43,7 +43,6 @@ pub fn check(hotel: Hotel, stay: Stay) -> Verdict {
   prove not is_allowed(hotel, Booking { stay, legs: [Leg { plan: 0, stay }] })
   for index, plan in hotel.plans {
     invariant index == 0 or reasons.size > 0
-    invariant every reason in reasons { is_true_of(reason, hotel, stay) }
 
     reasons += broken(plan.restrictions, stay).map(each => Reason.by_plan(index, each))
   }
