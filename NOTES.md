@@ -23,3 +23,22 @@ SPEC.md is silent on these, so each has a working answer for the owner to confir
 4. Every suggested alternative passes all the restrictions, and no closer one is passed over.
 5. A night is called unsellable only if no allowed stay within the maximum length includes it, and
    every open night like that is reported.
+
+## Other rules
+- A stay is booked with as few changes of plan as possible. If several plans could take all of it,
+  the one that the hotel lists first does. Prices and room counts play no part.
+- A join works in one direction, and a plan can't be joined to itself.
+- A plan's `no_arrival` also forbids moving onto that plan that day, and its `no_departure` moving
+  off it.
+- A guest may leave on the first day of a closure.
+- Among alternatives at the same distance, the one whose length changes least comes first, then the
+  earlier arrival, and then the earlier departure.
+- If the chain or the hotel refuses a stay, only their reasons are given. Otherwise the reasons are
+  those that keep each plan from taking the whole stay.
+- Today's date only limits alternatives. A stay in the past is judged like any other, and an audit
+  counts stays that begin before its first night, even in the past.
+- An audit asks whether any plan can sell a night, so it doesn't report one that's lost on just one
+  plan. Under each night it shows why a stay of that one night is refused.
+- The whole file is refused for an unknown field, hotel or plan, a repeated name, a hotel with no
+  plans, or dates in the wrong order.
+- Dates run from 0000-01-01 to 9999-12-31. That last day can't be a night, having no morning after.
