@@ -5,7 +5,20 @@ import ./restrictions { Restriction }
 import ./search
 
 // A night that's closed for the whole hotel, or on every plan, was closed on purpose.
+pub spec fn is_closed_on_purpose(hotel: Hotel, night: Day) -> Bool {
+  has_closure(hotel.restrictions, night)
+    or every plan in hotel.plans { has_closure(plan.restrictions, night) }
+}
+
+spec fn has_closure(restrictions: [Restriction], night: Day) -> Bool {
+  any restriction in restrictions {
+    restriction.rule == :closed and restriction.period.has(night)
+  }
+}
+
 pub fn is_open(hotel: Hotel, night: Day) -> Bool {
+  claim result == not is_closed_on_purpose(hotel, night)
+
   not is_closed(hotel.restrictions, night)
     and hotel.plans.any(plan => not is_closed(plan.restrictions, night))
 }
@@ -32,12 +45,16 @@ pub spec fn is_sellable(hotel: Hotel, night: Int) -> Bool {
 // it begins before the span or ends after it.
 pub fn unsellable_nights(hotel: Hotel, span: Stay) -> List<Day> {
   claim every night in result {
-    span.has_night(night) and is_open(hotel, night) and not is_sellable(hotel, night)
+    span.arrival <= night < span.departure
+      and not is_closed_on_purpose(hotel, night)
+      and not is_sellable(hotel, night)
   }
 
   claim every night in span.arrival..span.departure {
-    if is_open(hotel, night) and not is_sellable(hotel, night) { result.has(night) }
+    is_closed_on_purpose(hotel, night) or is_sellable(hotel, night) or result.has(night)
   }
+
+  claim every i in 1..result.size { result[i - 1] < result[i] }
 
   // The nights from this one up to `sold_until` can be sold, and no stay that arrives before
   // `untried` can sell any more.

@@ -12,6 +12,8 @@ pub fn date_of(day: Day) -> time.Date { time.Date.from_day_number(day) }
 pub type Weekday = mon | tue | wed | thu | fri | sat | sun
 
 pub fn weekday_of(day: Day) -> Weekday {
+  claim Int(result) + 1 == date_of(day).weekday()
+
   Weekday.all[(day + 3).floor_mod(7)]  // Day 0 is a Thursday.
 }
 
@@ -20,6 +22,11 @@ pub data Stay { arrival: Day, departure: Day } where arrival < departure
 
 // Returns none unless the departure is after the arrival.
 pub fn Stay.between(arrival: time.Date, departure: time.Date) -> Stay? {
+  claim (result is none) == (departure <= arrival)
+  claim if result is some(stay) {
+    date_of(stay.arrival) == arrival and date_of(stay.departure) == departure
+  }
+
   first = arrival.day_number()
   end = departure.day_number()
   if first < end { Stay { arrival: first, departure: end } } else { none }
@@ -32,7 +39,14 @@ pub fn Stay.has_night(self, night: Int) -> Bool { @arrival <= night < @departure
 // The days from `first` to `last`, including both, that fall on one of the weekdays.
 pub data Period { first: Day, last: Day, weekdays: List<Weekday> = Weekday.all }
 
+// Other claims call this, so its own is put in terms of the standard calendar.
 pub fn Period.has(self, day: Day) -> Bool {
+  spec date = time.Date.from_day_number(day)
+
+  claim result
+    == (not (day < @first or day > @last)
+      and any weekday in @weekdays { Int(weekday) + 1 == date.weekday() })
+
   @first <= day <= @last and @weekdays.has(weekday_of(day))
 }
 
