@@ -21,6 +21,16 @@ pub spec fn is_true_of(reason: Reason, hotel: Hotel, stay: Stay) -> Bool {
   }
 }
 
+spec fn is_refused_by_hotel(hotel: Hotel, stay: Stay) -> Bool {
+  stay.departure - stay.arrival > hotel.max_nights or not obeys_all(stay, hotel.restrictions)
+}
+
+// A plan's reasons only count if the hotel has none.
+pub spec fn is_due(reason: Reason, hotel: Hotel, stay: Stay) -> Bool {
+  is_true_of(reason, hotel, stay)
+    and if reason is :by_plan(_, _) { not is_refused_by_hotel(hotel, stay) }
+}
+
 // If the hotel itself refuses the stay, the reasons are all of its own. Otherwise they're what
 // keeps each plan from taking the whole stay.
 pub fn check(hotel: Hotel, stay: Stay) -> Verdict {
@@ -33,6 +43,10 @@ pub fn check(hotel: Hotel, stay: Stay) -> Verdict {
     reasons.size > 0 and every reason in reasons { is_true_of(reason, hotel, stay) }
   }
 
+  claim if result is :refused(reasons) {
+    every reason: Reason { reasons.has(reason) == is_due(reason, hotel, stay) }
+  }
+
   if search.book(hotel, stay) is some(booking) { return :accepted(booking) }
 
   var reasons = broken(hotel.restrictions, stay).map(restriction => Reason.by_hotel(restriction))
@@ -43,6 +57,10 @@ pub fn check(hotel: Hotel, stay: Stay) -> Verdict {
   prove not is_allowed(hotel, Booking { stay, legs: [Leg { plan: 0, stay }] })
   for index, plan in hotel.plans {
     invariant index == 0 or reasons.size > 0
+    invariant every reason: Reason {
+      reasons.has(reason)
+        == (reason is :by_plan(at, _) and at < index and is_true_of(reason, hotel, stay))
+    }
 
     reasons += broken(plan.restrictions, stay).map(each => Reason.by_plan(index, each))
   }
@@ -55,6 +73,8 @@ fn broken(restrictions: [Restriction], stay: Stay) -> List<Restriction> {
   claim every restriction in result {
     restrictions.has(restriction) and not obeys(stay, restriction)
   }
+
+  claim every restriction in restrictions { obeys(stay, restriction) or result.has(restriction) }
 
   restrictions.filter(restriction => restriction.refuses(stay))
 }
