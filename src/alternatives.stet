@@ -1,6 +1,6 @@
 // Finds the allowed stays that are closest to the one that a guest wants.
 import ./calendar { Day, Stay, first_day, last_day }
-import ./hotels { Booking, Hotel, is_allowed, is_bookable }
+import ./hotels { Booking, Hotel, is_allowed, is_bookable, is_preferred }
 import ./search
 
 pub const default_count = 3
@@ -17,8 +17,32 @@ pub fn distance(wanted: Stay, stay: Stay) -> Int {
   (stay.arrival - wanted.arrival).abs() + (stay.departure - wanted.departure).abs()
 }
 
+// Other claims call `is_closer` and `admit`, so theirs use these two, and none of the code's
+// helpers.
+spec fn days_moved(wanted: Stay, stay: Stay) -> Int {
+  max(stay.arrival, wanted.arrival)
+    - min(stay.arrival, wanted.arrival)
+    + max(stay.departure, wanted.departure)
+    - min(stay.departure, wanted.departure)
+}
+
+spec fn length_change(wanted: Stay, stay: Stay) -> Int {
+  ((stay.departure - wanted.departure) - (stay.arrival - wanted.arrival)).abs()
+}
+
 // At the same distance, the stay whose length changes less comes first, and then the earlier one.
 pub fn is_closer(wanted: Stay, stay: Stay, other: Stay) -> Bool {
+  claim result
+    == if days_moved(wanted, stay) != days_moved(wanted, other) {
+      days_moved(wanted, stay) < days_moved(wanted, other)
+    } else if length_change(wanted, stay) != length_change(wanted, other) {
+      length_change(wanted, stay) < length_change(wanted, other)
+    } else if stay.arrival != other.arrival {
+      stay.arrival < other.arrival
+    } else {
+      stay.departure < other.departure
+    }
+
   rank(wanted, stay) < rank(wanted, other)
 }
 
@@ -27,6 +51,8 @@ fn rank(wanted: Stay, stay: Stay) -> (Int, Int, Int, Int) {
 }
 
 pub fn Limits.admit(self, wanted: Stay, stay: Stay) -> Bool {
+  claim result == not (stay.arrival < @earliest or days_moved(wanted, stay) > @max_distance)
+
   stay.arrival >= @earliest and distance(wanted, stay) <= @max_distance
 }
 
@@ -34,7 +60,7 @@ pub fn Limits.admit(self, wanted: Stay, stay: Stay) -> Bool {
 // allowed, it's one of them.
 pub fn closest(hotel: Hotel, wanted: Stay, limits: Limits) -> List<Booking> {
   claim every offer in result {
-    is_allowed(hotel, offer) and limits.admit(wanted, offer.stay)
+    is_allowed(hotel, offer) and is_preferred(hotel, offer) and limits.admit(wanted, offer.stay)
   }
 
   claim result.size <= limits.count and is_ranked(wanted, result.map(offer => offer.stay))

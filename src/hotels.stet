@@ -30,6 +30,17 @@ pub spec fn is_bookable(hotel: Hotel, stay: Stay) -> Bool {
   any booking: Booking { booking.stay == stay and is_allowed(hotel, booking) }
 }
 
+// No allowed booking of the same stay changes plan less often. If several plans could take all of
+// it, this is on the one that's listed first.
+pub spec fn is_preferred(hotel: Hotel, booking: Booking) -> Bool {
+  every rival: Booking {
+    if rival.stay == booking.stay and is_allowed(hotel, rival) {
+      0 < booking.legs.size <= rival.legs.size
+        and if rival.legs.size == 1 { booking.legs[0].plan <= rival.legs[0].plan }
+    }
+  }
+}
+
 // The legs run from the arrival to the departure, each passes its own plan's restrictions, and each
 // joins the next.
 pub spec fn suits_plans(plans: [Plan], booking: Booking) -> Bool {

@@ -3,7 +3,9 @@
 // There are exponentially many ways to split a stay among plans. But how a booking can go on
 // depends only on its last plan and its departure, so it's enough to keep one for each of those.
 import ./calendar { Day, Stay, last_day }
-import ./hotels { Booking, Hotel, Leg, Plan, PlanIndex, is_allowed, is_bookable, suits_plans }
+import ./hotels {
+  Booking, Hotel, Leg, Plan, PlanIndex, is_allowed, is_bookable, is_preferred, suits_plans,
+}
 import ./restrictions { Restriction, agree_within, near, passes }
 
 // Returns an allowed booking for the stay, with as few changes of plan as there can be.
@@ -15,10 +17,12 @@ pub fn book(hotel: Hotel, stay: Stay) -> Booking? {
     }
   }
 
+  claim if result is some(booking) { is_preferred(hotel, booking) }
+
   if stay.nights() > hotel.max_nights or not passes(stay, hotel.restrictions) { return none }
 
   routes = routes_within(hotel.plans, stay)
-  routes.filter(route => route.stay == stay).min_by(route => route.legs.size)
+  routes.filter(route => route.stay == stay).min_by(route => (route.legs.size, last_plan(route)))
 }
 
 // Returns all the stays that can be booked with this arrival, and a departure from `soonest` to
@@ -211,8 +215,10 @@ fn shortest_start(
   best
 }
 
+fn last_plan(route: Booking) -> PlanIndex { route.legs[route.legs.size - 1].plan }
+
 fn can_move(plans: [Plan], route: Booking, plan: PlanIndex) -> Bool {
-  current = route.legs[route.legs.size - 1].plan
+  current = last_plan(route)
   current != plan and plans[current].continues_on.has(plan)
 }
 

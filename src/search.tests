@@ -57,6 +57,11 @@ test "books just what the model allows, with the fewest changes of plan" (seed: 
       expect booking.map(found => found.legs.size)
         == choices.map(choice => choice.chunks_by(each => each).size).min()
       if booking is some(found) { expect choices.has(model.choice_of(found)) }
+
+      // The choices are in the order of the hotel's plans.
+      if choices.first_where(choice => choice.all(each => each == choice[0])) is some(first) {
+        expect booking.map(found => model.choice_of(found)) == first
+      }
     }
   }
 }

@@ -1,6 +1,6 @@
 // Accepts a stay, or says why it's refused.
 import ./calendar { Stay }
-import ./hotels { Booking, Hotel, Leg, PlanIndex, is_allowed }
+import ./hotels { Booking, Hotel, Leg, PlanIndex, is_allowed, is_preferred }
 import ./restrictions { Restriction, obeys, obeys_all }
 import ./search
 
@@ -35,6 +35,7 @@ pub spec fn is_due(reason: Reason, hotel: Hotel, stay: Stay) -> Bool {
 // keeps each plan from taking the whole stay.
 pub fn check(hotel: Hotel, stay: Stay) -> Verdict {
   claim if result is :accepted(booking) { booking.stay == stay and is_allowed(hotel, booking) }
+  claim if result is :accepted(booking) { is_preferred(hotel, booking) }
   claim if result is :refused(_) {
     every booking: Booking { not (booking.stay == stay and is_allowed(hotel, booking)) }
   }
