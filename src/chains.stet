@@ -15,8 +15,34 @@ pub type Chain {
   pub readonly listings: List<Listing>,
   pub readonly restrictions: List<Scoped>,
 }
+  claim are_sound(@listings)
 
 pub data ChainError { message: Text }
+
+spec fn are_distinct(names: [Text]) -> Bool {
+  every j in 0..names.size {
+    every i in 0..j { names[i] != names[j] }
+  }
+}
+
+spec fn are_sound(listings: [Listing]) -> Bool {
+  are_distinct(listings.map(listing => listing.name))
+    and every listing in listings { is_sound(listing) }
+}
+
+spec fn is_sound(listing: Listing) -> Bool {
+  listing.plans.size > 0 and are_distinct(listing.plans) and every join in listing.joins {
+    listing.plans.has(join.from) and listing.plans.has(join.to) and join.from != join.to
+  }
+}
+
+// Some hotel has both the name and the plan that the restriction gives, if it gives either.
+spec fn is_matched(listings: [Listing], scoped: Scoped) -> Bool {
+  (scoped.hotel is none and scoped.plan is none) or any listing in listings {
+    (if scoped.hotel is some(name) { listing.name == name })
+      and if scoped.plan is some(plan) { listing.plans.has(plan) }
+  }
+}
 
 // Refuses a name that matches nothing, since a misspelled one would quietly lift a restriction.
 pub fn Chain.new(
@@ -24,6 +50,14 @@ pub fn Chain.new(
   take listings: List<Listing>,
   take restrictions: List<Scoped>,
 ) -> Chain {
+  claim succeeds
+    == (are_sound(listings) and every scoped in restrictions { is_matched(listings, scoped) })
+  claim if succeeds {
+    result.max_nights == max_nights
+      and result.listings == listings
+      and result.restrictions == restrictions
+  }
+
   if first_repeat(listings.map(listing => listing.name)) is some(name) {
     fail ChainError { message: "two hotels are named {name}" }
   }
@@ -39,8 +73,13 @@ pub fn Chain.new(
 }
 
 fn first_repeat(names: [Text]) -> Text? {
+  claim (result is none) == are_distinct(names)
+
   var seen = Set<Text>()
-  for name in names {
+  for at, name in names {
+    invariant are_distinct(names[..at])
+    invariant every other: Text { seen.has(other) == names[..at].has(other) }
+
     if not seen.add(name) { return name }
   }
 
@@ -48,6 +87,8 @@ fn first_repeat(names: [Text]) -> Text? {
 }
 
 fn Listing.validate(self) {
+  claim succeeds == is_sound(self)
+
   if @plans.is_empty() { fail ChainError { message: "hotel {@name} has no plans" } }
   if first_repeat(@plans) is some(plan) {
     fail ChainError { message: "hotel {@name} has two plans named {plan}" }
@@ -69,6 +110,9 @@ fn Listing.require_plan(self, plan: Text) {
 }
 
 fn validate_scope(listings: [Listing], scoped: Scoped) {
+  proved require are_sound(listings)
+  claim succeeds == is_matched(listings, scoped)
+
   if scoped.hotel is some(name) {
     listing = find_listing(listings, name)
     if scoped.plan is some(plan) { listing.require_plan(plan) }
