@@ -143,11 +143,51 @@ spec fn reaches(scoped: Scoped, hotel: Str, plan: Text?) -> Bool {
   scoped.plan == plan and if scoped.hotel is some(name) { name == hotel }
 }
 
+spec fn is_offered(plan: Text, listing: Listing, only_plans: [Text]) -> Bool {
+  listing.plans.has(plan) and (only_plans.size == 0 or only_plans.has(plan))
+}
+
+// These are just the plans that are offered, once each and in the order that they're listed.
+pub spec fn are_offered_plans(names: [Text], listing: Listing, only_plans: [Text]) -> Bool {
+  every name: Text { names.has(name) == is_offered(name, listing, only_plans) }
+    and every j in 0..names.size {
+      every i in 0..j { position(listing, names[i]) < position(listing, names[j]) }
+    }
+}
+
+spec fn position(listing: Listing, plan: Text) -> Int { listing.plans.find(plan) else -1 }
+
+// One of the hotel's plans continues on another just if the listing joins them in that direction.
+pub spec fn has_joins_of(hotel: Hotel, listing: Listing) -> Bool {
+  every plan in hotel.plans {
+    every next: PlanIndex {
+      plan.continues_on.has(next)
+        == (next < hotel.plans.size
+          and listing.joins.has(Join { from: plan.name, to: hotel.plans[next].name }))
+    }
+  }
+}
+
 // Gathers all that holds in one hotel. If `only_plans` isn't empty, the other plans are left out,
 // as for a guest who doesn't qualify for them.
 pub fn Chain.hotel(self, name: Str, only_plans: [Text] = []) -> Hotel {
+  claim never panics
+  claim succeeds == any listing in @listings {
+    listing.name == name and every plan in only_plans { listing.plans.has(plan) }
+  }
+
   claim if succeeds {
-    result.max_nights == @max_nights
+    every listing in @listings {
+      if listing.name == name {
+        are_offered_plans(result.plans.map(plan => plan.name), listing, only_plans)
+          and has_joins_of(result, listing)
+      }
+    }
+  }
+
+  claim if succeeds {
+    result.name == name
+      and result.max_nights == @max_nights
       and is_layer(result.restrictions, self, name, none)
       and every plan in result.plans { is_layer(plan.restrictions, self, name, plan.name) }
   }
@@ -156,19 +196,27 @@ pub fn Chain.hotel(self, name: Str, only_plans: [Text] = []) -> Hotel {
   for plan in only_plans { listing.require_plan(plan) }
 
   local = @restrictions.filter(scoped => scoped.hotel is not some(other) or other == name)
-  names = listing.plans.filter(plan => only_plans.is_empty() or only_plans.has(plan))
+  names = listing.offered_plans(only_plans)
   plans = names.map(plan => Plan {
     name: plan,
     restrictions: layer(local, plan),
     continues_on: listing.joins_from(plan, names),
   })
 
+  prove plans.map(plan => plan.name) == names
   Hotel {
     name,
     max_nights: @max_nights,
     restrictions: layer(local, none),
     plans: Plans.of(plans) else panic("a chain's hotels all have plans"),
   }
+}
+
+fn Listing.offered_plans(self, only_plans: [Text]) -> List<Text> {
+  proved require are_distinct(@plans)
+  claim are_offered_plans(result, self, only_plans) and are_distinct(result)
+
+  @plans.filter(plan => only_plans.is_empty() or only_plans.has(plan))
 }
 
 fn layer(local: [Scoped], plan: Text?) -> List<Restriction> {
@@ -185,5 +233,10 @@ fn layer(local: [Scoped], plan: Text?) -> List<Restriction> {
 
 // Returns the positions, among `names`, of the plans that a guest may move to.
 fn Listing.joins_from(self, plan: Text, names: [Text]) -> List<PlanIndex> {
+  proved require are_distinct(names)
+  claim every next: PlanIndex {
+    result.has(next) == (next < names.size and @joins.has(Join { from: plan, to: names[next] }))
+  }
+
   @joins.filter(join => join.from == plan).filter_map(join => names.find(join.to))
 }
