@@ -1,0 +1,90 @@
+// Proves that gathering a hotel from its chain neither lets a stay in nor keeps one out.
+//
+// The other modules' claims are about a Hotel. These carry them back to what the booking office
+// wrote, with plans by name and without layers.
+import ./calendar { Stay }
+import ./chains { Chain, Join, Listing }
+import ./hotels { Booking, Hotel, Leg, is_allowed, is_bookable }
+import ./restrictions { obeys }
+
+// A run of nights on the plan with this name.
+pub data Run { plan: Text, stay: Stay }
+
+// A guest who may use `only_plans`, or any plan if that's empty, is permitted to stay like this.
+pub spec fn is_permitted(
+  chain: Chain,
+  listing: Listing,
+  only_plans: [Text],
+  stay: Stay,
+  runs: [Run],
+) -> Bool {
+  stay.departure - stay.arrival <= chain.max_nights
+    and fill(runs, stay)
+    and are_on_offer(runs, listing, only_plans)
+    and pass_restrictions(runs, stay, chain, listing.name)
+}
+
+spec fn fill(runs: [Run], stay: Stay) -> Bool {
+  runs.size > 0
+    and runs[0].stay.arrival == stay.arrival
+    and runs[runs.size - 1].stay.departure == stay.departure
+    and every i in 1..runs.size { runs[i - 1].stay.departure == runs[i].stay.arrival }
+}
+
+spec fn are_on_offer(runs: [Run], listing: Listing, only_plans: [Text]) -> Bool {
+  every run in runs {
+    listing.plans.has(run.plan) and (only_plans.size == 0 or only_plans.has(run.plan))
+  }
+    and every i in 1..runs.size {
+      listing.joins.has(Join { from: runs[i - 1].plan, to: runs[i].plan })
+    }
+}
+
+spec fn pass_restrictions(runs: [Run], stay: Stay, chain: Chain, hotel: Text) -> Bool {
+  every scoped in chain.restrictions {
+    if scoped.hotel is none or scoped.hotel == hotel {
+      match scoped.plan {
+        none => obeys(stay, scoped.restriction)
+        some(plan) => every run in runs {
+          if run.plan == plan { obeys(run.stay, scoped.restriction) }
+        }
+      }
+    }
+  }
+}
+
+// No booking breaks a restriction, uses a plan that the guest can't have, or makes a join that the
+// office didn't list.
+pub proof fn only_permitted_stays_are_allowed(
+  chain: Chain,
+  listing: Listing,
+  only_plans: [Text],
+  hotel: Hotel,
+  booking: Booking,
+) {
+  require chain.listings.has(listing)
+  require chain.hotel(listing.name, only_plans) returns gathered and gathered == hotel
+  require is_allowed(hotel, booking)
+
+  spec runs = booking.legs.map(leg => Run { plan: hotel.plans[leg.plan].name, stay: leg.stay })
+  claim is_permitted(chain, listing, only_plans, booking.stay, runs)
+}
+
+// A stay that's permitted on some choice of plans can be booked.
+pub proof fn no_guest_is_turned_away(
+  chain: Chain,
+  listing: Listing,
+  only_plans: [Text],
+  hotel: Hotel,
+  stay: Stay,
+  runs: [Run],
+) {
+  require chain.listings.has(listing)
+  require chain.hotel(listing.name, only_plans) returns gathered and gathered == hotel
+  require is_permitted(chain, listing, only_plans, stay, runs)
+  claim is_bookable(hotel, stay)
+
+  names = hotel.plans.map(plan => plan.name)
+  legs = runs.map(run => Leg { plan: names.find(run.plan) else 0, stay: run.stay })
+  prove is_allowed(hotel, Booking { stay, legs })
+}
