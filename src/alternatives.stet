@@ -59,6 +59,8 @@ pub fn Limits.admit(self, wanted: Stay, stay: Stay) -> Bool {
 // Returns a booking for each of the closest stays, closest first. If the wanted stay is itself
 // allowed, it's one of them.
 pub fn closest(hotel: Hotel, wanted: Stay, limits: Limits) -> List<Booking> {
+  claim never panics
+  claim terminates
   claim every offer in result {
     is_allowed(hotel, offer) and is_preferred(hotel, offer) and limits.admit(wanted, offer.stay)
   }

@@ -44,6 +44,8 @@ pub spec fn is_sellable(hotel: Hotel, night: Int) -> Bool {
 // Returns, in order, the open nights of `span` that no allowed stay includes. A stay counts even if
 // it begins before the span or ends after it.
 pub fn unsellable_nights(hotel: Hotel, span: Stay) -> List<Day> {
+  claim never panics
+  claim terminates
   claim every night in result {
     span.arrival <= night < span.departure
       and not is_closed_on_purpose(hotel, night)

@@ -50,6 +50,8 @@ pub fn Chain.new(
   take listings: List<Listing>,
   take restrictions: List<Scoped>,
 ) -> Chain {
+  claim never panics
+  claim terminates
   claim succeeds
     == (are_sound(listings) and every scoped in restrictions { is_matched(listings, scoped) })
   claim if succeeds {
@@ -172,6 +174,7 @@ pub spec fn has_joins_of(hotel: Hotel, listing: Listing) -> Bool {
 // as for a guest who doesn't qualify for them.
 pub fn Chain.hotel(self, name: Str, only_plans: [Text] = []) -> Hotel {
   claim never panics
+  claim terminates
   claim succeeds == any listing in @listings {
     listing.name == name and every plan in only_plans { listing.plans.has(plan) }
   }

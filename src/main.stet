@@ -60,6 +60,8 @@ fn read_chain(file: cli.File) -> Chain {
 }
 
 fn run(command: Command) -> Answer {
+  claim never panics
+
   match command {
     :check(rules, name, arrival, departure, options) => {
       stay = Stay.between(arrival, departure)

@@ -38,6 +38,9 @@ data Entry {
 
 // Refuses a field that it doesn't know, since a misspelled `hotel` would restrict the whole chain.
 pub fn parse(text: [u8]) -> Chain {
+  claim never panics
+  claim terminates
+
   file = json.decode_strict<RulesFile>(text)
   Chain(file.max_nights, file.hotels, file.restrictions.map(entry => entry.to_scoped()))
 }

@@ -34,6 +34,8 @@ pub spec fn is_due(reason: Reason, hotel: Hotel, stay: Stay) -> Bool {
 // If the hotel itself refuses the stay, the reasons are all of its own. Otherwise they're what
 // keeps each plan from taking the whole stay.
 pub fn check(hotel: Hotel, stay: Stay) -> Verdict {
+  claim never panics
+  claim terminates
   claim if result is :accepted(booking) { booking.stay == stay and is_allowed(hotel, booking) }
   claim if result is :accepted(booking) { is_preferred(hotel, booking) }
   claim if result is :refused(_) {
