@@ -41,7 +41,7 @@ fn closes(layer: [Restriction], day: Int) -> Bool {
 }
 
 test "reports just the open nights that the model can't sell" (seed: u64, start: u8) {
-  hotel = model.random_hotel(seed)
+  hotel = each(model.random_hotel(seed), model.patchwork_hotel(seed))
   var sold = Set<Int>()
   for arrival in -6..16 {
     for departure in arrival + 1..=arrival + 6 {

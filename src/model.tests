@@ -5,7 +5,7 @@ import time
 import ./calendar { Period, Stay, Weekday }
 import ./hotels { Booking, Hotel, Plan }
 import ./restrictions { Restriction, Rule, Trigger }
-import ./samples { march }
+import ./samples { during, march }
 
 // The restrictions all begin from 1 to 10 March, so that they often overlap.
 pub fn random_hotel(seed: u64) -> Hotel {
@@ -21,6 +21,40 @@ pub fn random_hotel(seed: u64) -> Hotel {
   }
 
   Hotel { name: "h", max_nights: 1 + rng.below(5), restrictions: random_layer(edit rng, 3), plans }
+}
+
+// Few of `random_hotel`'s stays need a join. Here the plans take turns to be open, so many do.
+pub fn patchwork_hotel(seed: u64) -> Hotel {
+  var rng = random.new(seed), plans = List<Plan>()
+  closures = patchwork(edit rng, 2 + rng.below(2))
+  for index, layer in closures {
+    var continues_on = List<Size>()
+    for other in 0..closures.size {
+      if rng.below(4) > 0 { continues_on.push(other) }
+    }
+
+    restrictions = layer + random_layer(edit rng, 2)
+    plans.push(Plan { name: "p{index}", restrictions, continues_on })
+  }
+
+  Hotel { name: "h", max_nights: 3 + rng.below(3), restrictions: random_layer(edit rng, 2), plans }
+}
+
+// Returns closures for each plan. They leave one open on each night from 1 to 14 March, and
+// sometimes more than one.
+fn patchwork(edit rng: random.Rng, plan_count: Size) -> List<List<Restriction>> {
+  var layers = List.filled(plan_count, List<Restriction>()), first = 1
+  while first <= 14 {
+    last = first + rng.below(2)
+    open = rng.below(plan_count)
+    for plan in 0..plan_count {
+      if plan != open and rng.below(5) > 0 { layers[plan].push(during(first, last, :closed)) }
+    }
+
+    first = last + 1
+  }
+
+  layers
 }
 
 fn random_layer(edit rng: random.Rng, most: Size) -> List<Restriction> {

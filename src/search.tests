@@ -48,7 +48,7 @@ test "a guest can return to a plan after a weekend on another" {
 }
 
 test "books just what the model allows, with the fewest changes of plan" (seed: u64) {
-  hotel = model.random_hotel(seed)
+  hotel = each(model.random_hotel(seed), model.patchwork_hotel(seed))
   for arrival in 0..=12 {
     for nights in 1..=6 {
       wanted = stay(arrival, arrival + nights)
@@ -64,4 +64,30 @@ test "books just what the model allows, with the fewest changes of plan" (seed: 
       }
     }
   }
+}
+
+// The comparisons with the model say little about joins unless its hotels need them.
+test "the patchwork hotels often need a join, or several, or one that they lack" {
+  var booked = 0, joined = 0, joined_twice = 0, lacking = 0
+  for seed in 0..100 {
+    hotel = model.patchwork_hotel(u64(seed))
+    all = List.filled_by(hotel.plans.size, index => Size(index))
+    all_joined = Hotel { ..hotel, plans: hotel.plans.map(each => plan(each.restrictions, all)) }
+    for arrival in 0..=12 {
+      for nights in 1..=6 {
+        wanted = stay(arrival, arrival + nights)
+        if book(hotel, wanted) is some(booking) {
+          booked += 1
+          if booking.legs.size > 1 { joined += 1 }
+          if booking.legs.size > 2 { joined_twice += 1 }
+        } else if book(all_joined, wanted) is not none {
+          lacking += 1
+        }
+      }
+    }
+  }
+
+  expect joined >= 700 and joined * 5 >= booked
+  expect joined_twice >= 100
+  expect lacking >= 250
 }
