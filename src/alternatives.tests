@@ -45,19 +45,7 @@ test "offers the closest stays that the model allows" (seed: u64, request_seed: 
   earliest = rng.below(12) - 5
   limits = Limits { earliest: march(earliest), count: rng.below(6), max_distance: rng.below(10) }
 
-  var allowed = List<(Int, Int, Int, Int)>()
-  for arrival in earliest..25 {
-    for departure in arrival + 1..30 {
-      change = (arrival - start).abs() + (departure - end).abs()
-      if change > limits.max_distance { continue }
-      if model.allowed_choices(hotel, stay(arrival, departure)).is_empty() { continue }
-      allowed.push((change, ((departure - arrival) - (end - start)).abs(), arrival, departure))
-    }
-  }
-
-  allowed.sort()
   offers = closest(hotel, stay(start, end), limits)
-  expect offers.map(offer => offer.stay)
-    == allowed.first_items(limits.count).map(each => stay(each.2, each.3))
+  expect offers.map(offer => offer.stay) == model.closest_stays(hotel, stay(start, end), limits)
   expect offers.all(offer => model.allows(hotel, offer.stay.arrival, model.choice_of(offer)))
 }

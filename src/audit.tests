@@ -36,29 +36,10 @@ test "the audit reaches each end of the calendar" {
   expect unsellable_nights(hotel, Stay { arrival: last_day - 9, departure: last_day }) == []
 }
 
-fn closes(layer: [Restriction], day: Int) -> Bool {
-  layer.any(restriction => restriction.rule == :closed and model.is_in_force(restriction, day))
-}
-
 test "reports just the open nights that the model can't sell" (seed: u64, start: u8) {
   hotel = each(model.random_hotel(seed), model.patchwork_hotel(seed))
-  var sold = Set<Int>()
-  for arrival in -6..16 {
-    for departure in arrival + 1..=arrival + 6 {
-      if model.allowed_choices(hotel, stay(arrival, departure)).is_empty() { continue }
-      for night in arrival..departure { sold.add(night) }
-    }
-  }
-
   span = stay(start % 8, 8 + start / 32)
-  var expected = List<Day>()
-  for night in span.arrival..span.departure {
-    is_shut =
-      closes(hotel.restrictions, night) or hotel.plans.all(each => closes(each.restrictions, night))
-    if not is_shut and not sold.has(night - march(0)) { expected.push(night) }
-  }
-
-  expect unsellable_nights(hotel, span) == expected
+  expect unsellable_nights(hotel, span) == model.unsellable_nights(hotel, span)
 }
 
 test "a maximum length of years doesn't hide a gap between closures" {

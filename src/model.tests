@@ -2,10 +2,12 @@
 // shares the library's types, but calls none of its functions.
 import random
 import time
-import ./calendar { Period, Stay, Weekday }
+import ./alternatives { Limits }
+import ./calendar { Day, Period, Stay, Weekday }
 import ./hotels { Booking, Hotel, Plan }
 import ./restrictions { Restriction, Rule, Trigger }
 import ./samples { during, march }
+import ./verdicts { Reason }
 
 // The restrictions all begin from 1 to 10 March, so that they often overlap.
 pub fn random_hotel(seed: u64) -> Hotel {
@@ -79,7 +81,7 @@ fn random_layer(edit rng: random.Rng, most: Size) -> List<Restriction> {
   layer
 }
 
-pub fn is_in_force(restriction: Restriction, day: Int) -> Bool {
+fn is_in_force(restriction: Restriction, day: Int) -> Bool {
   period = restriction.period
   weekday = time.Date.from_day_number(day).weekday()
   period.first <= day <= period.last and period.weekdays.any(each => Int(each) + 1 == weekday)
@@ -139,4 +141,68 @@ pub fn allowed_choices(hotel: Hotel, stay: Stay) -> List<List<Size>> {
 // Lists, for each night, every plan that the booking puts it on.
 pub fn choice_of(booking: Booking) -> List<Size> {
   booking.legs.flat_map(leg => List.filled(leg.stay.departure - leg.stay.arrival, leg.plan))
+}
+
+// Why the stay is refused, if it is.
+pub fn reasons_against(hotel: Hotel, stay: Stay) -> List<Reason> {
+  var reasons = List<Reason>()
+  if stay.departure - stay.arrival > hotel.max_nights { reasons.push(:too_long) }
+  for restriction in hotel.restrictions {
+    if not layer_allows([restriction], stay.arrival, stay.departure) {
+      reasons.push(:by_hotel(restriction))
+    }
+  }
+
+  if reasons.size > 0 { return reasons }
+  for index, plan in hotel.plans {
+    for restriction in plan.restrictions {
+      if not layer_allows([restriction], stay.arrival, stay.departure) {
+        reasons.push(:by_plan(index, restriction))
+      }
+    }
+  }
+
+  reasons
+}
+
+pub fn closest_stays(hotel: Hotel, wanted: Stay, limits: Limits) -> List<Stay> {
+  reach = limits.max_distance
+  var allowed = List<(Int, Int, Day, Day)>()
+  for arrival in max(limits.earliest, wanted.arrival - reach)..=wanted.arrival + reach {
+    for departure in arrival + 1..=wanted.departure + reach {
+      change = (arrival - wanted.arrival).abs() + (departure - wanted.departure).abs()
+      if change > reach or allowed_choices(hotel, Stay { arrival, departure }).is_empty() {
+        continue
+      }
+
+      stretch = ((departure - arrival) - (wanted.departure - wanted.arrival)).abs()
+      allowed.push((change, stretch, arrival, departure))
+    }
+  }
+
+  allowed.sort()
+  allowed.first_items(limits.count).map(each => Stay { arrival: each.2, departure: each.3 })
+}
+
+pub fn unsellable_nights(hotel: Hotel, span: Stay) -> List<Day> {
+  var sold = Set<Int>()
+  for arrival in span.arrival - hotel.max_nights..span.departure {
+    for departure in arrival + 1..=arrival + hotel.max_nights {
+      if allowed_choices(hotel, Stay { arrival, departure }).is_empty() { continue }
+      for night in arrival..departure { sold.add(night) }
+    }
+  }
+
+  var unsellable = List<Day>()
+  for night in span.arrival..span.departure {
+    is_shut =
+      closes(hotel.restrictions, night) or hotel.plans.all(each => closes(each.restrictions, night))
+    if not is_shut and not sold.has(night) { unsellable.push(night) }
+  }
+
+  unsellable
+}
+
+fn closes(layer: [Restriction], day: Int) -> Bool {
+  layer.any(restriction => restriction.rule == :closed and is_in_force(restriction, day))
 }

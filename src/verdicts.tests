@@ -1,3 +1,4 @@
+import ./model
 import ./samples { during, hotel_with, plan, stay }
 
 test "a refusal lists every restriction of the hotel that the stay breaks" {
@@ -15,4 +16,18 @@ test "if only the plans are in the way, a refusal has the reasons of each" {
   expect check(hotel, stay(10, 12)) == :refused([:by_plan(0, minimum), :by_plan(1, closure)])
   expect check(hotel, stay(10, 13))
     == :accepted(Booking { stay: stay(10, 13), legs: [Leg { plan: 0, stay: stay(10, 13) }] })
+}
+
+test "refuses just what the model does, with the same reasons in the same order" (seed: u64) {
+  hotel = each(model.random_hotel(seed), model.patchwork_hotel(seed))
+  for arrival in 0..=12 {
+    for nights in 1..=6 {
+      wanted = stay(arrival, arrival + nights)
+      if model.allowed_choices(hotel, wanted).is_empty() {
+        expect check(hotel, wanted) == :refused(model.reasons_against(hotel, wanted))
+      } else {
+        expect check(hotel, wanted) is :accepted(_)
+      }
+    }
+  }
 }
