@@ -44,7 +44,7 @@ pub fn patchwork_hotel(seed: u64) -> Hotel {
 
 // Returns closures for each plan. They leave one open on each night from 1 to 14 March, and
 // sometimes more than one.
-fn patchwork(edit rng: random.Rng, plan_count: Size) -> List<List<Restriction>> {
+pub fn patchwork(edit rng: random.Rng, plan_count: Size) -> List<List<Restriction>> {
   var layers = List.filled(plan_count, List<Restriction>()), first = 1
   while first <= 14 {
     last = first + rng.below(2)
@@ -59,7 +59,7 @@ fn patchwork(edit rng: random.Rng, plan_count: Size) -> List<List<Restriction>> 
   layers
 }
 
-fn random_layer(edit rng: random.Rng, most: Size) -> List<Restriction> {
+pub fn random_layer(edit rng: random.Rng, most: Size) -> List<Restriction> {
   var layer = List<Restriction>()
   for index in 0..rng.below(most + 1) {
     first = march(1 + rng.below(10))
@@ -137,6 +137,18 @@ pub fn allowed_choices(hotel: Hotel, stay: Stay) -> List<List<Size>> {
 
   choices.filter(choice => allows(hotel, stay.arrival, choice))
 }
+
+// The choices that a booking may have: the first plan that can take the whole stay, or else any
+// with the fewest changes of plan.
+pub fn best_choices(hotel: Hotel, stay: Stay) -> List<List<Size>> {
+  choices = allowed_choices(hotel, stay)
+  fewest = choices.map(choice => run_count(choice)).min()
+  var best = choices.filter(choice => run_count(choice) == fewest)
+  if fewest == 1 { best.truncate(1) }  // They're in the order of the hotel's plans.
+  best
+}
+
+fn run_count(choice: [Size]) -> Int { choice.chunks_by(plan => plan).size }
 
 // Lists, for each night, every plan that the booking puts it on.
 pub fn choice_of(booking: Booking) -> List<Size> {

@@ -1,4 +1,6 @@
+import random
 import ./chains { ChainError }
+import ./model_chains
 import ./samples { during, march }
 
 // A file with one restriction, which has these fields beside its label.
@@ -31,6 +33,15 @@ test "reads a restriction's hotel, plan and weekdays" {
   expect scoped.hotel == "oaxaca" and scoped.plan == "flex"
   expect scoped.restriction.period
     == Period { first: march(10), last: march(12), weekdays: [:fri, :sat] }
+}
+
+test "a random chain is read just as it was written" (seed: u64) {
+  var rng = random.new(seed)
+  supplied = model_chains.random_chain(edit rng)
+  chain = parse(model_chains.file_of(supplied))
+  expect chain.max_nights == supplied.max_nights
+  expect chain.listings == supplied.listings
+  expect chain.restrictions == supplied.restrictions
 }
 
 fn problem(fields: Str) -> Text {
