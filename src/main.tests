@@ -1,5 +1,9 @@
 // These tests run the real main on a simulated machine.
+import random
 import server/scenarios { CommandResult, move_clock, run_command, write_file }
+import ./model_chains { date }
+import ./model_output { Expected }
+import ./samples { march, stay }
 
 const example: [u8] = embed "../examples/chain.json"
 
@@ -129,5 +133,63 @@ test "a question that makes no sense exits with 2" with scenarios {
     write_file("empty.json", `{"max_nights": 0, "hotels": [], "restrictions": []}`)
     expect run_command("check empty.json oaxaca 2027-03-24 2027-03-25")
       == rejected(`the rules are invalid: "max_nights": must be at least 1`)
+  })
+}
+
+fn expect_output(command: Str, expected: Expected) {
+  actual = run_command(command)
+  lines = actual.stdout.lines()
+
+  // Where several texts would be right, take the one that was printed.
+  var wanted = ""
+  for index, texts in expected.lines {
+    wanted += texts.first_where(text => lines.get(index) == text[..]) else texts[0]
+    wanted += "\n"
+  }
+
+  expect actual == CommandResult { exit_code: expected.exit_code, stdout: wanted }
+}
+
+test "check prints what the model does, from a random rules file" (seed: u64) with scenarios {
+  with_tool(() => {
+    var rng = random.new(seed)
+    chain = model_chains.random_chain(edit rng)
+    write_file("random.json", model_chains.file_of(chain))
+    for _ in 0..12 {
+      listing = chain.listings[rng.below(chain.listings.size)]
+      plans = model_chains.random_plans(edit rng, listing)
+      arrival = rng.below(12)
+      wanted = stay(arrival, arrival + 1 + rng.below(6))
+      limits = Limits {
+        earliest: march(rng.below(12) - 5),
+        count: rng.below(5),
+        max_distance: rng.below(8),
+      }
+
+      var command =
+        "check random.json {listing.name} {date(wanted.arrival)} {date(wanted.departure)}"
+      command += " --earliest {date(limits.earliest)}"
+      command += " --offers {limits.count} --within {limits.max_distance}"
+      for plan in plans { command += " --plan {plan}" }
+      hotel = model_chains.hotel_of(chain, listing, plans)
+      expect_output(command, model_output.of_check(hotel, wanted, limits))
+    }
+  })
+}
+
+test "audit prints what the model does, from a random rules file" (seed: u64) with scenarios {
+  with_tool(() => {
+    var rng = random.new(seed)
+    chain = model_chains.random_chain(edit rng)
+    write_file("random.json", model_chains.file_of(chain))
+    first = rng.below(8)
+    last = first + rng.below(10)
+    command = "audit random.json {date(march(first))} {date(march(last))}"
+    span = stay(first, last + 1)
+    all = chain.listings.map(listing => model_chains.hotel_of(chain, listing, []))
+    expect_output(command, model_output.of_audit(all, span))
+
+    one = all[rng.below(all.size)]
+    expect_output("{command} --hotel {one.name}", model_output.of_audit([one], span))
   })
 }

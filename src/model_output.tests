@@ -1,0 +1,100 @@
+// What the command should print, by the model. It doesn't use wording.stet.
+import ./alternatives { Limits }
+import ./calendar { Stay }
+import ./hotels { Hotel }
+import ./model
+import ./model_chains { date, weekday_name }
+import ./restrictions { Restriction }
+
+// Each line has all the texts that would be right. There can be several, since no rule picks among
+// bookings that join equally few plans.
+pub data Expected { exit_code: u8, lines: List<List<Text>> }
+
+pub fn of_check(hotel: Hotel, stay: Stay, limits: Limits) -> Expected {
+  accepted = bookings("accepted", hotel, stay)
+  if accepted.size > 0 { return Expected { exit_code: 0, lines: [accepted] } }
+
+  var lines: List<List<Text>> = [["refused: {dates(stay)}"]]
+  lines += reasons(hotel, stay)
+  offers = model.closest_stays(hotel, stay, limits)
+  for offer in offers { lines.push(bookings("alternative", hotel, offer)) }
+  if offers.size == 0 and limits.count > 0 {
+    reach = counted(limits.max_distance, "day")
+    lines.push(["no alternative within {reach} that arrives on or after {date(limits.earliest)}"])
+  }
+
+  Expected { exit_code: 1, lines }
+}
+
+pub fn of_audit(audited: [Hotel], span: Stay) -> Expected {
+  var lines = List<List<Text>>(), total = 0
+  for hotel in audited {
+    for night in model.unsellable_nights(hotel, span) {
+      lines.push(["unsellable: {date(night)} at {hotel.name}"])
+      lines += reasons(hotel, Stay { arrival: night, departure: night + 1 })
+      total += 1
+    }
+  }
+
+  lines.push(["{counted(total, "unsellable night")} in {counted(audited.size, "hotel")}"])
+  Expected { exit_code: if total == 0 { 0 } else { 1 }, lines }
+}
+
+fn bookings(heading: Str, hotel: Hotel, stay: Stay) -> List<Text> {
+  model.best_choices(hotel, stay).map(choice => {
+    var line = "{heading}: {dates(stay)} on {hotel.plans[choice[0]].name}"
+    for night in 1..choice.size {
+      if choice[night] != choice[night - 1] {
+        line += ", then {hotel.plans[choice[night]].name} from {date(stay.arrival + night)}"
+      }
+    }
+
+    line
+  })
+}
+
+fn reasons(hotel: Hotel, stay: Stay) -> List<List<Text>> {
+  var lines = List<List<Text>>()
+  for reason in model.reasons_against(hotel, stay) {
+    line: Text = match reason {
+      :too_long => "  no stay may be longer than {counted(hotel.max_nights, "night")}"
+      :by_hotel(restriction) => "  {described(restriction)}"
+      :by_plan(plan, restriction) => "  on {hotel.plans[plan].name}, {described(restriction)}"
+    }
+
+    lines.push([line])
+  }
+
+  lines
+}
+
+fn described(restriction: Restriction) -> Text {
+  rule: Text = match restriction.rule {
+    :closed => "closed"
+    :no_arrival => "no arrivals"
+    :no_departure => "no departures"
+    :min_nights(n, :arrival) => "at least {counted(n, "night")} if arriving"
+    :min_nights(n, :any_night) => "at least {counted(n, "night")} if staying any night"
+    :max_nights(n, :arrival) => "at most {counted(n, "night")} if arriving"
+    :max_nights(n, :any_night) => "at most {counted(n, "night")} if staying any night"
+  }
+
+  period = restriction.period
+  var text = "{restriction.label}: {rule} "
+  text += if period.last > period.first { "from {date(period.first)} through " } else { "on " }
+  text += date(period.last)
+  if period.weekdays.size < 7 {
+    text += " ({period.weekdays.map(day => weekday_name(day)).join(", ")})"
+  }
+
+  text
+}
+
+fn dates(stay: Stay) -> Text {
+  nights = counted(stay.departure - stay.arrival, "night")
+  "{date(stay.arrival)} to {date(stay.departure)}, {nights}"
+}
+
+fn counted(count: Int, noun: Str) -> Text {
+  if count == 1 { "1 {noun}" } else { "{count} {noun}s" }
+}
