@@ -78,6 +78,39 @@ test "alternatives begin today, by the local date" with scenarios {
   })
 }
 
+test "a stay in the past is judged like any other, and counts in an audit" with scenarios {
+  with_tool(() => {
+    expect run_command("check chain.json oaxaca 2001-01-01 2001-01-02")
+      == printed(0, ["accepted: 2001-01-01 to 2001-01-02, 1 night on promo"])
+
+    // Only a guest who came in 2000 can have the first two nights.
+    write_file(
+      "past.json",
+      `{"max_nights": 3, "hotels": [{"name": "h", "plans": ["p"]}], `
+        + `"restrictions": [{"label": "x", "rule": "no_arrival", `
+        + `"from": "2001-01-01", "through": "2001-01-03"}]}`,
+    )
+    expect run_command("audit past.json 2001-01-01 2001-01-04") == printed(1, [
+      "unsellable: 2001-01-03 at h",
+      "  x: no arrivals from 2001-01-01 through 2001-01-03",
+      "1 unsellable night in 1 hotel",
+    ])
+  })
+}
+
+test "a mistake in one hotel refuses the whole file" with scenarios {
+  with_tool(() => {
+    write_file(
+      "bad.json",
+      `{"max_nights": 9, "restrictions": [], `
+        + `"hotels": [{"name": "good", "plans": ["p"]}, {"name": "bad", "plans": []}]}`,
+    )
+    expect run_command(
+      each("check bad.json good 2027-03-01 2027-03-02", "audit bad.json 2027-03-01 2027-03-02")
+    ) == rejected("the rules are invalid: hotel bad has no plans")
+  })
+}
+
 test "an audit lists each night that can't be sold, through the last one" with scenarios {
   with_tool(() => {
     easter =

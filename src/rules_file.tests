@@ -44,8 +44,10 @@ test "a random chain is read just as it was written" (seed: u64) {
   expect chain.restrictions == supplied.restrictions
 }
 
-fn problem(fields: Str) -> Text {
-  _ = parse(file_with(fields)) catch e {
+fn problem(fields: Str) -> Text { problem_in(file_with(fields)) }
+
+fn problem_in(file: Str) -> Text {
+  _ = parse(file) catch e {
     return match e {
       json.Error(reason) => "{reason}"
       ChainError(reason) => reason.message
@@ -70,6 +72,22 @@ test "a mistake is refused, with its place" {
     == `"restrictions[0].weekdays": can't be empty`
   expect problem(`"from": "2027-03-10", "through": "2027-03-09", "rule": "closed"`)
     == `"restrictions[0]": it ends before it begins`
+}
+
+// Skipping any of these would quietly lose a restriction or a join.
+test "a field that's misspelled or repeated is refused, wherever it is" {
+  file = file_with(dates + `"rule": "closed"`)
+  expect problem_in(file) == ""
+  expect problem_in(file.replace(`"hotels"`, `"restriction": [], "hotels"`))
+    == `line 1: restriction isn't allowed here. Did you mean restrictions?`
+  expect problem_in(file.replace(`"plans"`, `"join": [], "plans"`))
+    == `"hotels[0]": line 1: join isn't allowed here. Did you mean joins?`
+  expect problem_in(file.replace(`["flex"]`, `["a", "b"], "joins": [{"from": "a", "too": "b"}]`))
+    == `"hotels[0].joins[0]": line 1: too isn't allowed here. Did you mean to?`
+  expect problem_in(file.replace(`"hotels"`, `"restrictions": [], "hotels"`))
+    == `"restrictions": appears twice`
+  expect problem(dates + `"rule": "closed", "through": "2027-03-10"`)
+    == `"restrictions[0].through": appears twice`
 }
 
 test "a damaged file is read or refused, without a panic" (position: u16, new_byte: u8?) {

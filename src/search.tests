@@ -36,6 +36,19 @@ test "the hotel's restrictions see one stay, with no arrival or departure where 
   expect plans_by_night(hotel, stay(10, 13)) == [0, 0, 1]
 }
 
+test "a plan sees an arrival or a departure where the plan changes" {
+  ends = during(12, 31, :closed)
+  begins = during(1, 11, :closed)
+  no_arrival = during(12, 12, :no_arrival)
+  no_departure = during(12, 12, :no_departure)
+  wanted = stay(10, 14)
+  expect book(hotel_with([], [plan([ends], [1]), plan([begins, no_arrival])]), wanted) is none
+  expect book(hotel_with([], [plan([ends, no_departure], [1]), plan([begins])]), wanted) is none
+
+  hotel = hotel_with([], [plan([ends, no_arrival], [1]), plan([begins, no_departure])])
+  expect plans_by_night(hotel, wanted) == [0, 0, 1, 1]
+}
+
 test "a plan can't be joined to itself to get around its maximum" {
   hotel = hotel_with([], [plan([during(1, 31, :max_nights(2, :arrival))], [0])])
   expect book(hotel, stay(10, 13)) is none
