@@ -76,40 +76,43 @@ test "hotels, plans and joins have to be unambiguous" {
     == "hotel h joins plan a to itself"
 }
 
-// Books many stays at a hotel of a random chain, and returns how many legs each booking has.
-fn compare_bookings(seed: u64) -> List<Int> {
-  var rng = random.new(seed), leg_counts = List<Int>()
+// Books many stays at each hotel of a random chain. For each booking, it returns how many legs that
+// has, and whether the guest's choice left a plan out.
+fn compare_bookings(seed: u64) -> List<(Int, Bool)> {
+  var rng = random.new(seed), booked = List<(Int, Bool)>()
   supplied = model_chains.random_chain(edit rng)
   chain = Chain(supplied.max_nights, supplied.listings, supplied.restrictions)
-  listing = supplied.listings[rng.below(supplied.listings.size)]
-  only_plans = model_chains.random_plans(edit rng, listing)
-  hotel = chain.hotel(listing.name, only_plans)
-  expected = model_chains.hotel_of(supplied, listing, only_plans)
-  expect hotel.plans.map(plan => plan.name) == expected.plans.map(plan => plan.name)
-  for arrival in 0..=12 {
-    for nights in 1..=6 {
-      wanted = stay(arrival, arrival + nights)
-      choices = model.best_choices(expected, wanted)
-      if search.book(hotel, wanted) is some(booking) {
-        expect choices.has(model.choice_of(booking))
-        leg_counts.push(booking.legs.size)
-      } else {
-        expect choices == []
+  for listing in supplied.listings {
+    only_plans = model_chains.random_plans(edit rng, listing)
+    hotel = chain.hotel(listing.name, only_plans)
+    expected = model_chains.hotel_of(supplied, listing, only_plans)
+    expect hotel.plans.map(plan => plan.name) == expected.plans.map(plan => plan.name)
+    for arrival in 0..=12 {
+      for nights in 1..=6 {
+        wanted = stay(arrival, arrival + nights)
+        choices = model.best_choices(expected, wanted)
+        if search.book(hotel, wanted) is some(booking) {
+          expect choices.has(model.choice_of(booking))
+          booked.push((booking.legs.size, hotel.plans.size < listing.plans.size))
+        } else {
+          expect choices == []
+        }
       }
     }
   }
 
-  leg_counts
+  booked
 }
 
 test "a chain's hotels book just what the model allows, on any choice of plans" (seed: u64) {
   _ = compare_bookings(seed)
 }
 
-test "many of the random chains' bookings join plans" {
-  var leg_counts = List<Int>()
-  for seed in 0..100 { leg_counts += compare_bookings(u64(seed)) }
-  joined = leg_counts.count(legs => legs > 1)
-  expect joined >= 300 and joined * 8 >= leg_counts.size
-  expect leg_counts.count(legs => legs > 2) >= 40
+test "many of the random chains' bookings join plans, even with a plan left out" {
+  var booked = List<(Int, Bool)>()
+  for seed in 0..100 { booked += compare_bookings(u64(seed)) }
+  joined = booked.filter(((legs, _)) => legs > 1)
+  expect joined.size >= 700 and joined.size * 8 >= booked.size
+  expect joined.count(((legs, _)) => legs > 2) >= 100
+  expect joined.count(((_, is_limited)) => is_limited) >= 100
 }

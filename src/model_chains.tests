@@ -65,10 +65,12 @@ fn random_joins(edit rng: random.Rng, plans: [Text]) -> List<Join> {
 
 // A guest's choice of plans. It may be empty, out of order, or name a plan twice.
 pub fn random_plans(edit rng: random.Rng, listing: Listing) -> List<Text> {
-  List.filled_by(
-    [0, 0, 0, 1, 2, 3, 4][rng.below(7)],
-    _ => listing.plans[rng.below(listing.plans.size)],
-  )
+  plans = listing.plans
+  match rng.below(3) {
+    0 => []
+    1 => some_of(edit rng, plans, 2)  // Leaving out one of three moves the plans that still join.
+    else => List.filled_by(1 + rng.below(4), _ => plans[rng.below(plans.size)])
+  }
 }
 
 pub fn hotel_of(chain: Supplied, listing: Listing, only_plans: [Text]) -> Hotel {
