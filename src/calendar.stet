@@ -11,8 +11,21 @@ pub fn date_of(day: Day) -> time.Date { time.Date.from_day_number(day) }
 
 pub type Weekday = mon | tue | wed | thu | fri | sat | sun
 
+// The number that `time.Date.weekday` has for it.
+spec fn standard_number(weekday: Weekday) -> Int {
+  match weekday {
+    :mon => 1
+    :tue => 2
+    :wed => 3
+    :thu => 4
+    :fri => 5
+    :sat => 6
+    :sun => 7
+  }
+}
+
 pub fn weekday_of(day: Day) -> Weekday {
-  claim Int(result) + 1 == date_of(day).weekday()
+  claim standard_number(result) == date_of(day).weekday()
 
   Weekday.all[(day + 3).floor_mod(7)]  // Day 0 is a Thursday.
 }
@@ -45,7 +58,7 @@ pub fn Period.has(self, day: Day) -> Bool {
 
   claim result
     == (not (day < @first or day > @last)
-      and any weekday in @weekdays { Int(weekday) + 1 == date.weekday() })
+      and any weekday in @weekdays { standard_number(weekday) == date.weekday() })
 
   @first <= day <= @last and @weekdays.has(weekday_of(day))
 }
