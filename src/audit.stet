@@ -28,7 +28,13 @@ pub proof fn only_open_nights_are_sold(hotel: Hotel, booking: Booking, night: Da
   require is_allowed(hotel, booking), booking.stay.has_night(night)
   claim is_open(hotel, night)
 
+  // The night is on one of the legs, whose plan is open then, as is the hotel.
   each_night_has_one_plan(hotel, booking, night)
+  if booking.legs.first_where(leg => leg.stay.arrival <= night < leg.stay.departure) is some(leg) {
+    hotels.nobody_sleeps_in_a_closure(hotel, booking, leg, night)
+    prove not has_closure(hotel.restrictions, night)
+    prove not has_closure(hotel.plans[leg.plan].restrictions, night)
+  }
 }
 
 fn is_closed(restrictions: [Restriction], night: Day) -> Bool {

@@ -106,8 +106,20 @@ fn Listing.validate(self) {
 }
 
 fn Listing.require_plan(self, plan: Text) {
+  claim succeeds == @plans.has(plan)
+
   if not @plans.has(plan) {
     fail ChainError { message: "hotel {@name} has no plan {plan}" }
+  }
+}
+
+fn Listing.require_plans(self, plans: [Text]) {
+  claim succeeds == every plan in plans { @plans.has(plan) }
+
+  for at, plan in plans {
+    invariant every earlier in plans[..at] { @plans.has(earlier) }
+
+    @require_plan(plan)
   }
 }
 
@@ -196,7 +208,7 @@ pub fn Chain.hotel(self, name: Str, only_plans: [Text] = []) -> Hotel {
   }
 
   listing = find_listing(@listings, name)
-  for plan in only_plans { listing.require_plan(plan) }
+  listing.require_plans(only_plans)
 
   local = @restrictions.filter(scoped => scoped.hotel is not some(other) or other == name)
   names = listing.offered_plans(only_plans)

@@ -68,6 +68,17 @@ pub proof fn only_permitted_stays_are_allowed(
 
   spec runs = booking.legs.map(leg => Run { plan: hotel.plans[leg.plan].name, stay: leg.stay })
   claim is_permitted(chain, listing, only_plans, booking.stay, runs)
+
+  // A restriction on a leg's plan is in that plan's layer, which the leg passes.
+  prove every leg in booking.legs {
+    every scoped in chain.restrictions {
+      if scoped.plan == hotel.plans[leg.plan].name
+          and (scoped.hotel is none or scoped.hotel == listing.name) {
+        hotel.plans[leg.plan].restrictions.has(scoped.restriction)
+          and obeys(leg.stay, scoped.restriction)
+      }
+    }
+  }
 }
 
 // A stay that's permitted on some choice of plans can be booked.

@@ -18,6 +18,8 @@ pub data Restriction { label: Text, period: Period, rule: Rule }
 
 // What a restriction demands, put one night at a time. Every claim about bookings rests on this.
 pub spec fn obeys(stay: Stay, restriction: Restriction) -> Bool {
+  opaque
+
   period = restriction.period
   length = stay.departure - stay.arrival
   is_untouched = every night in stay.arrival..stay.departure { not period.has(night) }
