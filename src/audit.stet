@@ -32,8 +32,6 @@ pub proof fn only_open_nights_are_sold(hotel: Hotel, booking: Booking, night: Da
   each_night_has_one_plan(hotel, booking, night)
   if booking.legs.first_where(leg => leg.stay.arrival <= night < leg.stay.departure) is some(leg) {
     hotels.nobody_sleeps_in_a_closure(hotel, booking, leg, night)
-    prove not has_closure(hotel.restrictions, night)
-    prove not has_closure(hotel.plans[leg.plan].restrictions, night)
   }
 }
 

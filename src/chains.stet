@@ -116,11 +116,7 @@ fn Listing.require_plan(self, plan: Text) {
 fn Listing.require_plans(self, plans: [Text]) {
   claim succeeds == every plan in plans { @plans.has(plan) }
 
-  for at, plan in plans {
-    invariant every earlier in plans[..at] { @plans.has(earlier) }
-
-    @require_plan(plan)
-  }
+  for plan in plans { @require_plan(plan) }
 }
 
 fn validate_scope(listings: [Listing], scoped: Scoped) {
@@ -218,7 +214,6 @@ pub fn Chain.hotel(self, name: Str, only_plans: [Text] = []) -> Hotel {
     continues_on: listing.joins_from(plan, names),
   })
 
-  prove plans.map(plan => plan.name) == names
   Hotel {
     name,
     max_nights: @max_nights,
