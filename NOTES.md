@@ -26,7 +26,8 @@ SPEC.md is silent on these, so each has a working answer for the owner to confir
 
 ## Other rules
 - A stay is booked with as few changes of plan as possible. If several plans could take all of it,
-  the one that the hotel lists first does. Prices and room counts play no part.
+  the one that the hotel lists first does, whatever the order of `--plan`. Among bookings that join
+  equally few plans, none is promised. Prices and room counts play no part.
 - A join works in one direction, and a plan can't be joined to itself.
 - A plan's `no_arrival` also forbids moving onto that plan that day, and its `no_departure` moving
   off it.
@@ -40,5 +41,6 @@ SPEC.md is silent on these, so each has a working answer for the owner to confir
 - An audit asks whether any plan can sell a night, so it doesn't report one that's lost on just one
   plan. Under each night it shows why a stay of that one night is refused.
 - The whole file is refused for an unknown field, hotel or plan, a repeated name, a hotel with no
-  plans, or dates in the wrong order.
+  plans, or dates in the wrong order. `Chain.new` doesn't look at dates, so there a period that ends
+  before it begins, or has no weekdays, covers no day.
 - Dates run from 0000-01-01 to 9999-12-31. That last day can't be a night, having no morning after.

@@ -87,26 +87,56 @@ at 365.
 
 ## What's proved
 
-These hold for every hotel and stay. "Allowed" is defined by `is_allowed` in src/hotels.stet and
-`obeys` in src/restrictions.stet.
+These hold for every chain, hotel and stay. "Allowed" is defined by `is_allowed` in src/hotels.stet
+and `obeys` in src/restrictions.stet, and again in the booking office's terms by `is_permitted` in
+src/promises.stet.
 
+- A chain is refused just if it has a repeated or unknown name, a hotel with no plans, or a plan
+  that's joined to itself. Otherwise it keeps what it was given.
+- A hotel gets just its listed plans, in order, or those of them that the guest chose. It gets just
+  the listed joins among those. It, and each of its plans, gets just the chain's restrictions that
+  name it or hold for all. So with or without a choice of plans, it allows the stays that the chain
+  permits, and no others. Asking for a hotel fails only for an unknown hotel or plan.
+- A restriction covers just the days from its first through its last that fall on its weekdays, by
+  the standard library's calendar.
 - A stay is accepted if and only if some choice of plans allows it. The booking that's returned is
-  allowed, and a refusal gives at least one reason, all of them true.
+  allowed, and has the fewest changes of plan. If several plans could take all of it, it's on the
+  first that's listed.
+- A refusal gives at least one reason. If the chain or the hotel refuses the stay, it gives all of
+  their reasons and no others. Otherwise it gives every restriction that keeps a plan from taking
+  the whole stay, and no others.
 - In an allowed booking, each night is on exactly one plan and the departure date is on none. No night
   is one that's closed for the hotel or for its plan.
-- Every alternative is allowed, and none arrives before the earliest date. They come closest first,
-  and no allowed stay within the limits is left out unless the list is full of closer ones.
-- A night is reported if and only if it's in the span, it's open, and no allowed stay within the
-  maximum length includes it.
-- A hotel, and each of its plans, gets just the chain's restrictions that name it or hold for all.
+- Every alternative is allowed, has its plans picked as an accepted stay does, and is within the
+  limits, so none arrives before the earliest date. They come closest first, with ties broken as
+  NOTES.md says, and no allowed stay within the limits is left out unless the list is full of ones
+  that rank ahead of it.
+- A night is reported if and only if it's in the span, it isn't closed for the hotel or on every
+  plan, and no allowed stay within the maximum length includes it. The nights come in order, once
+  each.
+- Reading the rules, making a chain, gathering a hotel, checking a stay, finding alternatives and
+  auditing all come to an end, and none of them panics. Nor does the command, from when its arguments
+  have been read until its lines are ready to print.
+
+The proofs of what's answered begin at the values that `Chain.new` is given, and stop at the values
+that the library returns. They rely on the standard library's claims, and suppose that memory and
+time don't run out.
 
 ## What's only tested
 
-- Which dates a restriction covers, including their weekdays, and which nights count as open. The
-  claims share those definitions with the code.
-- Reading the rules file, gathering a hotel's plans and joins from it, and the command with its
-  wording.
-- How ties are broken, and that no call panics or runs too long.
+- That the rules file is read as it was written, and that its other mistakes are refused, such as an
+  unknown field or dates in the wrong order.
+- The command: that it passes its options on, takes today from the local time zone, and has the
+  right wording and exit codes.
+- The order of a refusal's reasons, and that none is given twice.
+- Speed. test/large.sh runs a chain with 336,000 restrictions, but nothing bounds a call's time.
 
-Bookings, alternatives and audits are also compared with a slow model, which tries every plan for
-every night on small random hotels.
+Bookings, reasons, alternatives and audits are also compared with a slow model, which tries every
+plan for every night. That's done on small random hotels, and from random rules files through to all
+that the command prints, with and without `--plan`. Other tests make sure that many of the random
+bookings need joins.
+
+## What's checked at run time
+
+The limits on the library's types, such as that a stay leaves after it arrives and that a hotel has a
+plan. A caller that builds a value outside them panics. `Stay.between` returns none instead.
