@@ -26,8 +26,8 @@ SPEC.md is silent on these, so each has a working answer for the owner to confir
 
 ## Other rules
 - A stay is booked with as few changes of plan as possible. If several plans could take all of it,
-  the one that the hotel lists first does, whatever the order of `--plan`. Among bookings that join
-  equally few plans, none is promised. Prices and room counts play no part.
+  the one that the hotel lists first does, whatever the order of `--plan`. If it takes a join, any
+  booking with the fewest changes may be given. Prices and room counts play no part.
 - A join works in one direction, and a plan can't be joined to itself.
 - A plan's `no_arrival` also forbids moving onto that plan that day, and its `no_departure` moving
   off it.
