@@ -45,3 +45,12 @@ expect_text out usage
 # With no --earliest, the command reads the real clock and time zone, and offers nothing in the past.
 expect_exit 1 "$PROGRAM" check chain.json oaxaca 2001-01-01 2001-02-01
 expect_text out 'no alternative within 60 days'
+
+# An answer that can't be written is an error, whatever the answer was.
+to_full_disk() { "$PROGRAM" "$@" > /dev/full; }
+if [ -c /dev/full ]; then
+  for departure in 2027-03-27 2027-03-28; do
+    expect_exit 2 to_full_disk check chain.json oaxaca 2027-03-25 "$departure"
+    expect_text err "the answer couldn't be written"
+  done
+fi
