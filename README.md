@@ -33,7 +33,8 @@ and finds open nights that nobody can book. A small command drives it.
 | `check --earliest DATE` | Offer no earlier arrival. The default is today, in the local time zone. |
 | `audit --hotel NAME` | Look at one hotel only. |
 
-It exits with 0 if the stay is accepted or the audit finds nothing, 1 if not, and 2 for bad input.
+It exits with 0 if the stay is accepted or the audit finds nothing, 1 if not, and 2 for bad input or
+an answer that can't be written. A pipe that closes early, as with `| head`, ends it with 141.
 
 ## The rules file
 
@@ -117,6 +118,7 @@ src/promises.stet.
 - Reading the rules, making a chain, gathering a hotel, checking a stay, finding alternatives and
   auditing all come to an end, and none of them panics. Nor does the command, from when its arguments
   have been read until its lines are ready to print.
+- Once the command has an answer, it exits with 0 or 1 just if writing its output succeeded.
 
 The proofs of what's answered begin at the values that `Chain.new` is given, and stop at the values
 that the library returns. They rely on the standard library's claims, and suppose that memory and

@@ -118,6 +118,11 @@ fn today() -> time.Date {
   local.to_local(Clock.now()).date
 }
 
+// Names and labels come from the file, and mustn't be able to pass for lines of their own.
+fn print_lines(lines: [Text]) {
+  io.with_stdout(add => for line in lines { add("{printf.replace_control_chars(line)}\n") })
+}
+
 fn main() -> u8 {
   // Once there's an answer, the exit code is 0 or 1 just if it has been written.
   claim if run returned _ { (result <= 1) == (io.with_stdout returned _) }
@@ -132,8 +137,9 @@ fn main() -> u8 {
     return io.report(2, "stays: {system.unquoted_line(message)}")
   }
 
-  // Names and labels come from the file, and mustn't be able to pass for lines of their own.
-  for line in answer.lines { Console.print(printf.replace_control_chars(line)) }
+  print_lines(answer.lines) catch e {
+    return io.report(2, "stays: the answer couldn't be written: {e}")
+  }
 
   if answer.is_clear { 0 } else { 1 }
 }
