@@ -169,6 +169,17 @@ test "a question that makes no sense exits with 2" with scenarios {
   })
 }
 
+test "an option that takes one value is refused if it's given twice" with scenarios {
+  with_tool(() => {
+    expect run_command("audit chain.json 2027-01-01 2027-12-31 --hotel tulum --hotel oaxaca")
+      == rejected("--hotel was given twice (see --help)")
+
+    request = "check chain.json oaxaca 2027-03-25 2027-03-27"
+    expect run_command("{request} --earliest 2027-03-25 --earliest 2027-01-01")
+      == rejected("--earliest was given twice (see --help)")
+  })
+}
+
 fn expect_output(command: Str, expected: Expected) {
   actual = run_command(command)
   lines = actual.stdout.lines()
