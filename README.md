@@ -27,7 +27,7 @@ and finds open nights that nobody can book. A small command drives it.
 
 | Option | Meaning |
 |-|-|
-| `check --plan NAME` | Use only this plan. It can be repeated. |
+| `check --plan NAME` | Use only this plan. It's the only option that can be repeated. |
 | `check --offers N` | How many alternatives to offer, 3 by default. |
 | `check --within DAYS` | How far one may be, adding the arrival's change to the departure's, 60 by default. |
 | `check --earliest DATE` | Offer no earlier arrival. The default is today, in the local time zone. |

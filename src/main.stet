@@ -127,7 +127,7 @@ fn main() -> u8 {
   // Once there's an answer, the exit code is 0 or 1 just if it has been written.
   claim if run returned _ { (result <= 1) == (io.with_stdout returned _) }
 
-  command = cli.read<Command>("stays") catch e { return cli.report(e) }
+  command = cli.read<Command>("stays", reject_repeats: true) catch e { return cli.report(e) }
   answer = run(command) catch e {
     message = match e {
       BadInput(bad) => bad.message
