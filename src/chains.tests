@@ -65,6 +65,15 @@ test "a restriction that would match nothing is refused" {
     == "restrictions[1]: hotel merida has no plan flex"
 }
 
+test "a restriction with its dates in the wrong order, or no weekdays, is refused" {
+  var backward = closure(10, none, none), dayless = closure(10, "oaxaca", "promo")
+  backward.restriction.period.last -= 1
+  dayless.restriction.period.weekdays = []
+  expect problem(listings(), [backward]) == "restrictions[0]: it ends before it begins"
+  expect problem(listings(), [closure(1, none, none), dayless])
+    == "restrictions[1]: it has no weekdays"
+}
+
 test "hotels, plans and joins have to be unambiguous" {
   expect problem(listings() + listings()) == "two hotels are named oaxaca"
   expect problem([Listing { name: "h", plans: [] }]) == "hotel h has no plans"
