@@ -1,4 +1,5 @@
 // A chain's hotels and restrictions as the booking office gives them, and how they're layered.
+import ./calendar { Period }
 import ./hotels { Hotel, Plan, PlanIndex, Plans }
 import ./restrictions { Nights, Restriction }
 
@@ -16,6 +17,7 @@ pub type Chain {
   pub readonly restrictions: List<Scoped>,
 }
   claim are_sound(@listings)
+  claim every scoped in @restrictions { is_well_formed(scoped.restriction.period) }
 
 pub data ChainError { message: Text }
 
@@ -44,7 +46,12 @@ spec fn is_matched(listings: [Listing], scoped: Scoped) -> Bool {
   }
 }
 
-// Refuses a name that matches nothing, since a misspelled one would quietly lift a restriction.
+spec fn is_well_formed(period: Period) -> Bool {
+  period.first <= period.last and period.weekdays.size > 0
+}
+
+// Refuses a name that matches nothing, dates in the wrong order and an empty list of weekdays,
+// since each would quietly lift a restriction.
 pub fn Chain.new(
   max_nights: Nights,
   take listings: List<Listing>,
@@ -53,7 +60,10 @@ pub fn Chain.new(
   claim never panics
   claim terminates
   claim succeeds
-    == (are_sound(listings) and every scoped in restrictions { is_matched(listings, scoped) })
+    == (are_sound(listings) and every scoped in restrictions {
+      is_matched(listings, scoped) and is_well_formed(scoped.restriction.period)
+    })
+
   claim if succeeds {
     result.max_nights == max_nights
       and result.listings == listings
