@@ -41,6 +41,5 @@ SPEC.md is silent on these, so each has a working answer for the owner to confir
 - An audit asks whether any plan can sell a night, so it doesn't report one that's lost on just one
   plan. Under each night it shows why a stay of that one night is refused.
 - The whole file is refused for an unknown field, hotel or plan, a repeated name, a hotel with no
-  plans, or dates in the wrong order. `Chain.new` doesn't look at dates, so there a period that ends
-  before it begins, or has no weekdays, covers no day.
+  plans, dates in the wrong order, or an empty list of weekdays.
 - Dates run from 0000-01-01 to 9999-12-31. That last day can't be a night, having no morning after.

@@ -92,8 +92,9 @@ These hold for every chain, hotel and stay. "Allowed" is defined by `is_allowed`
 and `obeys` in src/restrictions.stet, and again in the booking office's terms by `is_permitted` in
 src/promises.stet.
 
-- A chain is refused just if it has a repeated or unknown name, a hotel with no plans, or a plan
-  that's joined to itself. Otherwise it keeps what it was given.
+- A chain is refused just if it has a repeated or unknown name, a hotel with no plans, a plan that's
+  joined to itself, or a restriction that ends before it begins or has no weekdays. Otherwise it
+  keeps what it was given.
 - A hotel gets just its listed plans, in order, or those of them that the guest chose. It gets just
   the listed joins among those. It, and each of its plans, gets just the chain's restrictions that
   name it or hold for all. So with or without a choice of plans, it allows the stays that the chain

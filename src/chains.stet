@@ -76,7 +76,7 @@ pub fn Chain.new(
 
   for listing in listings { listing.validate() }
   for index, scoped in restrictions {
-    validate_scope(listings, scoped) catch e {
+    validate_restriction(listings, scoped) catch e {
       fail ChainError { message: "restrictions[{index}]: {e.message}" }
     }
   }
@@ -129,9 +129,13 @@ fn Listing.require_plans(self, plans: [Text]) {
   for plan in plans { @require_plan(plan) }
 }
 
-fn validate_scope(listings: [Listing], scoped: Scoped) {
+fn validate_restriction(listings: [Listing], scoped: Scoped) {
   proved require are_sound(listings)
-  claim succeeds == is_matched(listings, scoped)
+  claim succeeds == (is_matched(listings, scoped) and is_well_formed(scoped.restriction.period))
+
+  period = scoped.restriction.period
+  if period.last < period.first { fail ChainError { message: "it ends before it begins" } }
+  if period.weekdays.is_empty() { fail ChainError { message: "it has no weekdays" } }
 
   if scoped.hotel is some(name) {
     listing = find_listing(listings, name)
