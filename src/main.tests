@@ -68,6 +68,17 @@ test "a refusal comes with the closest alternatives" with scenarios {
   })
 }
 
+// The same two nights can be had 31 days later, which moves the two dates by 62.
+test "when nothing is offered, the limit is given as it's measured" with scenarios {
+  with_tool(() => {
+    request = "check chain.json oaxaca 2027-07-16 2027-07-18 --plan promo --earliest 2027-07-16"
+    expect run_command(request).stdout.lines().last()
+      == "no alternative that arrives on or after 2027-07-16 and moves the two dates by at most 60 days in all"
+    expect run_command("{request} --within 62").stdout.lines().last()
+      == "alternative: 2027-08-16 to 2027-08-18, 2 nights on promo"
+  })
+}
+
 test "alternatives begin today, by the local date" with scenarios {
   with_tool(() => {
     evening = time.parse("2027-07-18T21:00:00-06:00") else panic("that's a time")
