@@ -63,8 +63,13 @@ test "a refusal comes with the closest alternatives" with scenarios {
     )
     expect run_command("{request} --earliest 2027-07-19 --plan promo --offers 1")
       == printed(1, refusal + ["alternative: 2027-08-16 to 2027-08-17, 1 night on promo"])
-    expect run_command("{request} --earliest 2027-07-19 --plan promo --within 54")
-      == printed(1, refusal + ["no alternative within 54 days that arrives on or after 2027-07-19"])
+    expect run_command("{request} --earliest 2027-07-19 --plan promo --within 54") == printed(
+      1,
+      refusal + [
+        "no alternative that arrives on or after 2027-07-19"
+          + " and moves the two dates by at most 54 days in all",
+      ],
+    )
   })
 }
 
@@ -73,7 +78,8 @@ test "when nothing is offered, the limit is given as it's measured" with scenari
   with_tool(() => {
     request = "check chain.json oaxaca 2027-07-16 2027-07-18 --plan promo --earliest 2027-07-16"
     expect run_command(request).stdout.lines().last()
-      == "no alternative that arrives on or after 2027-07-16 and moves the two dates by at most 60 days in all"
+      == "no alternative that arrives on or after 2027-07-16"
+        + " and moves the two dates by at most 60 days in all"
     expect run_command("{request} --within 62").stdout.lines().last()
       == "alternative: 2027-08-16 to 2027-08-18, 2 nights on promo"
   })

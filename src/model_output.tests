@@ -20,7 +20,8 @@ pub fn of_check(hotel: Hotel, stay: Stay, limits: Limits) -> Expected {
   for offer in offers { lines.push(bookings("alternative", hotel, offer)) }
   if offers.size == 0 and limits.count > 0 {
     reach = counted(limits.max_distance, "day")
-    lines.push(["no alternative within {reach} that arrives on or after {date(limits.earliest)}"])
+    start = "no alternative that arrives on or after {date(limits.earliest)}"
+    lines.push(["{start} and moves the two dates by at most {reach} in all"])
   }
 
   Expected { exit_code: 1, lines }

@@ -26,7 +26,10 @@ fn with_reasons(heading: Str, hotel: Hotel, reasons: [Reason]) -> List<Text> {
 pub fn offer_lines(hotel: Hotel, limits: Limits, offers: [Booking]) -> List<Text> {
   if offers.is_empty() {
     reach = limits.max_distance.with_noun("day")
-    return ["no alternative within {reach} that arrives on or after {date_of(limits.earliest)}"]
+    return [
+      "no alternative that arrives on or after {date_of(limits.earliest)}"
+        + " and moves the two dates by at most {reach} in all",
+    ]
   }
 
   offers.map(offer => "alternative: {booking_text(hotel, offer)}")
