@@ -50,3 +50,21 @@ test "a maximum length of years doesn't hide a gap between closures" {
   ]
   expect unsellable_in_march(Hotel { ..hotel_with(rules), max_nights: 999 }) == [10, 11]
 }
+
+// No stay in the gap can be longer than the gap, so the model needs no more than that. An audit
+// that looked beyond the closures would search the whole calendar, and run out of time.
+test "a gap between closures is audited quickly, with no maximum length" (seed: u64, shape: u8) {
+  var hotel = each(model.random_hotel(seed), model.patchwork_hotel(seed))
+  first = 1 + Int(shape) % 8
+  end = first + 1 + Int(shape) / 8 % 5
+  closures = [during(first - 1, first - 1, :closed), during(end, end, :closed)]
+  if each(true, false) {
+    hotel.restrictions += closures
+  } else {
+    for at in 0..hotel.plans.size { hotel.plans[at].restrictions += closures }
+  }
+
+  gap = stay(first, end)
+  expect unsellable_nights(Hotel { ..hotel, max_nights: Int.max_value() }, gap)
+    == model.unsellable_nights(Hotel { ..hotel, max_nights: gap.nights() }, gap)
+}
