@@ -81,10 +81,11 @@ pub fn lost_nights(rules: [u8], season: Stay) -> List<Day> {
 
 `Stay.between` makes a stay from two dates, and `chains.Chain.new` makes a chain with no file.
 
-Auditing two years of 100 hotels, with a restriction for each day of each of 10 plans and stays of up
-to 30 nights, takes about 3 seconds. The time for an unsellable night grows steeply with
-`max_nights`, so set that to the real maximum. One such hotel with 37 of them takes about 4 seconds
-at 365.
+Auditing two years of 50 hotels, with a restriction for most days on each of 10 plans and stays of up
+to 30 nights, takes about 4 seconds. A short gap between closures costs little, whatever
+`max_nights` is. The time for any other unsellable night grows steeply with it, so set it to the real
+maximum. In such a hotel, one night has taken 0.2 seconds at 90, 3 at 180 and 45 at 365. With a
+maximum of many thousands, even an audit that finds nothing can be very slow.
 
 ## What's proved
 

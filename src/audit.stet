@@ -71,15 +71,17 @@ pub fn unsellable_nights(hotel: Hotel, span: Stay) -> List<Day> {
 
     if night < sold_until or not is_open(hotel, night) { continue }
 
+    window = open_window(hotel, night)
+    untried = max(untried, window.arrival)
+
     // Arriving on the night itself usually works, and settles many nights at once.
-    sold_until = last_departure(hotel, night, night)
-    if night - untried >= hotel.max_nights { untried = night - hotel.max_nights + 1 }
+    sold_until = last_departure(hotel, night, night, window)
     while sold_until <= night and untried < night {
       invariant every later in night..sold_until { is_sellable(hotel, later) }
       invariant all_leave_by(hotel, untried, max(night, sold_until))
-      invariant sold_until > night or last_departure(hotel, night, night) <= night
+      invariant sold_until > night or last_departure(hotel, night, night, window) <= night
 
-      sold_until = last_departure(hotel, untried, night)
+      sold_until = last_departure(hotel, untried, night, window)
       untried += 1
     }
 
@@ -95,15 +97,48 @@ spec fn all_leave_by(hotel: Hotel, arriving_before: Int, day: Int) -> Bool {
   }
 }
 
+// Every allowed stay that includes the night is inside the window.
+spec fn holds_stays_with(hotel: Hotel, night: Int, window: Stay) -> Bool {
+  every stay: Stay {
+    if stay.arrival <= night < stay.departure and is_bookable(hotel, stay) {
+      window.arrival <= stay.arrival and stay.departure <= window.departure
+    }
+  }
+}
+
+// Returns the night and those around it, as far as a closure or the maximum length on each side.
+fn open_window(hotel: Hotel, night: Day) -> Stay {
+  proved require night < last_day
+  claim holds_stays_with(hotel, night, result)
+
+  var first = night, end: Day = night + 1
+  while first > first_day and night + 1 - first < hotel.max_nights and is_open(hotel, first - 1) {
+    first -= 1
+  }
+
+  while end < last_day and end - night < hotel.max_nights and is_open(hotel, end) { end += 1 }
+
+  prove every booking: Booking {
+    every day: Day {
+      if is_allowed(hotel, booking) and booking.stay.has_night(day) { is_open(hotel, day) }
+    }
+  } by {
+    only_open_nights_are_sold(hotel, booking, day)
+  }
+
+  Stay { arrival: first, departure: end }
+}
+
 // Returns the end of the longest allowed stay from the arrival, if that includes the night.
 // Otherwise it returns a day that's no later than the night.
-fn last_departure(hotel: Hotel, arrival: Day, night: Day) -> Day {
+fn last_departure(hotel: Hotel, arrival: Day, night: Day, window: Stay) -> Day {
+  proved require arrival <= night and holds_stays_with(hotel, night, window)
   claim every sold in arrival..result { is_sellable(hotel, sold) }
   claim every stay: Stay {
     if stay.arrival == arrival and is_bookable(hotel, stay) { stay.departure <= max(result, night) }
   }
 
-  stays = search.stays_from(hotel, arrival, night + 1, last_day)
+  stays = search.stays_from(hotel, arrival, night + 1, window.departure)
   longest = stays.max_by(stay => stay.departure) else return arrival
   longest.departure
 }
