@@ -1,0 +1,49 @@
+#!/bin/sh
+# Adds the library to a new project, as a user would, and makes each of its main calls from there.
+set -eu
+
+library=$(cd "$(dirname "$0")/.." && pwd)
+scratch=$(mktemp -d)
+trap 'rm -rf "$scratch"' EXIT
+cd "$scratch"
+
+stet new . tool empty
+stet add "$library" hotel/stays
+cp "$library/examples/chain.json" src/
+
+cat > src/main.stet <<'END'
+import time
+import hotel/stays { Chain, ChainError, Limits, Listing, Period, Restriction, Scoped, Stay }
+
+const rules: [u8] = embed "chain.json"
+
+fn main() {}
+
+fn march(day: Int) -> time.Date { time.Date.of(2027, 3, day) else panic("that's a date") }
+
+fn stay(arrival: Int, departure: Int) -> Stay {
+  Stay.between(march(arrival), march(departure)) else panic("that's a stay")
+}
+
+test "checks, offers and audits from a rules file" {
+  chain = stays.parse(rules)
+  hotel = chain.hotel("oaxaca")
+  wanted = stay(25, 27)
+  expect stays.check(hotel, stay(25, 28)) is :accepted(_)
+  expect stays.check(hotel, wanted) is :refused(_)
+  expect stays.closest(hotel, wanted, Limits { earliest: wanted.arrival })[0].stay == stay(25, 28)
+  expect stays.unsellable_nights(chain.hotel("tulum"), stay(1, 31))
+    == [march(25).day_number(), march(26).day_number()]
+}
+
+test "makes a chain with no file" {
+  period = Period { first: march(10).day_number(), last: march(12).day_number() }
+  restriction = Restriction { label: "repairs", period, rule: :closed }
+  scoped = Scoped { hotel: "merida", plan: none, restriction }
+  chain = Chain(7, [Listing { name: "merida", plans: ["flexible"] }], [scoped])
+  expect stays.check(chain.hotel("merida"), stay(9, 11)) == :refused([:by_hotel(restriction)])
+  expect Chain(7, [], [scoped]) fails ChainError { .. }
+}
+END
+
+stet test src/main.stet
