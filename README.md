@@ -6,19 +6,19 @@ and finds open nights that nobody can book. A small command drives it.
 
 ## The command
 
-`stet build` writes the command to tmp/main.
+`stet build src/stays/main.stet -o tmp/stays` builds the command.
 
-    $ tmp/main check examples/chain.json oaxaca 2027-07-14 2027-07-20
+    $ tmp/stays check examples/chain.json oaxaca 2027-07-14 2027-07-20
     accepted: 2027-07-14 to 2027-07-20, 6 nights on promo, then flexible from 2027-07-16
 
-    $ tmp/main check examples/chain.json oaxaca 2027-03-25 2027-03-27 --earliest 2027-03-01
+    $ tmp/stays check examples/chain.json oaxaca 2027-03-25 2027-03-27 --earliest 2027-03-01
     refused: 2027-03-25 to 2027-03-27, 2 nights
       Semana Santa: at least 3 nights if staying any night from 2027-03-25 through 2027-03-27
     alternative: 2027-03-24 to 2027-03-27, 3 nights on promo
     alternative: 2027-03-25 to 2027-03-28, 3 nights on promo
     alternative: 2027-03-23 to 2027-03-27, 4 nights on promo
 
-    $ tmp/main audit examples/chain.json 2027-01-01 2027-12-31
+    $ tmp/stays audit examples/chain.json 2027-01-01 2027-12-31
     unsellable: 2027-03-25 at tulum
       Semana Santa: at least 3 nights if staying any night from 2027-03-25 through 2027-03-27
     unsellable: 2027-03-26 at tulum
@@ -56,30 +56,27 @@ of its own, and the others judge the whole stay. [NOTES.md](NOTES.md) has the fi
 
 ## The library
 
-Everything in src/ but main.stet works on plain values, with no files or clock.
+Add it to a Stet project with `stet add DIR hotel/stays`, where DIR is this folder.
+[stays.stet](stays.stet) lists all that it offers. It works on plain values, with no files or clock.
 
 ```stet
-import ./alternatives { Limits }
-import ./audit
-import ./calendar { Day, Stay }
-import ./hotels { Booking }
-import ./rules_file
-import ./verdicts
+import hotel/stays { Booking, Day, Limits, Stay }
 
 pub fn quote(rules: [u8], wanted: Stay, today: Day) -> List<Booking> {
-  hotel = rules_file.parse(rules).hotel("oaxaca")
-  match verdicts.check(hotel, wanted) {
+  hotel = stays.parse(rules).hotel("oaxaca")
+  match stays.check(hotel, wanted) {
     :accepted(booking) => [booking]
-    :refused(_) => alternatives.closest(hotel, wanted, Limits { earliest: today })
+    :refused(_) => stays.closest(hotel, wanted, Limits { earliest: today })
   }
 }
 
 pub fn lost_nights(rules: [u8], season: Stay) -> List<Day> {
-  audit.unsellable_nights(rules_file.parse(rules).hotel("tulum"), season)
+  stays.unsellable_nights(stays.parse(rules).hotel("tulum"), season)
 }
 ```
 
-`Stay.between` makes a stay from two dates, and `chains.Chain.new` makes a chain with no file.
+`Stay.between` makes a stay from two dates, and `Chain.new` makes a chain with no file. A `Day` is
+a `time.Date`'s `day_number()`.
 
 Auditing two years of 50 hotels, with a restriction for most days on each of 10 plans and stays of up
 to 30 nights, takes about 4 seconds. A short gap between closures costs little, whatever

@@ -56,7 +56,7 @@ pub fn Chain.new(
   max_nights: Nights,
   take listings: List<Listing>,
   take restrictions: List<Scoped>,
-) -> Chain {
+) -> Chain fails ChainError {
   claim never panics
   claim terminates
   claim succeeds
@@ -194,7 +194,7 @@ pub spec fn has_joins_of(hotel: Hotel, listing: Listing) -> Bool {
 
 // Gathers all that holds in one hotel. If `only_plans` isn't empty, the other plans are left out,
 // as for a guest who doesn't qualify for them.
-pub fn Chain.hotel(self, name: Str, only_plans: [Text] = []) -> Hotel {
+pub fn Chain.hotel(self, name: Str, only_plans: [Text] = []) -> Hotel fails ChainError {
   claim never panics
   claim terminates
   claim succeeds == any listing in @listings {

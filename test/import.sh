@@ -2,10 +2,8 @@
 # Adds the library to a new project, as a user would, and makes each of its main calls from there.
 set -eu
 
-library=$(cd "$(dirname "$0")/.." && pwd)
-scratch=$(mktemp -d)
-trap 'rm -rf "$scratch"' EXIT
-cd "$scratch"
+library=$PWD
+. test/scratch
 
 stet new . tool empty
 stet add "$library" hotel/stays

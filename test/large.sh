@@ -2,6 +2,7 @@
 # Runs both commands on a large chain: 50 hotels with 10 plans that all join, and a restriction for
 # each plan on the first 28 days of each month, for two years. That's 336,000 restrictions.
 set -eu
+. test/scratch
 
 # A plan is closed on every tenth day, so a long stay has to join plans. The 15th of each month has
 # a minimum that's above the maximum length, which makes it unsellable.

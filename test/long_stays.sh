@@ -2,6 +2,7 @@
 # Audits a hotel that sells stays of up to a year, on 10 plans that all join and each have a minimum
 # for the first 28 days of each month. Two closures on every plan leave a gap of one night.
 set -eu
+. test/scratch
 
 awk 'BEGIN {
   for (a = 0; a < 10; a++) {

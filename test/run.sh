@@ -1,6 +1,7 @@
 #!/bin/sh
-# Tests the output and exit codes of the built program, $PROGRAM. It runs in an empty folder.
+# Tests the output and exit codes of the built program, $PROGRAM.
 set -eu
+. test/scratch
 
 # Runs a command, saves what it prints in the files out and err, and checks its exit code.
 expect_exit() {

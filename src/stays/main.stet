@@ -6,13 +6,13 @@ import printf
 import system
 import time
 import zone
-import ./alternatives { Limits }
-import ./audit
-import ./calendar { Stay }
-import ./chains { Chain, ChainError }
-import ./rules_file
-import ./verdicts
-import ./wording
+import /src/alternatives { Limits }
+import /src/audit
+import /src/calendar { Stay }
+import /src/chains { Chain, ChainError }
+import /src/rules_file
+import /src/verdicts
+import /src/wording
 
 // Decides which stays a hotel will accept, and finds nights that nobody can book.
 type Command =

@@ -1,11 +1,11 @@
 // These tests run the real main on a simulated machine.
 import random
 import server/scenarios { CommandResult, move_clock, run_command, write_file }
-import ./model_chains { date }
-import ./model_output { Expected }
-import ./samples { march, stay }
+import /src/model_chains { date }
+import /src/model_output { Expected }
+import /src/samples { march, stay }
 
-const example: [u8] = embed "../examples/chain.json"
+const example: [u8] = embed "../../examples/chain.json"
 
 fn with_tool(scene: fn()) {
   scenarios.run(main, autostart: false, files: [("chain.json", example)], scene)

@@ -1,0 +1,56 @@
+// Decides which stays a hotel will accept, offers the closest allowed dates, and finds nights that
+// nobody can book. This is all that callers import. The code and its claims are in src/.
+pub module
+
+import json
+import ./src/alternatives
+import ./src/audit
+import ./src/calendar
+import ./src/chains
+import ./src/hotels
+import ./src/restrictions
+import ./src/rules_file
+import ./src/verdicts
+
+pub type Day = calendar.Day
+pub type Weekday = calendar.Weekday
+pub type Period = calendar.Period
+pub type Stay = calendar.Stay
+
+pub type Nights = restrictions.Nights
+pub type Trigger = restrictions.Trigger
+pub type Rule = restrictions.Rule
+pub type Restriction = restrictions.Restriction
+
+pub type Join = chains.Join
+pub type Listing = chains.Listing
+pub type Scoped = chains.Scoped
+pub type Chain = chains.Chain
+pub type ChainError = chains.ChainError
+
+pub type PlanIndex = hotels.PlanIndex
+pub type Plan = hotels.Plan
+pub type Plans = hotels.Plans
+pub type Hotel = hotels.Hotel
+pub type Leg = hotels.Leg
+pub type Booking = hotels.Booking
+
+pub type Reason = verdicts.Reason
+pub type Verdict = verdicts.Verdict
+pub type Limits = alternatives.Limits
+
+// Reads the booking office's JSON file, which README.md describes.
+pub fn parse(text: [u8]) -> Chain fails json.Error | ChainError { rules_file.parse(text) }
+
+// Accepts the stay, with as few changes of plan as there can be, or says why it's refused.
+pub fn check(hotel: Hotel, stay: Stay) -> Verdict { verdicts.check(hotel, stay) }
+
+// Returns a booking for each of the closest allowed stays, closest first.
+pub fn closest(hotel: Hotel, wanted: Stay, limits: Limits) -> List<Booking> {
+  alternatives.closest(hotel, wanted, limits)
+}
+
+// Returns, in order, the open nights of `span` that no allowed stay includes.
+pub fn unsellable_nights(hotel: Hotel, span: Stay) -> List<Day> {
+  audit.unsellable_nights(hotel, span)
+}
