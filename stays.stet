@@ -40,17 +40,36 @@ pub type Verdict = verdicts.Verdict
 pub type Limits = alternatives.Limits
 
 // Reads the booking office's JSON file, which README.md describes.
-pub fn parse(text: [u8]) -> Chain fails json.Error | ChainError { rules_file.parse(text) }
+pub fn parse(text: [u8]) -> Chain fails json.Error | ChainError {
+  claim never panics
+  claim terminates
+
+  rules_file.parse(text)
+}
 
 // Accepts the stay, with as few changes of plan as there can be, or says why it's refused.
-pub fn check(hotel: Hotel, stay: Stay) -> Verdict { verdicts.check(hotel, stay) }
+pub fn check(hotel: Hotel, stay: Stay) -> Verdict {
+  claim never panics
+  claim terminates
+  claim same as verdicts.check
+
+  verdicts.check(hotel, stay)
+}
 
 // Returns a booking for each of the closest allowed stays, closest first.
 pub fn closest(hotel: Hotel, wanted: Stay, limits: Limits) -> List<Booking> {
+  claim never panics
+  claim terminates
+  claim same as alternatives.closest
+
   alternatives.closest(hotel, wanted, limits)
 }
 
 // Returns, in order, the open nights of `span` that no allowed stay includes.
 pub fn unsellable_nights(hotel: Hotel, span: Stay) -> List<Day> {
+  claim never panics
+  claim terminates
+  claim same as audit.unsellable_nights
+
   audit.unsellable_nights(hotel, span)
 }
