@@ -13,7 +13,16 @@ SPEC.md is silent on these, so each has a working answer for the owner to confir
 - **Which night is "open"?** One that isn't closed by the chain, by the hotel, or on every one of
   the hotel's plans. A night that's closed in those ways was closed on purpose, and isn't reported.
 - **Which dates are "closest"?** Those with the fewest days of change, adding the arrival's to the
-  departure's.
+  departure's. None is offered beyond 60 unless the caller asks, so moving a whole stay past a
+  month's closure is out of reach by default. The search could go on until it finds something.
+- **Where does a joined stay change plan, if several days would do?** On any of them. In practice it's
+  the earliest, so a guest who could have six nights on a promotion may get one. It could keep the
+  guest on the first listed plan for as long as possible.
+- **Is a restriction a mistake if none of its dates is on one of its weekdays?** No. It's accepted,
+  and restricts nothing, as suits rules that are written out for each day. Refusing it would catch a
+  festival that was copied from last year with the wrong weekday.
+- **What's the longest stay that the chain sells?** It's taken to be about 90 nights at most. Longer
+  ones get right answers, but an audit can be slow (see README.md), and would need a new search.
 
 ## Rules that must always hold
 1. A stay is accepted only if it passes every restriction of the chain, the hotel and the plans that
@@ -26,8 +35,8 @@ SPEC.md is silent on these, so each has a working answer for the owner to confir
 
 ## Other rules
 - A stay is booked with as few changes of plan as possible. If several plans could take all of it,
-  the one that the hotel lists first does, whatever the order of `--plan`. If it takes a join, any
-  booking with the fewest changes may be given. Prices and room counts play no part.
+  the one that the hotel lists first does, whatever the order of `--plan`. Prices and room counts
+  play no part.
 - A join works in one direction, and a plan can't be joined to itself.
 - A plan's `no_arrival` also forbids moving onto that plan that day, and its `no_departure` moving
   off it.

@@ -128,9 +128,11 @@ time don't run out.
 - That the rules file is read as it was written, and that its other mistakes are refused, such as an
   unknown field or dates in the wrong order.
 - The command: that it passes its options on, takes today from the local time zone, and has the
-  right wording and exit codes.
-- The order of a refusal's reasons, and that none is given twice.
-- Speed. test/large.sh runs a chain with 336,000 restrictions, but nothing bounds a call's time.
+  right wording, and the right exit code for each answer and for bad input.
+- The order of a refusal's reasons, and that each is given once for each time that it's listed.
+- That another project can add the library and call it.
+- Speed. test/large.sh runs a chain with 336,000 restrictions, and test/long_stays.sh a hotel with
+  stays of a year, but nothing bounds a call's time.
 
 Bookings, reasons, alternatives and audits are also compared with a slow model, which tries every
 plan for every night. That's done on small random hotels, and from random rules files through to all
