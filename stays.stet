@@ -51,7 +51,7 @@ pub fn parse(text: [u8]) -> Chain fails json.Error | ChainError {
 pub fn check(hotel: Hotel, stay: Stay) -> Verdict {
   claim never panics
   claim terminates
-  claim same as verdicts.check
+  claim result == verdicts.check(hotel, stay)
 
   verdicts.check(hotel, stay)
 }
@@ -60,7 +60,7 @@ pub fn check(hotel: Hotel, stay: Stay) -> Verdict {
 pub fn closest(hotel: Hotel, wanted: Stay, limits: Limits) -> List<Booking> {
   claim never panics
   claim terminates
-  claim same as alternatives.closest
+  claim result == alternatives.closest(hotel, wanted, limits)
 
   alternatives.closest(hotel, wanted, limits)
 }
@@ -69,7 +69,7 @@ pub fn closest(hotel: Hotel, wanted: Stay, limits: Limits) -> List<Booking> {
 pub fn unsellable_nights(hotel: Hotel, span: Stay) -> List<Day> {
   claim never panics
   claim terminates
-  claim same as audit.unsellable_nights
+  claim result == audit.unsellable_nights(hotel, span)
 
   audit.unsellable_nights(hotel, span)
 }
