@@ -46,7 +46,7 @@ which let a guest move `from` one plan `to` another. Each of the `restrictions` 
 |-|-|
 | `label` | Its name, which a refusal shows. |
 | `from`, `through` | Its first and last dates. A night has the date on which it begins. |
-| `weekdays` | Optional. It holds only on these days, from `mon` to `sun`. |
+| `weekdays` | Optional. It holds only on these days, from `mon` to `sun`. At least one of its dates has to be on one. |
 | `hotel`, `plan` | Optional. With neither, it holds for the whole chain. With just a `plan`, it holds for that plan in every hotel. |
 | `rule` | `closed`, `no_arrival`, `no_departure`, `min_nights` or `max_nights`. |
 | `nights`, `tested_on` | For the last two: the limit, and whether it applies if the `arrival` is on one of the dates, or if `any_night` is. |
@@ -91,8 +91,8 @@ and `obeys` in src/restrictions.stet, and again in the booking office's terms by
 src/promises.stet.
 
 - A chain is refused just if it has a repeated or unknown name, a hotel with no plans, a plan that's
-  joined to itself, or a restriction that ends before it begins or has no weekdays. Otherwise it
-  keeps what it was given.
+  joined to itself, or a restriction that ends before it begins, has no weekdays or has no date on
+  one of them. Otherwise it keeps what it was given.
 - A hotel gets just its listed plans, in order, or those of them that the guest chose. It gets just
   the listed joins among those. It, and each of its plans, gets just the chain's restrictions that
   name it or hold for all. So with or without a choice of plans, it allows the stays that the chain

@@ -72,3 +72,14 @@ pub fn Period.has_night_of(self, stay: Stay) -> Bool {
 
   false
 }
+
+// Any seven days have every weekday, so this looks at no more than that unless there are none.
+pub fn Period.has_a_day(self) -> Bool {
+  claim result == any day in @first..@last + 1 { @has(day) }
+
+  for day in @first..@last + 1 {
+    if @has(day) { return true }
+  }
+
+  false
+}

@@ -47,11 +47,13 @@ spec fn is_matched(listings: [Listing], scoped: Scoped) -> Bool {
 }
 
 spec fn is_well_formed(period: Period) -> Bool {
-  period.first <= period.last and period.weekdays.size > 0
+  period.first <= period.last
+    and period.weekdays.size > 0
+    and any day in period.first..period.last + 1 { period.has(day) }
 }
 
-// Refuses a name that matches nothing, dates in the wrong order and an empty list of weekdays,
-// since each would quietly lift a restriction.
+// Refuses a name that matches nothing, dates in the wrong order, and weekdays that none of the
+// dates is on, since each would quietly lift a restriction.
 pub fn Chain.new(
   max_nights: Nights,
   take listings: List<Listing>,
@@ -136,6 +138,9 @@ fn validate_restriction(listings: [Listing], scoped: Scoped) {
   period = scoped.restriction.period
   if period.last < period.first { fail ChainError { message: "it ends before it begins" } }
   if period.weekdays.is_empty() { fail ChainError { message: "it has no weekdays" } }
+  if not period.has_a_day() {
+    fail ChainError { message: "none of its dates is on one of its weekdays" }
+  }
 
   if scoped.hotel is some(name) {
     listing = find_listing(listings, name)

@@ -1,4 +1,5 @@
 import random
+import ./calendar { Weekday }
 import ./model
 import ./model_chains
 import ./samples { during, stay }
@@ -72,6 +73,28 @@ test "a restriction with its dates in the wrong order, or no weekdays, is refuse
   expect problem(listings(), [backward]) == "restrictions[0]: it ends before it begins"
   expect problem(listings(), [closure(1, none, none), dayless])
     == "restrictions[1]: it has no weekdays"
+}
+
+test "a restriction is refused just if none of its dates is on one of its weekdays" {
+  first = each(1..=7)  // 1 March is a Monday.
+  last = first + each(0..=7)
+  weekday = each(Weekday.all)
+  var festival = Scoped { hotel: none, plan: none, restriction: during(first, last, :no_arrival) }
+  festival.restriction.period.weekdays = [weekday]
+  days_until = (Int(weekday) + 1 - first).floor_mod(7)
+  expect problem(listings(), [closure(1, none, none), festival])
+    == if first + days_until <= last {
+      ""
+    } else {
+      "restrictions[1]: none of its dates is on one of its weekdays"
+    }
+}
+
+test "a restriction on just the first or the last day of the calendar is accepted" {
+  var edge = closure(1, none, none)
+  day = each(calendar.first_day, calendar.last_day)
+  edge.restriction.period = Period { first: day, last: day }
+  expect problem(listings(), [edge]) == ""
 }
 
 test "hotels, plans and joins have to be unambiguous" {

@@ -87,6 +87,14 @@ fn is_in_force(restriction: Restriction, day: Int) -> Bool {
   period.first <= day <= period.last and period.weekdays.any(each => Int(each) + 1 == weekday)
 }
 
+pub fn is_ever_in_force(restriction: Restriction) -> Bool {
+  for day in restriction.period.first..=restriction.period.last {
+    if is_in_force(restriction, day) { return true }
+  }
+
+  false
+}
+
 fn layer_allows(layer: [Restriction], arrival: Int, departure: Int) -> Bool {
   for restriction in layer {
     for day in arrival..=departure {

@@ -32,6 +32,7 @@ pub fn random_chain(edit rng: random.Rng) -> Supplied {
     }
   }
 
+  scoped.retain(each => model.is_ever_in_force(each.restriction))
   rng.shuffle(edit scoped)
   for index in 0..scoped.size { scoped[index].restriction.label = "r{index}" }
   Supplied { max_nights: 3 + rng.below(3), listings, restrictions: scoped }

@@ -197,6 +197,45 @@ test "an option that takes one value is refused if it's given twice" with scenar
   })
 }
 
+// A restriction in 2027. `rule` is its other fields.
+fn restriction(label: Str, from: Str, through: Str, rule: Str) -> Text {
+  `{"label": "`
+    + label
+    + `", "from": "2027-`
+    + from
+    + `", "through": "2027-`
+    + through
+    + `", `
+    + rule
+    + "}"
+}
+
+// Writes h.json, in which one hotel has promo and then flex, joined both ways.
+fn write_two_plans(restrictions: [Text]) {
+  write_file(
+    "h.json",
+    `{"max_nights": 12, "hotels": [{"name": "h", "plans": ["promo", "flex"], `
+      + `"joins": [{"from": "promo", "to": "flex"}, {"from": "flex", "to": "promo"}]}], `
+      + `"restrictions": [`
+      + restrictions.join(", ")
+      + "]}",
+  )
+}
+
+test "a restriction whose dates miss its weekdays refuses the rules" with scenarios {
+  with_tool(() => {
+    command = each("check h.json h 2027-07-20 2027-07-21", "audit h.json 2027-07-01 2027-07-31")
+    mondays = `"rule": "no_arrival", "weekdays": ["mon"]`
+    write_two_plans([restriction("festival", "07-20", "07-20", mondays)])
+    expect run_command(command) == rejected(
+      "the rules are invalid: restrictions[0]: none of its dates is on one of its weekdays"
+    )
+
+    write_two_plans([restriction("festival", "07-20", "07-26", mondays)])
+    expect run_command(command).exit_code == 0
+  })
+}
+
 fn expect_output(command: Str, expected: Expected) {
   actual = run_command(command)
   lines = actual.stdout.lines()
