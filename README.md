@@ -29,7 +29,7 @@ and finds open nights that nobody can book. A small command drives it.
 |-|-|
 | `check --plan NAME` | Use only this plan. It's the only option that can be repeated. |
 | `check --offers N` | How many alternatives to offer, 3 by default. |
-| `check --within DAYS` | How far one may be, adding the arrival's change to the departure's, 60 by default. |
+| `check --within DAYS` | How far one may be, adding the arrival's change to the departure's, 120 by default. |
 | `check --earliest DATE` | Offer no earlier arrival. The default is today, in the local time zone. |
 | `audit --hotel NAME` | Look at one hotel only. |
 
@@ -108,9 +108,9 @@ src/promises.stet.
 - In an allowed booking, each night is on exactly one plan and the departure date is on none. No night
   is one that's closed for the hotel or for its plan.
 - Every alternative is allowed, has its plans picked as an accepted stay does, and is within the
-  limits, so none arrives before the earliest date. They come closest first, with ties broken as
-  NOTES.md says, and no allowed stay within the limits is left out unless the list is full of ones
-  that rank ahead of it.
+  limits, so none arrives before the earliest date. They're ranked as NOTES.md says, and no allowed
+  stay within the limits is left out unless the list is full of ones that rank ahead of it. A stay of
+  the wanted length ranks ahead of a shorter one that arrives or leaves on the same day.
 - A night is reported if and only if it's in the span, it isn't closed for the hotel or on every
   plan, and no allowed stay within the maximum length includes it. The nights come in order, once
   each.

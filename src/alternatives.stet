@@ -4,7 +4,7 @@ import ./hotels { Booking, Hotel, is_allowed, is_bookable, is_preferred }
 import ./search
 
 pub const default_count = 3
-pub const default_max_distance = 60
+pub const default_max_distance = 120
 
 pub data Limits {
   earliest: Day,  // No stay is offered that arrives before this, which is usually today.
@@ -17,7 +17,12 @@ pub fn distance(wanted: Stay, stay: Stay) -> Int {
   (stay.arrival - wanted.arrival).abs() + (stay.departure - wanted.departure).abs()
 }
 
-// Other claims call `is_closer` and `admit`, so theirs use these two, and none of the code's
+// A night that's dropped brings one date closer, but the guest came for it, so it costs two.
+fn score(wanted: Stay, stay: Stay) -> Int {
+  distance(wanted, stay) + 2 * max(wanted.nights() - stay.nights(), 0)
+}
+
+// Other claims call `is_closer` and `admit`, so theirs use these three, and none of the code's
 // helpers.
 spec fn days_moved(wanted: Stay, stay: Stay) -> Int {
   max(stay.arrival, wanted.arrival)
@@ -30,11 +35,16 @@ spec fn length_change(wanted: Stay, stay: Stay) -> Int {
   ((stay.departure - wanted.departure) - (stay.arrival - wanted.arrival)).abs()
 }
 
-// At the same distance, the stay whose length changes less comes first, and then the earlier one.
+spec fn cost(wanted: Stay, stay: Stay) -> Int {
+  is_shorter = stay.departure - stay.arrival < wanted.departure - wanted.arrival
+  days_moved(wanted, stay) + if is_shorter { 2 * length_change(wanted, stay) } else { 0 }
+}
+
+// At the same score, the stay whose length changes less comes first, and then the earlier one.
 pub fn is_closer(wanted: Stay, stay: Stay, other: Stay) -> Bool {
   claim result
-    == if days_moved(wanted, stay) != days_moved(wanted, other) {
-      days_moved(wanted, stay) < days_moved(wanted, other)
+    == if cost(wanted, stay) != cost(wanted, other) {
+      cost(wanted, stay) < cost(wanted, other)
     } else if length_change(wanted, stay) != length_change(wanted, other) {
       length_change(wanted, stay) < length_change(wanted, other)
     } else if stay.arrival != other.arrival {
@@ -47,7 +57,7 @@ pub fn is_closer(wanted: Stay, stay: Stay, other: Stay) -> Bool {
 }
 
 fn rank(wanted: Stay, stay: Stay) -> (Int, Int, Int, Int) {
-  (distance(wanted, stay), (stay.nights() - wanted.nights()).abs(), stay.arrival, stay.departure)
+  (score(wanted, stay), (stay.nights() - wanted.nights()).abs(), stay.arrival, stay.departure)
 }
 
 pub fn Limits.admit(self, wanted: Stay, stay: Stay) -> Bool {
@@ -125,7 +135,7 @@ fn closest_stays(hotel: Hotel, wanted: Stay, limits: Limits) -> List<Stay> {
       }
     }
 
-    if best.size == limits.count and best.all(stay => distance(wanted, stay) < shift) { break }
+    if best.size == limits.count and best.all(stay => score(wanted, stay) < shift) { break }
 
     add_arrival(edit best, hotel, wanted, limits, wanted.arrival - shift)
     if shift > 0 {
@@ -178,9 +188,19 @@ fn add_stay(edit best: List<Stay>, wanted: Stay, count: Size, candidate: Stay) {
   best.truncate(count)
 }
 
-// The ranking never puts a stay ahead of one that moves the guest's dates less.
-pub proof fn closer_means_fewer_days(wanted: Stay, stay: Stay, other: Stay) {
+// A stay only goes ahead of one that moves the guest's dates less if that one loses them nights,
+// and it loses fewer.
+pub proof fn closer_means_fewer_days_or_more_nights(wanted: Stay, stay: Stay, other: Stay) {
   require is_closer(wanted, stay, other)
   claim (stay.arrival - wanted.arrival).abs() + (stay.departure - wanted.departure).abs()
-    <= (other.arrival - wanted.arrival).abs() + (other.departure - wanted.departure).abs()
+      <= (other.arrival - wanted.arrival).abs() + (other.departure - wanted.departure).abs()
+    or (other.nights() < wanted.nights() and other.nights() < stay.nights())
+}
+
+// However far a stay of the wanted length has to move, it goes ahead of a shorter one that arrives
+// or leaves on the same day.
+pub proof fn dropping_nights_is_never_closer(wanted: Stay, whole: Stay, part: Stay) {
+  require whole.nights() == wanted.nights() and part.nights() < wanted.nights()
+  require part.arrival == whole.arrival or part.departure == whole.departure
+  claim is_closer(wanted, whole, part)
 }

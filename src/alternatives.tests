@@ -21,6 +21,13 @@ test "nothing is offered before the earliest day or beyond the greatest distance
   expect offered(hotel, stay(10, 11), Limits { earliest: march(10), max_distance: 19 }) == []
 }
 
+test "by default, the two dates may move by 120 days in all" {
+  limits = Limits { earliest: march(1) }
+  expect offered(hotel_with([during(1, 60, :closed)]), stay(1, 3), limits)
+    == [stay(61, 63), stay(61, 62)]
+  expect offered(hotel_with([during(1, 61, :closed)]), stay(1, 3), limits) == []
+}
+
 test "an alternative may join plans" {
   plans = [plan([during(12, 31, :closed)], [1]), plan([during(1, 11, :closed)])]
   hotel = hotel_with([during(11, 11, :no_arrival)], plans)

@@ -195,8 +195,9 @@ pub fn closest_stays(hotel: Hotel, wanted: Stay, limits: Limits) -> List<Stay> {
         continue
       }
 
-      stretch = ((departure - arrival) - (wanted.departure - wanted.arrival)).abs()
-      allowed.push((change, stretch, arrival, departure))
+      stretch = (departure - arrival) - (wanted.departure - wanted.arrival)
+      penalty = if stretch < 0 { -2 * stretch } else { 0 }
+      allowed.push((change + penalty, stretch.abs(), arrival, departure))
     }
   }
 

@@ -42,4 +42,4 @@ grep -q '^accepted: 2027-01-16 to 2027-02-15, 30 nights on p., then ' out
 code=0
 "$PROGRAM" check chain.json h49 2027-01-15 2027-02-14 --earliest 2027-01-01 > out || code=$?
 test "$code" = 1
-grep -m 1 '^alternative' out | grep -q '^alternative: 2027-01-16 to 2027-02-14, 29 nights'
+grep -m 1 '^alternative' out | grep -q '^alternative: 2027-01-16 to 2027-02-15, 30 nights'

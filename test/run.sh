@@ -46,7 +46,7 @@ expect_text out usage
 # With no --earliest, the command reads the real clock and time zone, and offers nothing in the past.
 expect_exit 1 "$PROGRAM" check chain.json oaxaca 2001-01-01 2001-02-01
 expect_text out 'no alternative that arrives on or after'
-expect_text out 'moves the two dates by at most 60 days in all'
+expect_text out 'moves the two dates by at most 120 days in all'
 
 # An answer that can't be written is an error, whatever the answer was.
 to_full_disk() { "$PROGRAM" "$@" > /dev/full; }

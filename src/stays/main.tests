@@ -57,12 +57,12 @@ test "a refusal comes with the closest alternatives" with scenarios {
       1,
       refusal + [
         "alternative: 2027-07-18 to 2027-07-21, 3 nights on flexible",
-        "alternative: 2027-07-20 to 2027-07-21, 1 night on flexible",
         "alternative: 2027-07-18 to 2027-07-20, 2 nights on flexible",
+        "alternative: 2027-07-20 to 2027-07-22, 2 nights on flexible",
       ],
     )
     expect run_command("{request} --earliest 2027-07-19 --plan promo --offers 1")
-      == printed(1, refusal + ["alternative: 2027-08-16 to 2027-08-17, 1 night on promo"])
+      == printed(1, refusal + ["alternative: 2027-08-16 to 2027-08-18, 2 nights on promo"])
     expect run_command("{request} --earliest 2027-07-19 --plan promo --within 54") == printed(
       1,
       refusal + [
@@ -77,10 +77,10 @@ test "a refusal comes with the closest alternatives" with scenarios {
 test "when nothing is offered, the limit is given as it's measured" with scenarios {
   with_tool(() => {
     request = "check chain.json oaxaca 2027-07-16 2027-07-18 --plan promo --earliest 2027-07-16"
-    expect run_command(request).stdout.lines().last()
+    expect run_command("{request} --within 60").stdout.lines().last()
       == "no alternative that arrives on or after 2027-07-16"
         + " and moves the two dates by at most 60 days in all"
-    expect run_command("{request} --within 62").stdout.lines().last()
+    expect run_command("{request} --within 62 --offers 1").stdout.lines().last()
       == "alternative: 2027-08-16 to 2027-08-18, 2 nights on promo"
   })
 }
@@ -91,7 +91,7 @@ test "alternatives begin today, by the local date" with scenarios {
     move_clock(evening - Clock.now())
     request = "check chain.json oaxaca 2027-07-19 2027-07-21 --offers 1"
     expect run_command("TZ=CST6 {request}").stdout.contains("alternative: 2027-07-18 to 2027-07-21")
-    expect run_command("TZ=UTC {request}").stdout.contains("alternative: 2027-07-20 to 2027-07-21")
+    expect run_command("TZ=UTC {request}").stdout.contains("alternative: 2027-07-20 to 2027-07-22")
   })
 }
 
@@ -233,6 +233,47 @@ test "a restriction whose dates miss its weekdays refuses the rules" with scenar
 
     write_two_plans([restriction("festival", "07-20", "07-26", mondays)])
     expect run_command(command).exit_code == 0
+  })
+}
+
+test "a guest who wants a week in a closure is offered a week" with scenarios {
+  with_tool(() => {
+    write_two_plans([restriction("works", "09-01", "09-30", `"rule": "closed"`)])
+    request = "check h.json h 2027-09-10 2027-09-17 --earliest 2027-01-07"
+    refusal = [
+      "refused: 2027-09-10 to 2027-09-17, 7 nights",
+      "  works: closed from 2027-09-01 through 2027-09-30",
+    ]
+    expect run_command(request) == printed(
+      1,
+      refusal + [
+        "alternative: 2027-08-25 to 2027-09-01, 7 nights on promo",
+        "alternative: 2027-08-24 to 2027-09-01, 8 nights on promo",
+        "alternative: 2027-08-26 to 2027-09-01, 6 nights on promo",
+      ],
+    )
+
+    // The limit is on the days that the dates move, with nothing added for the lost nights.
+    expect run_command("{request} --within 27") == printed(
+      1,
+      refusal + [
+        "alternative: 2027-08-30 to 2027-09-01, 2 nights on promo",
+        "alternative: 2027-08-31 to 2027-09-01, 1 night on promo",
+      ],
+    )
+  })
+}
+
+test "by default, a whole stay can move past a long closure" with scenarios {
+  with_tool(() => {
+    write_two_plans([restriction("works", "09-01", "10-15", `"rule": "closed"`)])
+    expect run_command("check h.json h 2027-09-10 2027-09-17 --earliest 2027-09-01") == printed(1, [
+      "refused: 2027-09-10 to 2027-09-17, 7 nights",
+      "  works: closed from 2027-09-01 through 2027-10-15",
+      "alternative: 2027-10-16 to 2027-10-23, 7 nights on promo",
+      "alternative: 2027-10-16 to 2027-10-22, 6 nights on promo",
+      "alternative: 2027-10-16 to 2027-10-24, 8 nights on promo",
+    ])
   })
 }
 
