@@ -277,6 +277,66 @@ test "by default, a whole stay can move past a long closure" with scenarios {
   })
 }
 
+fn maximum(plan: Str, nights: Int, tested_on: Str) -> Text {
+  "\"plan\": \"{plan}\", \"rule\": \"max_nights\", \"nights\": {nights}, "
+    + "\"tested_on\": \"{tested_on}\""
+}
+
+fn promo_cap() -> Text {
+  restriction("promo cap", "05-01", "05-31", maximum("promo", 3, "any_night"))
+}
+
+fn flex_cap() -> Text {
+  restriction("flex cap", "05-01", "05-31", maximum("flex", 1, "any_night"))
+}
+
+const flex_cap_line =
+  "  on flex, flex cap: at most 1 night if staying any night from 2027-05-01 through 2027-05-31"
+
+test "a night on another plan doesn't get a guest around a plan's maximum" with scenarios {
+  with_tool(() => {
+    write_two_plans([promo_cap(), flex_cap()])
+    expect run_command("check h.json h 2027-05-10 2027-05-17 --offers 0") == printed(1, [
+      "refused: 2027-05-10 to 2027-05-17, 7 nights",
+      "  on promo, promo cap: at most 3 nights if staying any night from 2027-05-01 through 2027-05-31",
+      flex_cap_line,
+    ])
+  })
+}
+
+test "a night that can only be sold by breaking a plan's maximum is unsellable" with scenarios {
+  with_tool(() => {
+    minimum = `"rule": "min_nights", "nights": 5, "tested_on": "any_night"`
+    write_two_plans([promo_cap(), flex_cap(), restriction("congress", "05-15", "05-15", minimum)])
+    expect run_command("audit h.json 2027-05-01 2027-05-31") == printed(1, [
+      "unsellable: 2027-05-15 at h",
+      "  congress: at least 5 nights if staying any night on 2027-05-15",
+      "1 unsellable night in 1 hotel",
+    ])
+  })
+}
+
+test "a maximum that applies to a later run counts the earlier nights too" with scenarios {
+  with_tool(() => {
+    write_two_plans([
+      flex_cap(),
+      restriction("blackout", "05-05", "05-05", `"plan": "promo", "rule": "closed"`),
+      restriction("late cap", "05-06", "05-06", maximum("promo", 3, "arrival")),
+    ])
+    returning = "4 nights on promo, then flex from 2027-05-05, then promo from 2027-05-06"
+    expect run_command("check h.json h 2027-05-03 2027-05-07")
+      == printed(0, ["accepted: 2027-05-03 to 2027-05-07, {returning}"])
+    expect run_command("check h.json h 2027-05-03 2027-05-08 --earliest 2027-01-07") == printed(1, [
+      "refused: 2027-05-03 to 2027-05-08, 5 nights",
+      "  on promo, blackout: closed on 2027-05-05",
+      flex_cap_line,
+      "alternative: 2027-05-03 to 2027-05-07, {returning}",
+      "alternative: 2027-05-04 to 2027-05-08, {returning}",
+      "alternative: 2027-05-01 to 2027-05-06, 5 nights on promo, then flex from 2027-05-05",
+    ])
+  })
+}
+
 fn expect_output(command: Str, expected: Expected) {
   actual = run_command(command)
   lines = actual.stdout.lines()
