@@ -37,7 +37,7 @@ test "the audit reaches each end of the calendar" {
 }
 
 test "reports just the open nights that the model can't sell" (seed: u64, start: u8) {
-  hotel = each(model.random_hotel(seed), model.patchwork_hotel(seed))
+  hotel = each(model.random_hotel(seed), model.patchwork_hotel(seed), model.capped_hotel(seed))
   span = stay(start % 8, 8 + start / 32)
   expect unsellable_nights(hotel, span) == model.unsellable_nights(hotel, span)
 }
@@ -54,7 +54,7 @@ test "a maximum length of years doesn't hide a gap between closures" {
 // No stay in the gap can be longer than the gap, so the model needs no more than that. An audit
 // that looked beyond the closures would search the whole calendar, and run out of time.
 test "a gap between closures is audited quickly, with no maximum length" (seed: u64, shape: u8) {
-  var hotel = each(model.random_hotel(seed), model.patchwork_hotel(seed))
+  var hotel = each(model.random_hotel(seed), model.patchwork_hotel(seed), model.capped_hotel(seed))
   first = 1 + Int(shape) % 8
   end = first + 1 + Int(shape) / 8 % 5
   closures = [during(first - 1, first - 1, :closed), during(end, end, :closed)]

@@ -1,6 +1,6 @@
 // A hotel with its rate plans, and the definition of a booking that it allows.
 import ./calendar { Day, Stay }
-import ./restrictions { Nights, Restriction, obeys_all }
+import ./restrictions { Nights, Restriction, allows_total, obeys_all }
 
 // A position in the hotel's list of plans.
 pub type PlanIndex = Size
@@ -19,11 +19,12 @@ pub data Leg { plan: PlanIndex, stay: Stay }
 pub data Booking { stay: Stay, legs: List<Leg> }
 
 // The hotel allows a booking if its own restrictions allow the whole stay, and the plans allow
-// their parts of it.
+// their parts of it, both run by run and in total.
 pub spec fn is_allowed(hotel: Hotel, booking: Booking) -> Bool {
   booking.stay.departure - booking.stay.arrival <= hotel.max_nights
     and obeys_all(booking.stay, hotel.restrictions)
     and suits_plans(hotel.plans, booking)
+    and every leg in booking.legs { keeps_maximums(hotel.plans, booking.legs, leg) }
 }
 
 pub spec fn is_bookable(hotel: Hotel, stay: Stay) -> Bool {
@@ -56,7 +57,18 @@ pub spec fn suits_plan(plans: [Plan], leg: Leg) -> Bool {
   leg.plan < plans.size and obeys_all(leg.stay, plans[leg.plan].restrictions)
 }
 
-// A plan never joins itself, or a guest could split a stay to get around that plan's maximum.
+// Each maximum that applies to the leg allows all of the nights that are on its plan.
+pub spec fn keeps_maximums(plans: [Plan], legs: [Leg], leg: Leg) -> Bool {
+  leg.plan < plans.size and every restriction in plans[leg.plan].restrictions {
+    allows_total(restriction, leg.stay, nights_on(legs, leg.plan))
+  }
+}
+
+pub spec fn nights_on(legs: [Leg], plan: Int) -> Int {
+  legs.sum(leg => if leg.plan == plan { leg.stay.departure - leg.stay.arrival } else { 0 })
+}
+
+// A plan never joins itself, so each leg is a whole run.
 pub spec fn joins(plans: [Plan], leg: Leg, next: Leg) -> Bool {
   next.stay.arrival == leg.stay.departure
     and next.plan != leg.plan

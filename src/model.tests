@@ -42,6 +42,30 @@ pub fn patchwork_hotel(seed: u64) -> Hotel {
   Hotel { name: "h", max_nights: 3 + rng.below(3), restrictions: random_layer(edit rng, 2), plans }
 }
 
+// Here most plans have several maximums, so a guest often has to leave one, and would like to
+// return. It has up to `most_plans` plans, and at least two.
+pub fn capped_hotel(seed: u64, most_plans: Size = 3, max_nights: Int = 5) -> Hotel {
+  var rng = random.new(seed), plans = List<Plan>()
+  plan_count = 2 + rng.below(most_plans - 1)
+  for index in 0..plan_count {
+    var continues_on = List<Size>(), restrictions = random_layer(edit rng, 2)
+    for other in 0..plan_count {
+      if rng.below(8) > 0 { continues_on.push(other) }
+    }
+
+    for _ in 0..rng.below(5) {
+      first = rng.below(12)
+      trigger: Trigger = if rng.below(2) == 0 { :arrival } else { :any_night }
+      most = 1 + rng.below(1 + max_nights / plan_count)
+      restrictions.push(during(first, first + rng.below(14), :max_nights(most, trigger)))
+    }
+
+    plans.push(Plan { name: "p{index}", restrictions, continues_on })
+  }
+
+  Hotel { name: "h", max_nights, restrictions: random_layer(edit rng, 2), plans }
+}
+
 // Returns closures for each plan. They leave one open on each night from 1 to 14 March, and
 // sometimes more than one.
 pub fn patchwork(edit rng: random.Rng, plan_count: Size) -> List<List<Restriction>> {
@@ -134,6 +158,23 @@ pub fn allows(hotel: Hotel, arrival: Int, choice: [Size]) -> Bool {
   }
 
   layer_allows(hotel.restrictions, arrival, arrival + choice.size)
+    and not exceeds_a_maximum(hotel, arrival, choice)
+}
+
+fn exceeds_a_maximum(hotel: Hotel, arrival: Int, choice: [Size]) -> Bool {
+  for at, plan in choice {
+    begins_run = at == 0 or choice[at - 1] != plan
+    for restriction in hotel.plans[plan].restrictions {
+      if restriction.rule is :max_nights(most, trigger)
+          and choice.count(each => each == plan) > most
+          and (trigger == :any_night or begins_run)
+          and is_in_force(restriction, arrival + at) {
+        return true
+      }
+    }
+  }
+
+  false
 }
 
 pub fn allowed_choices(hotel: Hotel, stay: Stay) -> List<List<Size>> {

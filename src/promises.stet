@@ -5,7 +5,7 @@
 import ./calendar { Stay }
 import ./chains { Chain, Join, Listing }
 import ./hotels { Booking, Hotel, Leg, is_allowed, is_bookable }
-import ./restrictions { obeys }
+import ./restrictions { allows_total, obeys }
 
 // A run of nights on the plan with this name.
 pub data Run { plan: Text, stay: Stay }
@@ -46,11 +46,18 @@ spec fn pass_restrictions(runs: [Run], stay: Stay, chain: Chain, hotel: Text) ->
       match scoped.plan {
         none => obeys(stay, scoped.restriction)
         some(plan) => every run in runs {
-          if run.plan == plan { obeys(run.stay, scoped.restriction) }
+          if run.plan == plan {
+            obeys(run.stay, scoped.restriction)
+              and allows_total(scoped.restriction, run.stay, nights_on(runs, plan))
+          }
         }
       }
     }
   }
+}
+
+spec fn nights_on(runs: [Run], plan: Text) -> Int {
+  runs.sum(run => if run.plan == plan { run.stay.departure - run.stay.arrival } else { 0 })
 }
 
 // No booking breaks a restriction, uses a plan that the guest can't have, or makes a join that the

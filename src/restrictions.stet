@@ -39,6 +39,20 @@ pub spec fn obeys_all(stay: Stay, restrictions: [Restriction]) -> Bool {
   every restriction in restrictions { obeys(stay, restriction) }
 }
 
+// A guest may have `total` nights on a plan that has this restriction, if `run` is some of them.
+// Only a maximum looks beyond the run.
+pub spec fn allows_total(restriction: Restriction, run: Stay, total: Int) -> Bool {
+  opaque
+
+  period = restriction.period
+  match restriction.rule {
+    :max_nights(most, :arrival) => total <= most or not period.has(run.arrival)
+    :max_nights(most, :any_night) => total <= most
+      or every night in run.arrival..run.departure { not period.has(night) }
+    :closed | :no_arrival | :no_departure | :min_nights(_, _) => true
+  }
+}
+
 pub fn Restriction.refuses(self, stay: Stay) -> Bool {
   claim result == not obeys(stay, self)
 

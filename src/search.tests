@@ -61,7 +61,7 @@ test "a guest can return to a plan after a weekend on another" {
 }
 
 test "books just what the model allows, with the fewest changes of plan" (seed: u64) {
-  hotel = each(model.random_hotel(seed), model.patchwork_hotel(seed))
+  hotel = each(model.random_hotel(seed), model.patchwork_hotel(seed), model.capped_hotel(seed))
   for arrival in 0..=12 {
     for nights in 1..=6 {
       wanted = stay(arrival, arrival + nights)
