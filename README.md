@@ -51,8 +51,10 @@ which let a guest move `from` one plan `to` another. Each of the `restrictions` 
 | `rule` | `closed`, `no_arrival`, `no_departure`, `min_nights` or `max_nights`. |
 | `nights`, `tested_on` | For the last two: the limit, and whether it applies if the `arrival` is on one of the dates, or if `any_night` is. |
 
-All the layers apply at once. A plan's restrictions judge each run of nights on that plan as a stay
-of its own, and the others judge the whole stay. [NOTES.md](NOTES.md) has the finer points.
+All the layers apply at once. The chain's and the hotel's restrictions judge the whole stay. A plan's
+`max_nights` counts all of the stay's nights on that plan, and applies if it would apply to any one
+run of them. Its other restrictions judge each run as a stay of its own. [NOTES.md](NOTES.md) has the
+finer points.
 
 ## The library
 

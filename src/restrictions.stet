@@ -68,7 +68,7 @@ pub fn Restriction.refuses(self, stay: Stay) -> Bool {
   }
 }
 
-fn Restriction.is_triggered(self, trigger: Trigger, stay: Stay) -> Bool {
+pub fn Restriction.is_triggered(self, trigger: Trigger, stay: Stay) -> Bool {
   match trigger {
     :arrival => @period.has(stay.arrival)
     :any_night => @period.has_night_of(stay)

@@ -60,6 +60,34 @@ test "a guest can return to a plan after a weekend on another" {
   expect plans_by_night(hotel, stay(5, 9)) == [0, 1, 1, 0]
 }
 
+test "a guest can return to a plan up to its maximum, whichever run that applies to" {
+  maximum = each(
+    during(1, 31, :max_nights(3, :any_night)),
+    during(10, 10, :max_nights(3, :arrival)),
+    during(13, 13, :max_nights(3, :arrival)),
+    during(11, 11, :max_nights(3, :any_night)),
+    during(13, 13, :max_nights(3, :any_night)),
+  )
+  one_night = plan([during(1, 11, :closed), during(13, 31, :closed)], [0])
+  hotel = hotel_with([], [plan([during(12, 12, :closed), maximum], [1]), one_night])
+  expect plans_by_night(hotel, stay(10, 14)) == [0, 0, 1, 0]
+  expect book(hotel, stay(10, 15)) is none
+}
+
+test "a maximum doesn't count the nights on a plan if it applies to none of their runs" {
+  maximum =
+    each(during(12, 12, :max_nights(1, :any_night)), during(14, 14, :max_nights(1, :arrival)))
+  one_night = plan([during(1, 11, :closed), during(13, 31, :closed)], [0])
+  hotel = hotel_with([], [plan([during(12, 12, :closed), maximum], [1]), one_night])
+  expect plans_by_night(hotel, stay(10, 15)) == [0, 0, 1, 0, 0]
+}
+
+test "a plan's nights are saved for where no other plan is open" {
+  promo = plan([during(1, 31, :max_nights(2, :any_night)), during(12, 12, :closed)], [1])
+  flex = plan([during(10, 10, :closed), during(13, 13, :closed)], [0])
+  expect plans_by_night(hotel_with([], [promo, flex]), stay(10, 14)) == [0, 1, 1, 0]
+}
+
 test "books just what the model allows, with the fewest changes of plan" (seed: u64) {
   hotel = each(model.random_hotel(seed), model.patchwork_hotel(seed), model.capped_hotel(seed))
   for arrival in 0..=12 {
