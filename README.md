@@ -102,8 +102,8 @@ src/promises.stet.
 - A restriction covers just the days from its first through its last that fall on its weekdays, by
   the standard library's calendar.
 - A stay is accepted if and only if some choice of plans allows it. The booking that's returned is
-  allowed, and has the fewest changes of plan. If several plans could take all of it, it's on the
-  first that's listed.
+  allowed, and has the fewest changes of plan. Against any other with as few, it has the plan that's
+  listed first on the first night where they differ.
 - A refusal gives at least one reason. If the chain or the hotel refuses the stay, it gives all of
   their reasons and no others. Otherwise it gives every restriction that keeps a plan from taking
   the whole stay, and no others.

@@ -54,5 +54,5 @@ test "offers the closest stays that the model allows" (seed: u64, request_seed: 
 
   offers = closest(hotel, stay(start, end), limits)
   expect offers.map(offer => offer.stay) == model.closest_stays(hotel, stay(start, end), limits)
-  expect offers.all(offer => model.allows(hotel, offer.stay.arrival, model.choice_of(offer)))
+  expect offers.all(offer => model.best_choice(hotel, offer.stay) == model.choice_of(offer))
 }

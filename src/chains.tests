@@ -122,12 +122,10 @@ fn compare_bookings(seed: u64) -> List<(Int, Bool)> {
     for arrival in 0..=12 {
       for nights in 1..=6 {
         wanted = stay(arrival, arrival + nights)
-        choices = model.best_choices(expected, wanted)
-        if search.book(hotel, wanted) is some(booking) {
-          expect choices.has(model.choice_of(booking))
+        found = search.book(hotel, wanted)
+        expect found.map(booking => model.choice_of(booking)) == model.best_choice(expected, wanted)
+        if found is some(booking) {
           booked.push((booking.legs.size, hotel.plans.size < listing.plans.size))
-        } else {
-          expect choices == []
         }
       }
     }

@@ -31,15 +31,35 @@ pub spec fn is_bookable(hotel: Hotel, stay: Stay) -> Bool {
   any booking: Booking { booking.stay == stay and is_allowed(hotel, booking) }
 }
 
-// No allowed booking of the same stay changes plan less often. If several plans could take all of
-// it, this is on the one that's listed first.
+// The booking is at least as good as every other that's allowed for the same stay.
 pub spec fn is_preferred(hotel: Hotel, booking: Booking) -> Bool {
   every rival: Booking {
     if rival.stay == booking.stay and is_allowed(hotel, rival) {
-      0 < booking.legs.size <= rival.legs.size
-        and if rival.legs.size == 1 { booking.legs[0].plan <= rival.legs[0].plan }
+      is_as_good(booking.legs, rival.legs, booking.stay)
     }
   }
+}
+
+// The fewest changes of plan come first. With equally few, the first night on which two bookings
+// differ decides, for the plan that's listed first.
+pub spec fn is_as_good(legs: [Leg], rival: [Leg], stay: Stay) -> Bool {
+  opaque
+
+  if legs.size != rival.size { return legs.size < rival.size }
+  agree(legs, rival, stay.arrival, stay.departure) or any night in stay.arrival..stay.departure {
+    agree(legs, rival, stay.arrival, night) and plan_on(legs, night) < plan_on(rival, night)
+  }
+}
+
+pub spec fn agree(legs: [Leg], rival: [Leg], first: Int, end: Int) -> Bool {
+  every night in first..end { plan_on(legs, night) == plan_on(rival, night) }
+}
+
+// The plan of the leg that has the night, or -1 if none does.
+pub spec fn plan_on(legs: [Leg], night: Int) -> Int {
+  last = legs.last() else return -1
+  if last.stay.arrival <= night < last.stay.departure { return last.plan }
+  plan_on(legs[..legs.size - 1], night)
 }
 
 // The legs run from the arrival to the departure, each passes its own plan's restrictions, and each

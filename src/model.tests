@@ -187,14 +187,12 @@ pub fn allowed_choices(hotel: Hotel, stay: Stay) -> List<List<Size>> {
   choices.filter(choice => allows(hotel, stay.arrival, choice))
 }
 
-// The choices that a booking may have: the first plan that can take the whole stay, or else any
-// with the fewest changes of plan.
-pub fn best_choices(hotel: Hotel, stay: Stay) -> List<List<Size>> {
+// Of the allowed choices with the fewest changes of plan, the one with the first plans, night by
+// night.
+pub fn best_choice(hotel: Hotel, stay: Stay) -> List<Size>? {
   choices = allowed_choices(hotel, stay)
   fewest = choices.map(choice => run_count(choice)).min()
-  var best = choices.filter(choice => run_count(choice) == fewest)
-  if fewest == 1 { best.truncate(1) }  // They're in the order of the hotel's plans.
-  best
+  choices.filter(choice => run_count(choice) == fewest).min()
 }
 
 fn run_count(choice: [Size]) -> Int { choice.chunks_by(plan => plan).size }

@@ -6,56 +6,58 @@ import ./model
 import ./model_chains { date, weekday_name }
 import ./restrictions { Restriction }
 
-// Each line has all the texts that would be right. There can be several, since no rule picks among
-// bookings that join equally few plans.
-pub data Expected { exit_code: u8, lines: List<List<Text>> }
+pub data Expected { exit_code: u8, lines: List<Text> }
 
 pub fn of_check(hotel: Hotel, stay: Stay, limits: Limits) -> Expected {
-  accepted = bookings("accepted", hotel, stay)
-  if accepted.size > 0 { return Expected { exit_code: 0, lines: [accepted] } }
+  if booking(hotel, stay) is some(text) {
+    return Expected { exit_code: 0, lines: ["accepted: {text}"] }
+  }
 
-  var lines: List<List<Text>> = [["refused: {dates(stay)}"]]
+  var lines: List<Text> = ["refused: {dates(stay)}"]
   lines += reasons(hotel, stay)
   offers = model.closest_stays(hotel, stay, limits)
-  for offer in offers { lines.push(bookings("alternative", hotel, offer)) }
+  for offer in offers {
+    text = booking(hotel, offer) else panic("the model only offers stays that it allows")
+    lines.push("alternative: {text}")
+  }
+
   if offers.size == 0 and limits.count > 0 {
     reach = counted(limits.max_distance, "day")
     start = "no alternative that arrives on or after {date(limits.earliest)}"
-    lines.push(["{start} and moves the two dates by at most {reach} in all"])
+    lines.push("{start} and moves the two dates by at most {reach} in all")
   }
 
   Expected { exit_code: 1, lines }
 }
 
 pub fn of_audit(audited: [Hotel], span: Stay) -> Expected {
-  var lines = List<List<Text>>(), total = 0
+  var lines = List<Text>(), total = 0
   for hotel in audited {
     for night in model.unsellable_nights(hotel, span) {
-      lines.push(["unsellable: {date(night)} at {hotel.name}"])
+      lines.push("unsellable: {date(night)} at {hotel.name}")
       lines += reasons(hotel, Stay { arrival: night, departure: night + 1 })
       total += 1
     }
   }
 
-  lines.push(["{counted(total, "unsellable night")} in {counted(audited.size, "hotel")}"])
+  lines.push("{counted(total, "unsellable night")} in {counted(audited.size, "hotel")}")
   Expected { exit_code: if total == 0 { 0 } else { 1 }, lines }
 }
 
-fn bookings(heading: Str, hotel: Hotel, stay: Stay) -> List<Text> {
-  model.best_choices(hotel, stay).map(choice => {
-    var line = "{heading}: {dates(stay)} on {hotel.plans[choice[0]].name}"
-    for night in 1..choice.size {
-      if choice[night] != choice[night - 1] {
-        line += ", then {hotel.plans[choice[night]].name} from {date(stay.arrival + night)}"
-      }
+fn booking(hotel: Hotel, stay: Stay) -> Text? {
+  choice = try model.best_choice(hotel, stay)
+  var text = "{dates(stay)} on {hotel.plans[choice[0]].name}"
+  for night in 1..choice.size {
+    if choice[night] != choice[night - 1] {
+      text += ", then {hotel.plans[choice[night]].name} from {date(stay.arrival + night)}"
     }
+  }
 
-    line
-  })
+  text
 }
 
-fn reasons(hotel: Hotel, stay: Stay) -> List<List<Text>> {
-  var lines = List<List<Text>>()
+fn reasons(hotel: Hotel, stay: Stay) -> List<Text> {
+  var lines = List<Text>()
   for reason in model.reasons_against(hotel, stay) {
     line: Text = match reason {
       :too_long => "  no stay may be longer than {counted(hotel.max_nights, "night")}"
@@ -63,7 +65,7 @@ fn reasons(hotel: Hotel, stay: Stay) -> List<List<Text>> {
       :by_plan(plan, restriction) => "  on {hotel.plans[plan].name}, {described(restriction)}"
     }
 
-    lines.push([line])
+    lines.push(line)
   }
 
   lines

@@ -4,6 +4,7 @@
 // last plan, its departure and its tallies, so it's enough to keep the best for each of those.
 import ./calendar { Day, Stay }
 import ./hotels { Booking, Leg, Plan, PlanIndex }
+import ./preference { is_ahead }
 import ./restrictions { passes }
 import ./tallies { Counter, Tally, limit_on }
 
@@ -111,8 +112,4 @@ fn Search.outdoes(self, route: Route, other: Route, left: Size) -> Bool {
   }
 
   is_ahead(route.legs, other.legs)
-}
-
-fn is_ahead(legs: [Leg], other: [Leg]) -> Bool {
-  (legs.size, legs[legs.size - 1].plan) <= (other.size, other[other.size - 1].plan)
 }

@@ -13,6 +13,15 @@ test "a stay stays on one plan if it can, and on the first that's listed" {
   expect book(hotel, stay(1, 9)) is none
 }
 
+test "a joined stay has as many of its first nights as it can on the plan that's listed first" {
+  early = [during(14, 31, :closed)]
+  late = [during(1, 10, :closed)]
+  expect plans_by_night(hotel_with([], [plan(early, [1]), plan(late)]), stay(10, 15))
+    == [0, 0, 0, 0, 1]
+  expect plans_by_night(hotel_with([], [plan(late), plan(early, [0])]), stay(10, 15))
+    == [1, 0, 0, 0, 0]
+}
+
 test "plans are joined only in the direction that's permitted" {
   early = [during(12, 31, :closed)]
   late = [during(1, 11, :closed)]
@@ -88,7 +97,7 @@ test "a plan's nights are saved for where no other plan is open" {
   expect plans_by_night(hotel_with([], [promo, flex]), stay(10, 14)) == [0, 1, 1, 0]
 }
 
-test "books just what the model allows, with the fewest changes of plan" (seed: u64) {
+test "books just what the model allows, on the plans that it picks" (seed: u64) {
   hotel = each(model.random_hotel(seed), model.patchwork_hotel(seed), model.capped_hotel(seed))
   for arrival in 0..=12 {
     for nights in 1..=6 {
@@ -97,12 +106,7 @@ test "books just what the model allows, with the fewest changes of plan" (seed: 
       booking = book(hotel, wanted)
       expect booking.map(found => found.legs.size)
         == choices.map(choice => choice.chunks_by(each => each).size).min()
-      if booking is some(found) { expect choices.has(model.choice_of(found)) }
-
-      // The choices are in the order of the hotel's plans.
-      if choices.first_where(choice => choice.all(each => each == choice[0])) is some(first) {
-        expect booking.map(found => model.choice_of(found)) == first
-      }
+      expect booking.map(found => model.choice_of(found)) == model.best_choice(hotel, wanted)
     }
   }
 }

@@ -296,10 +296,13 @@ const flex_cap_line =
 test "a night on another plan doesn't get a guest around a plan's maximum" with scenarios {
   with_tool(() => {
     write_two_plans([promo_cap(), flex_cap()])
-    expect run_command("check h.json h 2027-05-10 2027-05-17 --offers 0") == printed(1, [
+    expect run_command("check h.json h 2027-05-10 2027-05-17 --earliest 2027-01-07") == printed(1, [
       "refused: 2027-05-10 to 2027-05-17, 7 nights",
       "  on promo, promo cap: at most 3 nights if staying any night from 2027-05-01 through 2027-05-31",
       flex_cap_line,
+      "alternative: 2027-05-10 to 2027-05-14, 4 nights on promo, then flex from 2027-05-13",
+      "alternative: 2027-05-11 to 2027-05-15, 4 nights on promo, then flex from 2027-05-14",
+      "alternative: 2027-05-12 to 2027-05-16, 4 nights on promo, then flex from 2027-05-15",
     ])
   })
 }
@@ -337,18 +340,24 @@ test "a maximum that applies to a later run counts the earlier nights too" with 
   })
 }
 
+test "a joined stay keeps the promotion for as long as it can" with scenarios {
+  with_tool(() => {
+    write_two_plans([
+      restriction("blackout", "07-16", "07-31", `"plan": "promo", "rule": "closed"`),
+      restriction("sold out", "07-10", "07-10", `"plan": "flex", "rule": "closed"`),
+    ])
+    expect run_command(
+      "check h.json h 2027-07-10 2027-07-18" + each("", " --plan flex --plan promo")
+    )
+      == printed(0, [
+        "accepted: 2027-07-10 to 2027-07-18, 8 nights on promo, then flex from 2027-07-16",
+      ])
+  })
+}
+
 fn expect_output(command: Str, expected: Expected) {
-  actual = run_command(command)
-  lines = actual.stdout.lines()
-
-  // Where several texts would be right, take the one that was printed.
-  var wanted = ""
-  for index, texts in expected.lines {
-    wanted += texts.first_where(text => lines.get(index) == text[..]) else texts[0]
-    wanted += "\n"
-  }
-
-  expect actual == CommandResult { exit_code: expected.exit_code, stdout: wanted }
+  expect run_command(command)
+    == CommandResult { exit_code: expected.exit_code, stdout: expected.lines.join("\n") + "\n" }
 }
 
 test "check prints what the model does, from a random rules file" (seed: u64) with scenarios {
