@@ -1,9 +1,9 @@
 // Finds the rate plans on which a stay can be booked.
 import ./calendar { Day, Stay, last_day }
-import ./hotels { Booking, Hotel, Plan, is_allowed, is_bookable, is_preferred }
+import ./hotels { Booking, Hotel, Plan, PlanIndex, is_allowed, is_bookable, is_preferred }
 import ./restrictions { near, passes }
 import ./routes { Search }
-import ./tallies { Counter }
+import ./tallies { Counter, overruns }
 
 // Returns an allowed booking for the stay, with as few changes of plan as there can be.
 pub fn book(hotel: Hotel, stay: Stay) -> Booking? {
@@ -66,8 +66,21 @@ fn bookings_within(hotel: Hotel, window: Stay, soonest: Int) -> List<Booking> {
     continues_on: plan.continues_on,
   })
 
-  counters = List.filled_by(plans.size, plan => Counter(plans, plan))
-  var bookings = Search { plans, window, counters }.bookings()
-  bookings.retain(each => each.stay.departure >= soonest and passes(each.stay, hotel.restrictions))
-  bookings
+  // Each plan that's counted multiplies the routes, and few need to be. So a plan is only counted
+  // once a booking has gone over its maximum. A search that counts less has more to choose from, so
+  // if its choices are allowed, they're the best.
+  var search = Search { plans, window, counters: [] }
+  var uncounted = List.filled_by(plans.size, plan => PlanIndex(plan))
+  loop {
+    var bookings = search.bookings()
+    bookings.retain(
+      each => each.stay.departure >= soonest and passes(each.stay, hotel.restrictions)
+    )
+    overrun =
+      uncounted.filter(plan => bookings.any(each => overruns(search.plans, each.legs, plan)))
+    if overrun.is_empty() { return bookings }
+
+    search.counters += overrun.map(plan => Counter(search.plans, plan))
+    uncounted.retain(plan => not overrun.has(plan))
+  }
 }

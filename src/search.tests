@@ -97,6 +97,15 @@ test "a plan's nights are saved for where no other plan is open" {
   expect plans_by_night(hotel_with([], [promo, flex]), stay(10, 14)) == [0, 1, 1, 0]
 }
 
+// Counting the nights on all ten plans would run out of time.
+test "a long stay is booked quickly on ten plans that all join and each have a maximum" {
+  all = List.filled_by(10, index => Size(index))
+  plans = List.filled(10, plan([during(1, 31, :max_nights(14, :any_night))], all))
+  hotel = Hotel { ..hotel_with([], plans), max_nights: 30 }
+  expect plans_by_night(hotel, stay(1, 31))
+    == List.filled(14, Size(0)) + List.filled(14, Size(1)) + List.filled(2, Size(2))
+}
+
 test "books just what the model allows, on the plans that it picks" (seed: u64) {
   hotel = each(model.random_hotel(seed), model.patchwork_hotel(seed), model.capped_hotel(seed))
   for arrival in 0..=12 {

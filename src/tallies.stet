@@ -1,6 +1,6 @@
 // Counts a guest's nights on a plan against that plan's maximums.
 import ./calendar { Stay, first_day, last_day }
-import ./hotels { Plan, PlanIndex }
+import ./hotels { Leg, Plan, PlanIndex }
 import ./restrictions { Restriction }
 
 // No stay is longer than the calendar, so this is as good as no maximum.
@@ -30,6 +30,17 @@ pub fn Tally.with_run(self, run: Stay, limit: Length) -> Tally? {
   nights = @nights + run.nights()
   if nights > min(@limit, limit) { return none }
   Tally { nights, limit: min(@limit, limit) }
+}
+
+// The legs have more nights on the plan than one of its maximums allows.
+pub fn overruns(plans: [Plan], legs: [Leg], plan: PlanIndex) -> Bool {
+  var tally = Tally {}
+  for leg in legs {
+    if leg.plan != plan { continue }
+    tally = tally.with_run(leg.stay, limit_on(leg.stay, plans[plan].restrictions)) else return true
+  }
+
+  false
 }
 
 // A plan whose nights are counted, and the range that its maximums are in.
