@@ -85,7 +85,10 @@ pub fn unsellable_nights(hotel: Hotel, span: Stay) -> List<Day> {
       untried += 1
     }
 
-    if sold_until <= night { unsellable.push(night) }
+    if sold_until <= night {
+      unsellable.push(night)
+      untried = night + 1
+    }
   }
 
   unsellable

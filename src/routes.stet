@@ -8,13 +8,16 @@ import ./preference { is_ahead }
 import ./restrictions { passes }
 import ./tallies { Counter, Tally, limit_on }
 
+// Which booking of a stay is wanted. Far fewer routes are kept if any will do.
+pub type Pick = best | first_found
+
 // It's a search for stays that arrive on the window's first day, and leave within it.
-pub data Search { plans: List<Plan>, window: Stay, counters: List<Counter> }
+pub data Search { plans: List<Plan>, window: Stay, pick: Pick, counters: List<Counter> }
 
 // The legs of a booking so far, with a tally for each of the search's counters.
 data Route { legs: List<Leg>, tallies: List<Tally> }
 
-// Returns the best booking for each departure that has one.
+// Returns a booking for each departure that has one.
 pub fn Search.bookings(self) -> List<Booking> {
   // For each day so far and each plan, these are the routes that can go on to that plan that day.
   empty = Route { legs: [], tallies: List.filled(@counters.size, Tally {}) }
@@ -37,6 +40,8 @@ fn Search.ending_on(self, plan: PlanIndex, day: Day, starts: [List<List<Route>>]
   restrictions = @plans[plan].restrictions
   var front = Front {}
   for offset, by_plan in starts {
+    if @is_settled(front) { break }
+
     leg = Leg { plan, stay: Stay { arrival: @window.arrival + offset, departure: day } }
     if by_plan[plan].is_empty() or not passes(leg.stay, restrictions) { continue }
 
@@ -65,6 +70,7 @@ fn Search.extended(self, start: Route, leg: Leg, limit: Int) -> Route? {
 fn Search.moving_to(self, next: PlanIndex, day: Day, ended: [List<Route>]) -> List<Route> {
   var front = Front {}
   for plan, routes in ended {
+    if @is_settled(front) { break }
     if plan == next or not @plans[plan].continues_on.has(next) { continue }
     for route in routes { @offer(edit front, route, day) }
   }
@@ -86,6 +92,11 @@ fn best_of(ended: [List<Route>]) -> List<Leg>? {
 // The routes to one day that are worth keeping. One can seldom outdo another unless their tallies
 // have the same weights, so `groups` has their positions by a hash of those.
 data Front { routes: List<Route> = [], groups: Map<Int, List<Size>> = Map() }
+
+// No other route could be worth keeping.
+fn Search.is_settled(self, front: Front) -> Bool {
+  @pick is :first_found and @counters.is_empty() and not front.routes.is_empty()
+}
 
 // Keeps the route, unless one that's there outdoes it.
 fn Search.offer(self, edit front: Front, route: Route, day: Day) {
@@ -111,5 +122,5 @@ fn Search.outdoes(self, route: Route, other: Route, left: Size) -> Bool {
     if not counter.is_as_free(route.tallies[at], other.tallies[at], left) { return false }
   }
 
-  is_ahead(route.legs, other.legs)
+  @pick is :first_found or is_ahead(route.legs, other.legs)
 }

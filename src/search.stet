@@ -1,8 +1,8 @@
 // Finds the rate plans on which a stay can be booked.
 import ./calendar { Day, Stay, last_day }
-import ./hotels { Booking, Hotel, Plan, PlanIndex, is_allowed, is_bookable, is_preferred }
+import ./hotels { Booking, Hotel, Leg, Plan, PlanIndex, is_allowed, is_bookable, is_preferred }
 import ./restrictions { near, passes }
-import ./routes { Search }
+import ./routes { Pick, Search }
 import ./tallies { Counter, overruns }
 
 // Returns an allowed booking for the stay, with as few changes of plan as there can be.
@@ -18,7 +18,12 @@ pub fn book(hotel: Hotel, stay: Stay) -> Booking? {
 
   if stay.nights() > hotel.max_nights or not passes(stay, hotel.restrictions) { return none }
 
-  bookings_within(hotel, stay, stay.departure).first()
+  // Most stays need no join, and so no search.
+  if hotel.plans.find_where(plan => passes(stay, plan.restrictions)) is some(plan) {
+    return Booking { stay, legs: [Leg { plan, stay }] }
+  }
+
+  bookings_within(hotel, stay, stay.departure, :best).first()
 }
 
 // Returns all the stays that can be booked with this arrival, and a departure from `soonest` to
@@ -34,7 +39,8 @@ pub fn stays_from(hotel: Hotel, arrival: Day, soonest: Int, latest: Int) -> List
   }
 
   departure = latest_permitted(hotel, arrival, soonest, latest) else return []
-  bookings_within(hotel, Stay { arrival, departure }, soonest).map(booking => booking.stay)
+  bookings_within(hotel, Stay { arrival, departure }, soonest, :first_found)
+    .map(booking => booking.stay)
 }
 
 // Returns the last departure in the range that the hotel permits, whatever its plans say.
@@ -56,9 +62,9 @@ fn latest_permitted(hotel: Hotel, arrival: Day, soonest: Int, latest: Int) -> Da
   none
 }
 
-// Returns the best booking for each stay that the hotel allows, of those that arrive on the
+// Returns a booking for each stay that the hotel allows, of those that arrive on the
 // window's first day, and leave within it but not before `soonest`.
-fn bookings_within(hotel: Hotel, window: Stay, soonest: Int) -> List<Booking> {
+fn bookings_within(hotel: Hotel, window: Stay, soonest: Int, pick: Pick) -> List<Booking> {
   // A plan may have a restriction for each day of the year, and they're tested many times over.
   plans = hotel.plans.map(plan => Plan {
     name: plan.name,
@@ -69,7 +75,7 @@ fn bookings_within(hotel: Hotel, window: Stay, soonest: Int) -> List<Booking> {
   // Each plan that's counted multiplies the routes, and few need to be. So a plan is only counted
   // once a booking has gone over its maximum. A search that counts less has more to choose from, so
   // if its choices are allowed, they're the best.
-  var search = Search { plans, window, counters: [] }
+  var search = Search { plans, window, pick, counters: [] }
   var uncounted = List.filled_by(plans.size, plan => PlanIndex(plan))
   loop {
     var bookings = search.bookings()
@@ -80,7 +86,9 @@ fn bookings_within(hotel: Hotel, window: Stay, soonest: Int) -> List<Booking> {
       uncounted.filter(plan => bookings.any(each => overruns(search.plans, each.legs, plan)))
     if overrun.is_empty() { return bookings }
 
-    search.counters += overrun.map(plan => Counter(search.plans, plan))
-    uncounted.retain(plan => not overrun.has(plan))
+    // The last plan has whatever nights the others don't, so counting it too only cuts routes out.
+    added = if overrun.size + 1 == uncounted.size { uncounted } else { overrun }
+    search.counters += added.map(plan => Counter(search.plans, plan))
+    uncounted.retain(plan => not added.has(plan))
   }
 }
