@@ -1,6 +1,6 @@
 // A hotel with its rate plans, and the definition of a booking that it allows.
-import ./calendar { Day, Stay }
-import ./restrictions { Nights, Restriction, allows_total, obeys_all }
+import ./calendar { Day, Stay, last_day }
+import ./restrictions { Nights, Restriction, all_allow_total, obeys_all }
 
 // A position in the hotel's list of plans.
 pub type PlanIndex = Size
@@ -35,24 +35,26 @@ pub spec fn is_bookable(hotel: Hotel, stay: Stay) -> Bool {
 pub spec fn is_preferred(hotel: Hotel, booking: Booking) -> Bool {
   every rival: Booking {
     if rival.stay == booking.stay and is_allowed(hotel, rival) {
-      is_as_good(booking.legs, rival.legs, booking.stay)
+      is_as_good(booking.legs, rival.legs)
     }
   }
 }
 
 // The fewest changes of plan come first. With equally few, the first night on which two bookings
 // differ decides, for the plan that's listed first.
-pub spec fn is_as_good(legs: [Leg], rival: [Leg], stay: Stay) -> Bool {
+pub spec fn is_as_good(legs: [Leg], rival: [Leg]) -> Bool {
   opaque
 
   if legs.size != rival.size { return legs.size < rival.size }
-  agree(legs, rival, stay.arrival, stay.departure) or any night in stay.arrival..stay.departure {
-    agree(legs, rival, stay.arrival, night) and plan_on(legs, night) < plan_on(rival, night)
+  agree_before(legs, rival, last_day + 1) or any night: Day {
+    agree_before(legs, rival, night) and plan_on(legs, night) < plan_on(rival, night)
   }
 }
 
-pub spec fn agree(legs: [Leg], rival: [Leg], first: Int, end: Int) -> Bool {
-  every night in first..end { plan_on(legs, night) == plan_on(rival, night) }
+pub spec fn agree_before(legs: [Leg], rival: [Leg], end: Int) -> Bool {
+  every night: Day {
+    if night < end { plan_on(legs, night) == plan_on(rival, night) }
+  }
 }
 
 // The plan of the leg that has the night, or -1 if none does.
@@ -79,9 +81,8 @@ pub spec fn suits_plan(plans: [Plan], leg: Leg) -> Bool {
 
 // Each maximum that applies to the leg allows all of the nights that are on its plan.
 pub spec fn keeps_maximums(plans: [Plan], legs: [Leg], leg: Leg) -> Bool {
-  leg.plan < plans.size and every restriction in plans[leg.plan].restrictions {
-    allows_total(restriction, leg.stay, nights_on(legs, leg.plan))
-  }
+  leg.plan < plans.size
+    and all_allow_total(plans[leg.plan].restrictions, leg.stay, nights_on(legs, leg.plan))
 }
 
 pub spec fn nights_on(legs: [Leg], plan: Int) -> Int {
@@ -94,6 +95,11 @@ pub spec fn joins(plans: [Plan], leg: Leg, next: Leg) -> Bool {
     and next.plan != leg.plan
     and leg.plan < plans.size
     and plans[leg.plan].continues_on.has(next.plan)
+}
+
+pub proof fn as_good_is_transitive(a: [Leg], b: [Leg], c: [Leg]) {
+  about is_as_good(a, b), is_as_good(b, c)
+  claim if is_as_good(a, b) and is_as_good(b, c) { is_as_good(a, c) }
 }
 
 proof fn legs_follow_arrival(plans: [Plan], booking: Booking, at: Int) {

@@ -1,13 +1,37 @@
 // Chooses between two ways to book the same stay.
-import ./hotels { Leg }
+import ./calendar { Day }
+import ./hotels { Leg, agree_before, is_as_good, plan_on }
+
+// Each leg begins where the one before it ends, on another plan.
+pub spec fn is_unbroken(legs: [Leg]) -> Bool {
+  every i in 1..legs.size {
+    legs[i - 1].stay.departure == legs[i].stay.arrival and legs[i - 1].plan != legs[i].plan
+  }
+}
+
+pub spec fn have_same_stay(legs: [Leg], other: [Leg]) -> Bool {
+  legs.size > 0
+    and other.size > 0
+    and is_unbroken(legs)
+    and is_unbroken(other)
+    and legs[0].stay.arrival == other[0].stay.arrival
+    and legs[legs.size - 1].stay.departure == other[other.size - 1].stay.departure
+}
 
 // Fewer legs come first. With equally few, it's the plan that's listed first on the first night
 // where they differ. A booking is ahead of itself.
 pub fn is_ahead(legs: [Leg], other: [Leg]) -> Bool {
+  proved require have_same_stay(legs, other)
+  claim if result { is_as_good(legs, other) } else { is_as_good(other, legs) }
+
   if legs.size != other.size { return legs.size < other.size }
 
   for at, leg in legs {
+    invariant legs[..at] == other[..at]
+
     rival = other[at]
+    proof first_difference(legs, other, at)
+    proof first_difference(other, legs, at)
     if leg.plan != rival.plan { return leg.plan < rival.plan }
 
     // The one that ends sooner moves to its next plan, while the other stays on this one.
@@ -16,4 +40,99 @@ pub fn is_ahead(legs: [Leg], other: [Leg]) -> Bool {
   }
 
   true
+}
+
+proof fn first_difference(legs: [Leg], other: [Leg], at: Int) {
+  require have_same_stay(legs, other), legs.size == other.size
+  require 0 <= at < legs.size, legs[..at] == other[..at]
+  claim legs[at].stay.arrival == other[at].stay.arrival
+  claim if legs[at].plan < other[at].plan { is_as_good(legs, other) }
+  claim if legs[at].plan == other[at].plan and legs[at].stay.departure < other[at].stay.departure {
+    at + 1 < legs.size
+      and (if legs[at + 1].plan < other[at].plan { is_as_good(legs, other) })
+      and (if legs[at + 1].plan > other[at].plan { is_as_good(other, legs) })
+  }
+
+  start = legs[at].stay.arrival
+  end = min(legs[at].stay.departure, other[at].stay.departure)
+  prove start == other[at].stay.arrival
+  prove every night: Day {
+    if night < end {
+      plan_on(legs, night)
+          == (if night < start { plan_on(legs[..at], night) } else { legs[at].plan })
+        and plan_on(other, night)
+          == (if night < start { plan_on(legs[..at], night) } else { other[at].plan })
+    }
+  } by {
+    plan_up_to(legs, at, night)
+    plan_up_to(other, at, night)
+  }
+
+  if legs[at].plan < other[at].plan {
+    decided_on(legs, other, start)
+  } else if legs[at].plan == other[at].plan and end < other[at].stay.departure {
+    if at + 1 < other.size { legs_are_in_order(other, at, other.size - 1) }
+    plan_up_to(legs, at + 1, end)
+    plan_up_to(other, at, end)
+    if legs[at + 1].plan < other[at].plan { decided_on(legs, other, end) }
+    if legs[at + 1].plan > other[at].plan { decided_on(other, legs, end) }
+  }
+}
+
+proof fn decided_on(legs: [Leg], other: [Leg], night: Day) {
+  require legs.size == other.size, agree_before(legs, other, night)
+  require plan_on(legs, night) < plan_on(other, night)
+  claim is_as_good(legs, other)
+}
+
+pub proof fn legs_are_in_order(legs: [Leg], i: Int, j: Int) {
+  require is_unbroken(legs), 0 <= i < j < legs.size
+  decreases j
+  claim legs[i].stay.departure <= legs[j].stay.arrival
+
+  if i < j - 1 { legs_are_in_order(legs, i, j - 1) }
+}
+
+// Later legs don't affect a night that comes before the end of this one.
+proof fn plan_up_to(legs: [Leg], at: Int, night: Int) {
+  require is_unbroken(legs), 0 <= at < legs.size, night < legs[at].stay.departure
+  decreases legs.size
+  claim plan_on(legs, night)
+    == if night < legs[at].stay.arrival { plan_on(legs[..at], night) } else { legs[at].plan }
+
+  if at < legs.size - 1 {
+    legs_are_in_order(legs, at, legs.size - 1)
+    plan_up_to(legs[..legs.size - 1], at, night)
+  }
+}
+
+proof fn no_plan_after(legs: [Leg], night: Int) {
+  require is_unbroken(legs), legs.size == 0 or legs[legs.size - 1].stay.departure <= night
+  decreases legs.size
+  claim plan_on(legs, night) == -1
+
+  if legs.size > 0 { no_plan_after(legs[..legs.size - 1], night) }
+}
+
+// Two bookings keep their order if both go on in the same way.
+pub proof fn same_leg_keeps_order(legs: [Leg], other: [Leg], leg: Leg) {
+  require is_as_good(legs, other), is_unbroken(legs), is_unbroken(other)
+  require legs.size == 0 or legs[legs.size - 1].stay.departure == leg.stay.arrival
+  require other.size == 0 or other[other.size - 1].stay.departure == leg.stay.arrival
+  claim is_as_good(legs + [leg], other + [leg])
+
+  prove every night: Day {
+    if night < leg.stay.arrival {
+      plan_on(legs + [leg], night) == plan_on(legs, night)
+        and plan_on(other + [leg], night) == plan_on(other, night)
+    } else {
+      plan_on(legs + [leg], night) == plan_on(other + [leg], night)
+        and plan_on(legs, night) == plan_on(other, night)
+    }
+  } by {
+    if night >= leg.stay.arrival {
+      no_plan_after(legs, night)
+      no_plan_after(other, night)
+    }
+  }
 }

@@ -76,6 +76,13 @@ pub proof fn only_permitted_stays_are_allowed(
   spec runs = booking.legs.map(leg => Run { plan: hotel.plans[leg.plan].name, stay: leg.stay })
   claim is_permitted(chain, listing, only_plans, booking.stay, runs)
 
+  names = hotel.plans.map(plan => plan.name)
+  prove every leg in booking.legs {
+    nights_on(runs, hotel.plans[leg.plan].name) == hotels.nights_on(booking.legs, leg.plan)
+  } by {
+    same_nights(names, runs, booking.legs, leg.plan)
+  }
+
   // A restriction on a leg's plan is in that plan's layer, which the leg passes.
   prove every leg in booking.legs {
     every scoped in chain.restrictions {
@@ -83,6 +90,7 @@ pub proof fn only_permitted_stays_are_allowed(
           and (scoped.hotel is none or scoped.hotel == listing.name) {
         hotel.plans[leg.plan].restrictions.has(scoped.restriction)
           and obeys(leg.stay, scoped.restriction)
+          and allows_total(scoped.restriction, leg.stay, hotels.nights_on(booking.legs, leg.plan))
       }
     }
   }
@@ -104,5 +112,30 @@ pub proof fn no_guest_is_turned_away(
 
   names = hotel.plans.map(plan => plan.name)
   legs = runs.map(run => Leg { plan: names.find(run.plan) else 0, stay: run.stay })
+  prove are_named(names, runs, legs)
+  prove every leg in legs { hotels.keeps_maximums(hotel.plans, legs, leg) } by {
+    same_nights(names, runs, legs, leg.plan)
+  }
+
+  prove legs.size <= Size.max_items()
+  prove hotels.suits_plans(hotel.plans, Booking { stay, legs })
   prove is_allowed(hotel, Booking { stay, legs })
+}
+
+// The runs are the legs, with each plan's name in place of its position.
+spec fn are_named(names: [Text], runs: [Run], legs: [Leg]) -> Bool {
+  runs.size == legs.size and every at, leg in legs {
+    leg.plan < names.size and runs[at].plan == names[leg.plan] and runs[at].stay == leg.stay
+  }
+}
+
+proof fn same_nights(names: [Text], runs: [Run], legs: [Leg], plan: Int) {
+  require are_named(names, runs, legs), 0 <= plan < names.size
+  require every other in 0..names.size { other == plan or names[other] != names[plan] }
+  decreases legs.size
+  claim nights_on(runs, names[plan]) == hotels.nights_on(legs, plan)
+
+  if legs.size > 0 {
+    same_nights(names, runs[..runs.size - 1], legs[..legs.size - 1], plan)
+  }
 }

@@ -53,6 +53,10 @@ pub spec fn allows_total(restriction: Restriction, run: Stay, total: Int) -> Boo
   }
 }
 
+pub spec fn all_allow_total(restrictions: [Restriction], run: Stay, total: Int) -> Bool {
+  every restriction in restrictions { allows_total(restriction, run, total) }
+}
+
 pub fn Restriction.refuses(self, stay: Stay) -> Bool {
   claim result == not obeys(stay, self)
 
@@ -94,7 +98,9 @@ pub fn near(window: Stay, restrictions: [Restriction]) -> List<Restriction> {
 pub spec fn agree_within(window: Stay, these: [Restriction], those: [Restriction]) -> Bool {
   every stay: Stay {
     if window.arrival <= stay.arrival and stay.departure <= window.departure {
-      obeys_all(stay, these) == obeys_all(stay, those)
+      obeys_all(stay, these) == obeys_all(stay, those) and every total: Int {
+        all_allow_total(these, stay, total) == all_allow_total(those, stay, total)
+      }
     }
   }
 }

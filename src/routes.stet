@@ -3,10 +3,10 @@
 // There are exponentially many ways to do that. But how a booking can go on depends only on its
 // last plan, its departure and its tallies, so it's enough to keep the best for each of those.
 import ./calendar { Day, Stay }
-import ./hotels { Booking, Leg, Plan, PlanIndex }
-import ./preference { is_ahead }
+import ./hotels { Booking, Leg, Plan, PlanIndex, is_as_good, joins, suits_plan }
+import ./preference { have_same_stay, is_ahead, is_unbroken }
 import ./restrictions { passes }
-import ./tallies { Counter, Tally, limit_on }
+import ./tallies { Counter, Tally, limit_on, tally_of }
 
 // Which booking of a stay is wanted. Far fewer routes are kept if any will do.
 pub type Pick = best | first_found
@@ -17,47 +17,293 @@ pub data Search { plans: List<Plan>, window: Stay, pick: Pick, counters: List<Co
 // The legs of a booking so far, with a tally for each of the search's counters.
 data Route { legs: List<Leg>, tallies: List<Tally> }
 
+pub spec fn Search.is_valid(self) -> Bool {
+  every counter in @counters { counter.suits(@plans) }
+}
+
+pub spec fn Search.counts(self, plan: Int) -> Bool {
+  any counter in @counters { counter.plan == plan }
+}
+
+// Has the search keep to the maximums of these plans too.
+pub fn Search.count(edit self, added: [PlanIndex]) {
+  proved require @is_valid() and every plan in added { plan < @plans.size }
+  claim @is_valid() and identical(self, Search { ..old self, counters: @counters })
+  claim every plan: PlanIndex {
+    if (old self).counts(plan) or added.has(plan) { @counts(plan) }
+  }
+
+  for plan in added { @counters.push(Counter(@plans, plan)) }
+}
+
+// The legs run from the arrival to the day, and the plans allow them, as far as they're counted.
+pub spec fn Search.reaches(self, legs: [Leg], day: Int) -> Bool {
+  runs_between(@plans, legs, @window.arrival, day)
+    and every counter in @counters { tally_of(@plans, legs, counter.plan) is not none }
+}
+
+pub spec fn runs_between(plans: [Plan], legs: [Leg], arrival: Int, day: Int) -> Bool {
+  if legs.size == 0 { return day == arrival }
+  legs[0].stay.arrival == arrival
+    and legs[legs.size - 1].stay.departure == day
+    and every leg in legs { suits_plan(plans, leg) }
+    and every i in 1..legs.size { joins(plans, legs[i - 1], legs[i]) }
+}
+
+pub spec fn Search.prefers(self, legs: [Leg], rival: [Leg]) -> Bool {
+  @pick is :first_found or is_as_good(legs, rival)
+}
+
 // Returns a booking for each departure that has one.
 pub fn Search.bookings(self) -> List<Booking> {
+  proved require @is_valid()
+  claim every booking in result { @is_found(booking) }
+  claim @has_bookings_before(result, @window.departure + 1)
+
   // For each day so far and each plan, these are the routes that can go on to that plan that day.
-  empty = Route { legs: [], tallies: List.filled(@counters.size, Tally {}) }
-  var starts: List<List<List<Route>>> = [List.filled(@plans.size, [empty])]
+  var starts: List<List<List<Route>>> = [@first_starts()]
   var bookings = List<Booking>()
   for departure in @window.arrival + 1..@window.departure + 1 {
-    ended = List.filled_by(@plans.size, plan => @ending_on(plan, departure, starts))
-    if best_of(ended) is some(legs) {
+    invariant starts.size == departure - @window.arrival
+    invariant every offset, by_plan in starts { @are_all_starts(by_plan, @window.arrival + offset) }
+    invariant every booking in bookings {
+      @is_found(booking) and booking.stay.departure < departure
+    }
+
+    invariant @has_bookings_before(bookings, departure)
+
+    ended = @all_ending(departure, starts)
+    if @best_of(ended, departure) is some(legs) {
       bookings.push(Booking { stay: Stay { arrival: @window.arrival, departure }, legs })
     }
 
-    starts.push(List.filled_by(@plans.size, plan => @moving_to(plan, departure, ended)))
+    starts.push(@all_moving(departure, ended))
   }
 
   bookings
 }
 
+pub spec fn Search.is_found(self, booking: Booking) -> Bool {
+  booking.stay.arrival == @window.arrival
+    and booking.stay.departure <= @window.departure
+    and @reaches(booking.legs, booking.stay.departure)
+}
+
+pub spec fn Search.has_bookings_before(self, bookings: [Booking], end: Int) -> Bool {
+  every rival: Booking {
+    if @is_found(rival) and rival.stay.departure < end {
+      any booking in bookings { booking.stay == rival.stay } and every booking in bookings {
+        if booking.stay == rival.stay { @prefers(booking.legs, rival.legs) }
+      }
+    }
+  }
+}
+
+spec fn Search.is_route(self, route: Route, day: Int) -> Bool {
+  @reaches(route.legs, day)
+    and route.tallies.size == @counters.size
+    and every at, counter in @counters {
+      tally_of(@plans, route.legs, counter.plan) == route.tallies[at]
+    }
+}
+
+// However the rival goes on from the day, the legs can go on in the same way, to as good a booking.
+spec fn Search.covers(self, legs: [Leg], rival: [Leg], day: Int) -> Bool {
+  opaque
+
+  @window.arrival <= day <= @window.departure
+    and @prefers(legs, rival)
+    and every counter in @counters {
+      counter.leaves_as_much(@plans, legs, rival, @window.departure - day)
+    }
+}
+
+spec fn Search.is_matched(self, routes: [Route], rival: [Leg], day: Int) -> Bool {
+  any route in routes { @covers(route.legs, rival, day) }
+}
+
+spec fn ends_on(legs: [Leg], plan: Int) -> Bool {
+  legs.size > 0 and legs[legs.size - 1].plan == plan
+}
+
+spec fn can_move(plans: [Plan], legs: [Leg], next: PlanIndex) -> Bool {
+  last = legs.last() else return true
+  last.plan != next and last.plan < plans.size and plans[last.plan].continues_on.has(next)
+}
+
+// These routes end on the plan on the day, and stand for all that do.
+spec fn Search.are_ends(self, routes: [Route], plan: Int, day: Int) -> Bool {
+  every route in routes { @is_route(route, day) and ends_on(route.legs, plan) }
+    and every rival: List<Leg> {
+      if @reaches(rival, day) and ends_on(rival, plan) { @is_matched(routes, rival, day) }
+    }
+}
+
+// These routes can go on to the plan on the day, and stand for all that can.
+spec fn Search.are_starts(self, routes: [Route], plan: PlanIndex, day: Int) -> Bool {
+  every route in routes { @is_route(route, day) and can_move(@plans, route.legs, plan) }
+    and every rival: List<Leg> {
+      if @reaches(rival, day) and can_move(@plans, rival, plan) { @is_matched(routes, rival, day) }
+    }
+}
+
+spec fn Search.are_all_ends(self, by_plan: [List<Route>], day: Int) -> Bool {
+  opaque
+
+  by_plan.size == @plans.size and every plan, routes in by_plan { @are_ends(routes, plan, day) }
+}
+
+spec fn Search.are_all_starts(self, by_plan: [List<Route>], day: Int) -> Bool {
+  opaque
+
+  by_plan.size == @plans.size and every plan, routes in by_plan { @are_starts(routes, plan, day) }
+}
+
+fn Search.first_starts(self) -> List<List<Route>> {
+  claim @are_all_starts(result, @window.arrival)
+
+  empty = Route { legs: [], tallies: List.filled(@counters.size, Tally {}) }
+  prove every rival: List<Leg> {
+    if @reaches(rival, @window.arrival) { @covers(empty.legs, rival, @window.arrival) }
+  } by {
+    if rival.size > 1 { preference.legs_are_in_order(rival, 0, rival.size - 1) }
+    prove rival == []
+  }
+
+  List.filled(@plans.size, [empty])
+}
+
+fn Search.all_ending(self, day: Day, starts: [List<List<Route>>]) -> List<List<Route>> {
+  proved require @is_valid() and @window.arrival < day <= @window.departure
+  proved require starts.size == day - @window.arrival
+  proved require every offset, by_plan in starts {
+    @are_all_starts(by_plan, @window.arrival + offset)
+  }
+
+  claim @are_all_ends(result, day)
+
+  List.filled_by(@plans.size, plan => @ending_on(plan, day, starts))
+}
+
+fn Search.all_moving(self, day: Day, ended: [List<Route>]) -> List<List<Route>> {
+  proved require @window.arrival < day <= @window.departure and @are_all_ends(ended, day)
+  claim @are_all_starts(result, day)
+
+  List.filled_by(@plans.size, plan => @moving_to(plan, day, ended))
+}
+
 // Returns the routes whose last leg is on the plan, and ends on the day.
 fn Search.ending_on(self, plan: PlanIndex, day: Day, starts: [List<List<Route>>]) -> List<Route> {
-  restrictions = @plans[plan].restrictions
+  proved require @is_valid() and plan < @plans.size and @window.arrival < day <= @window.departure
+  proved require starts.size == day - @window.arrival
+  proved require every offset, by_plan in starts {
+    @are_all_starts(by_plan, @window.arrival + offset)
+  }
+
+  claim @are_ends(result, plan, day)
+
+  prove every rival: List<Leg> {
+    if @reaches(rival, day) and ends_on(rival, plan) {
+      rival[rival.size - 1].stay.arrival >= @window.arrival
+    }
+  } by {
+    if rival.size > 1 { preference.legs_are_in_order(rival, 0, rival.size - 1) }
+  }
+
   var front = Front {}
   for offset, by_plan in starts {
-    if @is_settled(front) { break }
+    invariant every route in front.routes { @is_route(route, day) and ends_on(route.legs, plan) }
+    invariant every rival: List<Leg> {
+      if @reaches(rival, day)
+          and ends_on(rival, plan)
+          and rival[rival.size - 1].stay.arrival < @window.arrival + offset {
+        @is_matched(front.routes, rival, day)
+      }
+    }
+
+    if @is_settled(front, day) { break }
 
     leg = Leg { plan, stay: Stay { arrival: @window.arrival + offset, departure: day } }
-    if by_plan[plan].is_empty() or not passes(leg.stay, restrictions) { continue }
-
-    limit = limit_on(leg.stay, restrictions)
-    for start in by_plan[plan] {
-      if @extended(start, leg, limit) is some(route) { @offer(edit front, route, day) }
-    }
+    prove @are_all_starts(by_plan, @window.arrival + offset)
+    @offer_leg(edit front, by_plan[plan], leg)
   }
 
   take front.routes
 }
 
+// Offers each of the starts with the leg added, where the leg's plan allows that.
+fn Search.offer_leg(self, edit front: Front, starts: [Route], leg: Leg) {
+  spec day = leg.stay.departure
+
+  proved require @is_valid() and leg.plan < @plans.size
+  proved require @window.arrival <= leg.stay.arrival and day <= @window.departure
+  proved require @are_starts(starts, leg.plan, leg.stay.arrival)
+  proved require every route in front.routes {
+    @is_route(route, day) and ends_on(route.legs, leg.plan)
+  }
+
+  claim every route in front.routes { @is_route(route, day) and ends_on(route.legs, leg.plan) }
+  claim every rival: List<Leg> {
+    if @is_matched(old front.routes, rival, day) or (@reaches(rival, day) and rival.last() == leg) {
+      @is_matched(front.routes, rival, day)
+    }
+  }
+
+  // What comes before a rival's last leg is matched by a start, which can take that leg too.
+  prove every rival: List<Leg> {
+    if @reaches(rival, day) and rival.last() == leg {
+      suits_plan(@plans, leg) and any start in starts { @goes_on(start, leg, rival) }
+    }
+  } by {
+    last_leg_is_matched(self, starts, rival, leg)
+  }
+
+  restrictions = @plans[leg.plan].restrictions
+  if starts.is_empty() or not passes(leg.stay, restrictions) { return }
+
+  limit = limit_on(leg.stay, restrictions)
+  for at, start in starts {
+    invariant every route in front.routes {
+      @is_route(route, day) and ends_on(route.legs, leg.plan)
+    }
+
+    invariant every rival: List<Leg> {
+      if @is_matched(old front.routes, rival, day)
+          or any done in starts[..at] { @goes_on(done, leg, rival) } {
+        @is_matched(front.routes, rival, day)
+      }
+    }
+
+    if @extended(start, leg, limit) is some(route) { @offer(edit front, route, leg.stay.departure) }
+  }
+}
+
+spec fn Search.goes_on(self, start: Route, leg: Leg, rival: [Leg]) -> Bool {
+  @covers(start.legs + [leg], rival, leg.stay.departure)
+}
+
 // Returns none if the leg would make too many nights on its plan.
 fn Search.extended(self, start: Route, leg: Leg, limit: Int) -> Route? {
+  proved require @is_route(start, leg.stay.arrival) and can_move(@plans, start.legs, leg.plan)
+  proved require suits_plan(@plans, leg)
+    and limit == limit_on(leg.stay, @plans[leg.plan].restrictions)
+  claim if result is some(route) {
+    route.legs == start.legs + [leg] and @is_route(route, leg.stay.departure)
+  }
+
+  claim if result is none {
+    any counter in @counters { tally_of(@plans, start.legs + [leg], counter.plan) is none }
+  }
+
   var tallies = copy start.tallies
   for at, counter in @counters {
+    invariant tallies.size == @counters.size
+    invariant every i in 0..at {
+      tally_of(@plans, start.legs + [leg], @counters[i].plan) == tallies[i]
+    }
+
+    invariant every i in at..tallies.size { tallies[i] == start.tallies[i] }
+
     if counter.plan == leg.plan {
       tallies[at] = try start.tallies[at].with_run(leg.stay, limit)
     }
@@ -68,22 +314,89 @@ fn Search.extended(self, start: Route, leg: Leg, limit: Int) -> Route? {
 
 // Returns the routes that can go on to the plan, of those that end on the day.
 fn Search.moving_to(self, next: PlanIndex, day: Day, ended: [List<Route>]) -> List<Route> {
+  proved require @window.arrival < day <= @window.departure and @are_all_ends(ended, day)
+  claim @are_starts(result, next, day)
+
   var front = Front {}
   for plan, routes in ended {
-    if @is_settled(front) { break }
+    invariant every route in front.routes {
+      @is_route(route, day) and can_move(@plans, route.legs, next)
+    }
+
+    invariant every rival: List<Leg> {
+      if @reaches(rival, day)
+          and can_move(@plans, rival, next)
+          and rival.size > 0
+          and rival[rival.size - 1].plan < plan {
+        @is_matched(front.routes, rival, day)
+      }
+    }
+
+    if @is_settled(front, day) { break }
     if plan == next or not @plans[plan].continues_on.has(next) { continue }
-    for route in routes { @offer(edit front, route, day) }
+    prove @are_ends(routes, plan, day)
+    @offer_all(edit front, routes, day)
   }
 
   take front.routes
 }
 
-fn best_of(ended: [List<Route>]) -> List<Leg>? {
+fn Search.offer_all(self, edit front: Front, routes: [Route], day: Day) {
+  proved require @window.arrival < day <= @window.departure
+  proved require every kept in front.routes { @is_route(kept, day) }
+  proved require every route in routes { @is_route(route, day) }
+  claim every kept in front.routes { routes.has(kept) or (old front.routes).has(kept) }
+  claim every rival: List<Leg> {
+    if @is_matched(old front.routes, rival, day) or @is_matched(routes, rival, day) {
+      @is_matched(front.routes, rival, day)
+    }
+  }
+
+  for at, route in routes {
+    invariant every kept in front.routes { routes.has(kept) or (old front.routes).has(kept) }
+    invariant every rival: List<Leg> {
+      if @is_matched(old front.routes, rival, day) or @is_matched(routes[..at], rival, day) {
+        @is_matched(front.routes, rival, day)
+      }
+    }
+
+    @offer(edit front, route, day)
+  }
+}
+
+fn Search.best_of(self, ended: [List<Route>], day: Day) -> List<Leg>? {
+  proved require @window.arrival < day and @are_all_ends(ended, day)
+  claim if result is some(legs) { @reaches(legs, day) }
+  claim every rival: List<Leg> {
+    if @reaches(rival, day) { result is some(legs) and @prefers(legs, rival) }
+  }
+
   var best: List<Leg>? = none
-  for routes in ended {
-    for route in routes {
+  for plan, routes in ended {
+    invariant if best is some(legs) { @reaches(legs, day) }
+    invariant every i in 0..plan {
+      every route in ended[i] { best is some(legs) and is_as_good(legs, route.legs) }
+    }
+
+    prove @are_ends(routes, plan, day)
+    for at, route in routes {
+      invariant if best is some(legs) { @reaches(legs, day) }
+      invariant every i in 0..plan {
+        every other in ended[i] { best is some(legs) and is_as_good(legs, other.legs) }
+      }
+
+      invariant every other in routes[..at] { best is some(legs) and is_as_good(legs, other.legs) }
+
       if best is not some(legs) or not is_ahead(legs, route.legs) { best = route.legs }
     }
+  }
+
+  prove every rival: List<Leg> {
+    if @reaches(rival, day) { best is some(legs) and @prefers(legs, rival) }
+  } by {
+    plan = rival[rival.size - 1].plan
+    prove @are_ends(ended[plan], plan, day) and ends_on(rival, plan)
+    prove @is_matched(ended[plan], rival, day)
   }
 
   best
@@ -91,15 +404,32 @@ fn best_of(ended: [List<Route>]) -> List<Leg>? {
 
 // The routes to one day that are worth keeping. One can seldom outdo another unless their tallies
 // have the same weights, so `groups` has their positions by a hash of those.
-data Front { routes: List<Route> = [], groups: Map<Int, List<Size>> = Map() }
+type Front { routes: List<Route> = [], groups: Map<Int, List<Size>> = Map() }
+  claim every _, group in @groups {
+    every at in group { at < @routes.size }
+  }
 
 // No other route could be worth keeping.
-fn Search.is_settled(self, front: Front) -> Bool {
+fn Search.is_settled(self, front: Front, day: Day) -> Bool {
+  proved require @window.arrival <= day <= @window.departure
+  claim if result {
+    every rival: List<Leg> { @is_matched(front.routes, rival, day) }
+  }
+
   @pick is :first_found and @counters.is_empty() and not front.routes.is_empty()
 }
 
 // Keeps the route, unless one that's there outdoes it.
 fn Search.offer(self, edit front: Front, route: Route, day: Day) {
+  proved require @window.arrival < day <= @window.departure and @is_route(route, day)
+  proved require every kept in front.routes { @is_route(kept, day) }
+  claim every kept in front.routes { kept == route or (old front.routes).has(kept) }
+  claim every rival: List<Leg> {
+    if @is_matched(old front.routes, rival, day) or @covers(route.legs, rival, day) {
+      @is_matched(front.routes, rival, day)
+    }
+  }
+
   left = @window.departure - day
   var hash = 0
   for at, counter in @counters {
@@ -107,8 +437,8 @@ fn Search.offer(self, edit front: Front, route: Route, day: Day) {
   }
 
   edit group = front.groups.get_or_insert(hash, [])
-  if group.any(at => @outdoes(front.routes[at], route, left)) { return }
-  if group.first_where(at => @outdoes(route, front.routes[at], left)) is some(at) {
+  if group.any(at => @outdoes(front.routes[at], route, day)) { return }
+  if group.first_where(at => @outdoes(route, front.routes[at], day)) is some(at) {
     front.routes[at] = route
   } else {
     group.push(front.routes.size)
@@ -116,11 +446,53 @@ fn Search.offer(self, edit front: Front, route: Route, day: Day) {
   }
 }
 
-// However `other` goes on, `route` can go on in the same way, to a booking that's as good.
-fn Search.outdoes(self, route: Route, other: Route, left: Size) -> Bool {
+fn Search.outdoes(self, route: Route, other: Route, day: Day) -> Bool {
+  proved require @window.arrival < day <= @window.departure
+  proved require @is_route(route, day) and @is_route(other, day)
+  claim if result { @covers(route.legs, other.legs, day) }
+
+  left = @window.departure - day
   for at, counter in @counters {
     if not counter.is_as_free(route.tallies[at], other.tallies[at], left) { return false }
   }
 
   @pick is :first_found or is_ahead(route.legs, other.legs)
+}
+
+proof fn covering_is_transitive(search: Search, a: [Leg], b: [Leg], c: [Leg], day: Int) {
+  about search.covers(a, b, day), search.covers(b, c, day)
+  claim if search.covers(a, b, day) and search.covers(b, c, day) { search.covers(a, c, day) }
+}
+
+proof fn last_leg_is_matched(search: Search, starts: [Route], rival: List<Leg>, leg: Leg) {
+  require search.is_valid(), leg.stay.departure <= search.window.departure
+  require search.are_starts(starts, leg.plan, leg.stay.arrival)
+  require search.reaches(rival, leg.stay.departure), rival.last() == leg
+  claim any start in starts { search.goes_on(start, leg, rival) }
+
+  before: List<Leg> = rival[..rival.size - 1]
+  prove rival == before + [leg]
+  prove search.reaches(before, leg.stay.arrival) and can_move(search.plans, before, leg.plan)
+  prove search.is_matched(starts, before, leg.stay.arrival)
+  if starts.first_where(start => search.covers(start.legs, before, leg.stay.arrival))
+      is some(start) {
+    same_leg_keeps_cover(search, start.legs, before, leg)
+  }
+}
+
+proof fn same_leg_keeps_cover(search: Search, legs: [Leg], rival: [Leg], leg: Leg) {
+  require search.is_valid(), leg.stay.departure <= search.window.departure
+  require search.reaches(legs, leg.stay.arrival), search.reaches(rival, leg.stay.arrival)
+  require search.reaches(rival + [leg], leg.stay.departure)
+  require search.covers(legs, rival, leg.stay.arrival)
+  claim search.covers(legs + [leg], rival + [leg], leg.stay.departure)
+
+  left = search.window.departure - leg.stay.departure
+  if search.pick is :best { preference.same_leg_keeps_order(legs, rival, leg) }
+  prove every counter in search.counters {
+    counter.leaves_as_much(search.plans, legs + [leg], rival + [leg], left)
+  } by {
+    tallies.nights_fit_the_stay(legs, counter.plan)
+    tallies.same_leg_keeps_room(counter, search.plans, legs, rival, leg, left)
+  }
 }

@@ -1,11 +1,15 @@
 // Finds the rate plans on which a stay can be booked.
 import ./calendar { Day, Stay, last_day }
-import ./hotels { Booking, Hotel, Leg, Plan, PlanIndex, is_allowed, is_bookable, is_preferred }
-import ./restrictions { near, passes }
+import ./hotels {
+  Booking, Hotel, Leg, Plan, PlanIndex, is_allowed, is_as_good, is_bookable, is_preferred,
+  keeps_maximums, nights_on, suits_plans,
+}
+import ./preference
+import ./restrictions { agree_within, near, obeys_all, passes }
 import ./routes { Pick, Search }
-import ./tallies { Counter, overruns }
+import ./tallies { overruns, tally_of }
 
-// Returns an allowed booking for the stay, with as few changes of plan as there can be.
+// Returns the best of the allowed bookings for the stay, as `is_preferred` defines that.
 pub fn book(hotel: Hotel, stay: Stay) -> Booking? {
   claim if result is some(booking) { booking.stay == stay and is_allowed(hotel, booking) }
   claim every rival: Booking {
@@ -62,33 +66,148 @@ fn latest_permitted(hotel: Hotel, arrival: Day, soonest: Int, latest: Int) -> Da
   none
 }
 
-// Returns a booking for each stay that the hotel allows, of those that arrive on the
-// window's first day, and leave within it but not before `soonest`.
+// Returns a booking for each stay that the hotel allows, of those that arrive on the window's first
+// day, and leave within it but not before `soonest`.
 fn bookings_within(hotel: Hotel, window: Stay, soonest: Int, pick: Pick) -> List<Booking> {
-  // A plan may have a restriction for each day of the year, and they're tested many times over.
-  plans = hotel.plans.map(plan => Plan {
-    name: plan.name,
-    restrictions: near(window, plan.restrictions),
-    continues_on: plan.continues_on,
-  })
+  proved require window.nights() <= hotel.max_nights
+  claim every booking in result {
+    is_sought(booking.stay, window, soonest) and is_allowed(hotel, booking)
+  }
+
+  claim every rival: Booking {
+    if is_sought(rival.stay, window, soonest) and is_allowed(hotel, rival) {
+      any booking in result { booking.stay == rival.stay } and every booking in result {
+        if pick is :best and booking.stay == rival.stay { is_as_good(booking.legs, rival.legs) }
+      }
+    }
+  }
 
   // Each plan that's counted multiplies the routes, and few need to be. So a plan is only counted
   // once a booking has gone over its maximum. A search that counts less has more to choose from, so
   // if its choices are allowed, they're the best.
-  var search = Search { plans, window, pick, counters: [] }
-  var uncounted = List.filled_by(plans.size, plan => PlanIndex(plan))
+  var search = Search { plans: plans_near(window, hotel.plans), window, pick, counters: [] }
+  var uncounted = List.filled_by(hotel.plans.size, plan => PlanIndex(plan))
   loop {
+    decreases uncounted.size
+    invariant search.window == window and search.pick == pick and search.is_valid()
+    invariant are_alike_within(window, search.plans, hotel.plans)
+    invariant every plan in uncounted { plan < hotel.plans.size }
+    invariant every plan in 0..hotel.plans.size { uncounted.has(plan) or search.counts(plan) }
+
     var bookings = search.bookings()
     bookings.retain(
       each => each.stay.departure >= soonest and passes(each.stay, hotel.restrictions)
     )
-    overrun =
-      uncounted.filter(plan => bookings.any(each => overruns(search.plans, each.legs, plan)))
-    if overrun.is_empty() { return bookings }
+    overrun = overrun_plans(search.plans, bookings, uncounted)
+    if overrun.is_empty() {
+      prove every booking in bookings { is_allowed(hotel, booking) } by {
+        prove search.is_found(booking)
+        prove every plan in uncounted { tally_of(search.plans, booking.legs, plan) is not none }
+        prove every plan in 0..hotel.plans.size {
+          tally_of(search.plans, booking.legs, plan) is not none
+        }
+
+        found_is_allowed(hotel, search, booking)
+      }
+
+      prove every rival: Booking {
+        if is_sought(rival.stay, window, soonest) and is_allowed(hotel, rival) {
+          search.is_found(rival)
+        }
+      } by {
+        allowed_is_found(hotel, search, rival)
+      }
+
+      return bookings
+    }
 
     // The last plan has whatever nights the others don't, so counting it too only cuts routes out.
     added = if overrun.size + 1 == uncounted.size { uncounted } else { overrun }
-    search.counters += added.map(plan => Counter(search.plans, plan))
+    search.count(added)
+    prove uncounted.has(added[0]) and added.has(added[0])
     uncounted.retain(plan => not added.has(plan))
+  }
+}
+
+// Returns those of the plans among `uncounted` on which one of the bookings has too many nights.
+fn overrun_plans(plans: [Plan], bookings: [Booking], uncounted: [PlanIndex]) -> List<PlanIndex> {
+  proved require every plan in uncounted { plan < plans.size }
+  claim every plan in result { uncounted.has(plan) }
+  claim if result.is_empty() {
+    every booking in bookings {
+      every plan in uncounted { tally_of(plans, booking.legs, plan) is not none }
+    }
+  }
+
+  uncounted.filter(plan => bookings.any(booking => overruns(plans, booking.legs, plan)))
+}
+
+spec fn is_sought(stay: Stay, window: Stay, soonest: Int) -> Bool {
+  stay.arrival == window.arrival and soonest <= stay.departure <= window.departure
+}
+
+// A plan may have a restriction for each day of the year, and they're tested many times over.
+fn plans_near(window: Stay, plans: [Plan]) -> List<Plan> {
+  claim are_alike_within(window, result, plans)
+
+  plans.map(plan => Plan {
+    name: plan.name,
+    restrictions: near(window, plan.restrictions),
+    continues_on: plan.continues_on,
+  })
+}
+
+spec fn are_alike_within(window: Stay, these: [Plan], those: [Plan]) -> Bool {
+  these.size == those.size and every at, plan in these {
+    plan.continues_on == those[at].continues_on
+      and agree_within(window, plan.restrictions, those[at].restrictions)
+  }
+}
+
+proof fn judge_alike(window: Stay, these: [Plan], those: [Plan], booking: Booking) {
+  require are_alike_within(window, these, those), suits_plans(these, booking)
+  require window.arrival <= booking.stay.arrival, booking.stay.departure <= window.departure
+  claim suits_plans(those, booking)
+  claim every leg in booking.legs {
+    keeps_maximums(these, booking.legs, leg) == keeps_maximums(those, booking.legs, leg)
+  }
+
+  legs = booking.legs
+  prove every at, leg in legs {
+    window.arrival <= leg.stay.arrival
+      and leg.stay.departure <= window.departure
+      and 0 <= nights_on(legs, leg.plan) <= window.nights()
+  } by {
+    if at > 0 { preference.legs_are_in_order(legs, 0, at) }
+    if at < legs.size - 1 { preference.legs_are_in_order(legs, at, legs.size - 1) }
+    tallies.nights_fit_the_stay(legs, leg.plan)
+  }
+}
+
+proof fn found_is_allowed(hotel: Hotel, search: Search, booking: Booking) {
+  require are_alike_within(search.window, search.plans, hotel.plans), search.is_found(booking)
+  require search.window.nights() <= hotel.max_nights, obeys_all(booking.stay, hotel.restrictions)
+  require every plan in 0..hotel.plans.size {
+    tally_of(search.plans, booking.legs, plan) is not none
+  }
+
+  claim is_allowed(hotel, booking)
+
+  judge_alike(search.window, search.plans, hotel.plans, booking)
+  prove every leg in booking.legs { keeps_maximums(search.plans, booking.legs, leg) } by {
+    tallies.tally_decides(search.plans, booking.legs, leg.plan)
+  }
+}
+
+proof fn allowed_is_found(hotel: Hotel, search: Search, booking: Booking) {
+  require are_alike_within(search.window, search.plans, hotel.plans), search.is_valid()
+  require is_allowed(hotel, booking), is_sought(booking.stay, search.window, booking.stay.departure)
+  claim search.is_found(booking)
+
+  judge_alike(search.window, hotel.plans, search.plans, booking)
+  prove every counter in search.counters {
+    tally_of(search.plans, booking.legs, counter.plan) is not none
+  } by {
+    tallies.tally_decides(search.plans, booking.legs, counter.plan)
   }
 }

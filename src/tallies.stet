@@ -1,7 +1,8 @@
 // Counts a guest's nights on a plan against that plan's maximums.
 import ./calendar { Stay, first_day, last_day }
-import ./hotels { Leg, Plan, PlanIndex }
-import ./restrictions { Restriction }
+import ./hotels { Leg, Plan, PlanIndex, keeps_maximums, nights_on }
+import ./preference { is_unbroken }
+import ./restrictions { Restriction, all_allow_total, allows_total }
 
 // No stay is longer than the calendar, so this is as good as no maximum.
 const no_limit = last_day - first_day
@@ -13,8 +14,14 @@ pub data Tally { nights: Length = 0, limit: Length = no_limit }
 
 // Returns the tightest of the maximums that apply to a run of nights.
 pub fn limit_on(run: Stay, restrictions: [Restriction]) -> Length {
+  claim never panics
+  claim terminates
+  claim is_limit(result, run, restrictions)
+
   var limit: Length = no_limit
-  for restriction in restrictions {
+  for at, restriction in restrictions {
+    invariant is_limit(limit, run, restrictions[..at])
+
     if restriction.rule is :max_nights(most, trigger)
         and most < limit
         and restriction.is_triggered(trigger, run) {
@@ -25,6 +32,15 @@ pub fn limit_on(run: Stay, restrictions: [Restriction]) -> Length {
   limit
 }
 
+spec fn is_limit(limit: Int, run: Stay, restrictions: [Restriction]) -> Bool {
+  all_allow_total(restrictions, run, limit)
+    and (limit == no_limit or any restriction in restrictions {
+      restriction.rule is :max_nights(most, _)
+        and most == limit
+        and not allows_total(restriction, run, limit + 1)
+    })
+}
+
 // Adds a run that has this limit. It returns none if that makes too many nights.
 pub fn Tally.with_run(self, run: Stay, limit: Length) -> Tally? {
   nights = @nights + run.nights()
@@ -32,11 +48,25 @@ pub fn Tally.with_run(self, run: Stay, limit: Length) -> Tally? {
   Tally { nights, limit: min(@limit, limit) }
 }
 
+// The tally of the legs that are on the plan. It's none if they're too many nights.
+pub spec fn tally_of(plans: [Plan], legs: [Leg], plan: Int) -> Tally? {
+  last = legs.last() else return Tally {}
+  before = try tally_of(plans, legs[..legs.size - 1], plan)
+  if last.plan != plan or plan >= plans.size { return before }
+  before.with_run(last.stay, limit_on(last.stay, plans[plan].restrictions))
+}
+
 // The legs have more nights on the plan than one of its maximums allows.
 pub fn overruns(plans: [Plan], legs: [Leg], plan: PlanIndex) -> Bool {
+  proved require plan < plans.size
+  claim result == (tally_of(plans, legs, plan) is none)
+
   var tally = Tally {}
-  for leg in legs {
+  for at, leg in legs {
+    invariant tally_of(plans, legs[..at], plan) == tally
+
     if leg.plan != plan { continue }
+    proof overrun_is_final(plans, legs, plan, at + 1)
     tally = tally.with_run(leg.stay, limit_on(leg.stay, plans[plan].restrictions)) else return true
   }
 
@@ -46,9 +76,24 @@ pub fn overruns(plans: [Plan], legs: [Leg], plan: PlanIndex) -> Bool {
 // A plan whose nights are counted, and the range that its maximums are in.
 pub data Counter { plan: PlanIndex, tightest: Length, loosest: Length }
 
+pub spec fn Counter.suits(self, plans: [Plan]) -> Bool {
+  @plan < plans.size and are_between(plans[@plan].restrictions, @tightest, @loosest)
+}
+
+spec fn are_between(restrictions: [Restriction], tightest: Int, loosest: Int) -> Bool {
+  every restriction in restrictions {
+    if restriction.rule is :max_nights(most, _) and most < no_limit { tightest <= most <= loosest }
+  }
+}
+
 pub fn Counter.new(plans: [Plan], plan: PlanIndex) -> Counter {
+  proved require plan < plans.size
+  claim result.plan == plan and result.suits(plans)
+
   var tightest: Length = no_limit, loosest: Length = 0
-  for restriction in plans[plan].restrictions {
+  for at, restriction in plans[plan].restrictions {
+    invariant are_between(plans[plan].restrictions[..at], tightest, loosest)
+
     if restriction.rule is :max_nights(most, _) and most < no_limit {
       tightest = min(tightest, most)
       loosest = max(loosest, most)
@@ -68,4 +113,111 @@ pub fn Counter.weight(self, tally: Tally, left: Size) -> Int {
 pub fn Counter.is_as_free(self, tally: Tally, other: Tally, left: Size) -> Bool {
   @weight(tally, left) <= @weight(other, left)
     and tally.limit - tally.nights >= min(other.limit - other.nights, left)
+}
+
+// Neither of the legs has too many nights on the counter's plan, and the first has as much room
+// left.
+pub spec fn Counter.leaves_as_much(
+  self,
+  plans: [Plan],
+  legs: [Leg],
+  other: [Leg],
+  left: Size,
+) -> Bool {
+  tally_of(plans, legs, @plan) is some(tally)
+    and tally_of(plans, other, @plan) is some(rival)
+    and @is_as_free(tally, rival, left)
+}
+
+// Where one guest has as much room as another, they still do after the same leg.
+pub proof fn same_leg_keeps_room(
+  counter: Counter,
+  plans: [Plan],
+  legs: [Leg],
+  other: [Leg],
+  leg: Leg,
+  left: Size,
+) {
+  require counter.suits(plans), left + leg.stay.nights() <= no_limit
+  require counter.leaves_as_much(plans, legs, other, left + leg.stay.nights())
+  require nights_on(legs, counter.plan) + leg.stay.nights() + left <= no_limit
+  require tally_of(plans, other + [leg], counter.plan) is not none
+  claim counter.leaves_as_much(plans, legs + [leg], other + [leg], left)
+
+  tally_is_exact(plans, legs, counter.plan)
+  limit = limit_on(leg.stay, plans[counter.plan].restrictions)
+  prove limit == no_limit or counter.tightest <= limit <= counter.loosest
+}
+
+proof fn overrun_is_final(plans: [Plan], legs: [Leg], plan: Int, count: Int) {
+  require 0 <= count <= legs.size
+  decreases legs.size
+  claim if tally_of(plans, legs[..count], plan) is none { tally_of(plans, legs, plan) is none }
+
+  if count < legs.size { overrun_is_final(plans, legs[..legs.size - 1], plan, count) }
+}
+
+// Every maximum that applies to one of the legs on the plan allows this many nights.
+spec fn all_allow(plans: [Plan], legs: [Leg], plan: Int, total: Int) -> Bool {
+  every leg in legs {
+    if leg.plan == plan and plan < plans.size {
+      all_allow_total(plans[plan].restrictions, leg.stay, total)
+    }
+  }
+}
+
+proof fn limit_is_exact(run: Stay, restrictions: List<Restriction>, total: Int) {
+  require total <= no_limit
+  claim (total <= limit_on(run, restrictions)) == all_allow_total(restrictions, run, total)
+}
+
+proof fn tally_is_exact(plans: [Plan], legs: [Leg], plan: Int) {
+  require 0 <= plan < plans.size
+  decreases legs.size
+  claim nights_on(legs, plan) >= 0
+  claim if tally_of(plans, legs, plan) is some(tally) {
+    tally.nights == nights_on(legs, plan) and tally.nights <= tally.limit
+  }
+
+  if legs.size > 0 { tally_is_exact(plans, legs[..legs.size - 1], plan) }
+}
+
+proof fn tally_allows(plans: [Plan], legs: [Leg], plan: Int, total: Int) {
+  require 0 <= plan < plans.size, nights_on(legs, plan) <= total <= no_limit
+  decreases legs.size
+  claim all_allow(plans, legs, plan, total)
+    == (tally_of(plans, legs, plan) is some(tally) and total <= tally.limit)
+
+  if legs.last() is some(last) {
+    before = legs[..legs.size - 1]
+    prove nights_on(legs, plan)
+      == nights_on(before, plan) + if last.plan == plan { last.stay.nights() } else { 0 }
+    tally_is_exact(plans, before, plan)
+    tally_allows(plans, before, plan, total)
+    limit_is_exact(last.stay, plans[plan].restrictions, total)
+    prove all_allow(plans, legs, plan, total)
+      == (all_allow(plans, before, plan, total) and all_allow(plans, [last], plan, total))
+  }
+}
+
+pub proof fn nights_fit_the_stay(legs: [Leg], plan: Int) {
+  require is_unbroken(legs)
+  decreases legs.size
+  claim 0
+    <= nights_on(legs, plan)
+    <= if legs.size == 0 { 0 } else { legs[legs.size - 1].stay.departure - legs[0].stay.arrival }
+
+  if legs.size > 0 { nights_fit_the_stay(legs[..legs.size - 1], plan) }
+}
+
+// A tally runs out just if the legs break one of the plan's maximums, as the hotel defines that.
+pub proof fn tally_decides(plans: [Plan], legs: [Leg], plan: Int) {
+  require 0 <= plan < plans.size, is_unbroken(legs)
+  claim (tally_of(plans, legs, plan) is not none) == every leg in legs {
+    if leg.plan == plan { keeps_maximums(plans, legs, leg) }
+  }
+
+  nights_fit_the_stay(legs, plan)
+  tally_is_exact(plans, legs, plan)
+  tally_allows(plans, legs, plan, nights_on(legs, plan))
 }
