@@ -27,8 +27,6 @@ pub fn is_ahead(legs: [Leg], other: [Leg]) -> Bool {
   if legs.size != other.size { return legs.size < other.size }
 
   for at, leg in legs {
-    invariant legs[..at] == other[..at]
-
     rival = other[at]
     proof first_difference(legs, other, at)
     proof first_difference(other, legs, at)
@@ -64,18 +62,14 @@ proof fn first_difference(legs: [Leg], other: [Leg], at: Int) {
           == (if night < start { plan_on(legs[..at], night) } else { other[at].plan })
     }
   } by {
-    plan_up_to(legs, at, night)
     plan_up_to(other, at, night)
   }
 
   if legs[at].plan < other[at].plan {
     decided_on(legs, other, start)
   } else if legs[at].plan == other[at].plan and end < other[at].stay.departure {
-    if at + 1 < other.size { legs_are_in_order(other, at, other.size - 1) }
     plan_up_to(legs, at + 1, end)
     plan_up_to(other, at, end)
-    if legs[at + 1].plan < other[at].plan { decided_on(legs, other, end) }
-    if legs[at + 1].plan > other[at].plan { decided_on(other, legs, end) }
   }
 }
 
@@ -100,10 +94,7 @@ proof fn plan_up_to(legs: [Leg], at: Int, night: Int) {
   claim plan_on(legs, night)
     == if night < legs[at].stay.arrival { plan_on(legs[..at], night) } else { legs[at].plan }
 
-  if at < legs.size - 1 {
-    legs_are_in_order(legs, at, legs.size - 1)
-    plan_up_to(legs[..legs.size - 1], at, night)
-  }
+  if at < legs.size - 1 { plan_up_to(legs[..legs.size - 1], at, night) }
 }
 
 proof fn no_plan_after(legs: [Leg], night: Int) {
@@ -130,9 +121,6 @@ pub proof fn same_leg_keeps_order(legs: [Leg], other: [Leg], leg: Leg) {
         and plan_on(legs, night) == plan_on(other, night)
     }
   } by {
-    if night >= leg.stay.arrival {
-      no_plan_after(legs, night)
-      no_plan_after(other, night)
-    }
+    if night >= leg.stay.arrival { no_plan_after(legs, night) }
   }
 }

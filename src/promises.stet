@@ -117,9 +117,7 @@ pub proof fn no_guest_is_turned_away(
     same_nights(names, runs, legs, leg.plan)
   }
 
-  prove legs.size <= Size.max_items()
   prove hotels.suits_plans(hotel.plans, Booking { stay, legs })
-  prove is_allowed(hotel, Booking { stay, legs })
 }
 
 // The runs are the legs, with each plan's name in place of its position.

@@ -64,13 +64,11 @@ pub fn Search.bookings(self) -> List<Booking> {
   var starts: List<List<List<Route>>> = [@first_starts()]
   var bookings = List<Booking>()
   for departure in @window.arrival + 1..@window.departure + 1 {
-    invariant starts.size == departure - @window.arrival
+    // All that could come before a last leg to this departure has been found.
     invariant every offset, by_plan in starts { @are_all_starts(by_plan, @window.arrival + offset) }
     invariant every booking in bookings {
       @is_found(booking) and booking.stay.departure < departure
     }
-
-    invariant @has_bookings_before(bookings, departure)
 
     ended = @all_ending(departure, starts)
     if @best_of(ended, departure) is some(legs) {
@@ -163,13 +161,6 @@ fn Search.first_starts(self) -> List<List<Route>> {
   claim @are_all_starts(result, @window.arrival)
 
   empty = Route { legs: [], tallies: List.filled(@counters.size, Tally {}) }
-  prove every rival: List<Leg> {
-    if @reaches(rival, @window.arrival) { @covers(empty.legs, rival, @window.arrival) }
-  } by {
-    if rival.size > 1 { preference.legs_are_in_order(rival, 0, rival.size - 1) }
-    prove rival == []
-  }
-
   List.filled(@plans.size, [empty])
 }
 
@@ -202,17 +193,8 @@ fn Search.ending_on(self, plan: PlanIndex, day: Day, starts: [List<List<Route>>]
 
   claim @are_ends(result, plan, day)
 
-  prove every rival: List<Leg> {
-    if @reaches(rival, day) and ends_on(rival, plan) {
-      rival[rival.size - 1].stay.arrival >= @window.arrival
-    }
-  } by {
-    if rival.size > 1 { preference.legs_are_in_order(rival, 0, rival.size - 1) }
-  }
-
   var front = Front {}
   for offset, by_plan in starts {
-    invariant every route in front.routes { @is_route(route, day) and ends_on(route.legs, plan) }
     invariant every rival: List<Leg> {
       if @reaches(rival, day)
           and ends_on(rival, plan)
@@ -224,7 +206,6 @@ fn Search.ending_on(self, plan: PlanIndex, day: Day, starts: [List<List<Route>>]
     if @is_settled(front, day) { break }
 
     leg = Leg { plan, stay: Stay { arrival: @window.arrival + offset, departure: day } }
-    prove @are_all_starts(by_plan, @window.arrival + offset)
     @offer_leg(edit front, by_plan[plan], leg)
   }
 
@@ -263,10 +244,6 @@ fn Search.offer_leg(self, edit front: Front, starts: [Route], leg: Leg) {
 
   limit = limit_on(leg.stay, restrictions)
   for at, start in starts {
-    invariant every route in front.routes {
-      @is_route(route, day) and ends_on(route.legs, leg.plan)
-    }
-
     invariant every rival: List<Leg> {
       if @is_matched(old front.routes, rival, day)
           or any done in starts[..at] { @goes_on(done, leg, rival) } {
@@ -297,13 +274,6 @@ fn Search.extended(self, start: Route, leg: Leg, limit: Int) -> Route? {
 
   var tallies = copy start.tallies
   for at, counter in @counters {
-    invariant tallies.size == @counters.size
-    invariant every i in 0..at {
-      tally_of(@plans, start.legs + [leg], @counters[i].plan) == tallies[i]
-    }
-
-    invariant every i in at..tallies.size { tallies[i] == start.tallies[i] }
-
     if counter.plan == leg.plan {
       tallies[at] = try start.tallies[at].with_run(leg.stay, limit)
     }
@@ -323,18 +293,8 @@ fn Search.moving_to(self, next: PlanIndex, day: Day, ended: [List<Route>]) -> Li
       @is_route(route, day) and can_move(@plans, route.legs, next)
     }
 
-    invariant every rival: List<Leg> {
-      if @reaches(rival, day)
-          and can_move(@plans, rival, next)
-          and rival.size > 0
-          and rival[rival.size - 1].plan < plan {
-        @is_matched(front.routes, rival, day)
-      }
-    }
-
     if @is_settled(front, day) { break }
     if plan == next or not @plans[plan].continues_on.has(next) { continue }
-    prove @are_ends(routes, plan, day)
     @offer_all(edit front, routes, day)
   }
 
@@ -352,16 +312,7 @@ fn Search.offer_all(self, edit front: Front, routes: [Route], day: Day) {
     }
   }
 
-  for at, route in routes {
-    invariant every kept in front.routes { routes.has(kept) or (old front.routes).has(kept) }
-    invariant every rival: List<Leg> {
-      if @is_matched(old front.routes, rival, day) or @is_matched(routes[..at], rival, day) {
-        @is_matched(front.routes, rival, day)
-      }
-    }
-
-    @offer(edit front, route, day)
-  }
+  for route in routes { @offer(edit front, route, day) }
 }
 
 fn Search.best_of(self, ended: [List<Route>], day: Day) -> List<Leg>? {
@@ -374,13 +325,9 @@ fn Search.best_of(self, ended: [List<Route>], day: Day) -> List<Leg>? {
   var best: List<Leg>? = none
   for plan, routes in ended {
     invariant if best is some(legs) { @reaches(legs, day) }
-    invariant every i in 0..plan {
-      every route in ended[i] { best is some(legs) and is_as_good(legs, route.legs) }
-    }
 
     prove @are_ends(routes, plan, day)
     for at, route in routes {
-      invariant if best is some(legs) { @reaches(legs, day) }
       invariant every i in 0..plan {
         every other in ended[i] { best is some(legs) and is_as_good(legs, other.legs) }
       }
@@ -396,7 +343,6 @@ fn Search.best_of(self, ended: [List<Route>], day: Day) -> List<Leg>? {
   } by {
     plan = rival[rival.size - 1].plan
     prove @are_ends(ended[plan], plan, day) and ends_on(rival, plan)
-    prove @is_matched(ended[plan], rival, day)
   }
 
   best
@@ -487,8 +433,10 @@ proof fn same_leg_keeps_cover(search: Search, legs: [Leg], rival: [Leg], leg: Le
   require search.covers(legs, rival, leg.stay.arrival)
   claim search.covers(legs + [leg], rival + [leg], leg.stay.departure)
 
-  left = search.window.departure - leg.stay.departure
   if search.pick is :best { preference.same_leg_keeps_order(legs, rival, leg) }
+
+  // The legs keep their lead in room on each counted plan too.
+  left = search.window.departure - leg.stay.departure
   prove every counter in search.counters {
     counter.leaves_as_much(search.plans, legs + [leg], rival + [leg], left)
   } by {

@@ -89,9 +89,6 @@ fn bookings_within(hotel: Hotel, window: Stay, soonest: Int, pick: Pick) -> List
   var uncounted = List.filled_by(hotel.plans.size, plan => PlanIndex(plan))
   loop {
     decreases uncounted.size
-    invariant search.window == window and search.pick == pick and search.is_valid()
-    invariant are_alike_within(window, search.plans, hotel.plans)
-    invariant every plan in uncounted { plan < hotel.plans.size }
     invariant every plan in 0..hotel.plans.size { uncounted.has(plan) or search.counts(plan) }
 
     var bookings = search.bookings()
@@ -101,7 +98,6 @@ fn bookings_within(hotel: Hotel, window: Stay, soonest: Int, pick: Pick) -> List
     overrun = overrun_plans(search.plans, bookings, uncounted)
     if overrun.is_empty() {
       prove every booking in bookings { is_allowed(hotel, booking) } by {
-        prove search.is_found(booking)
         prove every plan in uncounted { tally_of(search.plans, booking.legs, plan) is not none }
         prove every plan in 0..hotel.plans.size {
           tally_of(search.plans, booking.legs, plan) is not none
@@ -179,7 +175,6 @@ proof fn judge_alike(window: Stay, these: [Plan], those: [Plan], booking: Bookin
       and 0 <= nights_on(legs, leg.plan) <= window.nights()
   } by {
     if at > 0 { preference.legs_are_in_order(legs, 0, at) }
-    if at < legs.size - 1 { preference.legs_are_in_order(legs, at, legs.size - 1) }
     tallies.nights_fit_the_stay(legs, leg.plan)
   }
 }

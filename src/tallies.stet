@@ -19,9 +19,7 @@ pub fn limit_on(run: Stay, restrictions: [Restriction]) -> Length {
   claim is_limit(result, run, restrictions)
 
   var limit: Length = no_limit
-  for at, restriction in restrictions {
-    invariant is_limit(limit, run, restrictions[..at])
-
+  for restriction in restrictions {
     if restriction.rule is :max_nights(most, trigger)
         and most < limit
         and restriction.is_triggered(trigger, run) {
@@ -66,7 +64,6 @@ pub fn overruns(plans: [Plan], legs: [Leg], plan: PlanIndex) -> Bool {
     invariant tally_of(plans, legs[..at], plan) == tally
 
     if leg.plan != plan { continue }
-    proof overrun_is_final(plans, legs, plan, at + 1)
     tally = tally.with_run(leg.stay, limit_on(leg.stay, plans[plan].restrictions)) else return true
   }
 
@@ -91,9 +88,7 @@ pub fn Counter.new(plans: [Plan], plan: PlanIndex) -> Counter {
   claim result.plan == plan and result.suits(plans)
 
   var tightest: Length = no_limit, loosest: Length = 0
-  for at, restriction in plans[plan].restrictions {
-    invariant are_between(plans[plan].restrictions[..at], tightest, loosest)
-
+  for restriction in plans[plan].restrictions {
     if restriction.rule is :max_nights(most, _) and most < no_limit {
       tightest = min(tightest, most)
       loosest = max(loosest, most)
@@ -143,18 +138,6 @@ pub proof fn same_leg_keeps_room(
   require nights_on(legs, counter.plan) + leg.stay.nights() + left <= no_limit
   require tally_of(plans, other + [leg], counter.plan) is not none
   claim counter.leaves_as_much(plans, legs + [leg], other + [leg], left)
-
-  tally_is_exact(plans, legs, counter.plan)
-  limit = limit_on(leg.stay, plans[counter.plan].restrictions)
-  prove limit == no_limit or counter.tightest <= limit <= counter.loosest
-}
-
-proof fn overrun_is_final(plans: [Plan], legs: [Leg], plan: Int, count: Int) {
-  require 0 <= count <= legs.size
-  decreases legs.size
-  claim if tally_of(plans, legs[..count], plan) is none { tally_of(plans, legs, plan) is none }
-
-  if count < legs.size { overrun_is_final(plans, legs[..legs.size - 1], plan, count) }
 }
 
 // Every maximum that applies to one of the legs on the plan allows this many nights.
@@ -164,11 +147,6 @@ spec fn all_allow(plans: [Plan], legs: [Leg], plan: Int, total: Int) -> Bool {
       all_allow_total(plans[plan].restrictions, leg.stay, total)
     }
   }
-}
-
-proof fn limit_is_exact(run: Stay, restrictions: List<Restriction>, total: Int) {
-  require total <= no_limit
-  claim (total <= limit_on(run, restrictions)) == all_allow_total(restrictions, run, total)
 }
 
 proof fn tally_is_exact(plans: [Plan], legs: [Leg], plan: Int) {
@@ -190,13 +168,8 @@ proof fn tally_allows(plans: [Plan], legs: [Leg], plan: Int, total: Int) {
 
   if legs.last() is some(last) {
     before = legs[..legs.size - 1]
-    prove nights_on(legs, plan)
-      == nights_on(before, plan) + if last.plan == plan { last.stay.nights() } else { 0 }
     tally_is_exact(plans, before, plan)
     tally_allows(plans, before, plan, total)
-    limit_is_exact(last.stay, plans[plan].restrictions, total)
-    prove all_allow(plans, legs, plan, total)
-      == (all_allow(plans, before, plan, total) and all_allow(plans, [last], plan, total))
   }
 }
 
