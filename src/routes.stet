@@ -17,6 +17,9 @@ pub data Search { plans: List<Plan>, window: Stay, pick: Pick, counters: List<Co
 // The legs of a booking so far, with a tally for each of the search's counters.
 data Route { legs: List<Leg>, tallies: List<Tally> }
 
+// The routes that can go on to some plan on one day.
+data Start { day: Day, routes: List<Route> }
+
 pub spec fn Search.is_valid(self) -> Bool {
   every counter in @counters { counter.suits(@plans) }
 }
@@ -60,12 +63,10 @@ pub fn Search.bookings(self) -> List<Booking> {
   claim every booking in result { @is_found(booking) }
   claim @has_bookings_before(result, @window.departure + 1)
 
-  // For each day so far and each plan, these are the routes that can go on to that plan that day.
-  var starts: List<List<List<Route>>> = [@first_starts()]
-  var bookings = List<Booking>()
+  var starts = @first_starts(), bookings = List<Booking>()
   for departure in @window.arrival + 1..@window.departure + 1 {
     // All that could come before a last leg to this departure has been found.
-    invariant every offset, by_plan in starts { @are_all_starts(by_plan, @window.arrival + offset) }
+    invariant @are_all_starts(starts, departure)
     invariant every booking in bookings {
       @is_found(booking) and booking.stay.departure < departure
     }
@@ -75,7 +76,7 @@ pub fn Search.bookings(self) -> List<Booking> {
       bookings.push(Booking { stay: Stay { arrival: @window.arrival, departure }, legs })
     }
 
-    starts.push(@all_moving(departure, ended))
+    @add_starts(edit starts, departure, ended)
   }
 
   bookings
@@ -151,62 +152,111 @@ spec fn Search.are_all_ends(self, by_plan: [List<Route>], day: Int) -> Bool {
   by_plan.size == @plans.size and every plan, routes in by_plan { @are_ends(routes, plan, day) }
 }
 
-spec fn Search.are_all_starts(self, by_plan: [List<Route>], day: Int) -> Bool {
+// These are the plan's starts for each day before `end` that has any.
+spec fn Search.are_starts_before(self, starts: [Start], plan: PlanIndex, end: Int) -> Bool {
+  every start in starts {
+    @window.arrival <= start.day < end and @are_starts(start.routes, plan, start.day)
+  }
+    and every day: Day {
+      every rival: List<Leg> {
+        if day < end and @reaches(rival, day) and can_move(@plans, rival, plan) {
+          any start in starts { start.day == day }
+        }
+      }
+    }
+}
+
+spec fn Search.are_all_starts(self, by_plan: [List<Start>], end: Int) -> Bool {
   opaque
 
-  by_plan.size == @plans.size and every plan, routes in by_plan { @are_starts(routes, plan, day) }
+  by_plan.size == @plans.size
+    and every plan, starts in by_plan { @are_starts_before(starts, plan, end) }
 }
 
-fn Search.first_starts(self) -> List<List<Route>> {
-  claim @are_all_starts(result, @window.arrival)
+// Returns the starts for each plan. On the day of arrival, a guest can take any.
+fn Search.first_starts(self) -> List<List<Start>> {
+  claim @are_all_starts(result, @window.arrival + 1)
 
   empty = Route { legs: [], tallies: List.filled(@counters.size, Tally {}) }
-  List.filled(@plans.size, [empty])
-}
-
-fn Search.all_ending(self, day: Day, starts: [List<List<Route>>]) -> List<List<Route>> {
-  proved require @is_valid() and @window.arrival < day <= @window.departure
-  proved require starts.size == day - @window.arrival
-  proved require every offset, by_plan in starts {
-    @are_all_starts(by_plan, @window.arrival + offset)
+  prove every day: Day {
+    every rival: List<Leg> {
+      if day <= @window.arrival and @reaches(rival, day) { day == @window.arrival and rival == [] }
+    }
+  } by {
+    if rival.size > 1 { preference.legs_are_in_order(rival, 0, rival.size - 1) }
   }
 
-  claim @are_all_ends(result, day)
-
-  List.filled_by(@plans.size, plan => @ending_on(plan, day, starts))
+  prove every plan in 0..@plans.size { @are_starts([empty], plan, @window.arrival) }
+  List.filled(@plans.size, [Start { day: @window.arrival, routes: [empty] }])
 }
 
-fn Search.all_moving(self, day: Day, ended: [List<Route>]) -> List<List<Route>> {
-  proved require @window.arrival < day <= @window.departure and @are_all_ends(ended, day)
-  claim @are_all_starts(result, day)
+fn Search.add_starts(self, edit by_plan: List<List<Start>>, day: Day, ended: [List<Route>]) {
+  proved require @window.arrival < day <= @window.departure
+  proved require @are_all_starts(by_plan, day) and @are_all_ends(ended, day)
+  claim @are_all_starts(by_plan, day + 1)
 
-  List.filled_by(@plans.size, plan => @moving_to(plan, day, ended))
+  for plan in 0..@plans.size {
+    invariant by_plan.size == @plans.size
+    invariant every other, starts in by_plan {
+      @are_starts_before(starts, other, if other < plan { day + 1 } else { day })
+    }
+
+    @add_start(edit by_plan[plan], plan, day, @moving_to(plan, day, ended))
+  }
+}
+
+fn Search.add_start(
+  self,
+  edit starts: List<Start>,
+  plan: PlanIndex,
+  day: Day,
+  take routes: List<Route>,
+) {
+  proved require @window.arrival < day and @are_starts_before(starts, plan, day)
+  proved require @are_starts(routes, plan, day)
+  claim @are_starts_before(starts, plan, day + 1)
+
+  if not routes.is_empty() { starts.push(Start { day, routes }) }
+}
+
+fn Search.all_ending(self, day: Day, starts: [List<Start>]) -> List<List<Route>> {
+  proved require @is_valid() and @window.arrival < day <= @window.departure
+  proved require @are_all_starts(starts, day)
+  claim @are_all_ends(result, day)
+
+  List.filled_by(@plans.size, plan => @ending_on(plan, day, starts[plan]))
 }
 
 // Returns the routes whose last leg is on the plan, and ends on the day.
-fn Search.ending_on(self, plan: PlanIndex, day: Day, starts: [List<List<Route>>]) -> List<Route> {
+fn Search.ending_on(self, plan: PlanIndex, day: Day, starts: [Start]) -> List<Route> {
   proved require @is_valid() and plan < @plans.size and @window.arrival < day <= @window.departure
-  proved require starts.size == day - @window.arrival
-  proved require every offset, by_plan in starts {
-    @are_all_starts(by_plan, @window.arrival + offset)
-  }
-
+  proved require @are_starts_before(starts, plan, day)
   claim @are_ends(result, plan, day)
 
+  prove every rival: List<Leg> {
+    if @reaches(rival, day) and ends_on(rival, plan) {
+      any start in starts { start.day == rival[rival.size - 1].stay.arrival }
+    }
+  } by {
+    before: List<Leg> = rival[..rival.size - 1]
+    prove @reaches(before, rival[rival.size - 1].stay.arrival) and can_move(@plans, before, plan)
+  }
+
   var front = Front {}
-  for offset, by_plan in starts {
+  for at, start in starts {
+    invariant every route in front.routes { @is_route(route, day) and ends_on(route.legs, plan) }
     invariant every rival: List<Leg> {
       if @reaches(rival, day)
           and ends_on(rival, plan)
-          and rival[rival.size - 1].stay.arrival < @window.arrival + offset {
+          and any done in starts[..at] { done.day == rival[rival.size - 1].stay.arrival } {
         @is_matched(front.routes, rival, day)
       }
     }
 
     if @is_settled(front, day) { break }
 
-    leg = Leg { plan, stay: Stay { arrival: @window.arrival + offset, departure: day } }
-    @offer_leg(edit front, by_plan[plan], leg)
+    leg = Leg { plan, stay: Stay { arrival: start.day, departure: day } }
+    @offer_leg(edit front, start.routes, leg)
   }
 
   take front.routes
@@ -240,7 +290,7 @@ fn Search.offer_leg(self, edit front: Front, starts: [Route], leg: Leg) {
   }
 
   restrictions = @plans[leg.plan].restrictions
-  if starts.is_empty() or not passes(leg.stay, restrictions) { return }
+  if not passes(leg.stay, restrictions) { return }
 
   limit = limit_on(leg.stay, restrictions)
   for at, start in starts {
