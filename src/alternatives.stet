@@ -158,7 +158,13 @@ fn add_arrival(edit best: List<Stay>, hotel: Hotel, wanted: Stay, limits: Limits
 
   if not (limits.earliest <= arrival <= last_day) { return }
 
-  reach = limits.max_distance
+  // Once the list is full, a stay that moves further than the last one's score can't get on it.
+  var most: Int = limits.max_distance
+  if best.size == limits.count and best.last() is some(last) {
+    most = min(most, score(wanted, last))
+  }
+
+  reach = most - (arrival - wanted.arrival).abs()
   found = search.stays_from(hotel, arrival, wanted.departure - reach, wanted.departure + reach)
   for at, candidate in found {
     invariant every stay: Stay {
