@@ -42,8 +42,8 @@ pub fn patchwork_hotel(seed: u64) -> Hotel {
   Hotel { name: "h", max_nights: 3 + rng.below(3), restrictions: random_layer(edit rng, 2), plans }
 }
 
-// Here most plans have several maximums, so a guest often has to leave one, and would like to
-// return. It has up to `most_plans` plans, and at least two.
+// Here most plans have several maximums and odd nights closed, so a guest often has to leave one
+// and return. It has from two plans to `most_plans`.
 pub fn capped_hotel(seed: u64, most_plans: Size = 3, max_nights: Int = 5) -> Hotel {
   var rng = random.new(seed), plans = List<Plan>()
   plan_count = 2 + rng.below(most_plans - 1)
@@ -53,10 +53,14 @@ pub fn capped_hotel(seed: u64, most_plans: Size = 3, max_nights: Int = 5) -> Hot
       if rng.below(8) > 0 { continues_on.push(other) }
     }
 
+    for day in 0..=20 {
+      if rng.below(4) == 0 { restrictions.push(during(day, day, :closed)) }
+    }
+
     for _ in 0..rng.below(5) {
       first = rng.below(12)
       trigger: Trigger = if rng.below(2) == 0 { :arrival } else { :any_night }
-      most = 1 + rng.below(1 + max_nights / plan_count)
+      most = 1 + rng.below(2 + max_nights / plan_count)
       restrictions.push(during(first, first + rng.below(14), :max_nights(most, trigger)))
     }
 

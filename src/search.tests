@@ -145,3 +145,38 @@ test "the patchwork hotels often need a join, or several, or one that they lack"
   expect joined_twice >= 100
   expect lacking >= 250
 }
+
+// The other hotels' stays are too short for most ways of sharing nights among plans.
+test "books what the model does on longer stays, and on four plans" (seed: u64, start: u8) {
+  hotel = each(model.capped_hotel(seed, 2, 11), model.capped_hotel(seed, 4, 6))
+  arrival = Int(start) % 10
+  bookable = stays_from(hotel, march(arrival), march(arrival), march(31))
+  for nights in 1..=hotel.max_nights {
+    wanted = stay(arrival, arrival + nights)
+    best = model.best_choice(hotel, wanted)
+    expect plans_by_night(hotel, wanted) == best
+    expect bookable.has(wanted) == (best is not none)
+  }
+}
+
+// The comparisons with the model say little about totals unless its hotels turn on them.
+test "in the capped hotels, the total on a plan often decides, and guests often return to one" {
+  var refused = 0, moved = 0, returned = 0
+  for seed in 0..200 {
+    hotel = model.capped_hotel(u64(seed))
+    for arrival in 0..=12 {
+      wanted = stay(arrival, arrival + 5)
+      if not passes(wanted, hotel.restrictions) { continue }
+      by_runs = Search { plans: hotel.plans, window: wanted, pick: :best, counters: [] }.bookings()
+        .first_where(each => each.stay == wanted)
+      booking = book(hotel, wanted)
+      if by_runs is not none and booking is none { refused += 1 }
+      if booking is some(found) {
+        if by_runs != found { moved += 1 }
+        if Set.of(found.legs.map(leg => leg.plan)).size < found.legs.size { returned += 1 }
+      }
+    }
+  }
+
+  expect refused >= 100 and moved >= 50 and returned >= 100
+}
