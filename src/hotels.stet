@@ -1,5 +1,6 @@
 // A hotel with its rate plans, and the definition of a booking that it allows.
 import ./calendar { Day, Stay, last_day }
+import ./preference
 import ./restrictions { Nights, Restriction, all_allow_total, obeys_all }
 
 // A position in the hotel's list of plans.
@@ -138,4 +139,55 @@ pub proof fn nobody_sleeps_in_a_closure(hotel: Hotel, booking: Booking, leg: Leg
   }
 
   each_night_has_one_plan(hotel, booking, night)
+}
+
+// However a booking splits them up, a guest never sleeps more nights on a plan than a maximum
+// allows, if they begin a run on one of its dates, or sleep on one when it's tested on every night.
+pub proof fn nobody_overstays_a_plan(
+  hotel: Hotel,
+  booking: Booking,
+  plan: PlanIndex,
+  maximum: Restriction,
+  night: Day,
+) {
+  require is_allowed(hotel, booking), plan < hotel.plans.size
+  require hotel.plans[plan].restrictions.has(maximum), maximum.period.has(night)
+  require plan_on(booking.legs, night) == plan
+  claim if maximum.rule is :max_nights(most, trigger)
+      and (trigger == :any_night or plan_on(booking.legs, night - 1) != plan) {
+    nights_slept(booking.legs, plan, booking.stay.arrival, booking.stay.departure) <= most
+  }
+
+  prove any leg in booking.legs { leg.plan == plan and leg.stay.has_night(night) }
+
+  if booking.legs.find_where(leg => leg.plan == plan and leg.stay.has_night(night)) is some(at) {
+    preference.plan_up_to(booking.legs, at, night - 1)
+    prove keeps_maximums(hotel.plans, booking.legs, booking.legs[at])
+  }
+
+  legs_add_up(booking.legs, plan)
+}
+
+spec fn nights_slept(legs: [Leg], plan: Int, first: Int, end: Int) -> Int {
+  range_list(first, end).count(night => plan_on(legs, night) == plan)
+}
+
+proof fn legs_add_up(legs: [Leg], plan: Int) {
+  require legs.size > 0, preference.is_unbroken(legs)
+  decreases legs.size
+  claim nights_slept(legs, plan, legs[0].stay.arrival, legs[legs.size - 1].stay.departure)
+    == nights_on(legs, plan)
+
+  first = legs[0].stay.arrival
+  last = legs[legs.size - 1]
+  before = legs[..legs.size - 1]
+  if legs.size > 1 {
+    legs_add_up(before, plan)
+    preference.legs_are_in_order(legs, 0, legs.size - 1)
+  }
+
+  prove nights_slept(legs, plan, first, last.stay.arrival)
+    == nights_slept(before, plan, first, last.stay.arrival)
+  prove nights_slept(legs, plan, last.stay.arrival, last.stay.departure)
+    == if last.plan == plan { last.stay.nights() } else { 0 }
 }

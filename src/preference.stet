@@ -88,7 +88,7 @@ pub proof fn legs_are_in_order(legs: [Leg], i: Int, j: Int) {
 }
 
 // Later legs don't affect a night that comes before the end of this one.
-proof fn plan_up_to(legs: [Leg], at: Int, night: Int) {
+pub proof fn plan_up_to(legs: [Leg], at: Int, night: Int) {
   require is_unbroken(legs), 0 <= at < legs.size, night < legs[at].stay.departure
   decreases legs.size
   claim plan_on(legs, night)
