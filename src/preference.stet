@@ -53,7 +53,6 @@ proof fn first_difference(legs: [Leg], other: [Leg], at: Int) {
 
   start = legs[at].stay.arrival
   end = min(legs[at].stay.departure, other[at].stay.departure)
-  prove start == other[at].stay.arrival
   prove every night: Day {
     if night < end {
       plan_on(legs, night)

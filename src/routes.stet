@@ -178,15 +178,6 @@ fn Search.first_starts(self) -> List<List<Start>> {
   claim @are_all_starts(result, @window.arrival + 1)
 
   empty = Route { legs: [], tallies: List.filled(@counters.size, Tally {}) }
-  prove every day: Day {
-    every rival: List<Leg> {
-      if day <= @window.arrival and @reaches(rival, day) { day == @window.arrival and rival == [] }
-    }
-  } by {
-    if rival.size > 1 { preference.legs_are_in_order(rival, 0, rival.size - 1) }
-  }
-
-  prove every plan in 0..@plans.size { @are_starts([empty], plan, @window.arrival) }
   List.filled(@plans.size, [Start { day: @window.arrival, routes: [empty] }])
 }
 
@@ -196,11 +187,6 @@ fn Search.add_starts(self, edit by_plan: List<List<Start>>, day: Day, ended: [Li
   claim @are_all_starts(by_plan, day + 1)
 
   for plan in 0..@plans.size {
-    invariant by_plan.size == @plans.size
-    invariant every other, starts in by_plan {
-      @are_starts_before(starts, other, if other < plan { day + 1 } else { day })
-    }
-
     @add_start(edit by_plan[plan], plan, day, @moving_to(plan, day, ended))
   }
 }
@@ -244,7 +230,6 @@ fn Search.ending_on(self, plan: PlanIndex, day: Day, starts: [Start]) -> List<Ro
 
   var front = Front {}
   for at, start in starts {
-    invariant every route in front.routes { @is_route(route, day) and ends_on(route.legs, plan) }
     invariant every rival: List<Leg> {
       if @reaches(rival, day)
           and ends_on(rival, plan)
@@ -483,10 +468,10 @@ proof fn same_leg_keeps_cover(search: Search, legs: [Leg], rival: [Leg], leg: Le
   require search.covers(legs, rival, leg.stay.arrival)
   claim search.covers(legs + [leg], rival + [leg], leg.stay.departure)
 
+  left = search.window.departure - leg.stay.departure
   if search.pick is :best { preference.same_leg_keeps_order(legs, rival, leg) }
 
   // The legs keep their lead in room on each counted plan too.
-  left = search.window.departure - leg.stay.departure
   prove every counter in search.counters {
     counter.leaves_as_much(search.plans, legs + [leg], rival + [leg], left)
   } by {
