@@ -29,7 +29,7 @@ and finds open nights that nobody can book. A small command drives it.
 |-|-|
 | `check --plan NAME` | Use only this plan. It's the only option that can be repeated. |
 | `check --offers N` | How many alternatives to offer, 3 by default. |
-| `check --within DAYS` | How far one may be, adding the arrival's change to the departure's, 120 by default. |
+| `check --within DAYS` | How far one may move the dates, adding the arrival's change to the departure's, 120 by default. |
 | `check --earliest DATE` | Offer no earlier arrival. The default is today, in the local time zone. |
 | `audit --hotel NAME` | Look at one hotel only. |
 
@@ -80,17 +80,40 @@ pub fn lost_nights(rules: [u8], season: Stay) -> List<Day> {
 `Stay.between` makes a stay from two dates, and `Chain.new` makes a chain with no file. A `Day` is
 a `time.Date`'s `day_number()`.
 
+## Speed
+
+The chain sells stays of 90 nights at most. A larger `max_nights` is accepted and gets right answers,
+with no promise of speed.
+
 Auditing two years of 50 hotels, with a restriction for most days on each of 10 plans and stays of up
 to 30 nights, takes about 4 seconds. A short gap between closures costs little, whatever
 `max_nights` is. The time for any other unsellable night grows steeply with it, so set it to the real
 maximum. In such a hotel, one night has taken 0.2 seconds at 90, 3 at 180 and 45 at 365. With a
 maximum of many thousands, even an audit that finds nothing can be very slow.
 
+It costs more where a guest can return to a plan that has a maximum. With four such plans, all joined
+both ways, and stays of up to 30 nights, a check or a year's audit takes 10 seconds at most. Most take
+well under one. The slowest that was found with one maximum on each plan took 4, and with a different
+maximum for each day, 8.
+
+Beyond that, time and memory grow steeply with the number of such plans and the length of a stay. It's
+worst when their maximums add up to about the stay's length, or a little less. These all had their
+plans joined both ways:
+
+| Plans | Maximum on each | `max_nights` | Job | Took |
+|-|-|-|-|-|
+| 5 | 5 | 30 | A year's audit, with a chain minimum of 29 | 7 s |
+| 6 | 4 | 30 | The same | 22 s |
+| 4 | 14 | 60 | A year's audit, with a chain minimum of 59 | 52 s |
+| 4 | 22 | 90 | A year's audit, with a chain minimum of 89 | Over 70 s and 800 MB |
+| 4 | 22 | 90 | A check of 90 nights, with its alternatives | 17 s and 250 MB |
+| 10 | 3 | 30 | A check of 30 nights | 28 s and 4.5 GB |
+
 ## What's proved
 
 These hold for every chain, hotel and stay. "Allowed" is defined by `is_allowed` in src/hotels.stet
-and `obeys` in src/restrictions.stet, and again in the booking office's terms by `is_permitted` in
-src/promises.stet.
+and by `obeys` and `allows_total` in src/restrictions.stet, and again in the booking office's terms by
+`is_permitted` in src/promises.stet.
 
 - A chain is refused just if it has a repeated or unknown name, a hotel with no plans, a plan that's
   joined to itself, or a restriction that ends before it begins, has no weekdays or has no date on
@@ -108,7 +131,8 @@ src/promises.stet.
   their reasons and no others. Otherwise it gives every restriction that keeps a plan from taking
   the whole stay, and no others.
 - In an allowed booking, each night is on exactly one plan and the departure date is on none. No night
-  is one that's closed for the hotel or for its plan.
+  is one that's closed for the hotel or for its plan. It has no more nights on a plan, in however many
+  runs, than a maximum that applies to any of those runs allows.
 - Every alternative is allowed, has its plans picked as an accepted stay does, and is within the
   limits, so none arrives before the earliest date. They're ranked as NOTES.md says, and no allowed
   stay within the limits is left out unless the list is full of ones that rank ahead of it. A stay of
@@ -133,13 +157,14 @@ time don't run out.
   right wording, and the right exit code for each answer and for bad input.
 - The order of a refusal's reasons, and that each is given once for each time that it's listed.
 - That another project can add the library and call it.
-- Speed. test/large.sh runs a chain with 336,000 restrictions, and test/long_stays.sh a hotel with
-  stays of a year, but nothing bounds a call's time.
+- That the default for `--within` is 120, and that a refusal of the rules names the restriction.
+- Speed. test/large.sh runs a chain with 336,000 restrictions, test/long_stays.sh a hotel with stays
+  of a year, and test/maximums.sh four joined plans with maximums, but nothing bounds a call's time.
 
 Bookings, reasons, alternatives and audits are also compared with a slow model, which tries every
 plan for every night. That's done on small random hotels, and from random rules files through to all
 that the command prints, with and without `--plan`. Other tests make sure that many of the random
-bookings need joins.
+bookings need joins, return to a plan, or turn on a plan's total.
 
 ## What's checked at run time
 

@@ -47,7 +47,8 @@ pub fn parse(text: [u8]) -> Chain fails json.Error | ChainError {
   rules_file.parse(text)
 }
 
-// Accepts the stay, with as few changes of plan as there can be, or says why it's refused.
+// Accepts the stay, or says why it's refused. The booking has as few changes of plan as there can
+// be, and among those, the plans that are listed first for its earliest nights.
 pub fn check(hotel: Hotel, stay: Stay) -> Verdict {
   claim never panics
   claim terminates
