@@ -106,7 +106,7 @@ plans joined both ways:
 | 6 | 4 | 30 | The same | 22 s |
 | 4 | 14 | 60 | A year's audit, with a chain minimum of 59 | 52 s |
 | 4 | 22 | 90 | A year's audit, with a chain minimum of 89 | Over 70 s and 800 MB |
-| 4 | 22 | 90 | A check of 90 nights, with its alternatives | 17 s and 250 MB |
+| 4 | 22 | 90 | A check of 90 nights, with its alternatives | 18 s and 250 MB |
 | 10 | 3 | 30 | A check of 30 nights | 28 s and 4.5 GB |
 
 ## What's proved

@@ -116,8 +116,27 @@ spec fn is_shortlist(hotel: Hotel, wanted: Stay, limits: Limits, stays: [Stay]) 
     and every stay in stays { is_bookable(hotel, stay) and limits.admit(wanted, stay) }
 }
 
-// Tries arrivals outward from the wanted one, until the shift alone is too far to make the list.
+// Looks nearby first. That usually fills the list, and saves searching stays that are far longer
+// than the one wanted, which can be slow where plans have maximums.
 fn closest_stays(hotel: Hotel, wanted: Stay, limits: Limits) -> List<Stay> {
+  claim is_shortlist(hotel, wanted, limits, result)
+  claim every stay: Stay {
+    if is_bookable(hotel, stay) and limits.admit(wanted, stay) {
+      is_accounted_for(wanted, result, limits.count, stay)
+    }
+  }
+
+  for reach in [8, 32] {
+    if reach >= limits.max_distance { break }
+    best = search_outward(hotel, wanted, Limits { ..limits, max_distance: reach })
+    if best.size == limits.count and best.all(stay => score(wanted, stay) <= reach) { return best }
+  }
+
+  search_outward(hotel, wanted, limits)
+}
+
+// Tries arrivals outward from the wanted one, until the shift alone is too far to make the list.
+fn search_outward(hotel: Hotel, wanted: Stay, limits: Limits) -> List<Stay> {
   claim is_shortlist(hotel, wanted, limits, result)
   claim every stay: Stay {
     if is_bookable(hotel, stay) and limits.admit(wanted, stay) {

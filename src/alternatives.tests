@@ -35,6 +35,20 @@ test "an alternative may join plans" {
   expect offers.map(offer => model.choice_of(offer)) == [[0, 0, 1, 1]]
 }
 
+// Sharing 90 nights among these plans would run out of time.
+test "a short stay gets its alternatives quickly, where long ones are slow to search" {
+  all = List.filled_by(6, index => Size(index))
+  plans = List.filled(6, plan([during(1, 200, :max_nights(14, :any_night))], all))
+  hotel = Hotel { ..hotel_with([during(10, 10, :no_arrival)], plans), max_nights: 90 }
+  expect offered(hotel, stay(10, 13)) == [stay(9, 13), stay(9, 12), stay(11, 14)]
+}
+
+// The short stay moves the dates by 7 days and scores 13, and the whole one by 10 and scores 10.
+test "a whole stay that's further off goes ahead of a short one that's near" {
+  hotel = hotel_with([during(1, 14, :closed)])
+  expect offered(hotel, stay(10, 14), Limits { earliest: march(1), count: 1 }) == [stay(15, 19)]
+}
+
 test "the search stops at each end of the calendar" {
   hotel = Hotel { ..hotel_with([]), max_nights: 1 }
   limits = Limits { earliest: first_day, count: 2, max_distance: 1 << 56 }
