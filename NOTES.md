@@ -5,18 +5,24 @@ None.
 
 ## Rules that must always hold
 1. A stay is accepted only if it passes every restriction of the chain, the hotel and the plans that
-   it's booked on, and plans are joined only where that's permitted.
+   it's booked on, except those that are waived for it, and plans are joined only where that's
+   permitted.
 2. No guest is turned away if some permitted choice of plans would allow the stay.
 3. The departure date is never counted as a night, and each night belongs to exactly one rate plan.
-4. Every suggested alternative passes all the restrictions, and none that ranks ahead of it within
-   the limits is passed over.
+4. Every suggested alternative passes all the restrictions that aren't waived for it, and none that
+   ranks ahead of it within the limits is passed over.
 5. A night is called unsellable only if no allowed stay within the maximum length includes it, and
    every open night like that is reported.
 6. No booking, accepted or offered, has more nights on a plan than a maximum that applies to it
-   allows.
+   allows. One that's waived for the stay doesn't apply.
+7. A waiver changes whether a stay is allowed only for its own dates and hotel, and never sells a
+   closed night.
+8. With all of a rescue's waivers added, the rules are accepted and the same audit finds nothing.
+   With any one left out, it finds something.
 
 ## Other rules
-- No hotel or plan relaxes a rule of the chain. Every layer applies, so the strictest wins.
+- No hotel or plan relaxes a rule of the chain. Every layer applies, so the strictest wins. Only a
+  waiver, which the chain grants, lifts a restriction.
 - The restrictions of the chain and the hotel measure the whole stay, and don't take a change of plan
   for an arrival or a departure.
 - A plan's `max_nights` counts all of the stay's nights on that plan, in however many runs. It applies
@@ -46,6 +52,25 @@ None.
 - The whole file is refused for an unknown field, hotel or plan, a repeated name, a hotel with no
   plans, dates in the wrong order, an empty list of weekdays, or a restriction none of whose dates is
   on one of its weekdays. So are rules that don't come from a file.
+- A waiver lifts every restriction with one of its labels, closures aside, in every layer and however
+  the stay is split among plans. Several for one stay add up. Plans are picked, and reasons given, as
+  if the waived restrictions were absent.
+- An accepted stay or an alternative shows all the labels of its waivers, once each and in the order
+  written, even one that it didn't need or that's only on a plan that `--plan` left out.
+- The rules are refused, with the waiver's position, if one has an unknown hotel, a departure that
+  isn't after its arrival, more than `max_nights`, no labels, or a label that's on no restriction for
+  that hotel or its plans, closures aside. It's no mistake for one to repeat a label, to cover a
+  closed night, or to name a restriction that its stay doesn't break.
+- A rescue takes each hotel's earliest lost night that no proposal includes yet. It considers every
+  stay on a single plan that includes it, is within `max_nights`, has no night that's closed for the
+  hotel or that plan, and doesn't arrive before FIRST. It proposes the one that needs the fewest
+  different labels beyond those already waived for it, then has the most lost nights that no proposal
+  includes yet, then the fewest nights, the earliest arrival, and the plan that's listed first.
+- Once every lost night is included, a rescue goes through its proposals in the order made, and drops
+  each whose lost nights are all in others that remain.
+- A proposal may leave after LAST, but a night after LAST doesn't count as a lost one.
+- Under a proposal come the restrictions in its way that aren't already waived: the chain's and the
+  hotel's as they're listed, and then the plan's. Its labels are theirs, once each, in that order.
 - The chain sells stays of 90 nights at most. A larger `max_nights` is accepted and gets right
   answers, with no promise of speed.
 - Dates run from 0000-01-01 to 9999-12-31. That last day can't be a night, having no morning after.
