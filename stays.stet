@@ -11,6 +11,7 @@ import ./src/hotels
 import ./src/restrictions
 import ./src/rules_file
 import ./src/verdicts
+import ./src/waivers
 
 pub type Day = calendar.Day
 pub type Weekday = calendar.Weekday
@@ -21,6 +22,7 @@ pub type Nights = restrictions.Nights
 pub type Trigger = restrictions.Trigger
 pub type Rule = restrictions.Rule
 pub type Restriction = restrictions.Restriction
+pub type Waiver = waivers.Waiver
 
 pub type Join = chains.Join
 pub type Listing = chains.Listing
@@ -55,6 +57,15 @@ pub fn check(hotel: Hotel, stay: Stay) -> Verdict {
   claim result == verdicts.check(hotel, stay)
 
   verdicts.check(hotel, stay)
+}
+
+// Returns the labels that the hotel waives for the stay, once each and in the order written.
+pub fn waived_labels(hotel: Hotel, stay: Stay) -> List<Text> {
+  claim never panics
+  claim terminates
+  claim result == waivers.waived_labels(hotel.waivers, stay).keys()
+
+  waivers.waived_labels(hotel.waivers, stay).keys()
 }
 
 // Returns a booking for each of the closest allowed stays, closest first.

@@ -2,6 +2,7 @@
 import ./calendar { Day, Stay, last_day }
 import ./preference
 import ./restrictions { Nights, Restriction, all_allow_total, obeys_all }
+import ./waivers { Waiver, in_force, is_waived, unwaived }
 
 // A position in the hotel's list of plans.
 pub type PlanIndex = Size
@@ -10,7 +11,13 @@ pub type PlanIndex = Size
 pub data Plan { name: Text, restrictions: List<Restriction>, continues_on: List<PlanIndex> = [] }
 
 // `restrictions` are those of the chain and of the hotel, which hold on every plan.
-pub data Hotel { name: Text, max_nights: Nights, restrictions: List<Restriction>, plans: Plans }
+pub data Hotel {
+  name: Text,
+  max_nights: Nights,
+  restrictions: List<Restriction>,
+  plans: Plans,
+  waivers: List<Waiver> = [],
+}
 
 pub type Plans = List<Plan> where it.size > 0
 
@@ -19,9 +26,44 @@ pub data Leg { plan: PlanIndex, stay: Stay }
 
 pub data Booking { stay: Stay, legs: List<Leg> }
 
-// The hotel allows a booking if its own restrictions allow the whole stay, and the plans allow
-// their parts of it, both run by run and in total.
+// A booking is judged as if the restrictions that are waived for its stay were absent.
 pub spec fn is_allowed(hotel: Hotel, booking: Booking) -> Bool {
+  complies(as_waived(hotel, booking.stay), booking)
+}
+
+pub spec fn as_waived(hotel: Hotel, stay: Stay) -> Hotel {
+  Hotel {
+    ..hotel,
+    restrictions: unwaived(hotel.restrictions, hotel.waivers, stay),
+    plans: hotel.plans.map(plan => Plan {
+      ..plan,
+      restrictions: unwaived(plan.restrictions, hotel.waivers, stay),
+    }),
+  }
+}
+
+// Returns the hotel without the restrictions that are waived for the stay.
+pub fn Hotel.for_stay(self, stay: Stay) -> Hotel {
+  claim result == as_waived(self, stay)
+
+  plans = @plans.map(plan => Plan {
+    name: plan.name,
+    restrictions: in_force(plan.restrictions, @waivers, stay),
+    continues_on: plan.continues_on,
+  })
+
+  Hotel {
+    name: @name,
+    max_nights: @max_nights,
+    restrictions: in_force(@restrictions, @waivers, stay),
+    plans,
+    waivers: @waivers,
+  }
+}
+
+// Waivers aside, the hotel's own restrictions allow the whole stay, and the plans allow their parts
+// of it, both run by run and in total.
+pub spec fn complies(hotel: Hotel, booking: Booking) -> Bool {
   booking.stay.departure - booking.stay.arrival <= hotel.max_nights
     and obeys_all(booking.stay, hotel.restrictions)
     and suits_plans(hotel.plans, booking)
@@ -143,6 +185,7 @@ pub proof fn nobody_sleeps_in_a_closure(hotel: Hotel, booking: Booking, leg: Leg
 
 // However a booking splits them up, a guest never sleeps more nights on a plan than a maximum
 // allows, if they begin a run on one of its dates, or sleep on one when it's tested on every night.
+// The one way around it is a waiver of its label for just that stay.
 pub proof fn nobody_overstays_a_plan(
   hotel: Hotel,
   booking: Booking,
@@ -152,7 +195,7 @@ pub proof fn nobody_overstays_a_plan(
 ) {
   require is_allowed(hotel, booking), plan < hotel.plans.size
   require hotel.plans[plan].restrictions.has(maximum), maximum.period.has(night)
-  require plan_on(booking.legs, night) == plan
+  require plan_on(booking.legs, night) == plan, not is_waived(hotel.waivers, booking.stay, maximum)
   claim if maximum.rule is :max_nights(most, trigger)
       and (trigger == :any_night or plan_on(booking.legs, night - 1) != plan) {
     nights_slept(booking.legs, plan, booking.stay.arrival, booking.stay.departure) <= most
@@ -162,7 +205,7 @@ pub proof fn nobody_overstays_a_plan(
 
   if booking.legs.find_where(leg => leg.plan == plan and leg.stay.has_night(night)) is some(at) {
     preference.plan_up_to(booking.legs, at, night - 1)
-    prove keeps_maximums(hotel.plans, booking.legs, booking.legs[at])
+    prove keeps_maximums(as_waived(hotel, booking.stay).plans, booking.legs, booking.legs[at])
   }
 
   legs_add_up(booking.legs, plan)

@@ -8,6 +8,7 @@ import ./hotels { Booking, Hotel, Plan }
 import ./restrictions { Restriction, Rule, Trigger }
 import ./samples { during, march }
 import ./verdicts { Reason }
+import ./waivers { Waiver }
 
 // The restrictions all begin from 1 to 10 March, so that they often overlap.
 pub fn random_hotel(seed: u64) -> Hotel {
@@ -68,6 +69,39 @@ pub fn capped_hotel(seed: u64, most_plans: Size = 3, max_nights: Int = 5) -> Hot
   }
 
   Hotel { name: "h", max_nights, restrictions: random_layer(edit rng, 2), plans }
+}
+
+// One of the other hotels, with waivers for about half of its stays. Its closures share their
+// labels with other restrictions, as its layers do with each other.
+pub fn waived_hotel(seed: u64) -> Hotel {
+  var rng = random.new(~seed)
+  var hotel = match rng.below(3) {
+    0 => random_hotel(seed)
+    1 => patchwork_hotel(seed)
+    else => capped_hotel(seed)
+  }
+
+  hotel.waivers = random_waivers(edit rng, 40, ["sample", "r0", "r1", "r2", "r3"], hotel.max_nights)
+  hotel
+}
+
+// They may repeat a stay, or a label.
+pub fn random_waivers(
+  edit rng: random.Rng,
+  count: Size,
+  labels: [Text],
+  longest: Int,
+) -> List<Waiver> {
+  var waivers = List<Waiver>()
+  for _ in 0..count {
+    arrival = march(rng.below(13))
+    waivers.push(Waiver {
+      stay: Stay { arrival, departure: arrival + 1 + rng.below(longest) },
+      labels: List.filled_by(1 + rng.below(3), _ => labels[rng.below(labels.size)]),
+    })
+  }
+
+  waivers
 }
 
 // Returns closures for each plan. They leave one open on each night from 1 to 14 March, and
@@ -146,8 +180,31 @@ fn layer_allows(layer: [Restriction], arrival: Int, departure: Int) -> Bool {
   true
 }
 
-// `choice` has a plan for each night.
-pub fn allows(hotel: Hotel, arrival: Int, choice: [Size]) -> Bool {
+pub fn labels_waived_for(hotel: Hotel, stay: Stay) -> List<Text> {
+  var labels = List<Text>()
+  for waiver in hotel.waivers {
+    if waiver.stay.arrival == stay.arrival and waiver.stay.departure == stay.departure {
+      for label in waiver.labels { labels.push_unique(label) }
+    }
+  }
+
+  labels
+}
+
+fn with_waived_absent(hotel: Hotel, stay: Stay) -> Hotel {
+  var rest = copy hotel
+  for label in labels_waived_for(hotel, stay) {
+    rest.restrictions.retain(each => each.label != label or each.rule == :closed)
+    for at in 0..rest.plans.size {
+      rest.plans[at].restrictions.retain(each => each.label != label or each.rule == :closed)
+    }
+  }
+
+  rest
+}
+
+// `choice` has a plan for each night. This knows nothing of waivers.
+fn allows(hotel: Hotel, arrival: Int, choice: [Size]) -> Bool {
   if choice.size > hotel.max_nights { return false }
   var start = 0
   for at, plan in choice {
@@ -188,7 +245,8 @@ pub fn allowed_choices(hotel: Hotel, stay: Stay) -> List<List<Size>> {
     choices = choices.flat_map(choice => List.filled_by(hotel.plans.size, plan => choice + [plan]))
   }
 
-  choices.filter(choice => allows(hotel, stay.arrival, choice))
+  rest = with_waived_absent(hotel, stay)
+  choices.filter(choice => allows(rest, stay.arrival, choice))
 }
 
 // Of the allowed choices with the fewest changes of plan, the one with the first plans, night by
@@ -207,7 +265,8 @@ pub fn choice_of(booking: Booking) -> List<Size> {
 }
 
 // Why the stay is refused, if it is.
-pub fn reasons_against(hotel: Hotel, stay: Stay) -> List<Reason> {
+pub fn reasons_against(whole: Hotel, stay: Stay) -> List<Reason> {
+  hotel = with_waived_absent(whole, stay)
   var reasons = List<Reason>()
   if stay.departure - stay.arrival > hotel.max_nights { reasons.push(:too_long) }
   for restriction in hotel.restrictions {

@@ -3,6 +3,7 @@ import time
 import ./calendar { Day, Period, Stay }
 import ./hotels { Hotel, Plan }
 import ./restrictions { Restriction, Rule }
+import ./waivers { Waiver }
 
 // A number outside 1 to 31 runs into the months on either side.
 pub fn march(day: Int) -> Day {
@@ -16,6 +17,14 @@ pub fn stay(arrival: Int, departure: Int) -> Stay {
 
 pub fn during(first: Int, last: Int, rule: Rule) -> Restriction {
   Restriction { label: "sample", period: Period { first: march(first), last: march(last) }, rule }
+}
+
+pub fn labeled(label: Str, restriction: Restriction) -> Restriction {
+  Restriction { ..restriction, label }
+}
+
+pub fn waiver(arrival: Int, departure: Int, labels: [Text]) -> Waiver {
+  Waiver { stay: stay(arrival, departure), labels }
 }
 
 pub fn plan(restrictions: [Restriction], continues_on: [Size] = []) -> Plan {

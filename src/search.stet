@@ -1,7 +1,7 @@
 // Finds the rate plans on which a stay can be booked.
 import ./calendar { Day, Stay, last_day }
 import ./hotels {
-  Booking, Hotel, Leg, Plan, PlanIndex, is_allowed, is_as_good, is_bookable, is_preferred,
+  Booking, Hotel, Leg, Plan, PlanIndex, complies, is_allowed, is_as_good, is_bookable, is_preferred,
   keeps_maximums, nights_on, suits_plans,
 }
 import ./preference
@@ -19,6 +19,22 @@ pub fn book(hotel: Hotel, stay: Stay) -> Booking? {
   }
 
   claim if result is some(booking) { is_preferred(hotel, booking) }
+
+  // Most stays have no waiver, and so need no copy of the hotel.
+  if hotel.waivers.any(waiver => waiver.stay == stay) {
+    best_compliant(hotel.for_stay(stay), stay)
+  } else {
+    best_compliant(hotel, stay)
+  }
+}
+
+fn best_compliant(hotel: Hotel, stay: Stay) -> Booking? {
+  claim if result is some(booking) { booking.stay == stay and complies(hotel, booking) }
+  claim every rival: Booking {
+    if rival.stay == stay and complies(hotel, rival) {
+      result is some(booking) and is_as_good(booking.legs, rival.legs)
+    }
+  }
 
   if stay.nights() > hotel.max_nights or not passes(stay, hotel.restrictions) { return none }
 
@@ -42,6 +58,30 @@ pub fn stays_from(hotel: Hotel, arrival: Day, soonest: Int, latest: Int) -> List
     }
   }
 
+  // A stay with a waiver has restrictions of its own, so it can't share the others' search.
+  var stays = compliant_stays(hotel, arrival, soonest, latest)
+  for waiver in hotel.waivers {
+    stay = waiver.stay
+    if stay.arrival != arrival or not (soonest <= stay.departure <= latest) { continue }
+    if not stays.has(stay) and book(hotel, stay) is not none { stays.push(stay) }
+  }
+
+  stays
+}
+
+spec fn can_comply(hotel: Hotel, stay: Stay) -> Bool {
+  any booking: Booking { booking.stay == stay and complies(hotel, booking) }
+}
+
+// Returns those that can be booked with no waiver.
+fn compliant_stays(hotel: Hotel, arrival: Day, soonest: Int, latest: Int) -> List<Stay> {
+  claim every stay in result { stay.arrival == arrival and can_comply(hotel, stay) }
+  claim every stay: Stay {
+    if stay.arrival == arrival and soonest <= stay.departure <= latest and can_comply(hotel, stay) {
+      result.has(stay)
+    }
+  }
+
   departure = latest_permitted(hotel, arrival, soonest, latest) else return []
   bookings_within(hotel, Stay { arrival, departure }, soonest, :first_found)
     .map(booking => booking.stay)
@@ -51,9 +91,7 @@ pub fn stays_from(hotel: Hotel, arrival: Day, soonest: Int, latest: Int) -> List
 fn latest_permitted(hotel: Hotel, arrival: Day, soonest: Int, latest: Int) -> Day? {
   claim if result is some(departure) { arrival < departure <= arrival + hotel.max_nights }
   claim every stay: Stay {
-    if stay.arrival == arrival
-        and soonest <= stay.departure <= latest
-        and is_bookable(hotel, stay) {
+    if stay.arrival == arrival and soonest <= stay.departure <= latest and can_comply(hotel, stay) {
       result is some(departure) and stay.departure <= departure
     }
   }
@@ -66,16 +104,16 @@ fn latest_permitted(hotel: Hotel, arrival: Day, soonest: Int, latest: Int) -> Da
   none
 }
 
-// Returns a booking for each stay that the hotel allows, of those that arrive on the window's first
+// Returns a booking for each stay that complies, of those that arrive on the window's first
 // day, and leave within it but not before `soonest`.
 fn bookings_within(hotel: Hotel, window: Stay, soonest: Int, pick: Pick) -> List<Booking> {
   proved require window.nights() <= hotel.max_nights
   claim every booking in result {
-    is_sought(booking.stay, window, soonest) and is_allowed(hotel, booking)
+    is_sought(booking.stay, window, soonest) and complies(hotel, booking)
   }
 
   claim every rival: Booking {
-    if is_sought(rival.stay, window, soonest) and is_allowed(hotel, rival) {
+    if is_sought(rival.stay, window, soonest) and complies(hotel, rival) {
       any booking in result { booking.stay == rival.stay } and every booking in result {
         if pick is :best and booking.stay == rival.stay { is_as_good(booking.legs, rival.legs) }
       }
@@ -97,21 +135,21 @@ fn bookings_within(hotel: Hotel, window: Stay, soonest: Int, pick: Pick) -> List
     )
     overrun = overrun_plans(search.plans, bookings, uncounted)
     if overrun.is_empty() {
-      prove every booking in bookings { is_allowed(hotel, booking) } by {
+      prove every booking in bookings { complies(hotel, booking) } by {
         prove every plan in uncounted { tally_of(search.plans, booking.legs, plan) is not none }
         prove every plan in 0..hotel.plans.size {
           tally_of(search.plans, booking.legs, plan) is not none
         }
 
-        found_is_allowed(hotel, search, booking)
+        found_complies(hotel, search, booking)
       }
 
       prove every rival: Booking {
-        if is_sought(rival.stay, window, soonest) and is_allowed(hotel, rival) {
+        if is_sought(rival.stay, window, soonest) and complies(hotel, rival) {
           search.is_found(rival)
         }
       } by {
-        allowed_is_found(hotel, search, rival)
+        compliant_is_found(hotel, search, rival)
       }
 
       return bookings
@@ -179,14 +217,14 @@ proof fn judge_alike(window: Stay, these: [Plan], those: [Plan], booking: Bookin
   }
 }
 
-proof fn found_is_allowed(hotel: Hotel, search: Search, booking: Booking) {
+proof fn found_complies(hotel: Hotel, search: Search, booking: Booking) {
   require are_alike_within(search.window, search.plans, hotel.plans), search.is_found(booking)
   require search.window.nights() <= hotel.max_nights, obeys_all(booking.stay, hotel.restrictions)
   require every plan in 0..hotel.plans.size {
     tally_of(search.plans, booking.legs, plan) is not none
   }
 
-  claim is_allowed(hotel, booking)
+  claim complies(hotel, booking)
 
   judge_alike(search.window, search.plans, hotel.plans, booking)
   prove every leg in booking.legs { keeps_maximums(search.plans, booking.legs, leg) } by {
@@ -194,9 +232,9 @@ proof fn found_is_allowed(hotel: Hotel, search: Search, booking: Booking) {
   }
 }
 
-proof fn allowed_is_found(hotel: Hotel, search: Search, booking: Booking) {
+proof fn compliant_is_found(hotel: Hotel, search: Search, booking: Booking) {
   require are_alike_within(search.window, search.plans, hotel.plans), search.is_valid()
-  require is_allowed(hotel, booking), is_sought(booking.stay, search.window, booking.stay.departure)
+  require complies(hotel, booking), is_sought(booking.stay, search.window, booking.stay.departure)
   claim search.is_found(booking)
 
   judge_alike(search.window, hotel.plans, search.plans, booking)

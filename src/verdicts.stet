@@ -1,8 +1,9 @@
 // Accepts a stay, or says why it's refused.
 import ./calendar { Stay }
 import ./hotels { Booking, Hotel, Leg, PlanIndex, is_allowed, is_preferred }
-import ./restrictions { Restriction, obeys, obeys_all }
+import ./restrictions { Restriction, obeys }
 import ./search
+import ./waivers { Waiver, is_waived, lifts, waived_labels }
 
 pub type Verdict = accepted(Booking) | refused(List<Reason>)
 
@@ -14,15 +15,21 @@ pub type Reason =
 pub spec fn is_true_of(reason: Reason, hotel: Hotel, stay: Stay) -> Bool {
   match reason {
     :too_long => stay.departure - stay.arrival > hotel.max_nights
-    :by_hotel(restriction) => hotel.restrictions.has(restriction) and not obeys(stay, restriction)
+    :by_hotel(restriction) =>
+      hotel.restrictions.has(restriction) and is_in_the_way(restriction, hotel.waivers, stay)
     :by_plan(plan, restriction) => plan < hotel.plans.size
       and hotel.plans[plan].restrictions.has(restriction)
-      and not obeys(stay, restriction)
+      and is_in_the_way(restriction, hotel.waivers, stay)
   }
 }
 
+pub spec fn is_in_the_way(restriction: Restriction, waivers: [Waiver], stay: Stay) -> Bool {
+  not obeys(stay, restriction) and not is_waived(waivers, stay, restriction)
+}
+
 spec fn is_refused_by_hotel(hotel: Hotel, stay: Stay) -> Bool {
-  stay.departure - stay.arrival > hotel.max_nights or not obeys_all(stay, hotel.restrictions)
+  stay.departure - stay.arrival > hotel.max_nights
+    or any restriction in hotel.restrictions { is_in_the_way(restriction, hotel.waivers, stay) }
 }
 
 // A plan's reasons only count if the hotel has none.
@@ -52,7 +59,8 @@ pub fn check(hotel: Hotel, stay: Stay) -> Verdict {
 
   if search.book(hotel, stay) is some(booking) { return :accepted(booking) }
 
-  var reasons = broken(hotel.restrictions, stay).map(restriction => Reason.by_hotel(restriction))
+  var reasons =
+    broken(hotel.restrictions, hotel.waivers, stay).map(restriction => Reason.by_hotel(restriction))
   if stay.nights() > hotel.max_nights { reasons.insert(0, :too_long) }
   if not reasons.is_empty() { return :refused(reasons) }
 
@@ -65,19 +73,19 @@ pub fn check(hotel: Hotel, stay: Stay) -> Verdict {
         == (reason is :by_plan(at, _) and at < index and is_true_of(reason, hotel, stay))
     }
 
-    reasons += broken(plan.restrictions, stay).map(each => Reason.by_plan(index, each))
+    reasons += broken(plan.restrictions, hotel.waivers, stay)
+      .map(each => Reason.by_plan(index, each))
   }
 
   :refused(reasons)
 }
 
-fn broken(restrictions: [Restriction], stay: Stay) -> List<Restriction> {
-  claim result.is_empty() == obeys_all(stay, restrictions)
-  claim every restriction in result {
-    restrictions.has(restriction) and not obeys(stay, restriction)
+fn broken(restrictions: [Restriction], waivers: [Waiver], stay: Stay) -> List<Restriction> {
+  claim every restriction: Restriction {
+    result.has(restriction)
+      == (restrictions.has(restriction) and is_in_the_way(restriction, waivers, stay))
   }
 
-  claim every restriction in restrictions { obeys(stay, restriction) or result.has(restriction) }
-
-  restrictions.filter(restriction => restriction.refuses(stay))
+  labels = waived_labels(waivers, stay)
+  restrictions.filter(restriction => restriction.refuses(stay) and not lifts(labels, restriction))
 }
