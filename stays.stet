@@ -27,6 +27,7 @@ pub type Waiver = waivers.Waiver
 pub type Join = chains.Join
 pub type Listing = chains.Listing
 pub type Scoped = chains.Scoped
+pub type Grant = chains.Grant
 pub type Chain = chains.Chain
 pub type ChainError = chains.ChainError
 

@@ -2,6 +2,7 @@
 import ./calendar { Period }
 import ./hotels { Hotel, Plan, PlanIndex, Plans }
 import ./restrictions { Nights, Restriction }
+import ./waivers { Waiver }
 
 // Permits a guest to move from one plan to another, but not back.
 pub data Join { from: Text, to: Text }
@@ -11,10 +12,14 @@ pub data Listing { name: Text, plans: List<Text>, joins: List<Join> = [] }
 // With no hotel, a restriction holds in all of them. With no plan, it's about the whole stay.
 pub data Scoped { hotel: Text?, plan: Text?, restriction: Restriction }
 
+// A waiver that the chain grants in one hotel.
+pub data Grant { hotel: Text, waiver: Waiver }
+
 pub type Chain {
   pub readonly max_nights: Nights,
   pub readonly listings: List<Listing>,
   pub readonly restrictions: List<Scoped>,
+  pub readonly waivers: List<Grant>,
 }
   claim are_sound(@listings)
   claim every scoped in @restrictions { is_well_formed(scoped.restriction.period) }
@@ -52,24 +57,54 @@ spec fn is_well_formed(period: Period) -> Bool {
     and any day in period.first..period.last + 1 { period.has(day) }
 }
 
+pub spec fn is_grantable(
+  grant: Grant,
+  max_nights: Int,
+  listings: [Listing],
+  restrictions: [Scoped],
+) -> Bool {
+  waiver = grant.waiver
+  waiver.stay.departure - waiver.stay.arrival <= max_nights
+    and waiver.labels.size > 0
+    and any listing in listings {
+      listing.name == grant.hotel
+        and every label in waiver.labels { is_waivable(label, listing, restrictions) }
+    }
+}
+
+// The label is on a restriction for the hotel or one of its plans, other than a closure.
+pub spec fn is_waivable(label: Text, listing: Listing, restrictions: [Scoped]) -> Bool {
+  any scoped in restrictions {
+    scoped.restriction.label == label
+      and scoped.restriction.rule != :closed
+      and (if scoped.hotel is some(name) { name == listing.name })
+      and if scoped.plan is some(plan) { listing.plans.has(plan) }
+  }
+}
+
 // Refuses a name that matches nothing, dates in the wrong order, and weekdays that none of the
-// dates is on, since each would quietly lift a restriction.
+// dates is on, since each would quietly lift a restriction. It also refuses a waiver that's too
+// long or has no labels, or a label that could lift nothing in its hotel.
 pub fn Chain.new(
   max_nights: Nights,
   take listings: List<Listing>,
   take restrictions: List<Scoped>,
+  take waivers: List<Grant> = [],
 ) -> Chain fails ChainError {
   claim never panics
   claim terminates
   claim succeeds
-    == (are_sound(listings) and every scoped in restrictions {
-      is_matched(listings, scoped) and is_well_formed(scoped.restriction.period)
-    })
+    == (are_sound(listings)
+      and every scoped in restrictions {
+        is_matched(listings, scoped) and is_well_formed(scoped.restriction.period)
+      }
+      and every grant in waivers { is_grantable(grant, max_nights, listings, restrictions) })
 
   claim if succeeds {
     result.max_nights == max_nights
       and result.listings == listings
       and result.restrictions == restrictions
+      and result.waivers == waivers
   }
 
   if first_repeat(listings.map(listing => listing.name)) is some(name) {
@@ -83,7 +118,8 @@ pub fn Chain.new(
     }
   }
 
-  Chain { max_nights, listings, restrictions }
+  validate_waivers(waivers, max_nights, listings, restrictions)
+  Chain { max_nights, listings, restrictions, waivers }
 }
 
 fn first_repeat(names: [Text]) -> Text? {
@@ -147,6 +183,53 @@ fn validate_restriction(listings: [Listing], scoped: Scoped) {
     if scoped.plan is some(plan) { listing.require_plan(plan) }
   } else if scoped.plan is some(plan) and not listings.any(listing => listing.plans.has(plan)) {
     fail ChainError { message: "no hotel has a plan {plan}" }
+  }
+}
+
+fn validate_waivers(
+  grants: [Grant],
+  max_nights: Nights,
+  listings: [Listing],
+  restrictions: [Scoped],
+) {
+  proved require are_sound(listings)
+  claim succeeds
+    == every grant in grants { is_grantable(grant, max_nights, listings, restrictions) }
+
+  // A large chain has too many restrictions to go through them for each waiver.
+  var by_hotel = Map<Text, Set<Text>>()
+  for index, grant in grants {
+    {
+      listing = find_listing(listings, grant.hotel)
+      labels = by_hotel.get_or_insert_by(grant.hotel, () => listing.waivable_labels(restrictions))
+      grant.validate(max_nights, labels)
+    } catch e {
+      fail ChainError { message: "waivers[{index}]: {e.message}" }
+    }
+  }
+}
+
+fn Listing.waivable_labels(self, restrictions: [Scoped]) -> Set<Text> {
+  claim every label: Text { result.has(label) == is_waivable(label, self, restrictions) }
+
+  var labels = Set<Text>()
+  for scoped in restrictions {
+    if scoped.hotel is some(name) and name != @name { continue }
+    if scoped.plan is some(plan) and not @plans.has(plan) { continue }
+    if scoped.restriction.rule is not :closed { labels.add(scoped.restriction.label) }
+  }
+
+  labels
+}
+
+fn Grant.validate(self, max_nights: Nights, waivable: Set<Text>) {
+  if @waiver.stay.nights() > max_nights {
+    fail ChainError { message: "no stay may be longer than {max_nights.with_noun("night")}" }
+  }
+
+  if @waiver.labels.is_empty() { fail ChainError { message: "it has no labels" } }
+  if @waiver.labels.first_where(label => not waivable.has(label)) is some(label) {
+    fail ChainError { message: "hotel {@hotel} has no restriction {label} that can be waived" }
   }
 }
 
@@ -222,6 +305,13 @@ pub fn Chain.hotel(self, name: Str, only_plans: [Text] = []) -> Hotel fails Chai
       and every plan in result.plans { is_layer(plan.restrictions, self, name, plan.name) }
   }
 
+  claim if succeeds {
+    every waiver: Waiver {
+      result.waivers.has(waiver)
+        == any grant in @waivers { grant.hotel == name and grant.waiver == waiver }
+    }
+  }
+
   listing = find_listing(@listings, name)
   listing.require_plans(only_plans)
 
@@ -238,6 +328,7 @@ pub fn Chain.hotel(self, name: Str, only_plans: [Text] = []) -> Hotel fails Chai
     max_nights: @max_nights,
     restrictions: layer(local, none),
     plans: Plans.of(plans) else panic("a chain's hotels all have plans"),
+    waivers: @waivers.filter(grant => grant.hotel == name).map(grant => grant.waiver),
   }
 }
 

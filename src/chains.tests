@@ -2,7 +2,7 @@ import random
 import ./calendar { Weekday }
 import ./model
 import ./model_chains
-import ./samples { during, stay }
+import ./samples { during, labeled, stay, waiver }
 import ./search
 
 fn listings() -> List<Listing> {
@@ -52,8 +52,8 @@ test "leaving a plan out keeps the joins among the rest, and adds none" {
   expect chain.hotel("tulum") fails ChainError { message: "there's no hotel tulum" }
 }
 
-fn problem(hotels: [Listing], restrictions: [Scoped] = []) -> Text {
-  _ = Chain(30, hotels, restrictions) catch e { return e.message }
+fn problem(hotels: [Listing], restrictions: [Scoped] = [], grants: [Grant] = []) -> Text {
+  _ = Chain(30, hotels, restrictions, grants) catch e { return e.message }
   ""
 }
 
@@ -106,6 +106,46 @@ test "hotels, plans and joins have to be unambiguous" {
   expect problem([Listing { name: "h", plans: ["a"], joins: [stray] }]) == "hotel h has no plan b"
   expect problem([Listing { name: "h", plans: ["a"], joins: [Join { from: "a", to: "a" }] }])
     == "hotel h joins plan a to itself"
+}
+
+fn festival(hotel: Text?, plan: Text?) -> Scoped {
+  Scoped { hotel, plan, restriction: labeled("festival", during(10, 10, :no_arrival)) }
+}
+
+fn grant(hotel: Str, nights: Int, labels: [Text]) -> Grant {
+  Grant { hotel, waiver: waiver(1, 1 + nights, labels) }
+}
+
+test "a hotel gets its own waivers, whichever plans are chosen" {
+  grants = [grant("oaxaca", 2, ["festival"]), grant("merida", 3, ["festival"])]
+  chain = Chain(30, listings(), [festival(none, "promo")], grants)
+  expect chain.hotel("oaxaca", ["flex"]).waivers == [grants[0].waiver]
+  expect chain.hotel("merida").waivers == [grants[1].waiver]
+}
+
+test "a waiver needs a hotel, a label, and a stay that the chain could sell" {
+  rules = [festival(none, none)]
+  good = grant("oaxaca", 30, ["festival"])
+  expect problem(listings(), rules, [good]) == ""
+  expect problem(listings(), rules, [good, grant("tulum", 2, ["festival"])])
+    == "waivers[1]: there's no hotel tulum"
+  expect problem(listings(), rules, [good, grant("oaxaca", 31, ["festival"])])
+    == "waivers[1]: no stay may be longer than 30 nights"
+  expect problem(listings(), rules, [grant("oaxaca", 2, []), good])
+    == "waivers[0]: it has no labels"
+}
+
+test "each of a waiver's labels has to be on a restriction for its hotel or its plans" {
+  grants = [grant("merida", 2, ["festival"]), grant("oaxaca", 2, ["festival"])]
+  expect problem(listings(), [each(festival(none, none), festival(none, "promo"))], grants) == ""
+
+  elsewhere = each(festival("merida", none), festival("merida", "promo"), festival(none, "villa"))
+  expect problem(listings(), [elsewhere], grants)
+    == "waivers[1]: hotel oaxaca has no restriction festival that can be waived"
+
+  rules = [festival("oaxaca", "flex"), closure(1, none, none)]
+  expect problem(listings(), rules, [grant("oaxaca", 2, ["festival", "sample"])])
+    == "waivers[0]: hotel oaxaca has no restriction sample that can be waived"
 }
 
 // Books many stays at each hotel of a random chain. For each booking, it returns how many legs that

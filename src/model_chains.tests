@@ -2,13 +2,18 @@
 import random
 import time
 import ./calendar { Weekday }
-import ./chains { Join, Listing, Scoped }
+import ./chains { Grant, Join, Listing, Scoped }
 import ./hotels { Hotel, Plan }
 import ./model
 import ./restrictions { Restriction }
 
 // What the booking office supplies. It's always valid.
-pub data Supplied { max_nights: Int, listings: List<Listing>, restrictions: List<Scoped> }
+pub data Supplied {
+  max_nights: Int,
+  listings: List<Listing>,
+  restrictions: List<Scoped>,
+  waivers: List<Grant> = [],
+}
 
 // One name begins with another, and a plan shares its name with a hotel.
 const hotel_names: List<Text> = ["tulum", "tulum2", "oaxaca"]
@@ -36,6 +41,36 @@ pub fn random_chain(edit rng: random.Rng) -> Supplied {
   rng.shuffle(edit scoped)
   for index in 0..scoped.size { scoped[index].restriction.label = "r{index}" }
   Supplied { max_nights: 3 + rng.below(3), listings, restrictions: scoped }
+}
+
+// A random chain with more restrictions, a few labels that they all share, and waivers.
+fn waived_chain(edit rng: random.Rng) -> Supplied {
+  var chain = random_chain(edit rng)
+  chain.restrictions += scope(model.random_layer(edit rng, 4), none, none)
+  chain.restrictions.retain(each => model.is_ever_in_force(each.restriction))
+  rng.shuffle(edit chain.restrictions)
+  for at in 0..chain.restrictions.size {
+    chain.restrictions[at].restriction.label = "r{rng.below(6)}"
+  }
+
+  var grants = List<Grant>()
+  for listing in chain.listings {
+    hotel = hotel_of(chain, listing, [])
+    labels = (hotel.restrictions + hotel.plans.flat_map(plan => plan.restrictions))
+      .filter(each => each.rule != :closed)
+      .map(each => each.label)
+    if labels.size == 0 { continue }
+    for waiver in model.random_waivers(edit rng, rng.below(30), labels, chain.max_nights) {
+      grants.push(Grant { hotel: listing.name, waiver })
+    }
+  }
+
+  rng.shuffle(edit grants)
+  Supplied { ..chain, waivers: grants }
+}
+
+pub fn either_chain(edit rng: random.Rng, has_waivers: Bool) -> Supplied {
+  if has_waivers { waived_chain(edit rng) } else { random_chain(edit rng) }
 }
 
 fn scope(layer: [Restriction], hotel: Text?, plan: Text?) -> List<Scoped> {
@@ -95,16 +130,32 @@ pub fn hotel_of(chain: Supplied, listing: Listing, only_plans: [Text]) -> Hotel 
     }
   }
 
-  Hotel { name: listing.name, max_nights: chain.max_nights, restrictions, plans }
+  var hotel = Hotel { name: listing.name, max_nights: chain.max_nights, restrictions, plans }
+  for grant in chain.waivers {
+    if grant.hotel == listing.name { hotel.waivers.push(grant.waiver) }
+  }
+
+  hotel
 }
 
 // Writes the file as README.md describes it, and leaves out each optional field that it can.
 pub fn file_of(chain: Supplied) -> Text {
-  object([
+  var fields: List<Text> = [
     field("max_nights", "{chain.max_nights}"),
     field("hotels", array(chain.listings.map(listing => listing_json(listing)))),
     field("restrictions", array(chain.restrictions.map(scoped => restriction_json(scoped)))),
-  ])
+  ]
+  if chain.waivers.size > 0 { fields.push(field("waivers", waivers_json(chain.waivers))) }
+  object(fields)
+}
+
+pub fn waivers_json(grants: [Grant]) -> Text {
+  array(grants.map(grant => object([
+    text_field("hotel", grant.hotel),
+    text_field("arrival", date(grant.waiver.stay.arrival)),
+    text_field("departure", date(grant.waiver.stay.departure)),
+    field("labels", array(grant.waiver.labels.map(label => quoted(label)))),
+  ])))
 }
 
 fn listing_json(listing: Listing) -> Text {

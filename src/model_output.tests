@@ -53,6 +53,10 @@ fn booking(hotel: Hotel, stay: Stay) -> Text? {
     }
   }
 
+  for at, label in model.labels_waived_for(hotel, stay) {
+    text += if at == 0 { ", waiving {label}" } else { ", {label}" }
+  }
+
   text
 }
 

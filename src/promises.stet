@@ -5,7 +5,7 @@
 import ./calendar { Stay }
 import ./chains { Chain, Join, Listing }
 import ./hotels { Booking, Hotel, Leg, is_allowed, is_bookable }
-import ./restrictions { allows_total, obeys }
+import ./restrictions { Restriction, allows_total, obeys }
 
 // A run of nights on the plan with this name.
 pub data Run { plan: Text, stay: Stay }
@@ -42,7 +42,8 @@ spec fn are_on_offer(runs: [Run], listing: Listing, only_plans: [Text]) -> Bool 
 
 spec fn pass_restrictions(runs: [Run], stay: Stay, chain: Chain, hotel: Text) -> Bool {
   every scoped in chain.restrictions {
-    if scoped.hotel is none or scoped.hotel == hotel {
+    if (scoped.hotel is none or scoped.hotel == hotel)
+        and not is_excused(chain, hotel, stay, scoped.restriction) {
       match scoped.plan {
         none => obeys(stay, scoped.restriction)
         some(plan) => every run in runs {
@@ -53,6 +54,14 @@ spec fn pass_restrictions(runs: [Run], stay: Stay, chain: Chain, hotel: Text) ->
         }
       }
     }
+  }
+}
+
+spec fn is_excused(chain: Chain, hotel: Text, stay: Stay, restriction: Restriction) -> Bool {
+  restriction.rule != :closed and any grant in chain.waivers {
+    grant.hotel == hotel
+      and grant.waiver.stay == stay
+      and grant.waiver.labels.has(restriction.label)
   }
 }
 
@@ -87,7 +96,8 @@ pub proof fn only_permitted_stays_are_allowed(
   prove every leg in booking.legs {
     every scoped in chain.restrictions {
       if scoped.plan == hotel.plans[leg.plan].name
-          and (scoped.hotel is none or scoped.hotel == listing.name) {
+          and (scoped.hotel is none or scoped.hotel == listing.name)
+          and not is_excused(chain, listing.name, booking.stay, scoped.restriction) {
         hotel.plans[leg.plan].restrictions.has(scoped.restriction)
           and obeys(leg.stay, scoped.restriction)
           and allows_total(scoped.restriction, leg.stay, hotels.nights_on(booking.legs, leg.plan))

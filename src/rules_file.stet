@@ -1,11 +1,17 @@
 // Reads the booking office's JSON file, which README.md describes.
 import json { Json }
 import time
-import ./calendar { Period, Weekday }
-import ./chains { Chain, Listing, Scoped }
+import ./calendar { Period, Stay, Weekday }
+import ./chains { Chain, Grant, Listing, Scoped }
 import ./restrictions { Nights, Restriction, Rule, Trigger }
+import ./waivers { Waiver }
 
-data RulesFile { max_nights: Nights, hotels: List<Listing>, restrictions: List<Entry> }
+data RulesFile {
+  max_nights: Nights,
+  hotels: List<Listing>,
+  restrictions: List<Entry>,
+  waivers: List<WaiverEntry> = [],
+}
 
 RulesFile is Json
 
@@ -36,13 +42,17 @@ data Entry {
     rule.is_limit or (nights is none and tested_on is none),
     "this rule takes neither nights nor tested_on"
 
+data WaiverEntry { hotel: Text, arrival: time.Date, departure: time.Date, labels: List<Text> }
+  where arrival < departure, "the departure has to be after the arrival"
+
 // Refuses a field that it doesn't know, since a misspelled `hotel` would restrict the whole chain.
 pub fn parse(text: [u8]) -> Chain {
   claim never panics
   claim terminates
 
   file = json.decode_strict<RulesFile>(text)
-  Chain(file.max_nights, file.hotels, file.restrictions.map(entry => entry.to_scoped()))
+  restrictions = file.restrictions.map(entry => entry.to_scoped())
+  Chain(file.max_nights, file.hotels, restrictions, file.waivers.map(entry => entry.to_grant()))
 }
 
 fn Entry.to_scoped(self) -> Scoped {
@@ -60,4 +70,9 @@ fn Entry.to_rule(self) -> Rule {
     (:max_nights, some(nights), some(trigger)) => :max_nights(nights, trigger)
     (:min_nights | :max_nights, _, _) => panic("an Entry with a limit has its nights and trigger")
   }
+}
+
+fn WaiverEntry.to_grant(self) -> Grant {
+  stay = Stay.between(@arrival, @departure) else panic("a WaiverEntry leaves after it arrives")
+  Grant { hotel: @hotel, waiver: Waiver { stay, labels: @labels } }
 }

@@ -37,11 +37,12 @@ test "reads a restriction's hotel, plan and weekdays" {
 
 test "a random chain is read just as it was written" (seed: u64) {
   var rng = random.new(seed)
-  supplied = model_chains.random_chain(edit rng)
+  supplied = model_chains.either_chain(edit rng, has_waivers: each(false, true))
   chain = parse(model_chains.file_of(supplied))
   expect chain.max_nights == supplied.max_nights
   expect chain.listings == supplied.listings
   expect chain.restrictions == supplied.restrictions
+  expect chain.waivers == supplied.waivers
 }
 
 fn problem(fields: Str) -> Text { problem_in(file_with(fields)) }
@@ -72,6 +73,18 @@ test "a mistake is refused, with its place" {
     == `"restrictions[0].weekdays": can't be empty`
   expect problem(`"from": "2027-03-10", "through": "2027-03-09", "rule": "closed"`)
     == `"restrictions[0]": it ends before it begins`
+}
+
+test "a mistake in a waiver is refused, with its place" {
+  waivers = `"waivers": [{"hotel": "oaxaca", "arrival": "2027-03-10", "departure": "2027-03-11", `
+    + `"labels": ["sample"]}], "hotels"`
+  file = file_with(dates + `"rule": "no_arrival"`).replace(`"hotels"`, waivers)
+  expect problem_in(file) == ""
+  expect problem_in(file.replace("2027-03-11", each("2027-03-10", "2027-03-09")))
+    == `"waivers[0]": the departure has to be after the arrival`
+  expect problem_in(file.replace(`, "labels": ["sample"]`, "")) == `"waivers[0].labels": is needed`
+  expect problem_in(file.replace(`"labels"`, `"label": "other", "labels"`))
+    == `"waivers[0]": line 1: label isn't allowed here. Did you mean labels?`
 }
 
 // Skipping any of these would quietly lose a restriction or a join.

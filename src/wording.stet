@@ -4,6 +4,7 @@ import ./calendar { Day, Period, Stay, Weekday, date_of }
 import ./hotels { Booking, Hotel }
 import ./restrictions { Restriction, Rule, Trigger }
 import ./verdicts { Reason, Verdict }
+import ./waivers { waived_labels }
 
 pub fn verdict_lines(hotel: Hotel, stay: Stay, verdict: Verdict) -> List<Text> {
   match verdict {
@@ -46,6 +47,8 @@ fn booking_text(hotel: Hotel, booking: Booking) -> Text {
     text += if index == 0 { " on {name}" } else { ", then {name} from {date_of(leg.stay.arrival)}" }
   }
 
+  labels = waived_labels(hotel.waivers, booking.stay).keys()
+  if not labels.is_empty() { text += ", waiving {labels.join(", ")}" }
   text
 }
 

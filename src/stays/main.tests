@@ -211,10 +211,11 @@ fn restriction(label: Str, from: Str, through: Str, rule: Str) -> Text {
 }
 
 // Writes h.json, in which one hotel has promo and then flex, joined both ways.
-fn write_two_plans(restrictions: [Text]) {
+fn write_two_plans(restrictions: [Text], max_nights: Int = 12, waivers: [Text] = []) {
   write_file(
     "h.json",
-    `{"max_nights": 12, "hotels": [{"name": "h", "plans": ["promo", "flex"], `
+    "\{\"max_nights\": {max_nights}, \"waivers\": [{waivers.join(", ")}], "
+      + `"hotels": [{"name": "h", "plans": ["promo", "flex"], `
       + `"joins": [{"from": "promo", "to": "flex"}, {"from": "flex", "to": "promo"}]}], `
       + `"restrictions": [`
       + restrictions.join(", ")
@@ -309,8 +310,8 @@ test "a night on another plan doesn't get a guest around a plan's maximum" with 
 
 test "a night that can only be sold by breaking a plan's maximum is unsellable" with scenarios {
   with_tool(() => {
-    minimum = `"rule": "min_nights", "nights": 5, "tested_on": "any_night"`
-    write_two_plans([promo_cap(), flex_cap(), restriction("congress", "05-15", "05-15", minimum)])
+    congress = restriction("congress", "05-15", "05-15", minimum(5, "any_night"))
+    write_two_plans([promo_cap(), flex_cap(), congress])
     expect run_command("audit h.json 2027-05-01 2027-05-31") == printed(1, [
       "unsellable: 2027-05-15 at h",
       "  congress: at least 5 nights if staying any night on 2027-05-15",
@@ -355,6 +356,141 @@ test "a joined stay keeps the promotion for as long as it can" with scenarios {
   })
 }
 
+// A waiver in 2027.
+fn waiver(hotel: Str, arrival: Str, departure: Str, labels: [Str]) -> Text {
+  "\{\"hotel\":\"{hotel}\",\"arrival\":\"2027-{arrival}\",\"departure\":\"2027-{departure}\","
+    + "\"labels\":[{labels.map(label => "\"{label}\"").join(",")}]}"
+}
+
+// Writes waived.json, which is the example chain with these waivers.
+fn write_example(waivers: [Text]) {
+  added = "\"waivers\": [{waivers.join(", ")}], \"hotels\""
+  write_file("waived.json", example.replace(`"hotels"`, added))
+}
+
+fn easter_waiver() -> Text { waiver("tulum", "03-25", "03-27", ["Semana Santa"]) }
+
+const easter_line =
+  "  Semana Santa: at least 3 nights if staying any night from 2027-03-25 through 2027-03-27"
+
+test "a waiver sells Tulum's two lost nights, and no other stay" with scenarios {
+  with_tool(() => {
+    write_example([easter_waiver()])
+    waived = "2027-03-25 to 2027-03-27, 2 nights on promo, waiving Semana Santa"
+    expect run_command("check waived.json tulum 2027-03-25 2027-03-27")
+      == printed(0, ["accepted: {waived}"])
+    expect run_command("check waived.json tulum 2027-03-25 2027-03-27 --plan villa --offers 0")
+      == printed(1, [
+        "refused: 2027-03-25 to 2027-03-27, 2 nights",
+        "  on villa, villa weeks: at least 7 nights if arriving from 2027-01-01 through 2027-12-31",
+      ])
+    expect run_command("check waived.json tulum 2027-03-25 2027-03-26 --earliest 2027-01-07").stdout
+        .lines()
+        .first_items(3)
+      == ["refused: 2027-03-25 to 2027-03-26, 1 night", easter_line, "alternative: {waived}"]
+
+    at_oaxaca = "oaxaca 2027-03-25 2027-03-27 --earliest 2027-01-07"
+    expect run_command("check waived.json {at_oaxaca}").exit_code == 1
+    expect run_command("check waived.json {at_oaxaca}")
+      == run_command("check chain.json {at_oaxaca}")
+    expect run_command("audit waived.json 2027-01-01 2027-12-31")
+      == printed(0, ["0 unsellable nights in 2 hotels"])
+  })
+}
+
+fn minimum(nights: Int, tested_on: Str) -> Text {
+  "\"rule\": \"min_nights\", \"nights\": {nights}, \"tested_on\": \"{tested_on}\""
+}
+
+// These leave a gap of two nights, 5 and 6 May.
+fn fair_week() -> List<Text> {
+  [
+    restriction("wedding", "05-03", "05-04", `"rule": "closed"`),
+    restriction("group", "05-07", "05-08", `"rule": "closed"`),
+    restriction("flex minimum", "05-01", "05-31", `"plan": "flex", ` + minimum(2, "any_night")),
+    restriction("fair", "05-05", "05-06", minimum(3, "any_night")),
+    restriction("fair", "05-06", "05-06", `"plan": "promo", "rule": "closed"`),
+    restriction("quiet day", "05-07", "05-07", `"rule": "no_departure"`),
+  ]
+}
+
+test "waivers add up, and leave a closure that has one of their labels" with scenarios {
+  with_tool(() => {
+    write_two_plans(fair_week(), 7, [
+      waiver("h", "05-05", "05-07", ["quiet day"]),
+      waiver("h", "05-05", "05-07", ["fair", "quiet day"]),
+    ])
+    expect run_command("check h.json h 2027-05-05 2027-05-07") == printed(0, [
+      "accepted: 2027-05-05 to 2027-05-07, 2 nights on flex, waiving quiet day, fair",
+    ])
+    expect run_command("check h.json h 2027-05-05 2027-05-07 --plan promo --offers 0")
+      == printed(1, [
+        "refused: 2027-05-05 to 2027-05-07, 2 nights",
+        "  on promo, fair: closed on 2027-05-06",
+      ])
+  })
+}
+
+test "a waiver lifts a plan's maximum from all of the stay's runs on it" with scenarios {
+  with_tool(() => {
+    blackout = restriction("blackout", "05-13", "05-13", `"plan": "promo", "rule": "closed"`)
+    waivers = [waiver("h", "05-10", "05-17", ["promo cap"])]
+    write_two_plans([promo_cap(), flex_cap(), blackout], 7, waivers)
+    waived = "2027-05-10 to 2027-05-17, 7 nights on promo, then flex from 2027-05-13,"
+      + " then promo from 2027-05-14, waiving promo cap"
+    expect run_command("check h.json h 2027-05-10 2027-05-17") == printed(0, ["accepted: {waived}"])
+    expect run_command("check h.json h 2027-05-10 2027-05-16 --earliest 2027-01-07 --offers 1")
+      == printed(1, [
+        "refused: 2027-05-10 to 2027-05-16, 6 nights",
+        "  on promo, promo cap: at most 3 nights if staying any night from 2027-05-01 through 2027-05-31",
+        "  on promo, blackout: closed on 2027-05-13",
+        flex_cap_line,
+        "alternative: {waived}",
+      ])
+  })
+}
+
+test "a waiver that's wrong refuses the rules, by its position" with scenarios {
+  with_tool(() => {
+    (wrong, problem) = each(
+      (waiver("merida", "03-25", "03-27", ["Semana Santa"]), "waivers[1]: there's no hotel merida"),
+      (
+        waiver("tulum", "03-25", "03-25", ["Semana Santa"]),
+        `"waivers[1]": the departure has to be after the arrival`,
+      ),
+      (
+        waiver("tulum", "03-25", "04-16", ["Semana Santa"]),
+        "waivers[1]: no stay may be longer than 21 nights",
+      ),
+      (waiver("tulum", "03-25", "03-27", []), "waivers[1]: it has no labels"),
+      (
+        waiver("tulum", "03-25", "03-27", ["pool repairs"]),
+        "waivers[1]: hotel tulum has no restriction pool repairs that can be waived",
+      ),
+      (
+        waiver("tulum", "03-25", "03-27", ["Guelaguetza"]),
+        "waivers[1]: hotel tulum has no restriction Guelaguetza that can be waived",
+      ),
+    )
+    write_example([easter_waiver(), wrong])
+    command = each(
+      "check waived.json oaxaca 2027-03-01 2027-03-02",
+      "audit waived.json 2027-01-01 2027-12-31",
+    )
+    expect run_command(command) == rejected("the rules are invalid: {problem}")
+  })
+}
+
+test "a waiver over a closed night is no mistake, and doesn't sell it" with scenarios {
+  with_tool(() => {
+    write_example([easter_waiver(), waiver("tulum", "03-25", "03-29", ["Semana Santa"])])
+    expect run_command("check waived.json tulum 2027-03-25 2027-03-29 --offers 0") == printed(1, [
+      "refused: 2027-03-25 to 2027-03-29, 4 nights",
+      "  private wedding: closed from 2027-03-27 through 2027-03-28",
+    ])
+  })
+}
+
 fn expect_output(command: Str, expected: Expected) {
   expect run_command(command)
     == CommandResult { exit_code: expected.exit_code, stdout: expected.lines.join("\n") + "\n" }
@@ -363,7 +499,7 @@ fn expect_output(command: Str, expected: Expected) {
 test "check prints what the model does, from a random rules file" (seed: u64) with scenarios {
   with_tool(() => {
     var rng = random.new(seed)
-    chain = model_chains.random_chain(edit rng)
+    chain = model_chains.either_chain(edit rng, has_waivers: each(false, true))
     write_file("random.json", model_chains.file_of(chain))
     for _ in 0..12 {
       listing = chain.listings[rng.below(chain.listings.size)]
@@ -390,7 +526,7 @@ test "check prints what the model does, from a random rules file" (seed: u64) wi
 test "audit prints what the model does, from a random rules file" (seed: u64) with scenarios {
   with_tool(() => {
     var rng = random.new(seed)
-    chain = model_chains.random_chain(edit rng)
+    chain = model_chains.either_chain(edit rng, has_waivers: each(false, true))
     write_file("random.json", model_chains.file_of(chain))
     first = rng.below(8)
     last = first + rng.below(10)
