@@ -1,13 +1,16 @@
-// Decides which stays a hotel will accept, offers the closest allowed dates, and finds nights that
-// nobody can book. This is all that callers import. The code and its claims are in src/.
+// Decides which stays a hotel will accept, offers the closest allowed dates, finds nights that
+// nobody can book, and proposes waivers that would sell them. This is all that callers import. The
+// code and its claims are in src/.
 pub module
 
 import json
 import ./src/alternatives
 import ./src/audit
 import ./src/calendar
+import ./src/candidates
 import ./src/chains
 import ./src/hotels
+import ./src/rescues
 import ./src/restrictions
 import ./src/rules_file
 import ./src/verdicts
@@ -41,6 +44,8 @@ pub type Booking = hotels.Booking
 pub type Reason = verdicts.Reason
 pub type Verdict = verdicts.Verdict
 pub type Limits = alternatives.Limits
+pub type Proposal = candidates.Proposal
+pub type Rescue = rescues.Rescue
 
 // Reads the booking office's JSON file, which README.md describes.
 pub fn parse(text: [u8]) -> Chain fails json.Error | ChainError {
@@ -85,4 +90,14 @@ pub fn unsellable_nights(hotel: Hotel, span: Stay) -> List<Day> {
   claim result == audit.unsellable_nights(hotel, span)
 
   audit.unsellable_nights(hotel, span)
+}
+
+// Returns the unsellable nights of `span`, and waivers that would sell them all, by arrival. None
+// arrives before the span, and none can be left out.
+pub fn rescue(hotel: Hotel, span: Stay) -> Rescue {
+  claim never panics
+  claim terminates
+  claim result == rescues.rescue(hotel, span)
+
+  rescues.rescue(hotel, span)
 }

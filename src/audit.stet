@@ -110,7 +110,7 @@ spec fn holds_stays_with(hotel: Hotel, night: Int, window: Stay) -> Bool {
 }
 
 // Returns the night and those around it, as far as a closure or the maximum length on each side.
-fn open_window(hotel: Hotel, night: Day) -> Stay {
+pub fn open_window(hotel: Hotel, night: Day) -> Stay {
   proved require night < last_day
   claim holds_stays_with(hotel, night, result)
 

@@ -157,7 +157,7 @@ pub fn is_ever_in_force(restriction: Restriction) -> Bool {
   false
 }
 
-fn layer_allows(layer: [Restriction], arrival: Int, departure: Int) -> Bool {
+pub fn layer_allows(layer: [Restriction], arrival: Int, departure: Int) -> Bool {
   for restriction in layer {
     for day in arrival..=departure {
       if not is_in_force(restriction, day) { continue }

@@ -80,7 +80,7 @@ pub fn check(hotel: Hotel, stay: Stay) -> Verdict {
   :refused(reasons)
 }
 
-fn broken(restrictions: [Restriction], waivers: [Waiver], stay: Stay) -> List<Restriction> {
+pub fn broken(restrictions: [Restriction], waivers: [Waiver], stay: Stay) -> List<Restriction> {
   claim every restriction: Restriction {
     result.has(restriction)
       == (restrictions.has(restriction) and is_in_the_way(restriction, waivers, stay))
