@@ -4,7 +4,9 @@ import ./calendar { Stay }
 import ./hotels { Hotel }
 import ./model
 import ./model_chains { date, weekday_name }
+import ./model_rescues
 import ./restrictions { Restriction }
+import ./verdicts { Reason }
 
 pub data Expected { exit_code: u8, lines: List<Text> }
 
@@ -44,6 +46,24 @@ pub fn of_audit(audited: [Hotel], span: Stay) -> Expected {
   Expected { exit_code: if total == 0 { 0 } else { 1 }, lines }
 }
 
+pub fn of_rescue(audited: [Hotel], span: Stay) -> Expected {
+  var lines = List<Text>(), waivers = 0, lost = 0
+  for hotel in audited {
+    lost += model.unsellable_nights(hotel, span).size
+    for each in model_rescues.proposals(hotel, span) {
+      lines.push(
+        "rescue at {hotel.name}: {dates(each.waiver.stay)} on {hotel.plans[each.plan].name}"
+      )
+      lines += reason_lines(hotel, each.obstacles)
+      waivers += 1
+    }
+  }
+
+  nights = counted(lost, "unsellable night")
+  lines.push("{counted(waivers, "waiver")} for {nights} in {counted(audited.size, "hotel")}")
+  Expected { exit_code: if lost == 0 { 0 } else { 1 }, lines }
+}
+
 fn booking(hotel: Hotel, stay: Stay) -> Text? {
   choice = try model.best_choice(hotel, stay)
   var text = "{dates(stay)} on {hotel.plans[choice[0]].name}"
@@ -61,8 +81,12 @@ fn booking(hotel: Hotel, stay: Stay) -> Text? {
 }
 
 fn reasons(hotel: Hotel, stay: Stay) -> List<Text> {
+  reason_lines(hotel, model.reasons_against(hotel, stay))
+}
+
+fn reason_lines(hotel: Hotel, given: [Reason]) -> List<Text> {
   var lines = List<Text>()
-  for reason in model.reasons_against(hotel, stay) {
+  for reason in given {
     line: Text = match reason {
       :too_long => "  no stay may be longer than {counted(hotel.max_nights, "night")}"
       :by_hotel(restriction) => "  {described(restriction)}"

@@ -1,6 +1,7 @@
 // Puts the library's answers into lines of text.
 import ./alternatives { Limits }
 import ./calendar { Day, Period, Stay, Weekday, date_of }
+import ./candidates { Proposal }
 import ./hotels { Booking, Hotel }
 import ./restrictions { Restriction, Rule, Trigger }
 import ./verdicts { Reason, Verdict }
@@ -16,6 +17,16 @@ pub fn verdict_lines(hotel: Hotel, stay: Stay, verdict: Verdict) -> List<Text> {
 // The reasons are those against a stay of just that night, which is where to start looking.
 pub fn unsellable_lines(hotel: Hotel, night: Day, reasons: [Reason]) -> List<Text> {
   with_reasons("unsellable: {date_of(night)} at {hotel.name}", hotel, reasons)
+}
+
+pub fn proposal_lines(hotel: Hotel, proposal: Proposal) -> List<Text> {
+  plan = hotel.plans[proposal.plan].name
+  heading = "rescue at {hotel.name}: {stay_text(proposal.waiver.stay)} on {plan}"
+  with_reasons(heading, hotel, proposal.obstacles)
+}
+
+pub fn audit_summary(lost_nights: Int, hotel_count: Int) -> Text {
+  "{lost_nights.with_noun("unsellable night")} in {hotel_count.with_noun("hotel")}"
 }
 
 fn with_reasons(heading: Str, hotel: Hotel, reasons: [Reason]) -> List<Text> {

@@ -9,17 +9,20 @@ import zone
 import /src/alternatives { Limits }
 import /src/audit
 import /src/calendar { Stay }
-import /src/chains { Chain, ChainError }
+import /src/chains { Chain, ChainError, Grant }
+import /src/rescues
 import /src/rules_file
 import /src/verdicts
 import /src/wording
 
-// Decides which stays a hotel will accept, and finds nights that nobody can book.
+// Decides which stays a hotel will accept, and finds and rescues nights that nobody can book.
 type Command =
   // accept a stay, or refuse it and offer others
   | check(rules: cli.File, hotel: Text, arrival: time.Date, departure: time.Date, CheckOptions)
   // list the open nights from FIRST through LAST that can't be sold
   | audit(rules: cli.File, first: time.Date, last: time.Date, AuditOptions)
+  // propose waivers that would sell the nights that the same audit lists
+  | rescue(rules: cli.File, first: time.Date, last: time.Date, RescueOptions)
 
 data CheckOptions {
   plans: List<Text>,  // use only this rate plan
@@ -32,8 +35,13 @@ data AuditOptions {
   hotel: Text?,  // look at this hotel only
 }
 
+data RescueOptions {
+  hotel: Text?,  // look at this hotel only
+}
+
 Command is cli.Cli
 AuditOptions is cli.Cli { hotel as "--hotel NAME" }
+RescueOptions is cli.Cli { hotel as "--hotel NAME" }
 
 CheckOptions is cli.Cli {
   plans as "--plan NAME",
@@ -69,12 +77,20 @@ fn run(command: Command) -> Answer {
       check(read_chain(rules), name, stay, options)
     }
     :audit(rules, first, last, options) => {
-      end = last.plus_days(1) else fail BadInput { message: "the calendar has no day after {last}" }
-      span = Stay.between(first, end)
-        else fail BadInput { message: "the last night can't be before the first" }
+      span = span_of(first, last)
       audit_hotels(read_chain(rules), span, options)
     }
+    :rescue(rules, first, last, options) => {
+      span = span_of(first, last)
+      rescue_hotels(read_chain(rules), span, options)
+    }
   }
+}
+
+fn span_of(first: time.Date, last: time.Date) -> Stay {
+  end = last.plus_days(1) else fail BadInput { message: "the calendar has no day after {last}" }
+  Stay.between(first, end)
+    else fail BadInput { message: "the last night can't be before the first" }
 }
 
 fn check(chain: Chain, name: Str, stay: Stay, options: CheckOptions) -> Answer {
@@ -90,13 +106,12 @@ fn check(chain: Chain, name: Str, stay: Stay, options: CheckOptions) -> Answer {
   Answer { lines, is_clear: verdict is :accepted(_) }
 }
 
-fn audit_hotels(chain: Chain, span: Stay, options: AuditOptions) -> Answer {
-  names: List<Text> = if options.hotel is some(name) {
-    [name]
-  } else {
-    chain.listings.map(listing => listing.name)
-  }
+fn hotel_names(chain: Chain, only: Text?) -> List<Text> {
+  if only is some(name) { [name] } else { chain.listings.map(listing => listing.name) }
+}
 
+fn audit_hotels(chain: Chain, span: Stay, options: AuditOptions) -> Answer {
+  names = hotel_names(chain, options.hotel)
   var lines = List<Text>(), total = 0
   for name in names {
     hotel = chain.hotel(name)
@@ -108,7 +123,24 @@ fn audit_hotels(chain: Chain, span: Stay, options: AuditOptions) -> Answer {
     }
   }
 
-  lines.push("{total.with_noun("unsellable night")} in {names.size.with_noun("hotel")}")
+  lines.push(wording.audit_summary(total, names.size))
+  Answer { lines, is_clear: total == 0 }
+}
+
+fn rescue_hotels(chain: Chain, span: Stay, options: RescueOptions) -> Answer {
+  names = hotel_names(chain, options.hotel)
+  var lines = List<Text>(), grants = List<Grant>(), total = 0
+  for name in names {
+    hotel = chain.hotel(name)
+    rescue = rescues.rescue(hotel, span)
+    total += rescue.lost_nights.size
+    for proposal in rescue.proposals {
+      lines += wording.proposal_lines(hotel, proposal)
+      grants.push(Grant { hotel: name, waiver: proposal.waiver })
+    }
+  }
+
+  lines.push("{grants.size.with_noun("waiver")} for {wording.audit_summary(total, names.size)}")
   Answer { lines, is_clear: total == 0 }
 }
 

@@ -476,6 +476,7 @@ test "a waiver that's wrong refuses the rules, by its position" with scenarios {
     command = each(
       "check waived.json oaxaca 2027-03-01 2027-03-02",
       "audit waived.json 2027-01-01 2027-12-31",
+      "rescue waived.json 2027-01-01 2027-12-31",
     )
     expect run_command(command) == rejected("the rules are invalid: {problem}")
   })
@@ -488,6 +489,98 @@ test "a waiver over a closed night is no mistake, and doesn't sell it" with scen
       "refused: 2027-03-25 to 2027-03-29, 4 nights",
       "  private wedding: closed from 2027-03-27 through 2027-03-28",
     ])
+  })
+}
+
+test "a rescue proposes the one waiver that Tulum needs, and then no more" with scenarios {
+  with_tool(() => {
+    expect run_command("rescue chain.json 2027-01-01 2027-12-31") == printed(1, [
+      "rescue at tulum: 2027-03-25 to 2027-03-27, 2 nights on promo",
+      easter_line,
+      "1 waiver for 2 unsellable nights in 2 hotels",
+    ])
+    expect run_command("rescue chain.json 2027-01-01 2027-12-31 --hotel oaxaca")
+      == printed(0, ["0 waivers for 0 unsellable nights in 1 hotel"])
+
+    write_example([easter_waiver()])
+    expect run_command("rescue waived.json 2027-01-01 2027-12-31")
+      == printed(0, ["0 waivers for 0 unsellable nights in 2 hotels"])
+  })
+}
+
+test "a rescue refuses what an audit does, in the same words" with scenarios {
+  with_tool(() => {
+    arguments = each(
+      "chain.json 2027-03-02 2027-03-01",
+      "chain.json 9999-12-01 9999-12-31",
+      "chain.json 2027-03-01 2027-03-01 --hotel cancun",
+      "chain.json 2027-03-01 2027-03-01 --hotel tulum --hotel oaxaca",
+      "x 2027-03-01 2027-03-01",
+    )
+    expect run_command("rescue {arguments}").exit_code == 2
+    expect run_command("rescue {arguments}") == run_command("audit {arguments}")
+  })
+}
+
+test "a rescue takes a longer stay, on a later plan, if that needs fewer labels" with scenarios {
+  with_tool(() => {
+    write_two_plans(
+      [
+        restriction("works", "05-01", "05-09", `"rule": "closed"`),
+        restriction("festival", "05-10", "05-10", `"rule": "no_arrival"`),
+        restriction("May minimum", "05-01", "05-31", minimum(4, "arrival")),
+        restriction("promo minimum", "05-01", "05-31", `"plan": "promo", ` + minimum(5, "arrival")),
+      ],
+      7,
+    )
+    expect run_command("rescue h.json 2027-05-01 2027-05-31") == printed(1, [
+      "rescue at h: 2027-05-10 to 2027-05-14, 4 nights on flex",
+      "  festival: no arrivals on 2027-05-10",
+      "1 waiver for 1 unsellable night in 1 hotel",
+    ])
+  })
+}
+
+test "a rescue takes the most lost nights that it can, and then the shortest stay" with scenarios {
+  with_tool(() => {
+    at_most_three = `"rule": "max_nights", "nights": 3, "tested_on": "any_night"`
+    write_two_plans(
+      [
+        restriction("congress", "06-01", "06-10", minimum(5, "any_night")),
+        restriction("short stays", "06-01", "06-10", at_most_three),
+      ],
+      7,
+    )
+    expect run_command("rescue h.json 2027-06-01 2027-06-30") == printed(1, [
+      "rescue at h: 2027-06-01 to 2027-06-08, 7 nights on promo",
+      "  short stays: at most 3 nights if staying any night from 2027-06-01 through 2027-06-10",
+      "rescue at h: 2027-06-08 to 2027-06-11, 3 nights on promo",
+      "  congress: at least 5 nights if staying any night from 2027-06-01 through 2027-06-10",
+      "2 waivers for 10 unsellable nights in 1 hotel",
+    ])
+  })
+}
+
+test "a rescue drops a spare proposal, and lists what's still in the way" with scenarios {
+  with_tool(() => {
+    fair = "  fair: at least 3 nights if staying any night from 2027-05-05 through 2027-05-06"
+    quiet_day = "  quiet day: no departures on 2027-05-07"
+    both_nights = "rescue at h: 2027-05-05 to 2027-05-07, 2 nights on flex"
+    summary = "1 waiver for 2 unsellable nights in 1 hotel"
+    write_two_plans(fair_week(), 7)
+    expect run_command("rescue h.json 2027-05-01 2027-05-31")
+      == printed(1, [both_nights, fair, quiet_day, summary])
+    expect run_command("rescue h.json 2027-05-06 2027-05-31") == printed(1, [
+      "rescue at h: 2027-05-06 to 2027-05-07, 1 night on flex",
+      fair,
+      quiet_day,
+      "  on flex, flex minimum: at least 2 nights if staying any night from 2027-05-01 through 2027-05-31",
+      "1 waiver for 1 unsellable night in 1 hotel",
+    ])
+
+    write_two_plans(fair_week(), 7, [waiver("h", "05-05", "05-07", ["quiet day"])])
+    expect run_command("rescue h.json 2027-05-01 2027-05-31")
+      == printed(1, [both_nights, fair, summary])
   })
 }
 
@@ -537,5 +630,22 @@ test "audit prints what the model does, from a random rules file" (seed: u64) wi
 
     one = all[rng.below(all.size)]
     expect_output("{command} --hotel {one.name}", model_output.of_audit([one], span))
+  })
+}
+
+test "rescue prints what the model does, from a random rules file" (seed: u64) with scenarios {
+  with_tool(() => {
+    var rng = random.new(seed)
+    chain = model_chains.either_chain(edit rng, has_waivers: each(false, true))
+    write_file("random.json", model_chains.file_of(chain))
+    first = rng.below(8)
+    last = first + rng.below(10)
+    command = "rescue random.json {date(march(first))} {date(march(last))}"
+    span = stay(first, last + 1)
+    all = chain.listings.map(listing => model_chains.hotel_of(chain, listing, []))
+    expect_output(command, model_output.of_rescue(all, span))
+
+    one = all[rng.below(all.size)]
+    expect_output("{command} --hotel {one.name}", model_output.of_rescue([one], span))
   })
 }
