@@ -55,6 +55,14 @@ pub fn parse(text: [u8]) -> Chain fails json.Error | ChainError {
   rules_file.parse(text)
 }
 
+// Writes waivers as a JSON list, in the form that the file takes.
+pub fn waivers_json(grants: [Grant]) -> Text {
+  claim never panics
+  claim terminates
+
+  rules_file.waivers_json(grants)
+}
+
 // Accepts the stay, or says why it's refused. The booking has as few changes of plan as there can
 // be, and among those, the plans that are listed first for its earliest nights.
 pub fn check(hotel: Hotel, stay: Stay) -> Verdict {

@@ -1,7 +1,7 @@
-// Reads the booking office's JSON file, which README.md describes.
+// Reads the booking office's JSON file, which README.md describes, and writes waivers for it.
 import json { Json }
 import time
-import ./calendar { Period, Stay, Weekday }
+import ./calendar { Period, Stay, Weekday, date_of }
 import ./chains { Chain, Grant, Listing, Scoped }
 import ./restrictions { Nights, Restriction, Rule, Trigger }
 import ./waivers { Waiver }
@@ -45,6 +45,8 @@ data Entry {
 data WaiverEntry { hotel: Text, arrival: time.Date, departure: time.Date, labels: List<Text> }
   where arrival < departure, "the departure has to be after the arrival"
 
+WaiverEntry is Json
+
 // Refuses a field that it doesn't know, since a misspelled `hotel` would restrict the whole chain.
 pub fn parse(text: [u8]) -> Chain {
   claim never panics
@@ -75,4 +77,29 @@ fn Entry.to_rule(self) -> Rule {
 fn WaiverEntry.to_grant(self) -> Grant {
   stay = Stay.between(@arrival, @departure) else panic("a WaiverEntry leaves after it arrives")
   Grant { hotel: @hotel, waiver: Waiver { stay, labels: @labels } }
+}
+
+// Returns the list that the file would have as its `waivers`, on one line. A character that isn't
+// safe to print is written as an escape, so that a name or a label still reads back as it was.
+pub fn waivers_json(grants: [Grant]) -> Text {
+  claim never panics
+  claim terminates
+
+  entries = grants.map(grant => WaiverEntry {
+    hotel: grant.hotel,
+    arrival: date_of(grant.waiver.stay.arrival),
+    departure: date_of(grant.waiver.stay.departure),
+    labels: grant.waiver.labels,
+  })
+
+  var text = ""
+  for char in json.encode(entries).chars {
+    if char.is_unsafe_to_print() {
+      for unit in "{char}".to_utf16() { text += "\\u{unit.hex(4)}" }
+    } else {
+      text.push_char(char)
+    }
+  }
+
+  text
 }

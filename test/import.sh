@@ -11,7 +11,7 @@ cp "$library/examples/chain.json" src/
 
 cat > src/main.stet <<'END'
 import time
-import hotel/stays { Chain, ChainError, Limits, Listing, Period, Restriction, Scoped, Stay }
+import hotel/stays { Chain, ChainError, Grant, Limits, Listing, Period, Restriction, Scoped, Stay }
 
 const rules: [u8] = embed "chain.json"
 
@@ -32,6 +32,17 @@ test "checks, offers and audits from a rules file" {
   expect stays.closest(hotel, wanted, Limits { earliest: wanted.arrival })[0].stay == stay(25, 28)
   expect stays.unsellable_nights(chain.hotel("tulum"), stay(1, 31))
     == [march(25).day_number(), march(26).day_number()]
+}
+
+test "rescues the lost nights with a waiver" {
+  chain = stays.parse(rules)
+  proposals = stays.rescue(chain.hotel("tulum"), stay(1, 31)).proposals
+  grants = proposals.map(proposal => Grant { hotel: "tulum", waiver: proposal.waiver })
+  expect stays.waivers_json(grants).contains(`"departure":"2027-03-27"`)
+
+  hotel = Chain(chain.max_nights, chain.listings, chain.restrictions, grants).hotel("tulum")
+  expect stays.unsellable_nights(hotel, stay(1, 31)) == []
+  expect stays.waived_labels(hotel, stay(25, 27)) == ["Semana Santa"]
 }
 
 test "makes a chain with no file" {

@@ -36,7 +36,8 @@ data AuditOptions {
 }
 
 data RescueOptions {
-  hotel: Text?,  // look at this hotel only
+  hotel: Text?,        // look at this hotel only
+  json: Bool = false,  // print only the waivers, in the form that the rules take
 }
 
 Command is cli.Cli
@@ -138,6 +139,10 @@ fn rescue_hotels(chain: Chain, span: Stay, options: RescueOptions) -> Answer {
       lines += wording.proposal_lines(hotel, proposal)
       grants.push(Grant { hotel: name, waiver: proposal.waiver })
     }
+  }
+
+  if options.json {
+    return Answer { lines: [rules_file.waivers_json(grants)], is_clear: total == 0 }
   }
 
   lines.push("{grants.size.with_noun("waiver")} for {wording.audit_summary(total, names.size)}")

@@ -1,7 +1,7 @@
 // These tests run the real main on a simulated machine.
 import random
 import server/scenarios { CommandResult, move_clock, run_command, write_file }
-import /src/model_chains { date }
+import /src/model_chains { Supplied, date }
 import /src/model_output { Expected }
 import /src/samples { march, stay }
 
@@ -499,12 +499,15 @@ test "a rescue proposes the one waiver that Tulum needs, and then no more" with 
       easter_line,
       "1 waiver for 2 unsellable nights in 2 hotels",
     ])
+    expect run_command("rescue chain.json 2027-01-01 2027-12-31 --json")
+      == printed(1, ["[{easter_waiver()}]"])
     expect run_command("rescue chain.json 2027-01-01 2027-12-31 --hotel oaxaca")
       == printed(0, ["0 waivers for 0 unsellable nights in 1 hotel"])
 
     write_example([easter_waiver()])
     expect run_command("rescue waived.json 2027-01-01 2027-12-31")
       == printed(0, ["0 waivers for 0 unsellable nights in 2 hotels"])
+    expect run_command("rescue waived.json 2027-01-01 2027-12-31 --json") == printed(0, ["[]"])
   })
 }
 
@@ -517,8 +520,9 @@ test "a rescue refuses what an audit does, in the same words" with scenarios {
       "chain.json 2027-03-01 2027-03-01 --hotel tulum --hotel oaxaca",
       "x 2027-03-01 2027-03-01",
     )
-    expect run_command("rescue {arguments}").exit_code == 2
-    expect run_command("rescue {arguments}") == run_command("audit {arguments}")
+    refusal = run_command("audit {arguments}")
+    expect refusal.exit_code == 2
+    expect run_command("rescue {arguments}" + each("", " --json")) == refusal
   })
 }
 
@@ -577,10 +581,25 @@ test "a rescue drops a spare proposal, and lists what's still in the way" with s
       "  on flex, flex minimum: at least 2 nights if staying any night from 2027-05-01 through 2027-05-31",
       "1 waiver for 1 unsellable night in 1 hotel",
     ])
+    expect run_command("rescue h.json 2027-05-06 2027-05-31 --json")
+      == printed(1, ["[{waiver("h", "05-06", "05-07", ["fair", "quiet day", "flex minimum"])}]"])
 
     write_two_plans(fair_week(), 7, [waiver("h", "05-05", "05-07", ["quiet day"])])
     expect run_command("rescue h.json 2027-05-01 2027-05-31")
       == printed(1, [both_nights, fair, summary])
+  })
+}
+
+test "a label that isn't safe to print still reads back from a rescue's JSON" with scenarios {
+  with_tool(() => {
+    label = `año \"x\"\n\u007f\u0085\u200f\u2028\udbff\ude80`
+    rules = [restriction(label, "05-10", "05-10", minimum(8, "any_night"))]
+    proposed = waiver("h", "05-10", "05-11", [label])
+    write_two_plans(rules, 7)
+    expect run_command("rescue h.json 2027-05-01 2027-05-31 --json") == printed(1, ["[{proposed}]"])
+
+    write_two_plans(rules, 7, [proposed])
+    expect run_command("audit h.json 2027-05-01 2027-05-31").exit_code == 0
   })
 }
 
@@ -647,5 +666,30 @@ test "rescue prints what the model does, from a random rules file" (seed: u64) w
 
     one = all[rng.below(all.size)]
     expect_output("{command} --hotel {one.name}", model_output.of_rescue([one], span))
+  })
+}
+
+test "with a rescue's JSON added to the rules, the audit finds nothing" (seed: u64) with scenarios {
+  with_tool(() => {
+    var rng = random.new(seed)
+    chain = model_chains.either_chain(edit rng, has_waivers: true)
+    arguments = "random.json {date(march(2))} {date(march(14))}"
+    write_file("random.json", model_chains.file_of(chain))
+    listed = run_command("rescue {arguments} --json").stdout
+    unwaived = model_chains.file_of(Supplied { ..chain, waivers: [] })
+    added =
+      rules_file.parse(unwaived.replace(`"hotels"`, "\"waivers\": {listed}, \"hotels\"")).waivers
+
+    // The last turn leaves none out.
+    for left_out in 0..=added.size {
+      var kept = copy added
+      if left_out < added.size { _ = kept.remove(left_out) }
+      write_file("random.json", model_chains.file_of(Supplied {
+        ..chain,
+        waivers: chain.waivers + kept,
+      }))
+
+      expect run_command("audit {arguments}").exit_code == if left_out < added.size { 1 } else { 0 }
+    }
   })
 }
