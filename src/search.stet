@@ -63,7 +63,9 @@ pub fn stays_from(hotel: Hotel, arrival: Day, soonest: Int, latest: Int) -> List
   for waiver in hotel.waivers {
     stay = waiver.stay
     if stay.arrival != arrival or not (soonest <= stay.departure <= latest) { continue }
-    if not stays.has(stay) and book(hotel, stay) is not none { stays.push(stay) }
+    if stays.has(stay) { continue }
+    found = compliant_stays(hotel.for_stay(stay), arrival, stay.departure, stay.departure)
+    if found.has(stay) { stays.push(stay) }
   }
 
   stays
