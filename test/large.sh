@@ -1,5 +1,5 @@
 #!/bin/sh
-# Runs both commands on a large chain: 50 hotels with 10 plans that all join, and a restriction for
+# Runs each command on a large chain: 50 hotels with 10 plans that all join, and a restriction for
 # each plan on the first 28 days of each month, for two years. That's 336,000 restrictions.
 set -eu
 . test/scratch
@@ -43,3 +43,12 @@ code=0
 "$PROGRAM" check chain.json h49 2027-01-15 2027-02-14 --earliest 2027-01-01 > out || code=$?
 test "$code" = 1
 grep -m 1 '^alternative' out | grep -q '^alternative: 2027-01-16 to 2027-02-15, 30 nights'
+
+code=0
+"$PROGRAM" rescue chain.json 2027-01-01 2028-12-31 --json > waivers || code=$?
+test "$code" = 1
+test "$(grep -o '"hotel"' waivers | wc -l)" -eq 1200
+
+{ printf '{"waivers": %s, ' "$(cat waivers)"; tail -c +2 chain.json; } > waived.json
+"$PROGRAM" audit waived.json 2027-01-01 2028-12-31 > out
+test "$(cat out)" = '0 unsellable nights in 50 hotels'
