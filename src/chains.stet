@@ -199,6 +199,18 @@ fn validate_waivers(
   // A large chain has too many restrictions to go through them for each waiver.
   var by_hotel = Map<Text, Set<Text>>()
   for index, grant in grants {
+    invariant every done in grants[..index] {
+      is_grantable(done, max_nights, listings, restrictions)
+    }
+
+    invariant every listing in listings {
+      if by_hotel.get(listing.name) is some(labels) {
+        every label: Text {
+          labels.has(label) == is_waivable(label, listing, restrictions)
+        }
+      }
+    }
+
     {
       listing = find_listing(listings, grant.hotel)
       labels = by_hotel.get_or_insert_by(grant.hotel, () => listing.waivable_labels(restrictions))

@@ -145,6 +145,55 @@ pub proof fn as_good_is_transitive(a: [Leg], b: [Leg], c: [Leg]) {
   claim if is_as_good(a, b) and is_as_good(b, c) { is_as_good(a, c) }
 }
 
+// Waiving more for a stay never turns it away, whatever is waived for other stays.
+pub proof fn waiving_more_allows_more(hotel: Hotel, other: Hotel, booking: Booking) {
+  require differ_only_in_waivers(hotel, other), is_allowed(hotel, booking)
+  require every waiver in hotel.waivers {
+    if waiver.stay == booking.stay { other.waivers.has(waiver) }
+  }
+
+  claim is_allowed(other, booking)
+
+  fewer_restrictions_allow_more(
+    as_waived(hotel, booking.stay),
+    as_waived(other, booking.stay),
+    booking,
+  )
+}
+
+pub spec fn differ_only_in_waivers(hotel: Hotel, other: Hotel) -> Bool {
+  other.max_nights == hotel.max_nights
+    and other.restrictions == hotel.restrictions
+    and other.plans == hotel.plans
+}
+
+// A booking that needs no waiver is allowed, and it's the only kind for a stay that has none.
+pub proof fn waivers_only_add(hotel: Hotel, booking: Booking) {
+  claim if complies(hotel, booking) { is_allowed(hotel, booking) }
+  claim if is_allowed(hotel, booking) and not complies(hotel, booking) {
+    any waiver in hotel.waivers { waiver.stay == booking.stay }
+  }
+
+  waived = as_waived(hotel, booking.stay)
+  if complies(hotel, booking) {
+    fewer_restrictions_allow_more(hotel, waived, booking)
+  } else if complies(waived, booking) and not hotel.waivers.any(each => each.stay == booking.stay) {
+    fewer_restrictions_allow_more(waived, hotel, booking)
+  }
+}
+
+proof fn fewer_restrictions_allow_more(hotel: Hotel, other: Hotel, booking: Booking) {
+  require complies(hotel, booking), other.max_nights == hotel.max_nights
+  require every restriction in other.restrictions { hotel.restrictions.has(restriction) }
+  require other.plans.size == hotel.plans.size,
+    every at, plan in other.plans {
+      plan.continues_on == hotel.plans[at].continues_on
+        and every restriction in plan.restrictions { hotel.plans[at].restrictions.has(restriction) }
+    }
+
+  claim complies(other, booking)
+}
+
 proof fn legs_follow_arrival(plans: [Plan], booking: Booking, at: Int) {
   require suits_plans(plans, booking), 0 <= at < booking.legs.size
   decreases at
@@ -160,7 +209,7 @@ pub proof fn each_night_has_one_plan(hotel: Hotel, booking: Booking, day: Int) {
   claim booking.legs.count(leg => leg.stay.arrival <= day < leg.stay.departure)
     == if booking.stay.arrival <= day < booking.stay.departure { 1 } else { 0 }
 
-  first_legs_cover_once(hotel.plans, booking, day, booking.legs.size)
+  first_legs_cover_once(as_waived(hotel, booking.stay).plans, booking, day, booking.legs.size)
 }
 
 proof fn first_legs_cover_once(plans: [Plan], booking: Booking, day: Int, count: Int) {

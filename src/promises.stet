@@ -2,8 +2,8 @@
 //
 // The other modules' claims are about a Hotel. These carry them back to what the booking office
 // wrote, with plans by name and without layers.
-import ./calendar { Stay }
-import ./chains { Chain, Join, Listing }
+import ./calendar { Day, Stay }
+import ./chains { Chain, Grant, Join, Listing }
 import ./hotels { Booking, Hotel, Leg, is_allowed, is_bookable }
 import ./restrictions { Restriction, allows_total, obeys }
 
@@ -128,6 +128,50 @@ pub proof fn no_guest_is_turned_away(
   }
 
   prove hotels.suits_plans(hotel.plans, Booking { stay, legs })
+}
+
+// If two chains differ only in their waivers for other hotels or other dates, they permit the stay
+// alike.
+pub proof fn a_waiver_is_for_one_stay(
+  chain: Chain,
+  other: Chain,
+  listing: Listing,
+  only_plans: [Text],
+  stay: Stay,
+  runs: [Run],
+) {
+  require other.max_nights == chain.max_nights, other.restrictions == chain.restrictions
+  require every grant: Grant {
+    if grant.hotel == listing.name and grant.waiver.stay == stay {
+      other.waivers.has(grant) == chain.waivers.has(grant)
+    }
+  }
+
+  claim is_permitted(other, listing, only_plans, stay, runs)
+    == is_permitted(chain, listing, only_plans, stay, runs)
+}
+
+// Whatever the chain waives, no booking has a night that it has closed for the hotel or for that
+// night's plan.
+pub proof fn no_waiver_sells_a_closed_night(
+  chain: Chain,
+  name: Text,
+  only_plans: [Text],
+  hotel: Hotel,
+  booking: Booking,
+  leg: Leg,
+  night: Day,
+) {
+  require chain.hotel(name, only_plans) returns gathered and gathered == hotel
+  require is_allowed(hotel, booking), booking.legs.has(leg), leg.stay.has_night(night)
+  claim every scoped in chain.restrictions {
+    if scoped.restriction.rule is :closed and scoped.restriction.period.has(night) {
+      (scoped.hotel is some(elsewhere) and elsewhere != name)
+        or (scoped.plan is some(plan) and plan != hotel.plans[leg.plan].name)
+    }
+  }
+
+  hotels.nobody_sleeps_in_a_closure(hotel, booking, leg, night)
 }
 
 // The runs are the legs, with each plan's name in place of its position.

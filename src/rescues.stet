@@ -1,6 +1,6 @@
 // Proposes waivers that would sell the nights that an audit finds.
 import ./audit
-import ./calendar { Day, Stay }
+import ./calendar { Day, Stay, last_day }
 import ./candidates { Candidate, Proposal }
 import ./hotels { Hotel }
 
@@ -23,6 +23,8 @@ pub fn rescue(hotel: Hotel, span: Stay) -> Rescue {
 
 // Takes the best stay for each lost night that no stay includes yet.
 fn choose(hotel: Hotel, earliest: Day, lost: [Day]) -> List<Choice> {
+  proved require every night in lost { night < last_day }
+
   // Nearby nights share most of their candidates, so `open` keeps those that arrive before
   // `untried` and haven't yet left.
   var chosen = List<Choice>(), open = List<Candidate>(), untried: Day = earliest
@@ -41,6 +43,8 @@ fn choose(hotel: Hotel, earliest: Day, lost: [Day]) -> List<Choice> {
 
 // Changes `open` to the candidates that include the night.
 fn move_on(edit open: List<Candidate>, hotel: Hotel, untried: Day, night: Day) {
+  proved require night < last_day
+
   open.retain(candidate => candidate.stay.departure > night)
   window = audit.open_window(hotel, night)
   for arrival in max(untried, window.arrival)..night + 1 {

@@ -60,7 +60,26 @@ pub fn stays_from(hotel: Hotel, arrival: Day, soonest: Int, latest: Int) -> List
 
   // A stay with a waiver has restrictions of its own, so it can't share the others' search.
   var stays = compliant_stays(hotel, arrival, soonest, latest)
-  for waiver in hotel.waivers {
+  prove every booking: Booking {
+    if complies(hotel, booking) {
+      is_allowed(hotel, booking)
+    } else if is_allowed(hotel, booking) {
+      any waiver in hotel.waivers { waiver.stay == booking.stay }
+    }
+  } by {
+    hotels.waivers_only_add(hotel, booking)
+  }
+
+  for at, waiver in hotel.waivers {
+    invariant every each in stays { each.arrival == arrival and is_bookable(hotel, each) }
+    invariant every each: Stay {
+      if each.arrival == arrival
+          and soonest <= each.departure <= latest
+          and is_bookable(hotel, each) {
+        stays.has(each) or any later in hotel.waivers[at..] { later.stay == each }
+      }
+    }
+
     stay = waiver.stay
     if stay.arrival != arrival or not (soonest <= stay.departure <= latest) { continue }
     if stays.has(stay) { continue }

@@ -1,7 +1,7 @@
 // Accepts a stay, or says why it's refused.
 import ./calendar { Stay }
-import ./hotels { Booking, Hotel, Leg, PlanIndex, is_allowed, is_preferred }
-import ./restrictions { Restriction, obeys }
+import ./hotels { Booking, Hotel, Leg, PlanIndex, is_allowed, is_bookable, is_preferred }
+import ./restrictions { Restriction, obeys, obeys_all }
 import ./search
 import ./waivers { Waiver, is_waived, lifts, waived_labels }
 
@@ -64,8 +64,13 @@ pub fn check(hotel: Hotel, stay: Stay) -> Verdict {
   if stay.nights() > hotel.max_nights { reasons.insert(0, :too_long) }
   if not reasons.is_empty() { return :refused(reasons) }
 
-  // The first plan must have a reason, or this booking would have been allowed.
-  prove not is_allowed(hotel, Booking { stay, legs: [Leg { plan: 0, stay }] })
+  // The first plan must have a reason, or the stay would have been booked on it.
+  prove any restriction in hotel.plans[0].restrictions {
+    is_in_the_way(restriction, hotel.waivers, stay)
+  } by {
+    one_plan_is_enough(hotel, stay, 0)
+  }
+
   for index, plan in hotel.plans {
     invariant index == 0 or reasons.size > 0
     invariant every reason: Reason {
@@ -88,4 +93,19 @@ pub fn broken(restrictions: [Restriction], waivers: [Waiver], stay: Stay) -> Lis
 
   labels = waived_labels(waivers, stay)
   restrictions.filter(restriction => restriction.refuses(stay) and not lifts(labels, restriction))
+}
+
+// A stay can be booked if nothing of the hotel's, or of one of its plans, is in its way.
+pub proof fn one_plan_is_enough(hotel: Hotel, stay: Stay, plan: PlanIndex) {
+  require plan < hotel.plans.size, stay.departure - stay.arrival <= hotel.max_nights
+  claim is_bookable(hotel, stay)
+    or any restriction in hotel.restrictions + hotel.plans[plan].restrictions {
+      is_in_the_way(restriction, hotel.waivers, stay)
+    }
+
+  waived = hotels.as_waived(hotel, stay)
+  booking = Booking { stay, legs: [Leg { plan, stay }] }
+  if obeys_all(stay, waived.restrictions) and obeys_all(stay, waived.plans[plan].restrictions) {
+    prove is_allowed(hotel, booking)
+  }
 }
