@@ -113,6 +113,14 @@ spec fn holds_stays_with(hotel: Hotel, night: Int, window: Stay) -> Bool {
 pub fn open_window(hotel: Hotel, night: Day) -> Stay {
   proved require night < last_day
   claim holds_stays_with(hotel, night, result)
+  claim result.has_night(night) and night - result.arrival < hotel.max_nights
+  claim every stay: Stay {
+    if stay.has_night(night)
+        and stay.nights() <= hotel.max_nights
+        and every day in stay.arrival..stay.departure { not is_closed_on_purpose(hotel, day) } {
+      result.arrival <= stay.arrival and stay.departure <= result.departure
+    }
+  }
 
   var first = night, end: Day = night + 1
   while first > first_day and night + 1 - first < hotel.max_nights and is_open(hotel, first - 1) {

@@ -292,6 +292,15 @@ pub spec fn has_joins_of(hotel: Hotel, listing: Listing) -> Bool {
   }
 }
 
+pub spec fn has_waivers_of(hotel: Hotel, chain: Chain, name: Str) -> Bool {
+  every waiver in hotel.waivers {
+    any grant in chain.waivers { grant.hotel == name and grant.waiver == waiver }
+  }
+    and every grant in chain.waivers {
+      if grant.hotel == name { hotel.waivers.has(grant.waiver) }
+    }
+}
+
 // Gathers all that holds in one hotel. If `only_plans` isn't empty, the other plans are left out,
 // as for a guest who doesn't qualify for them.
 pub fn Chain.hotel(self, name: Str, only_plans: [Text] = []) -> Hotel fails ChainError {
@@ -317,12 +326,7 @@ pub fn Chain.hotel(self, name: Str, only_plans: [Text] = []) -> Hotel fails Chai
       and every plan in result.plans { is_layer(plan.restrictions, self, name, plan.name) }
   }
 
-  claim if succeeds {
-    every waiver: Waiver {
-      result.waivers.has(waiver)
-        == any grant in @waivers { grant.hotel == name and grant.waiver == waiver }
-    }
-  }
+  claim if succeeds { has_waivers_of(result, self, name) }
 
   listing = find_listing(@listings, name)
   listing.require_plans(only_plans)

@@ -4,8 +4,9 @@
 // wrote, with plans by name and without layers.
 import ./calendar { Day, Stay }
 import ./chains { Chain, Grant, Join, Listing }
-import ./hotels { Booking, Hotel, Leg, is_allowed, is_bookable }
+import ./hotels { Booking, Hotel, Leg, as_waived, is_allowed, is_bookable }
 import ./restrictions { Restriction, allows_total, obeys }
+import ./waivers
 
 // A run of nights on the plan with this name.
 pub data Run { plan: Text, stay: Stay }
@@ -85,6 +86,8 @@ pub proof fn only_permitted_stays_are_allowed(
   spec runs = booking.legs.map(leg => Run { plan: hotel.plans[leg.plan].name, stay: leg.stay })
   claim is_permitted(chain, listing, only_plans, booking.stay, runs)
 
+  waived = as_waived(hotel, booking.stay)
+  excused_are_left_out(chain, listing.name, hotel, booking.stay, waived)
   names = hotel.plans.map(plan => plan.name)
   prove every leg in booking.legs {
     nights_on(runs, hotel.plans[leg.plan].name) == hotels.nights_on(booking.legs, leg.plan)
@@ -98,7 +101,7 @@ pub proof fn only_permitted_stays_are_allowed(
       if scoped.plan == hotel.plans[leg.plan].name
           and (scoped.hotel is none or scoped.hotel == listing.name)
           and not is_excused(chain, listing.name, booking.stay, scoped.restriction) {
-        hotel.plans[leg.plan].restrictions.has(scoped.restriction)
+        waived.plans[leg.plan].restrictions.has(scoped.restriction)
           and obeys(leg.stay, scoped.restriction)
           and allows_total(scoped.restriction, leg.stay, hotels.nights_on(booking.legs, leg.plan))
       }
@@ -123,11 +126,57 @@ pub proof fn no_guest_is_turned_away(
   names = hotel.plans.map(plan => plan.name)
   legs = runs.map(run => Leg { plan: names.find(run.plan) else 0, stay: run.stay })
   prove are_named(names, runs, legs)
-  prove every leg in legs { hotels.keeps_maximums(hotel.plans, legs, leg) } by {
+  prove every leg in legs {
+    nights_on(runs, names[leg.plan]) == hotels.nights_on(legs, leg.plan)
+  } by {
     same_nights(names, runs, legs, leg.plan)
   }
 
-  prove hotels.suits_plans(hotel.plans, Booking { stay, legs })
+  waived = as_waived(hotel, stay)
+  excused_are_left_out(chain, listing.name, hotel, stay, waived)
+
+  // What's left of a leg's plan's restrictions is among those that its run passes.
+  prove every at, leg in legs {
+    every restriction in waived.plans[leg.plan].restrictions {
+      obeys(leg.stay, restriction)
+        and allows_total(restriction, leg.stay, nights_on(runs, runs[at].plan))
+    }
+  }
+
+  prove every leg in legs { hotels.keeps_maximums(waived.plans, legs, leg) }
+  runs_fit_the_stay(runs, stay, runs.size - 1)
+  prove every leg in legs { hotels.suits_plan(waived.plans, leg) }
+  prove every i in 1..legs.size { hotels.joins(waived.plans, legs[i - 1], legs[i]) }
+  prove hotels.suits_plans(waived.plans, Booking { stay, legs })
+  prove is_allowed(hotel, Booking { stay, legs })
+}
+
+proof fn excused_are_left_out(chain: Chain, name: Text, hotel: Hotel, stay: Stay, waived: Hotel) {
+  require chains.has_waivers_of(hotel, chain, name), waived == as_waived(hotel, stay)
+  claim waived.max_nights == hotel.max_nights and waived.plans.size == hotel.plans.size
+  claim are_unexcused(waived.restrictions, hotel.restrictions, chain, name, stay)
+  claim every at, plan in waived.plans {
+    plan.continues_on == hotel.plans[at].continues_on
+      and are_unexcused(plan.restrictions, hotel.plans[at].restrictions, chain, name, stay)
+  }
+
+  prove every restriction: Restriction {
+    waivers.is_waived(hotel.waivers, stay, restriction)
+      == is_excused(chain, name, stay, restriction)
+  }
+}
+
+spec fn are_unexcused(
+  left: [Restriction],
+  all: [Restriction],
+  chain: Chain,
+  hotel: Text,
+  stay: Stay,
+) -> Bool {
+  every restriction: Restriction {
+    left.has(restriction)
+      == (all.has(restriction) and not is_excused(chain, hotel, stay, restriction))
+  }
 }
 
 // If two chains differ only in their waivers for other hotels or other dates, they permit the stay
@@ -190,4 +239,12 @@ proof fn same_nights(names: [Text], runs: [Run], legs: [Leg], plan: Int) {
   if legs.size > 0 {
     same_nights(names, runs[..runs.size - 1], legs[..legs.size - 1], plan)
   }
+}
+
+proof fn runs_fit_the_stay(runs: [Run], stay: Stay, at: Int) {
+  require fill(runs, stay), 0 <= at < runs.size
+  decreases at
+  claim runs[at].stay.departure > stay.arrival + at
+
+  if at > 0 { runs_fit_the_stay(runs, stay, at - 1) }
 }

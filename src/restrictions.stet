@@ -88,6 +88,11 @@ pub fn passes(stay: Stay, restrictions: [Restriction]) -> Bool {
 // Leaves out the restrictions that can't affect any stay inside the window.
 pub fn near(window: Stay, restrictions: [Restriction]) -> List<Restriction> {
   claim agree_within(window, result, restrictions)
+  claim every stay: Stay {
+    if window.arrival <= stay.arrival and stay.departure <= window.departure {
+      refuse_alike(stay, result, restrictions)
+    }
+  }
 
   restrictions.filter(
     restriction => restriction.period.first <= window.departure
@@ -102,5 +107,12 @@ pub spec fn agree_within(window: Stay, these: [Restriction], those: [Restriction
         all_allow_total(these, stay, total) == all_allow_total(those, stay, total)
       }
     }
+  }
+}
+
+// The stay breaks the same restrictions in both lists.
+pub spec fn refuse_alike(stay: Stay, these: [Restriction], those: [Restriction]) -> Bool {
+  every restriction: Restriction {
+    obeys(stay, restriction) or these.has(restriction) == those.has(restriction)
   }
 }

@@ -8,7 +8,7 @@ import time
 import zone
 import /src/alternatives { Limits }
 import /src/audit
-import /src/calendar { Stay }
+import /src/calendar { Day, Stay }
 import /src/chains { Chain, ChainError, Grant }
 import /src/rescues
 import /src/rules_file
@@ -130,23 +130,20 @@ fn audit_hotels(chain: Chain, span: Stay, options: AuditOptions) -> Answer {
 
 fn rescue_hotels(chain: Chain, span: Stay, options: RescueOptions) -> Answer {
   names = hotel_names(chain, options.hotel)
-  var lines = List<Text>(), grants = List<Grant>(), total = 0
+  var lines = List<Text>(), grants = List<Grant>(), lost = List<Day>()
   for name in names {
     hotel = chain.hotel(name)
     rescue = rescues.rescue(hotel, span)
-    total += rescue.lost_nights.size
+    lost += rescue.lost_nights
     for proposal in rescue.proposals {
       lines += wording.proposal_lines(hotel, proposal)
       grants.push(Grant { hotel: name, waiver: proposal.waiver })
     }
   }
 
-  if options.json {
-    return Answer { lines: [rules_file.waivers_json(grants)], is_clear: total == 0 }
-  }
-
-  lines.push("{grants.size.with_noun("waiver")} for {wording.audit_summary(total, names.size)}")
-  Answer { lines, is_clear: total == 0 }
+  lines.push("{grants.size.with_noun("waiver")} for {wording.audit_summary(lost.size, names.size)}")
+  if options.json { lines = [rules_file.waivers_json(grants)] }
+  Answer { lines, is_clear: lost.is_empty() }
 }
 
 // This is the local date, since an evening in Mexico is already tomorrow in UTC.
