@@ -82,6 +82,19 @@ pub spec fn is_waivable(label: Text, listing: Listing, restrictions: [Scoped]) -
   }
 }
 
+pub spec fn are_acceptable(
+  max_nights: Int,
+  listings: [Listing],
+  restrictions: [Scoped],
+  grants: [Grant],
+) -> Bool {
+  are_sound(listings)
+    and every scoped in restrictions {
+      is_matched(listings, scoped) and is_well_formed(scoped.restriction.period)
+    }
+    and every grant in grants { is_grantable(grant, max_nights, listings, restrictions) }
+}
+
 // Refuses a name that matches nothing, dates in the wrong order, and weekdays that none of the
 // dates is on, since each would quietly lift a restriction. It also refuses a waiver that's too
 // long or has no labels, or a label that could lift nothing in its hotel.
@@ -93,13 +106,7 @@ pub fn Chain.new(
 ) -> Chain fails ChainError {
   claim never panics
   claim terminates
-  claim succeeds
-    == (are_sound(listings)
-      and every scoped in restrictions {
-        is_matched(listings, scoped) and is_well_formed(scoped.restriction.period)
-      }
-      and every grant in waivers { is_grantable(grant, max_nights, listings, restrictions) })
-
+  claim succeeds == are_acceptable(max_nights, listings, restrictions, waivers)
   claim if succeeds {
     result.max_nights == max_nights
       and result.listings == listings
