@@ -1,7 +1,7 @@
 // Puts the library's answers into lines of text.
 import ./alternatives { Limits }
 import ./calendar { Day, Period, Stay, Weekday, date_of }
-import ./candidates { Proposal }
+import ./candidates { Proposal, is_proposal }
 import ./hotels { Booking, Hotel }
 import ./restrictions { Restriction, Rule, Trigger }
 import ./verdicts { Reason, Verdict }
@@ -20,6 +20,13 @@ pub fn unsellable_lines(hotel: Hotel, night: Day, reasons: [Reason]) -> List<Tex
 }
 
 pub fn proposal_lines(hotel: Hotel, proposal: Proposal) -> List<Text> {
+  proved require is_proposal(hotel, proposal)
+  claim never panics
+
+  prove every reason in proposal.obstacles {
+    verdicts.is_true_of(reason, hotel, proposal.waiver.stay)
+  }
+
   plan = hotel.plans[proposal.plan].name
   heading = "rescue at {hotel.name}: {stay_text(proposal.waiver.stay)} on {plan}"
   with_reasons(heading, hotel, proposal.obstacles)

@@ -112,6 +112,8 @@ fn hotel_names(chain: Chain, only: Text?) -> List<Text> {
 }
 
 fn audit_hotels(chain: Chain, span: Stay, options: AuditOptions) -> Answer {
+  claim never panics
+
   names = hotel_names(chain, options.hotel)
   var lines = List<Text>(), total = 0
   for name in names {
@@ -129,6 +131,8 @@ fn audit_hotels(chain: Chain, span: Stay, options: AuditOptions) -> Answer {
 }
 
 fn rescue_hotels(chain: Chain, span: Stay, options: RescueOptions) -> Answer {
+  claim never panics
+
   names = hotel_names(chain, options.hotel)
   var lines = List<Text>(), grants = List<Grant>(), lost = List<Day>()
   for name in names {
