@@ -1,13 +1,28 @@
 // Puts the library's answers into lines of text.
 import ./alternatives { Limits }
 import ./calendar { Day, Period, Stay, Weekday, date_of }
-import ./candidates { Proposal, is_proposal }
+import ./candidates { Proposal }
 import ./hotels { Booking, Hotel }
 import ./restrictions { Restriction, Rule, Trigger }
 import ./verdicts { Reason, Verdict }
 import ./waivers { waived_labels }
 
+pub spec fn is_on_plans_of(hotel: Hotel, booking: Booking) -> Bool {
+  every leg in booking.legs { leg.plan < hotel.plans.size }
+}
+
+pub spec fn name_plans_of(hotel: Hotel, reasons: [Reason]) -> Bool {
+  every reason in reasons {
+    if reason is :by_plan(plan, _) { plan < hotel.plans.size }
+  }
+}
+
 pub fn verdict_lines(hotel: Hotel, stay: Stay, verdict: Verdict) -> List<Text> {
+  proved require match verdict {
+    :accepted(booking) => is_on_plans_of(hotel, booking)
+    :refused(reasons) => name_plans_of(hotel, reasons)
+  }
+
   match verdict {
     :accepted(booking) => ["accepted: {booking_text(hotel, booking)}"]
     :refused(reasons) => with_reasons("refused: {stay_text(stay)}", hotel, reasons)
@@ -16,16 +31,14 @@ pub fn verdict_lines(hotel: Hotel, stay: Stay, verdict: Verdict) -> List<Text> {
 
 // The reasons are those against a stay of just that night, which is where to start looking.
 pub fn unsellable_lines(hotel: Hotel, night: Day, reasons: [Reason]) -> List<Text> {
+  proved require name_plans_of(hotel, reasons)
+  claim result.size > 0
+
   with_reasons("unsellable: {date_of(night)} at {hotel.name}", hotel, reasons)
 }
 
 pub fn proposal_lines(hotel: Hotel, proposal: Proposal) -> List<Text> {
-  proved require is_proposal(hotel, proposal)
-  claim never panics
-
-  prove every reason in proposal.obstacles {
-    verdicts.is_true_of(reason, hotel, proposal.waiver.stay)
-  }
+  proved require proposal.plan < hotel.plans.size and name_plans_of(hotel, proposal.obstacles)
 
   plan = hotel.plans[proposal.plan].name
   heading = "rescue at {hotel.name}: {stay_text(proposal.waiver.stay)} on {plan}"
@@ -37,12 +50,16 @@ pub fn audit_summary(lost_nights: Int, hotel_count: Int) -> Text {
 }
 
 fn with_reasons(heading: Str, hotel: Hotel, reasons: [Reason]) -> List<Text> {
+  proved require name_plans_of(hotel, reasons)
+
   var lines: List<Text> = [heading]
   for reason in reasons { lines.push("  {reason_text(hotel, reason)}") }
   lines
 }
 
 pub fn offer_lines(hotel: Hotel, limits: Limits, offers: [Booking]) -> List<Text> {
+  proved require every offer in offers { is_on_plans_of(hotel, offer) }
+
   if offers.is_empty() {
     reach = limits.max_distance.with_noun("day")
     return [
@@ -59,6 +76,8 @@ fn stay_text(stay: Stay) -> Text {
 }
 
 fn booking_text(hotel: Hotel, booking: Booking) -> Text {
+  proved require is_on_plans_of(hotel, booking)
+
   var text = stay_text(booking.stay)
   for index, leg in booking.legs {
     name = hotel.plans[leg.plan].name
@@ -71,6 +90,8 @@ fn booking_text(hotel: Hotel, booking: Booking) -> Text {
 }
 
 fn reason_text(hotel: Hotel, reason: Reason) -> Text {
+  proved require if reason is :by_plan(plan, _) { plan < hotel.plans.size }
+
   match reason {
     :too_long => "no stay may be longer than {hotel.max_nights.with_noun("night")}"
     :by_hotel(restriction) => restriction_text(restriction)

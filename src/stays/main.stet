@@ -117,8 +117,14 @@ fn audit_hotels(chain: Chain, span: Stay, options: AuditOptions) -> Answer {
   names = hotel_names(chain, options.hotel)
   var lines = List<Text>(), total = 0
   for name in names {
+    // Each night adds a line, so the total can't overflow.
+    invariant 0 <= total <= lines.size
+
     hotel = chain.hotel(name)
     for night in audit.unsellable_nights(hotel, span) {
+      // The same holds from night to night.
+      invariant 0 <= total <= lines.size
+
       verdict = verdicts.check(hotel, Stay { arrival: night, departure: night + 1 })
       :refused(reasons) = verdict else panic("no stay includes an unsellable night")
       lines += wording.unsellable_lines(hotel, night, reasons)
