@@ -175,9 +175,7 @@ pub proof fn waivers_only_add(hotel: Hotel, booking: Booking) {
   }
 
   waived = as_waived(hotel, booking.stay)
-  if complies(hotel, booking) {
-    fewer_restrictions_allow_more(hotel, waived, booking)
-  } else if complies(waived, booking) and not hotel.waivers.any(each => each.stay == booking.stay) {
+  if complies(waived, booking) and not hotel.waivers.any(each => each.stay == booking.stay) {
     fewer_restrictions_allow_more(waived, hotel, booking)
   }
 }

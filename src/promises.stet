@@ -6,7 +6,6 @@ import ./calendar { Day, Stay }
 import ./chains { Chain, Grant, Join, Listing }
 import ./hotels { Booking, Hotel, Leg, as_waived, is_allowed, is_bookable }
 import ./restrictions { Restriction, allows_total, obeys }
-import ./waivers
 
 // A run of nights on the plan with this name.
 pub data Run { plan: Text, stay: Stay }
@@ -129,6 +128,7 @@ pub proof fn no_guest_is_turned_away(
   prove every leg in legs {
     nights_on(runs, names[leg.plan]) == hotels.nights_on(legs, leg.plan)
   } by {
+    // No two plans share a name, so counting by name and by position agree.
     same_nights(names, runs, legs, leg.plan)
   }
 
@@ -145,9 +145,7 @@ pub proof fn no_guest_is_turned_away(
 
   prove every leg in legs { hotels.keeps_maximums(waived.plans, legs, leg) }
   runs_fit_the_stay(runs, stay, runs.size - 1)
-  prove every leg in legs { hotels.suits_plan(waived.plans, leg) }
   prove every i in 1..legs.size { hotels.joins(waived.plans, legs[i - 1], legs[i]) }
-  prove hotels.suits_plans(waived.plans, Booking { stay, legs })
   prove is_allowed(hotel, Booking { stay, legs })
 }
 
@@ -158,11 +156,6 @@ proof fn excused_are_left_out(chain: Chain, name: Text, hotel: Hotel, stay: Stay
   claim every at, plan in waived.plans {
     plan.continues_on == hotel.plans[at].continues_on
       and are_unexcused(plan.restrictions, hotel.plans[at].restrictions, chain, name, stay)
-  }
-
-  prove every restriction: Restriction {
-    waivers.is_waived(hotel.waivers, stay, restriction)
-      == is_excused(chain, name, stay, restriction)
   }
 }
 

@@ -37,7 +37,7 @@ pub proof fn proposals_are_accepted(
       chain.restrictions,
     )
   } by {
-    prove any night in found.lost_nights { proposal.waiver.stay.has_night(night) }
+    // It has a lost night, so it can't be booked as things are.
     prove not is_bookable(hotel, proposal.waiver.stay)
     proposal_is_grantable(chain, name, hotel, proposal)
   }
@@ -75,7 +75,6 @@ pub proof fn proposals_are_enough(
     still_bookable(hotel, rescued, stay)
   }
 
-  prove every night in found.lost_nights { is_sellable(rescued, night) }
   prove every night in span.arrival..span.departure {
     audit.is_closed_on_purpose(rescued, night) or is_sellable(rescued, night)
   }
@@ -153,7 +152,6 @@ proof fn proposal_is_grantable(chain: Chain, name: Text, hotel: Hotel, proposal:
     }
   } by {
     prove hotel.plans.map(plan => plan.name).has(hotel.plans[proposal.plan].name)
-    prove listing.plans.has(hotel.plans[proposal.plan].name)
     prove every restriction in candidates.layers(hotel, proposal.plan) {
       restriction.rule is :closed
         or chains.is_waivable(restriction.label, listing, chain.restrictions)
@@ -168,18 +166,6 @@ proof fn proposal_sells_its_stay(hotel: Hotel, rescued: Hotel, proposal: Proposa
   claim is_bookable(rescued, proposal.waiver.stay)
 
   verdicts.one_plan_is_enough(rescued, proposal.waiver.stay, proposal.plan)
-  prove every restriction in candidates.layers(hotel, proposal.plan) {
-    not verdicts.is_in_the_way(restriction, rescued.waivers, proposal.waiver.stay)
-  } by {
-    prove if verdicts.is_in_the_way(restriction, hotel.waivers, proposal.waiver.stay) {
-      candidates.needs(
-        restriction.label,
-        candidates.layers(hotel, proposal.plan),
-        hotel.waivers,
-        proposal.waiver.stay,
-      )
-    }
-  }
 }
 
 proof fn still_bookable(hotel: Hotel, other: Hotel, stay: Stay) {

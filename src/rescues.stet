@@ -140,19 +140,14 @@ fn choose(hotel: Hotel, earliest: Day, lost: [Day]) -> List<Choice> {
     lost.has(choice.own_night) and is_chosen(hotel, earliest, lost, choice.candidate)
   }
 
-  // Nearby nights share most of their candidates, so `open` keeps those that arrive before
-  // `untried` and haven't yet left.
   var chosen = List<Choice>(), open = List<Candidate>(), untried: Day = earliest
   for at, night in lost {
+    // Nearby nights share most of their candidates, so `open` keeps those of the last night tried.
+    invariant are_open(hotel, open, earliest, untried)
     invariant are_apart(chosen)
-    invariant every choice in chosen {
-      lost.has(choice.own_night) and is_chosen(hotel, earliest, lost, choice.candidate)
-    }
-
     invariant every done in lost[..at] { is_owned(chosen, done) }
     invariant earliest <= untried and every later in lost[at..] { untried <= later }
     invariant every choice in chosen { choice.own_night < untried }
-    invariant are_open(hotel, open, earliest, untried)
 
     if chosen.last() is some(last) and night < last.candidate.stay.departure { continue }
 
@@ -194,17 +189,9 @@ fn move_on(edit open: List<Candidate>, hotel: Hotel, earliest: Day, untried: Day
         window.arrival <= stay.arrival and stay.departure <= window.departure
       }
     }
-  } by {
-    if is_considered(hotel, stay, plan) { considered_is_open(hotel, stay, plan) }
   }
 
   for arrival in max(untried, window.arrival)..night + 1 {
-    invariant every candidate in open {
-      is_candidate(hotel, candidate)
-        and earliest <= candidate.stay.arrival
-        and candidate.stay.has_night(night)
-    }
-
     invariant every stay: Stay {
       every plan: PlanIndex {
         if earliest <= stay.arrival < arrival
@@ -220,7 +207,8 @@ fn move_on(edit open: List<Candidate>, hotel: Hotel, earliest: Day, untried: Day
   }
 }
 
-// Returns the best of the candidates for the lost night at this position.
+// Returns the best of the candidates for the lost night at this position. Only its claims need the
+// hotel and the earliest day.
 fn best_of(open: [Candidate], hotel: Hotel, earliest: Day, lost: [Day], at: Size) -> Candidate {
   proved require is_rising(lost) and at < lost.size and earliest <= lost[at] < last_day
   proved require not is_closed_on_purpose(hotel, lost[at])
@@ -231,10 +219,6 @@ fn best_of(open: [Candidate], hotel: Hotel, earliest: Day, lost: [Day], at: Size
   proof open_is_considered(hotel, lost[at])
   best = open.min_by(candidate => rank(candidate, lost, at))
     else panic("a lost night is open on some plan")
-  prove every rival in open {
-    not goes_ahead(hotel, lost, lost[at], rival.stay, rival.plan, best.stay, best.plan)
-  }
-
   prove is_best(hotel, earliest, lost, lost[at], best.stay, best.plan)
   best
 }
@@ -247,21 +231,7 @@ fn rank(candidate: Candidate, lost: [Day], at: Size) -> (Int, Int, Int, Int, Int
 
   stay = candidate.stay
   gained = lost[at..].partition_point(night => night < stay.departure)
-  proof gained_are_next(lost, at, gained, stay)
   (candidate.label_count, -gained, stay.nights(), stay.arrival, candidate.plan)
-}
-
-proof fn gained_are_next(lost: [Day], at: Int, gained: Int, stay: Stay) {
-  require 0 <= at < lost.size, 0 <= gained <= lost.size - at
-  require every i, each in lost {
-    (lost[at] <= each < stay.departure) == (at <= i < at + gained)
-  }
-
-  claim nights_gained(lost, lost[at], stay) == gained
-
-  prove nights_gained(lost[..at], lost[at], stay) == 0
-  prove nights_gained(lost[at..at + gained], lost[at], stay) == gained
-  prove nights_gained(lost[at + gained..], lost[at], stay) == 0
 }
 
 // Adds the stay, and drops those that it makes spare. It leaves later than they all do, so it has
@@ -285,21 +255,14 @@ fn add_choice(edit chosen: List<Choice>, candidate: Candidate, night: Day) {
   var own_night = night
   while chosen.last() is some(last) and last.own_night >= candidate.stay.arrival {
     decreases chosen.size
-    invariant chosen.size <= (old chosen).size and chosen == (old chosen)[..chosen.size]
     invariant own_night
       == if chosen.size < (old chosen).size { (old chosen)[chosen.size].own_night } else { night }
-    invariant candidate.stay.has_night(own_night)
 
     own_night = last.own_night
     _ = chosen.pop()
   }
 
   chosen.push(Choice { candidate, own_night })
-}
-
-proof fn considered_is_open(hotel: Hotel, stay: Stay, plan: PlanIndex) {
-  require is_considered(hotel, stay, plan)
-  claim every night in stay.arrival..stay.departure { not is_closed_on_purpose(hotel, night) }
 }
 
 proof fn open_is_considered(hotel: Hotel, night: Day) {

@@ -71,7 +71,6 @@ pub fn stays_from(hotel: Hotel, arrival: Day, soonest: Int, latest: Int) -> List
   }
 
   for at, waiver in hotel.waivers {
-    invariant every each in stays { each.arrival == arrival and is_bookable(hotel, each) }
     invariant every each: Stay {
       if each.arrival == arrival
           and soonest <= each.departure <= latest
