@@ -2,7 +2,8 @@
 
 A library that decides which stays a hotel will accept under the restrictions of its chain, the
 hotel and its rate plans. It joins plans where that's permitted, offers the closest allowed dates,
-and finds open nights that nobody can book. A small command drives it.
+finds open nights that nobody can book, and proposes waivers that would sell them. A small command
+drives it.
 
 ## The command
 
@@ -25,16 +26,30 @@ and finds open nights that nobody can book. A small command drives it.
       Semana Santa: at least 3 nights if staying any night from 2027-03-25 through 2027-03-27
     2 unsellable nights in 2 hotels
 
+    $ tmp/stays rescue examples/chain.json 2027-01-01 2027-12-31
+    rescue at tulum: 2027-03-25 to 2027-03-27, 2 nights on promo
+      Semana Santa: at least 3 nights if staying any night from 2027-03-25 through 2027-03-27
+    1 waiver for 2 unsellable nights in 2 hotels
+
+    $ tmp/stays rescue examples/chain.json 2027-01-01 2027-12-31 --json
+    [{"hotel":"tulum","arrival":"2027-03-25","departure":"2027-03-27","labels":["Semana Santa"]}]
+
 | Option | Meaning |
 |-|-|
 | `check --plan NAME` | Use only this plan. It's the only option that can be repeated. |
 | `check --offers N` | How many alternatives to offer, 3 by default. |
 | `check --within DAYS` | How far one may move the dates, adding the arrival's change to the departure's, 120 by default. |
 | `check --earliest DATE` | Offer no earlier arrival. The default is today, in the local time zone. |
-| `audit --hotel NAME` | Look at one hotel only. |
+| `audit --hotel NAME`, `rescue --hotel NAME` | Look at one hotel only. |
+| `rescue --json` | Print only the proposed waivers, as one list in the form that the rules take. |
 
-It exits with 0 if the stay is accepted or the audit finds nothing, 1 if not, and 2 for bad input or
+It exits with 0 if the stay is accepted or no night is unsellable, 1 if not, and 2 for bad input or
 an answer that can't be written. A pipe that closes early, as with `| head`, ends it with 141.
+
+A rescue proposes waivers for the nights that the same audit reports, and changes no rules. Add its
+list to any waivers that the rules already have. For each night it prefers the stay that needs the
+fewest labels waived, and none arrives before the first date. No proposal can be left out. But a
+proposal never joins plans, and a different set might be smaller.
 
 ## The rules file
 
@@ -53,8 +68,15 @@ which let a guest move `from` one plan `to` another. Each of the `restrictions` 
 
 All the layers apply at once. The chain's and the hotel's restrictions judge the whole stay. A plan's
 `max_nights` counts all of the stay's nights on that plan, and applies if it would apply to any one
-run of them. Its other restrictions judge each run as a stay of its own. [NOTES.md](NOTES.md) has the
-finer points.
+run of them. Its other restrictions judge each run as a stay of its own.
+
+The file may also have a list of `waivers`. Each has a `hotel`, an `arrival`, a `departure` and a list
+of `labels`. Restrictions with those labels, in any layer, don't apply to a stay at that hotel with
+exactly those dates. Closures always apply. When such a stay is accepted or offered, its line ends
+with its labels, as in `, waiving Semana Santa`. Each label has to be on a restriction for that hotel
+or its plans, other than a closure, so take a waiver's label out along with its last restriction.
+
+[NOTES.md](NOTES.md) has the finer points.
 
 ## The library
 
@@ -62,7 +84,7 @@ Add it to a Stet project with `stet add DIR hotel/stays`, where DIR is this fold
 [stays.stet](stays.stet) lists all that it offers. It works on plain values, with no files or clock.
 
 ```stet
-import hotel/stays { Booking, Day, Limits, Stay }
+import hotel/stays { Booking, Day, Grant, Limits, Stay }
 
 pub fn quote(rules: [u8], wanted: Stay, today: Day) -> List<Booking> {
   hotel = stays.parse(rules).hotel("oaxaca")
@@ -75,10 +97,15 @@ pub fn quote(rules: [u8], wanted: Stay, today: Day) -> List<Booking> {
 pub fn lost_nights(rules: [u8], season: Stay) -> List<Day> {
   stays.unsellable_nights(stays.parse(rules).hotel("tulum"), season)
 }
+
+pub fn waivers_to_add(rules: [u8], season: Stay) -> Text {
+  proposals = stays.rescue(stays.parse(rules).hotel("tulum"), season).proposals
+  stays.waivers_json(proposals.map(proposal => Grant { hotel: "tulum", waiver: proposal.waiver }))
+}
 ```
 
 `Stay.between` makes a stay from two dates, and `Chain.new` makes a chain with no file. A `Day` is
-a `time.Date`'s `day_number()`.
+a `time.Date`'s `day_number()`. `stays.waived_labels` gives the labels that are waived for a stay.
 
 ## Speed
 
@@ -109,19 +136,31 @@ plans joined both ways:
 | 4 | 22 | 90 | A check of 90 nights, with its alternatives | 18 s and 250 MB |
 | 10 | 3 | 30 | A check of 30 nights | 28 s and 4.5 GB |
 
+Those times are without waivers. A waived stay that can't be had otherwise gets a search of its own.
+On four such plans, an audit that took 3 seconds took 5 with a waiver for each day that didn't help,
+and 10 with one for every stay of the year.
+
+With four plans and stays of up to 30 nights, a year's rescue of a hotel takes at most 5 seconds more
+than its audit. The extra time grows with the number of restrictions around the lost nights. With
+every night lost, it was 0.1 seconds for 2,000 restrictions of a day each, and 2 for 86,000.
+
 ## What's proved
 
 These hold for every chain, hotel and stay. "Allowed" is defined by `is_allowed` in src/hotels.stet
-and by `obeys` and `allows_total` in src/restrictions.stet, and again in the booking office's terms by
-`is_permitted` in src/promises.stet.
+and by `obeys` and `allows_total` in src/restrictions.stet and `is_waived` in src/waivers.stet, and
+again in the booking office's terms by `is_permitted` in src/promises.stet.
 
 - A chain is refused just if it has a repeated or unknown name, a hotel with no plans, a plan that's
-  joined to itself, or a restriction that ends before it begins, has no weekdays or has no date on
-  one of them. Otherwise it keeps what it was given.
+  joined to itself, a restriction that ends before it begins, has no weekdays or has no date on one
+  of them, or a waiver that's too long, has no labels or has one that's on no restriction for its
+  hotel or that hotel's plans, closures aside. Otherwise it keeps what it was given.
 - A hotel gets just its listed plans, in order, or those of them that the guest chose. It gets just
   the listed joins among those. It, and each of its plans, gets just the chain's restrictions that
-  name it or hold for all. So with or without a choice of plans, it allows the stays that the chain
-  permits, and no others. Asking for a hotel fails only for an unknown hotel or plan.
+  name it or hold for all, and it gets just its own waivers. So with or without a choice of plans, it
+  allows the stays that the chain permits, and no others. Asking for a hotel fails only for an
+  unknown hotel or plan.
+- A waiver changes whether a stay is allowed only for its own dates and hotel. It never turns a stay
+  away, and never sells a night that's closed for the hotel or for that night's plan.
 - A restriction covers just the days from its first through its last that fall on its weekdays, by
   the standard library's calendar.
 - A stay is accepted if and only if some choice of plans allows it. The booking that's returned is
@@ -129,10 +168,10 @@ and by `obeys` and `allows_total` in src/restrictions.stet, and again in the boo
   listed first on the first night where they differ.
 - A refusal gives at least one reason. If the chain or the hotel refuses the stay, it gives all of
   their reasons and no others. Otherwise it gives every restriction that keeps a plan from taking
-  the whole stay, and no others.
+  the whole stay, and no others. A restriction that's waived for the stay is never a reason.
 - In an allowed booking, each night is on exactly one plan and the departure date is on none. No night
   is one that's closed for the hotel or for its plan. It has no more nights on a plan, in however many
-  runs, than a maximum that applies to any of those runs allows.
+  runs, than a maximum that applies to any of those runs allows, unless that's waived for the stay.
 - Every alternative is allowed, has its plans picked as an accepted stay does, and is within the
   limits, so none arrives before the earliest date. They're ranked as NOTES.md says, and no allowed
   stay within the limits is left out unless the list is full of ones that rank ahead of it. A stay of
@@ -140,9 +179,15 @@ and by `obeys` and `allows_total` in src/restrictions.stet, and again in the boo
 - A night is reported if and only if it's in the span, it isn't closed for the hotel or on every
   plan, and no allowed stay within the maximum length includes it. The nights come in order, once
   each.
-- Reading the rules, making a chain, gathering a hotel, checking a stay, finding alternatives and
-  auditing all come to an end, and none of them panics. Nor does the command, from when its arguments
-  have been read until its lines are ready to print.
+- A rescue's lost nights are the audit's. With all of its waivers added, the chain is accepted and the
+  same audit finds nothing. With any one left out, it finds something.
+- Each proposal is a stay on one plan that's within the maximum length, has no closed night and
+  doesn't arrive before the span. It has just the restrictions that are in its way and not yet waived,
+  and their labels once each. For one of its lost nights, no other such stay ranks ahead of it as
+  NOTES.md says, counting the lost nights from that one on. The proposals come in order of arrival.
+- Reading the rules, making a chain, gathering a hotel, checking a stay, finding alternatives,
+  auditing, rescuing and writing waivers as JSON all come to an end, and none of them panics. Nor does
+  the command, from when its arguments have been read until its lines are ready to print.
 - Once the command has an answer, it exits with 0 or 1 just if writing its output succeeded.
 
 The proofs of what's answered begin at the values that `Chain.new` is given, and stop at the values
@@ -156,15 +201,20 @@ time don't run out.
 - The command: that it passes its options on, takes today from the local time zone, and has the
   right wording, and the right exit code for each answer and for bad input.
 - The order of a refusal's reasons, and that each is given once for each time that it's listed.
+- Which lost nights a rescue picks a stay for, and which of its proposals it drops.
+- The order of a proposal's restrictions and labels, and of the labels that a waived stay shows.
+- That a rescue's JSON reads back as the waivers that it proposed.
 - That another project can add the library and call it.
-- That the default for `--within` is 120, and that a refusal of the rules names the restriction.
+- That the default for `--within` is 120, and that a refusal of the rules names the restriction or the
+  waiver.
 - Speed. test/large.sh runs a chain with 336,000 restrictions, test/long_stays.sh a hotel with stays
-  of a year, and test/maximums.sh four joined plans with maximums, but nothing bounds a call's time.
+  of a year, test/maximums.sh four joined plans with maximums, and test/rescue.sh a year of lost
+  nights, but nothing bounds a call's time.
 
-Bookings, reasons, alternatives and audits are also compared with a slow model, which tries every
-plan for every night. That's done on small random hotels, and from random rules files through to all
-that the command prints, with and without `--plan`. Other tests make sure that many of the random
-bookings need joins, return to a plan, or turn on a plan's total.
+Bookings, reasons, alternatives, audits and rescues are also compared with a slow model, which tries
+every plan for every night. That's done on small random hotels, and from random rules files through to
+all that the command prints, with and without `--plan` and waivers. Other tests make sure that many of
+the random bookings need joins, return to a plan, or turn on a plan's total or on a waiver.
 
 ## What's checked at run time
 
