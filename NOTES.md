@@ -1,7 +1,10 @@
 # Notes
 
 ## Open questions
-None.
+- What should a rescue do with a lost night for which every stay needs an avoided label? The ticket
+  for `--avoid` says to pass over such stays, but that would leave the night lost, against rule 8. So
+  for that night alone it proposes a stay that needs the fewest avoided labels, and prints it like any
+  other. If the night should stay lost instead, rule 8 has to change.
 
 ## Rules that must always hold
 1. A stay is accepted only if it passes every restriction of the chain, the hotel and the plans that
@@ -18,7 +21,9 @@ None.
 7. A waiver changes whether a stay is allowed only for its own dates and hotel, and never sells a
    closed night.
 8. With all of a rescue's waivers added, the rules are accepted and the same audit finds nothing.
-   With any one left out, it finds something.
+   With any one left out, it finds something. That holds whichever labels are avoided.
+9. Avoiding labels never changes which nights are counted as lost. With none avoided, a rescue goes by
+   its other criteria alone.
 
 ## Other rules
 - No hotel or plan relaxes a rule of the chain. Every layer applies, so the strictest wins. Only a
@@ -64,8 +69,16 @@ None.
 - A rescue takes each hotel's earliest lost night that no proposal includes yet. It considers every
   stay on a single plan that includes it, is within `max_nights`, has no night that's closed for the
   hotel or that plan, and doesn't arrive before FIRST. It proposes the one that needs the fewest
-  different labels beyond those already waived for it, then has the most lost nights that no proposal
-  includes yet, then the fewest nights, the earliest arrival, and the plan that's listed first.
+  different avoided labels, so none if it can, then the fewest different labels in all, then has the
+  most lost nights that no proposal includes yet, then the fewest nights, the earliest arrival, and
+  the plan that's listed first.
+- A stay needs the labels of the chain's, the hotel's and its plan's restrictions that refuse it,
+  except those already waived for it. So it may need an avoided label on one plan and not on another.
+- A stay that has to need an avoided label for one night may include other lost nights that could
+  have done without it. Proposals for those are then dropped as usual.
+- Avoided labels match exactly. Their order plays no part, and one may be repeated. The command refuses
+  each that's on no restriction in the rules, closures aside, whichever hotel `--hotel` names. In the
+  library, one that's on none of the hotel's restrictions does nothing.
 - Once every lost night is included, a rescue goes through its proposals in the order made, and drops
   each whose lost nights are all in others that remain.
 - A proposal may leave after LAST, but a night after LAST doesn't count as a lost one.
