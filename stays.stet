@@ -101,11 +101,13 @@ pub fn unsellable_nights(hotel: Hotel, span: Stay) -> List<Day> {
 }
 
 // Returns the unsellable nights of `span`, and waivers that would sell them all, by arrival. None
-// arrives before the span, and none can be left out.
-pub fn rescue(hotel: Hotel, span: Stay) -> Rescue {
+// arrives before the span, and none can be left out. A stay that needs a label from `avoid` is
+// passed over, unless every stay for a lost night needs one. Then it takes one that needs the
+// fewest.
+pub fn rescue(hotel: Hotel, span: Stay, avoid: [Text] = []) -> Rescue {
   claim never panics
   claim terminates
-  claim result == rescues.rescue(hotel, span)
+  claim result == rescues.rescue(hotel, span, avoid)
 
-  rescues.rescue(hotel, span)
+  rescues.rescue(hotel, span, avoid)
 }

@@ -5,8 +5,9 @@ import ./restrictions { Restriction, near, obeys, refuse_alike }
 import ./verdicts { Reason, broken, is_in_the_way }
 import ./waivers { Waiver, waived_labels }
 
-// `label_count` is how many different labels it needs, beyond those already waived for it.
-pub data Candidate { stay: Stay, plan: PlanIndex, label_count: Size }
+// `label_count` is how many different labels it needs, beyond those already waived for it, and
+// `avoided_count` is how many of those are to be avoided.
+pub data Candidate { stay: Stay, plan: PlanIndex, label_count: Size, avoided_count: Size }
 
 // A waiver that would sell its stay on the plan, and the restrictions that it would lift.
 pub data Proposal { waiver: Waiver, plan: PlanIndex, obstacles: List<Reason> }
@@ -61,9 +62,15 @@ pub spec fn labels_needed(hotel: Hotel, stay: Stay, plan: PlanIndex) -> Int {
   needed_labels(layers(hotel, plan), hotel.waivers, stay).size
 }
 
-pub spec fn is_candidate(hotel: Hotel, candidate: Candidate) -> Bool {
+// How many of those are to be avoided.
+pub spec fn avoided_needed(hotel: Hotel, avoided: Set<Text>, stay: Stay, plan: PlanIndex) -> Int {
+  needed_labels(layers(hotel, plan), hotel.waivers, stay).count(label => avoided.has(label))
+}
+
+pub spec fn is_candidate(hotel: Hotel, avoided: Set<Text>, candidate: Candidate) -> Bool {
   is_considered(hotel, candidate.stay, candidate.plan)
     and candidate.label_count == labels_needed(hotel, candidate.stay, candidate.plan)
+    and candidate.avoided_count == avoided_needed(hotel, avoided, candidate.stay, candidate.plan)
 }
 
 pub spec fn lists(found: [Candidate], stay: Stay, plan: PlanIndex) -> Bool {
@@ -72,10 +79,10 @@ pub spec fn lists(found: [Candidate], stay: Stay, plan: PlanIndex) -> Bool {
 
 // Returns the candidates that arrive on the window's first day, and leave within it after the
 // night.
-pub fn arriving(hotel: Hotel, window: Stay, night: Day) -> List<Candidate> {
+pub fn arriving(hotel: Hotel, avoided: Set<Text>, window: Stay, night: Day) -> List<Candidate> {
   proved require window.has_night(night) and window.nights() <= hotel.max_nights
   claim every candidate in result {
-    is_candidate(hotel, candidate)
+    is_candidate(hotel, avoided, candidate)
       and candidate.stay.arrival == window.arrival
       and candidate.stay.departure > night
   }
@@ -97,7 +104,7 @@ pub fn arriving(hotel: Hotel, window: Stay, night: Day) -> List<Candidate> {
   var found = List<Candidate>()
   for departure in night + 1..window.departure + 1 {
     invariant every candidate in found {
-      is_candidate(hotel, candidate)
+      is_candidate(hotel, avoided, candidate)
         and candidate.stay.arrival == window.arrival
         and candidate.stay.departure > night
     }
@@ -112,16 +119,24 @@ pub fn arriving(hotel: Hotel, window: Stay, night: Day) -> List<Candidate> {
       }
     }
 
-    found += on_each_plan(hotel, by_plan, Stay { arrival: window.arrival, departure })
+    found += on_each_plan(hotel, avoided, by_plan, Stay { arrival: window.arrival, departure })
   }
 
   found
 }
 
-fn on_each_plan(hotel: Hotel, by_plan: [List<Restriction>], stay: Stay) -> List<Candidate> {
+fn on_each_plan(
+  hotel: Hotel,
+  avoided: Set<Text>,
+  by_plan: [List<Restriction>],
+  stay: Stay,
+) -> List<Candidate> {
   proved require stay.nights() <= hotel.max_nights and by_plan.size == hotel.plans.size
   proved require every plan, nearby in by_plan { refuse_alike(stay, nearby, layers(hotel, plan)) }
-  claim every candidate in result { is_candidate(hotel, candidate) and candidate.stay == stay }
+  claim every candidate in result {
+    is_candidate(hotel, avoided, candidate) and candidate.stay == stay
+  }
+
   claim every plan: PlanIndex {
     if is_considered(hotel, stay, plan) { lists(result, stay, plan) }
   }
@@ -129,7 +144,10 @@ fn on_each_plan(hotel: Hotel, by_plan: [List<Restriction>], stay: Stay) -> List<
   waived = waived_labels(hotel.waivers, stay)
   var found = List<Candidate>()
   for plan, restrictions in by_plan {
-    invariant every candidate in found { is_candidate(hotel, candidate) and candidate.stay == stay }
+    invariant every candidate in found {
+      is_candidate(hotel, avoided, candidate) and candidate.stay == stay
+    }
+
     invariant every done in 0..plan {
       if is_considered(hotel, stay, done) { lists(found, stay, done) }
     }
@@ -137,7 +155,8 @@ fn on_each_plan(hotel: Hotel, by_plan: [List<Restriction>], stay: Stay) -> List<
     labels = labels_against(stay, restrictions, waived) else continue
     prove are_needed(labels.keys(), layers(hotel, plan), hotel.waivers, stay)
     proof counts_needed(labels.keys(), hotel, stay, plan)
-    found.push(Candidate { stay, plan, label_count: labels.size })
+    avoided_count = labels.count(label => avoided.has(label))
+    found.push(Candidate { stay, plan, label_count: labels.size, avoided_count })
   }
 
   found

@@ -1,4 +1,4 @@
-// A slow model of a rescue, which follows the ticket's words a step at a time.
+// A slow model of a rescue, which follows the tickets' words a step at a time.
 import random
 import ./calendar { Day, Stay }
 import ./candidates { Proposal }
@@ -30,7 +30,7 @@ pub fn troubled_hotel(seed: u64) -> Hotel {
 }
 
 // Returns the proposals in the order made, before any is dropped.
-pub fn all_made(hotel: Hotel, span: Stay) -> List<Proposal> {
+pub fn all_made(hotel: Hotel, span: Stay, avoid: [Text] = []) -> List<Proposal> {
   lost = model.unsellable_nights(hotel, span)
   var made = List<Proposal>()
   loop {
@@ -48,13 +48,21 @@ pub fn all_made(hotel: Hotel, span: Stay) -> List<Proposal> {
       }
     }
 
-    best = ranked.min_by(each => each.0) else panic("the model has a stay for each open night")
-    made.push(best.1)
+    // It passes over those that need an avoided label. If that leaves none, it puts up with one,
+    // and so on.
+    if ranked.is_empty() { panic("the model has a stay for each open night") }
+    for tolerated in 0..=avoid.size {
+      kept =
+        ranked.filter(each => each.1.waiver.labels.count(label => avoid.has(label)) <= tolerated)
+      best = kept.min_by(each => each.0) else continue
+      made.push(best.1)
+      break
+    }
   }
 }
 
-pub fn proposals(hotel: Hotel, span: Stay) -> List<Proposal> {
-  without_spares(all_made(hotel, span), model.unsellable_nights(hotel, span))
+pub fn proposals(hotel: Hotel, span: Stay, avoid: [Text] = []) -> List<Proposal> {
+  without_spares(all_made(hotel, span, avoid), model.unsellable_nights(hotel, span))
 }
 
 pub fn without_spares(made: [Proposal], lost: [Day]) -> List<Proposal> {

@@ -2,7 +2,8 @@
 import ./audit { is_closed_on_purpose }
 import ./calendar { Day, Stay, last_day }
 import ./candidates {
-  Candidate, Proposal, is_candidate, is_considered, is_proposal, labels_needed, lists,
+  Candidate, Proposal, avoided_needed, is_candidate, is_considered, is_proposal, labels_needed,
+  lists,
 }
 import ./hotels { Hotel, PlanIndex }
 
@@ -13,7 +14,8 @@ pub data Rescue { lost_nights: List<Day>, proposals: List<Proposal> }
 data Choice { candidate: Candidate, own_night: Day }
 
 // Audits the span, and proposes waivers for the nights that are lost. None arrives before the span.
-pub fn rescue(hotel: Hotel, span: Stay) -> Rescue {
+// One needs a label from `avoid` only if it has a lost night for which every stay does.
+pub fn rescue(hotel: Hotel, span: Stay, avoid: [Text] = []) -> Rescue {
   spec lost = audit.unsellable_nights(hotel, span)
 
   claim never panics
@@ -21,7 +23,7 @@ pub fn rescue(hotel: Hotel, span: Stay) -> Rescue {
   claim result.lost_nights == lost
   claim every proposal in result.proposals {
     is_proposal(hotel, proposal) and any night in lost {
-      is_best(hotel, span.arrival, lost, night, proposal.waiver.stay, proposal.plan)
+      is_best(hotel, Set.of(avoid), span.arrival, lost, night, proposal.waiver.stay, proposal.plan)
     }
   }
 
@@ -39,7 +41,7 @@ pub fn rescue(hotel: Hotel, span: Stay) -> Rescue {
   }
 
   lost_nights = audit.unsellable_nights(hotel, span)
-  chosen = choose(hotel, span.arrival, lost_nights)
+  chosen = choose(hotel, Set.of(avoid), span.arrival, lost_nights)
   proposals =
     chosen.map(choice => candidates.propose(hotel, choice.candidate.stay, choice.candidate.plan))
   prove every at, choice in chosen { is_only_in(proposals, at, choice.own_night) }
@@ -54,6 +56,7 @@ pub spec fn is_only_in(proposals: [Proposal], at: Int, night: Day) -> Bool {
 // night are all that earlier proposals include.
 pub spec fn is_best(
   hotel: Hotel,
+  avoided: Set<Text>,
   earliest: Day,
   lost: [Day],
   night: Day,
@@ -66,7 +69,7 @@ pub spec fn is_best(
     every other: PlanIndex {
       if earliest <= rival.arrival <= night < rival.departure
           and is_considered(hotel, rival, other) {
-        not goes_ahead(hotel, lost, night, rival, other, stay, plan)
+        not goes_ahead(hotel, avoided, lost, night, rival, other, stay, plan)
       }
     }
   }
@@ -74,6 +77,7 @@ pub spec fn is_best(
 
 spec fn goes_ahead(
   hotel: Hotel,
+  avoided: Set<Text>,
   lost: [Day],
   night: Day,
   stay: Stay,
@@ -81,7 +85,9 @@ spec fn goes_ahead(
   rival: Stay,
   other: PlanIndex,
 ) -> Bool {
-  if labels_needed(hotel, stay, plan) != labels_needed(hotel, rival, other) {
+  if avoided_needed(hotel, avoided, stay, plan) != avoided_needed(hotel, avoided, rival, other) {
+    avoided_needed(hotel, avoided, stay, plan) < avoided_needed(hotel, avoided, rival, other)
+  } else if labels_needed(hotel, stay, plan) != labels_needed(hotel, rival, other) {
     labels_needed(hotel, stay, plan) < labels_needed(hotel, rival, other)
   } else if nights_gained(lost, night, stay) != nights_gained(lost, night, rival) {
     nights_gained(lost, night, stay) > nights_gained(lost, night, rival)
@@ -120,16 +126,22 @@ spec fn is_owned(chosen: [Choice], night: Day) -> Bool {
   any choice in chosen { choice.own_night <= night < choice.candidate.stay.departure }
 }
 
-spec fn is_chosen(hotel: Hotel, earliest: Day, lost: [Day], candidate: Candidate) -> Bool {
+spec fn is_chosen(
+  hotel: Hotel,
+  avoided: Set<Text>,
+  earliest: Day,
+  lost: [Day],
+  candidate: Candidate,
+) -> Bool {
   opaque
 
-  is_candidate(hotel, candidate) and any night in lost {
-    is_best(hotel, earliest, lost, night, candidate.stay, candidate.plan)
+  is_candidate(hotel, avoided, candidate) and any night in lost {
+    is_best(hotel, avoided, earliest, lost, night, candidate.stay, candidate.plan)
   }
 }
 
 // Takes the best stay for each lost night that no stay includes yet.
-fn choose(hotel: Hotel, earliest: Day, lost: [Day]) -> List<Choice> {
+fn choose(hotel: Hotel, avoided: Set<Text>, earliest: Day, lost: [Day]) -> List<Choice> {
   proved require is_rising(lost) and every night in lost {
     earliest <= night < last_day and not is_closed_on_purpose(hotel, night)
   }
@@ -137,13 +149,13 @@ fn choose(hotel: Hotel, earliest: Day, lost: [Day]) -> List<Choice> {
   claim never panics
   claim are_apart(result) and every night in lost { is_owned(result, night) }
   claim every choice in result {
-    lost.has(choice.own_night) and is_chosen(hotel, earliest, lost, choice.candidate)
+    lost.has(choice.own_night) and is_chosen(hotel, avoided, earliest, lost, choice.candidate)
   }
 
   var chosen = List<Choice>(), open = List<Candidate>(), untried: Day = earliest
   for at, night in lost {
     // Nearby nights share most of their candidates, so `open` keeps those of the last night tried.
-    invariant are_open(hotel, open, earliest, untried)
+    invariant are_open(hotel, avoided, open, earliest, untried)
     invariant are_apart(chosen)
     invariant every done in lost[..at] { is_owned(chosen, done) }
     invariant earliest <= untried and every later in lost[at..] { untried <= later }
@@ -151,18 +163,24 @@ fn choose(hotel: Hotel, earliest: Day, lost: [Day]) -> List<Choice> {
 
     if chosen.last() is some(last) and night < last.candidate.stay.departure { continue }
 
-    move_on(edit open, hotel, earliest, untried, night)
+    move_on(edit open, hotel, avoided, earliest, untried, night)
     untried = night + 1
-    add_choice(edit chosen, best_of(open, hotel, earliest, lost, at), night)
+    add_choice(edit chosen, best_of(open, hotel, avoided, earliest, lost, at), night)
   }
 
   chosen
 }
 
 // These are the candidates that arrive from `earliest` on, and have the night before `untried`.
-spec fn are_open(hotel: Hotel, open: [Candidate], earliest: Day, untried: Day) -> Bool {
+spec fn are_open(
+  hotel: Hotel,
+  avoided: Set<Text>,
+  open: [Candidate],
+  earliest: Day,
+  untried: Day,
+) -> Bool {
   every candidate in open {
-    is_candidate(hotel, candidate)
+    is_candidate(hotel, avoided, candidate)
       and earliest <= candidate.stay.arrival < untried <= candidate.stay.departure
   }
     and every stay: Stay {
@@ -176,10 +194,17 @@ spec fn are_open(hotel: Hotel, open: [Candidate], earliest: Day, untried: Day) -
 }
 
 // Changes `open` to the candidates that include the night.
-fn move_on(edit open: List<Candidate>, hotel: Hotel, earliest: Day, untried: Day, night: Day) {
+fn move_on(
+  edit open: List<Candidate>,
+  hotel: Hotel,
+  avoided: Set<Text>,
+  earliest: Day,
+  untried: Day,
+  night: Day,
+) {
   proved require earliest <= untried <= night < last_day
-    and are_open(hotel, open, earliest, untried)
-  claim are_open(hotel, open, earliest, night + 1)
+    and are_open(hotel, avoided, open, earliest, untried)
+  claim are_open(hotel, avoided, open, earliest, night + 1)
 
   open.retain(candidate => candidate.stay.departure > night)
   window = audit.open_window(hotel, night)
@@ -203,35 +228,49 @@ fn move_on(edit open: List<Candidate>, hotel: Hotel, earliest: Day, untried: Day
     }
 
     departure = arrival + min(hotel.max_nights, window.departure - arrival)
-    open += candidates.arriving(hotel, Stay { arrival, departure }, night)
+    open += candidates.arriving(hotel, avoided, Stay { arrival, departure }, night)
   }
 }
 
 // Returns the best of the candidates for the lost night at this position. Only its claims need the
 // hotel and the earliest day.
-fn best_of(open: [Candidate], hotel: Hotel, earliest: Day, lost: [Day], at: Size) -> Candidate {
+fn best_of(
+  open: [Candidate],
+  hotel: Hotel,
+  avoided: Set<Text>,
+  earliest: Day,
+  lost: [Day],
+  at: Size,
+) -> Candidate {
   proved require is_rising(lost) and at < lost.size and earliest <= lost[at] < last_day
   proved require not is_closed_on_purpose(hotel, lost[at])
-    and are_open(hotel, open, earliest, lost[at] + 1)
+    and are_open(hotel, avoided, open, earliest, lost[at] + 1)
   claim never panics
-  claim result.stay.has_night(lost[at]) and is_chosen(hotel, earliest, lost, result)
+  claim result.stay.has_night(lost[at]) and is_chosen(hotel, avoided, earliest, lost, result)
 
   proof open_is_considered(hotel, lost[at])
   best = open.min_by(candidate => rank(candidate, lost, at))
     else panic("a lost night is open on some plan")
-  prove is_best(hotel, earliest, lost, lost[at], best.stay, best.plan)
+  prove is_best(hotel, avoided, earliest, lost, lost[at], best.stay, best.plan)
   best
 }
 
 // The lowest is the best. The lost nights from `at` on are those that no stay includes yet.
-fn rank(candidate: Candidate, lost: [Day], at: Size) -> (Int, Int, Int, Int, Int) {
+fn rank(candidate: Candidate, lost: [Day], at: Size) -> (Int, Int, Int, Int, Int, Int) {
   proved require is_rising(lost) and at < lost.size
   claim never panics
-  claim result.1 == -nights_gained(lost, lost[at], candidate.stay)
+  claim result.2 == -nights_gained(lost, lost[at], candidate.stay)
 
   stay = candidate.stay
   gained = lost[at..].partition_point(night => night < stay.departure)
-  (candidate.label_count, -gained, stay.nights(), stay.arrival, candidate.plan)
+  (
+    candidate.avoided_count,
+    candidate.label_count,
+    -gained,
+    stay.nights(),
+    stay.arrival,
+    candidate.plan,
+  )
 }
 
 // Adds the stay, and drops those that it makes spare. It leaves later than they all do, so it has

@@ -6,8 +6,8 @@ import ./restrictions { Restriction }
 import ./samples { during, hotel_with, labeled, march, plan, stay, waiver }
 import ./waivers { Waiver }
 
-fn proposed(hotel: Hotel, span: Stay) -> List<Waiver> {
-  rescue(hotel, span).proposals.map(proposal => proposal.waiver)
+fn proposed(hotel: Hotel, span: Stay, avoid: [Text] = []) -> List<Waiver> {
+  rescue(hotel, span, avoid).proposals.map(proposal => proposal.waiver)
 }
 
 test "a proposal may leave after the span, but never arrives before it" {
@@ -58,12 +58,50 @@ test "a gap between closures is rescued quickly, with no maximum length" {
   expect proposed(hotel, stay(9, 14)) == [waiver(10, 12, ["sample"])]
 }
 
+// A hotel with a plan for each list, whose labels all forbid arriving in March.
+fn hotel_needing(by_plan: [List<Text>]) -> Hotel {
+  no_arrival = during(1, 31, :no_arrival)
+  hotel_with([], by_plan.map(labels => plan(labels.map(label => labeled(label, no_arrival)))))
+}
+
+test "a stay that needs an avoided label is passed over, however few it needs in all" {
+  hotel = hotel_needing([["a"], ["b", "c", "d"]])
+  expect proposed(hotel, stay(20, 22), ["a"]) == [waiver(20, 22, ["b", "c", "d"])]
+  expect proposed(hotel, stay(20, 22), ["A", "a ", "", "b"]) == [waiver(20, 22, ["a"])]
+}
+
+test "a night whose stays all need avoided labels gets one that needs the fewest" {
+  hotel = hotel_needing([["a", "b"], ["a", "c", "d", "e"], ["a", "a", "c", "d"]])
+  expect proposed(hotel, stay(20, 22), ["a"]) == [waiver(20, 22, ["a", "b"])]
+  expect proposed(hotel, stay(20, 22), ["a", "b"]) == [waiver(20, 22, ["a", "c", "d"])]
+}
+
+test "one night that needs an avoided label doesn't lift the ban for the next" {
+  hotel = hotel_with([
+    labeled("a", during(5, 5, :min_nights(8, :any_night))),
+    labeled("a", during(20, 21, :no_arrival)),
+    labeled("b", during(20, 21, :max_nights(2, :any_night))),
+  ])
+  expect proposed(hotel, stay(1, 31)) == [waiver(5, 6, ["a"]), waiver(21, 22, ["a"])]
+  expect proposed(hotel, stay(1, 31), ["a"]) == [waiver(5, 6, ["a"]), waiver(19, 22, ["b"])]
+}
+
+// One label that would otherwise be proposed, and others that may repeat, or be on nothing.
+fn random_avoid(hotel: Hotel, seed: u64) -> List<Text> {
+  var rng = random.new(seed +% 2)
+  var avoid: List<Text> = List.filled_by(rng.below(3), _ => "r{rng.below(9)}")
+  labels = proposed(hotel, stay(1, 18)).flat_map(each => each.labels)
+  if rng.choice(labels) is some(label) { avoid.push(label) }
+  avoid
+}
+
 test "proposes just what the model does" (seed: u64, start: u8) {
   hotel = each(model_rescues.troubled_hotel(seed), model.waived_hotel(seed))
   span = stay(start % 8, 10 + start / 32)
-  found = rescue(hotel, span)
+  avoid = each(List<Text>(), random_avoid(hotel, seed))
+  found = rescue(hotel, span, avoid)
   expect found.lost_nights == model.unsellable_nights(hotel, span)
-  expect found.proposals == model_rescues.proposals(hotel, span)
+  expect found.proposals == model_rescues.proposals(hotel, span, avoid)
 }
 
 // Real proposals seldom overlap this much.
@@ -74,7 +112,11 @@ test "dropping spare stays along the way leaves what dropping them at the end do
     if made.any(each => each.waiver.stay.has_night(night)) { continue }
     wide = Stay { arrival: night - rng.below(9), departure: night + 1 + rng.below(4) }
     made.push(Proposal { waiver: Waiver { stay: wide, labels: [] }, plan: 0, obstacles: [] })
-    add_choice(edit chosen, Candidate { stay: wide, plan: 0, label_count: 0 }, night)
+    add_choice(
+      edit chosen,
+      Candidate { stay: wide, plan: 0, label_count: 0, avoided_count: 0 },
+      night,
+    )
   }
 
   expect chosen.map(choice => choice.candidate.stay)
@@ -84,7 +126,7 @@ test "dropping spare stays along the way leaves what dropping them at the end do
 test "by the model's audit, the waivers are enough and none is spare" (seed: u64) {
   hotel = model_rescues.troubled_hotel(seed)
   span = stay(2, 16)
-  added = proposed(hotel, span)
+  added = proposed(hotel, span, each(List<Text>(), random_avoid(hotel, seed)))
   expect model.unsellable_nights(Hotel { ..hotel, waivers: hotel.waivers + added }, span) == []
   for at in 0..added.size {
     waivers = hotel.waivers + added[..at] + added[at + 1..]
@@ -106,4 +148,23 @@ test "the troubled hotels' proposals are often dropped, add to a waiver, or need
   }
 
   expect total >= 600 and dropped >= 15 and adding >= 50 and several >= 100 and on_later_plan >= 100
+}
+
+test "in the troubled hotels, labels can often be avoided, and often can't" {
+  var spared = 0, forced = 0
+  for seed in 0..300 {
+    hotel = model_rescues.troubled_hotel(u64(seed))
+    avoid = random_avoid(hotel, u64(seed))
+    if has_any_label(proposed(hotel, stay(1, 18), avoid), avoid) {
+      forced += 1
+    } else if has_any_label(proposed(hotel, stay(1, 18)), avoid) {
+      spared += 1
+    }
+  }
+
+  expect spared >= 20 and forced >= 20
+}
+
+fn has_any_label(waivers: [Waiver], labels: [Text]) -> Bool {
+  waivers.any(each => each.labels.any(label => labels.has(label)))
 }

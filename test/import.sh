@@ -45,6 +45,13 @@ test "rescues the lost nights with a waiver" {
   expect stays.waived_labels(hotel, stay(25, 27)) == ["Semana Santa"]
 }
 
+test "a rescue takes labels to avoid, and one that's on no restriction does nothing" {
+  hotel = stays.parse(rules).hotel("tulum")
+  first = time.Date.of(2027, 1, 1) else panic("that's a date")
+  year = Stay { arrival: first.day_number(), departure: first.day_number() + 365 }
+  expect stays.rescue(hotel, year, ["no such label"]) == stays.rescue(hotel, year)
+}
+
 test "makes a chain with no file" {
   period = Period { first: march(10).day_number(), last: march(12).day_number() }
   restriction = Restriction { label: "repairs", period, rule: :closed }
