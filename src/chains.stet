@@ -252,6 +252,23 @@ fn Grant.validate(self, max_nights: Nights, waivable: Set<Text>) {
   }
 }
 
+// Returns, once each, those of the labels that are on no restriction for any hotel, closures aside.
+pub fn unwaivable(chain: Chain, labels: [Text]) -> List<Text> {
+  claim every label: Text {
+    result.has(label)
+      == (labels.has(label) and every scoped in chain.restrictions {
+        scoped.restriction.label != label or scoped.restriction.rule == :closed
+      })
+  }
+
+  var left = Set.of(labels)
+  for scoped in chain.restrictions {
+    if scoped.restriction.rule is not :closed { left.swap_remove(scoped.restriction.label) }
+  }
+
+  left.keys().sorted()
+}
+
 fn find_listing(listings: [Listing], name: Str) -> read Listing {
   listings.first_where(listing => listing.name == name)
     else fail ChainError { message: "there's no hotel {name}" }

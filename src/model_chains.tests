@@ -109,6 +109,12 @@ pub fn random_plans(edit rng: random.Rng, listing: Listing) -> List<Text> {
   }
 }
 
+// Labels that the command can be told to avoid. They may repeat, and be for any hotel.
+pub fn random_avoid(edit rng: random.Rng, chain: Supplied) -> List<Text> {
+  waivable = chain.restrictions.filter(each => each.restriction.rule != :closed)
+  some_of(edit rng, waivable.map(each => each.restriction.label), 1 + rng.below(4))
+}
+
 pub fn hotel_of(chain: Supplied, listing: Listing, only_plans: [Text]) -> Hotel {
   var plans = List<Plan>(), restrictions = List<Restriction>()
   for name in listing.plans {

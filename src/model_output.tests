@@ -46,11 +46,11 @@ pub fn of_audit(audited: [Hotel], span: Stay) -> Expected {
   Expected { exit_code: if total == 0 { 0 } else { 1 }, lines }
 }
 
-pub fn of_rescue(audited: [Hotel], span: Stay) -> Expected {
+pub fn of_rescue(audited: [Hotel], span: Stay, avoid: [Text] = []) -> Expected {
   var lines = List<Text>(), waivers = 0, lost = 0
   for hotel in audited {
     lost += model.unsellable_nights(hotel, span).size
-    for each in model_rescues.proposals(hotel, span) {
+    for each in model_rescues.proposals(hotel, span, avoid) {
       lines.push(
         "rescue at {hotel.name}: {dates(each.waiver.stay)} on {hotel.plans[each.plan].name}"
       )

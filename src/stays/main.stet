@@ -37,12 +37,13 @@ data AuditOptions {
 
 data RescueOptions {
   hotel: Text?,        // look at this hotel only
+  avoid: List<Text>,   // waive this label only where a lost night leaves no choice
   json: Bool = false,  // print only the waivers, in the form that the rules take
 }
 
 Command is cli.Cli
 AuditOptions is cli.Cli { hotel as "--hotel NAME" }
-RescueOptions is cli.Cli { hotel as "--hotel NAME" }
+RescueOptions is cli.Cli { hotel as "--hotel NAME", avoid as "--avoid LABEL" }
 
 CheckOptions is cli.Cli {
   plans as "--plan NAME",
@@ -139,11 +140,18 @@ fn audit_hotels(chain: Chain, span: Stay, options: AuditOptions) -> Answer {
 fn rescue_hotels(chain: Chain, span: Stay, options: RescueOptions) -> Answer {
   claim never panics
 
+  unknown = chains.unwaivable(chain, options.avoid).map(label => "\"{label}\"")
+  if not unknown.is_empty() {
+    fail BadInput {
+      message: "--avoid: no restriction that can be waived has the label {unknown.join(" or ")}",
+    }
+  }
+
   names = hotel_names(chain, options.hotel)
   var lines = List<Text>(), grants = List<Grant>(), lost = List<Day>()
   for name in names {
     hotel = chain.hotel(name)
-    rescue = rescues.rescue(hotel, span)
+    rescue = rescues.rescue(hotel, span, options.avoid)
     lost += rescue.lost_nights
     for proposal in rescue.proposals {
       lines += wording.proposal_lines(hotel, proposal)

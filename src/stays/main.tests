@@ -603,6 +603,159 @@ test "a label that isn't safe to print still reads back from a rescue's JSON" wi
   })
 }
 
+fn chain_maximum(nights: Int) -> Text {
+  "\"rule\": \"max_nights\", \"nights\": {nights}, \"tested_on\": \"any_night\""
+}
+
+// These lose the night of 11 May.
+fn parade_days() -> List<Text> {
+  [
+    restriction("parade", "05-10", "05-11", `"rule": "no_arrival"`),
+    restriction("short stays", "05-10", "05-11", chain_maximum(2)),
+  ]
+}
+
+fn capped_parade_days() -> List<Text> {
+  parade_days() + [
+    restriction("promo cap", "05-01", "05-31", maximum("promo", 2, "any_night")),
+    restriction("flex cap", "05-01", "05-31", maximum("flex", 2, "any_night")),
+  ]
+}
+
+fn avoiding(command: Str, labels: [Text]) -> Text {
+  command + labels.map(label => " --avoid \"{label}\"").join("")
+}
+
+const rescue_may = "rescue h.json 2027-05-01 2027-05-31"
+const one_for_one = "1 waiver for 1 unsellable night in 1 hotel"
+
+const short_stays_line =
+  "  short stays: at most 2 nights if staying any night from 2027-05-10 through 2027-05-11"
+
+fn cap_line(plan: Str) -> Text {
+  "  on {plan}, {plan} cap: at most 2 nights if staying any night from 2027-05-01 through 2027-05-31"
+}
+
+test "a rescue that avoids the parade waives a limit on length instead" with scenarios {
+  with_tool(() => {
+    write_two_plans(parade_days(), 7)
+    expect run_command(rescue_may + each("", ` --avoid "short stays"`)) == printed(1, [
+      "rescue at h: 2027-05-11 to 2027-05-12, 1 night on promo",
+      "  parade: no arrivals from 2027-05-10 through 2027-05-11",
+      one_for_one,
+    ])
+
+    command = rescue_may + " --avoid parade".repeat(each(1, 2))
+    expect run_command(command) == printed(1, [
+      "rescue at h: 2027-05-09 to 2027-05-12, 3 nights on promo",
+      short_stays_line,
+      one_for_one,
+    ])
+    expect run_command("{command} --json")
+      == printed(1, ["[{waiver("h", "05-09", "05-12", ["short stays"])}]"])
+  })
+}
+
+test "a stay that's passed over on one plan is proposed on another" with scenarios {
+  with_tool(() => {
+    write_two_plans(capped_parade_days(), 7)
+    dates = "rescue at h: 2027-05-09 to 2027-05-12, 3 nights"
+    expect run_command(avoiding(rescue_may, ["parade"]))
+      == printed(1, ["{dates} on promo", short_stays_line, cap_line("promo"), one_for_one])
+
+    on_flex = printed(1, ["{dates} on flex", short_stays_line, cap_line("flex"), one_for_one])
+    expect run_command(avoiding(rescue_may, ["parade", "promo cap"])) == on_flex
+    expect run_command(avoiding(rescue_may, ["promo cap", "parade"])) == on_flex
+  })
+}
+
+test "an avoided label that's already waived for a stay doesn't count against it" with scenarios {
+  with_tool(() => {
+    write_two_plans(capped_parade_days(), 7, [waiver("h", "05-09", "05-14", ["short stays"])])
+    expect run_command(avoiding(rescue_may, ["parade", "short stays"])) == printed(1, [
+      "rescue at h: 2027-05-09 to 2027-05-14, 5 nights on promo",
+      cap_line("promo"),
+      one_for_one,
+    ])
+  })
+}
+
+test "either of two restrictions that clash can be avoided throughout" with scenarios {
+  with_tool(() => {
+    write_two_plans(
+      [
+        restriction("congress", "06-01", "06-10", minimum(5, "any_night")),
+        restriction("short stays", "06-01", "06-10", chain_maximum(3)),
+      ],
+      7,
+    )
+    june = "rescue h.json 2027-06-01 2027-06-30"
+    period = "if staying any night from 2027-06-01 through 2027-06-10"
+    short_stays = "  short stays: at most 3 nights {period}"
+    congress = "  congress: at least 5 nights {period}"
+    expect run_command(avoiding(june, ["congress"])) == printed(1, [
+      "rescue at h: 2027-06-01 to 2027-06-08, 7 nights on promo",
+      short_stays,
+      "rescue at h: 2027-06-06 to 2027-06-11, 5 nights on promo",
+      short_stays,
+      "2 waivers for 10 unsellable nights in 1 hotel",
+    ])
+    expect run_command(avoiding(june, ["short stays"])) == printed(1, [
+      "rescue at h: 2027-06-01 to 2027-06-04, 3 nights on promo",
+      congress,
+      "rescue at h: 2027-06-04 to 2027-06-07, 3 nights on promo",
+      congress,
+      "rescue at h: 2027-06-07 to 2027-06-10, 3 nights on promo",
+      congress,
+      "rescue at h: 2027-06-10 to 2027-06-11, 1 night on promo",
+      congress,
+      "4 waivers for 10 unsellable nights in 1 hotel",
+    ])
+  })
+}
+
+test "a night that can't do without an avoided label is still rescued" with scenarios {
+  with_tool(() => {
+    write_two_plans(parade_days(), 7)
+
+    // In the second, a guest who came before the parade would arrive before the first date.
+    command = each(
+      avoiding(rescue_may, ["parade", "short stays"]),
+      avoiding("rescue h.json 2027-05-10 2027-05-31", ["parade"]),
+    )
+    expect run_command("{command} --json")
+      == printed(1, ["[{waiver("h", "05-11", "05-12", ["parade"])}]"])
+  })
+}
+
+const rescue_year = "rescue chain.json 2027-01-01 2027-12-31"
+
+test "avoiding a label that isn't needed, even another hotel's, changes nothing" with scenarios {
+  with_tool(() => {
+    expect run_command(avoiding(rescue_year, ["villa weeks"])) == run_command(rescue_year)
+
+    at_tulum = "{rescue_year} --hotel tulum"
+    expect run_command(avoiding(at_tulum, ["Guelaguetza"])) == run_command(at_tulum)
+  })
+}
+
+test "a label to avoid has to be on a restriction other than a closure" with scenarios {
+  with_tool(() => {
+    command = rescue_year + each("", " --json", " --hotel oaxaca")
+    problem = "--avoid: no restriction that can be waived has the label "
+    for label in ["Semana santa", "pool repairs", "Semana Santa,villa weeks", ""] {
+      expect run_command(avoiding(command, [label])) == rejected("{problem}\"{label}\"")
+    }
+
+    expect run_command(avoiding(command, ["y", "villa weeks", "x", "y"]))
+      == rejected(problem + `"x" or "y"`)
+
+    // This one is on both a closure and a minimum.
+    write_two_plans(fair_week(), 7)
+    expect run_command(avoiding(rescue_may, ["fair"])) == run_command(rescue_may)
+  })
+}
+
 fn expect_output(command: Str, expected: Expected) {
   expect run_command(command)
     == CommandResult { exit_code: expected.exit_code, stdout: expected.lines.join("\n") + "\n" }
@@ -666,6 +819,13 @@ test "rescue prints what the model does, from a random rules file" (seed: u64) w
 
     one = all[rng.below(all.size)]
     expect_output("{command} --hotel {one.name}", model_output.of_rescue([one], span))
+
+    avoid = model_chains.random_avoid(edit rng, chain)
+    expect_output(avoiding(command, avoid), model_output.of_rescue(all, span, avoid))
+    expect_output(
+      avoiding("{command} --hotel {one.name}", avoid),
+      model_output.of_rescue([one], span, avoid),
+    )
   })
 }
 
@@ -675,7 +835,8 @@ test "with a rescue's JSON added to the rules, the audit finds nothing" (seed: u
     chain = model_chains.either_chain(edit rng, has_waivers: true)
     arguments = "random.json {date(march(2))} {date(march(14))}"
     write_file("random.json", model_chains.file_of(chain))
-    listed = run_command("rescue {arguments} --json").stdout
+    avoid = each(List<Text>(), model_chains.random_avoid(edit rng, chain))
+    listed = run_command(avoiding("rescue {arguments} --json", avoid)).stdout
     unwaived = model_chains.file_of(Supplied { ..chain, waivers: [] })
     added =
       rules_file.parse(unwaived.replace(`"hotels"`, "\"waivers\": {listed}, \"hotels\"")).waivers
