@@ -42,3 +42,15 @@ test "$code" = 1
 write_chain
 "$PROGRAM" audit chain.json 2027-01-01 2027-12-31 > out
 test "$(cat out)" = '0 unsellable nights in 1 hotel'
+
+# The same limit holds when all of the first three plans' labels are avoided, which is 10,950.
+echo '[]' > waivers
+write_chain
+avoid=$(awk -F '"' '/"plan":"p[123]"/ { print "--avoid=" $4 }' restrictions)
+IFS='
+'
+code=0
+"$PROGRAM" rescue chain.json 2027-01-01 2027-12-31 $avoid > out || code=$?
+test "$code" = 1
+test "$(tail -n 1 out)" = '365 waivers for 365 unsellable nights in 1 hotel'
+test "$(grep -c '^rescue at h: .* on p4$' out)" = 365
