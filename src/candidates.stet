@@ -64,6 +64,11 @@ pub spec fn labels_needed(hotel: Hotel, stay: Stay, plan: PlanIndex) -> Int {
 
 // How many of those are to be avoided.
 pub spec fn avoided_needed(hotel: Hotel, avoided: Set<Text>, stay: Stay, plan: PlanIndex) -> Int {
+  claim result >= 0
+  claim (result > 0) == any restriction in layers(hotel, plan) {
+    avoided.has(restriction.label) and is_in_the_way(restriction, hotel.waivers, stay)
+  }
+
   needed_labels(layers(hotel, plan), hotel.waivers, stay).count(label => avoided.has(label))
 }
 
@@ -155,6 +160,7 @@ fn on_each_plan(
     labels = labels_against(stay, restrictions, waived) else continue
     prove are_needed(labels.keys(), layers(hotel, plan), hotel.waivers, stay)
     proof counts_needed(labels.keys(), hotel, stay, plan)
+    proof counts_avoided(labels.keys(), hotel, avoided, stay, plan)
     avoided_count = labels.count(label => avoided.has(label))
     found.push(Candidate { stay, plan, label_count: labels.size, avoided_count })
   }
@@ -217,4 +223,21 @@ proof fn counts_needed(labels: [Text], hotel: Hotel, stay: Stay, plan: PlanIndex
   needed = needed_labels(layers(hotel, plan), hotel.waivers, stay)
   pigeonhole(labels, label => label, needed)
   pigeonhole(needed, label => label, labels)
+}
+
+proof fn counts_avoided(
+  labels: [Text],
+  hotel: Hotel,
+  avoided: Set<Text>,
+  stay: Stay,
+  plan: PlanIndex,
+) {
+  require are_needed(labels, layers(hotel, plan), hotel.waivers, stay)
+  claim labels.count(label => avoided.has(label)) == avoided_needed(hotel, avoided, stay, plan)
+
+  found = labels.filter(label => avoided.has(label))
+  needed =
+    needed_labels(layers(hotel, plan), hotel.waivers, stay).filter(label => avoided.has(label))
+  pigeonhole(found, label => label, needed)
+  pigeonhole(needed, label => label, found)
 }

@@ -252,17 +252,25 @@ fn Grant.validate(self, max_nights: Nights, waivable: Set<Text>) {
   }
 }
 
-// Returns, once each, those of the labels that are on no restriction for any hotel, closures aside.
+spec fn lifts_nothing(label: Text, restrictions: [Scoped]) -> Bool {
+  every scoped in restrictions {
+    scoped.restriction.label != label or scoped.restriction.rule == :closed
+  }
+}
+
+// Returns those of the labels that are on no restriction for any hotel, closures aside. They're
+// sorted, and come once each.
 pub fn unwaivable(chain: Chain, labels: [Text]) -> List<Text> {
   claim every label: Text {
-    result.has(label)
-      == (labels.has(label) and every scoped in chain.restrictions {
-        scoped.restriction.label != label or scoped.restriction.rule == :closed
-      })
+    result.has(label) == (labels.has(label) and lifts_nothing(label, chain.restrictions))
   }
 
   var left = Set.of(labels)
-  for scoped in chain.restrictions {
+  for at, scoped in chain.restrictions {
+    invariant every label: Text {
+      left.has(label) == (labels.has(label) and lifts_nothing(label, chain.restrictions[..at]))
+    }
+
     if scoped.restriction.rule is not :closed { left.swap_remove(scoped.restriction.label) }
   }
 

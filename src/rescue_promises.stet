@@ -1,9 +1,9 @@
 // Proves what happens when the booking office adds a rescue's waivers to its rules.
 import ./audit { is_sellable, unsellable_nights }
 import ./calendar { Day, Stay }
-import ./candidates { Proposal, is_proposal }
+import ./candidates { Proposal, is_considered, is_proposal }
 import ./chains { Chain, Grant, are_acceptable, is_grantable }
-import ./hotels { Booking, Hotel, differ_only_in_waivers, is_allowed, is_bookable }
+import ./hotels { Booking, Hotel, PlanIndex, differ_only_in_waivers, is_allowed, is_bookable }
 import ./rescues { Rescue, is_only_in, rescue }
 import ./verdicts
 
@@ -14,12 +14,13 @@ pub proof fn proposals_are_accepted(
   name: Text,
   hotel: Hotel,
   span: Stay,
+  avoid: List<Text>,
   found: Rescue,
   before: List<Grant>,
   after: List<Grant>,
 ) {
   require chain.hotel(name) returns gathered and gathered == hotel
-  require rescue(hotel, span) returns _, rescue(hotel, span) == found
+  require rescue(hotel, span, avoid) returns _, rescue(hotel, span, avoid) == found
   require are_acceptable(chain.max_nights, chain.listings, chain.restrictions, before)
   require every grant in after {
     before.has(grant)
@@ -49,12 +50,13 @@ pub proof fn proposals_are_enough(
   name: Text,
   hotel: Hotel,
   span: Stay,
+  avoid: List<Text>,
   found: Rescue,
   amended: Chain,
   rescued: Hotel,
 ) {
   require chain.hotel(name) returns gathered and gathered == hotel
-  require rescue(hotel, span) returns _, rescue(hotel, span) == found
+  require rescue(hotel, span, avoid) returns _, rescue(hotel, span, avoid) == found
   require have_same_rules(chain, amended)
   require amended.hotel(name) returns gathered and gathered == rescued
   require every grant in chain.waivers { amended.waivers.has(grant) }
@@ -86,13 +88,14 @@ pub proof fn no_proposal_is_spare(
   name: Text,
   hotel: Hotel,
   span: Stay,
+  avoid: List<Text>,
   found: Rescue,
   left_out: Size,
   amended: Chain,
   rescued: Hotel,
 ) {
   require chain.hotel(name) returns gathered and gathered == hotel
-  require rescue(hotel, span) returns _, rescue(hotel, span) == found
+  require rescue(hotel, span, avoid) returns _, rescue(hotel, span, avoid) == found
   require have_same_rules(chain, amended), left_out < found.proposals.size
   require amended.hotel(name) returns gathered and gathered == rescued
   require every grant in amended.waivers {
@@ -109,6 +112,49 @@ pub proof fn no_proposal_is_spare(
     if is_only_in(found.proposals, left_out, night) { unsellable_nights(rescued, span).has(night) }
   } by {
     still_lost(hotel, rescued, night)
+  }
+}
+
+// The office is asked to waive an avoided label only for a lost night that leaves no choice.
+pub proof fn avoided_labels_are_a_last_resort(
+  hotel: Hotel,
+  span: Stay,
+  avoid: List<Text>,
+  found: Rescue,
+  proposal: Proposal,
+) {
+  require rescue(hotel, span, avoid) returns _, rescue(hotel, span, avoid) == found
+  require found.proposals.has(proposal), any label in proposal.waiver.labels { avoid.has(label) }
+  claim any night in found.lost_nights {
+    proposal.waiver.stay.has_night(night) and leaves_no_choice(hotel, span.arrival, avoid, night)
+  }
+
+  prove candidates.avoided_needed(hotel, Set.of(avoid), proposal.waiver.stay, proposal.plan) > 0
+  prove every night in found.lost_nights {
+    if rescues.is_best(
+      hotel,
+      Set.of(avoid),
+      span.arrival,
+      found.lost_nights,
+      night,
+      proposal.waiver.stay,
+      proposal.plan,
+    ) {
+      proposal.waiver.stay.has_night(night) and leaves_no_choice(hotel, span.arrival, avoid, night)
+    }
+  }
+}
+
+// Each stay that could be proposed for the night has an avoided restriction in its way.
+spec fn leaves_no_choice(hotel: Hotel, earliest: Day, avoid: [Text], night: Day) -> Bool {
+  every stay: Stay {
+    every plan: PlanIndex {
+      if earliest <= stay.arrival <= night < stay.departure and is_considered(hotel, stay, plan) {
+        any restriction in candidates.layers(hotel, plan) {
+          avoid.has(restriction.label) and verdicts.is_in_the_way(restriction, hotel.waivers, stay)
+        }
+      }
+    }
   }
 }
 
