@@ -134,7 +134,6 @@ fn first_repeat(names: [Text]) -> Text? {
 
   var seen = Set<Text>()
   for at, name in names {
-    invariant are_distinct(names[..at])
     invariant every other: Text { seen.has(other) == names[..at].has(other) }
 
     if not seen.add(name) { return name }

@@ -156,7 +156,11 @@ fn choose(hotel: Hotel, avoided: Set<Text>, earliest: Day, lost: [Day]) -> List<
   for at, night in lost {
     // Nearby nights share most of their candidates, so `open` keeps those of the last night tried.
     invariant are_open(hotel, avoided, open, earliest, untried)
+
+    // No choice is spare.
     invariant are_apart(chosen)
+
+    // No night so far is left lost.
     invariant every done in lost[..at] { is_owned(chosen, done) }
     invariant earliest <= untried and every later in lost[at..] { untried <= later }
     invariant every choice in chosen { choice.own_night < untried }

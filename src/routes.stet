@@ -475,7 +475,10 @@ proof fn same_leg_keeps_cover(search: Search, legs: [Leg], rival: [Leg], leg: Le
   prove every counter in search.counters {
     counter.leaves_as_much(search.plans, legs + [leg], rival + [leg], left)
   } by {
+    // The nights on the plan are no more than the stay has had so far.
     tallies.nights_fit_the_stay(legs, counter.plan)
+
+    // The same leg takes the same room from both.
     tallies.same_leg_keeps_room(counter, search.plans, legs, rival, leg, left)
   }
 }
