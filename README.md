@@ -36,11 +36,12 @@ drives it.
 
 | Option | Meaning |
 |-|-|
-| `check --plan NAME` | Use only this plan. It's the only option that can be repeated. |
+| `check --plan NAME` | Use only this plan. It can be repeated. |
 | `check --offers N` | How many alternatives to offer, 3 by default. |
 | `check --within DAYS` | How far one may move the dates, adding the arrival's change to the departure's, 120 by default. |
 | `check --earliest DATE` | Offer no earlier arrival. The default is today, in the local time zone. |
 | `audit --hotel NAME`, `rescue --hotel NAME` | Look at one hotel only. |
+| `rescue --avoid LABEL` | Pass over stays that need this label waived. It can be repeated. |
 | `rescue --json` | Print only the proposed waivers, as one list in the form that the rules take. |
 
 It exits with 0 if the stay is accepted or no night is unsellable, 1 if not, and 2 for bad input or
@@ -50,6 +51,15 @@ A rescue proposes waivers for the nights that the same audit reports, and change
 list to any waivers that the rules already have. For each night it prefers the stay that needs the
 fewest labels waived, and none arrives before the first date. No proposal can be left out. But a
 proposal never joins plans, and a different set might be smaller.
+
+With `--avoid`, it passes over a stay that needs one of those labels on its plan, in any layer, however
+few it needs in all. A label that's already waived for the stay isn't needed. Each label has to match
+one on a restriction other than a closure, or the command exits with 2. That may be for any hotel, even
+with `--hotel`.
+
+**A proposal can still have an avoided label.** A rescue always sells every lost night. So if all of a
+night's stays need an avoided label, it proposes one that needs the fewest, and prints it like any
+other. That can also happen just after the first date, when the only way around is to arrive earlier.
 
 ## The rules file
 
@@ -106,6 +116,8 @@ pub fn waivers_to_add(rules: [u8], season: Stay) -> Text {
 
 `Stay.between` makes a stay from two dates, and `Chain.new` makes a chain with no file. A `Day` is
 a `time.Date`'s `day_number()`. `stays.waived_labels` gives the labels that are waived for a stay.
+`stays.rescue(hotel, season, ["parade"])` avoids a label. There, one that's on none of the hotel's
+restrictions does nothing.
 
 ## Speed
 
@@ -141,8 +153,9 @@ On four such plans, an audit that took 3 seconds took 5 with a waiver for each d
 and 10 with one for every stay of the year.
 
 With four plans and stays of up to 30 nights, a year's rescue of a hotel takes at most 5 seconds more
-than its audit. The extra time grows with the number of restrictions around the lost nights. With
-every night lost, it was 0.1 seconds for 2,000 restrictions of a day each, and 2 for 86,000.
+than its audit, with or without `--avoid`. The extra time grows with the number of restrictions around
+the lost nights. With every night lost, it was 0.1 seconds for 2,000 restrictions of a day each, and 2
+to 4 for 86,000. Avoiding half of those 86,000 labels added about one more.
 
 ## What's proved
 
@@ -179,12 +192,13 @@ again in the booking office's terms by `is_permitted` in src/promises.stet.
 - A night is reported if and only if it's in the span, it isn't closed for the hotel or on every
   plan, and no allowed stay within the maximum length includes it. The nights come in order, once
   each.
-- A rescue's lost nights are the audit's. With all of its waivers added, the chain is accepted and the
-  same audit finds nothing. With any one left out, it finds something.
+- Whichever labels it avoids, a rescue's lost nights are the audit's. With all of its waivers added,
+  the chain is accepted and the same audit finds nothing. With any one left out, it finds something.
 - Each proposal is a stay on one plan that's within the maximum length, has no closed night and
   doesn't arrive before the span. It has just the restrictions that are in its way and not yet waived,
   and their labels once each. For one of its lost nights, no other such stay ranks ahead of it as
   NOTES.md says, counting the lost nights from that one on. The proposals come in order of arrival.
+- A proposal has an avoided label only if, for one of its lost nights, every such stay needs one.
 - Reading the rules, making a chain, gathering a hotel, checking a stay, finding alternatives,
   auditing, rescuing and writing waivers as JSON all come to an end, and none of them panics. Nor does
   the command, from when its arguments have been read until its lines are ready to print.
@@ -202,6 +216,9 @@ time don't run out.
   right wording, and the right exit code for each answer and for bad input.
 - The order of a refusal's reasons, and that each is given once for each time that it's listed.
 - Which lost nights a rescue picks a stay for, and which of its proposals it drops.
+- That the command refuses a label that it can't avoid. Finding those labels is proved.
+- That a rescue's answer doesn't change if avoided labels are repeated or reordered, or with one that's
+  on none of the hotel's restrictions.
 - The order of a proposal's restrictions and labels, and of the labels that a waived stay shows.
 - That a rescue's JSON reads back as the waivers that it proposed.
 - That another project can add the library and call it.
@@ -213,8 +230,8 @@ time don't run out.
 
 Bookings, reasons, alternatives, audits and rescues are also compared with a slow model, which tries
 every plan for every night. That's done on small random hotels, and from random rules files through to
-all that the command prints, with and without `--plan` and waivers. Other tests make sure that many of
-the random bookings need joins, return to a plan, or turn on a plan's total or on a waiver.
+all that the command prints, with and without `--plan`, `--avoid` and waivers. Other tests make sure
+that many of the random bookings need joins, return to a plan, or turn on a plan's total or on a waiver.
 
 ## What's checked at run time
 
