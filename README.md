@@ -59,7 +59,7 @@ with `--hotel`.
 
 **A proposal can still have an avoided label.** A rescue always sells every lost night. So if all of a
 night's stays need an avoided label, it proposes one that needs the fewest, and prints it like any
-other. That can also happen just after the first date, when the only way around is to arrive earlier.
+other. That also happens when the only way around is to join plans, or to arrive before the first date.
 
 ## The rules file
 
@@ -159,23 +159,24 @@ to 4 for 86,000. Avoiding half of those 86,000 labels added about one more.
 
 ## What's proved
 
-These hold for every chain, hotel and stay. "Allowed" is defined by `is_allowed` in src/hotels.stet
-and by `obeys` and `allows_total` in src/restrictions.stet and `is_waived` in src/waivers.stet, and
-again in the booking office's terms by `is_permitted` in src/promises.stet.
+These hold for every chain, hotel and stay. A booking is "allowed" if it's within the maximum length,
+changes plan only by listed joins, and passes every restriction that isn't waived for it. The "span"
+is the nights that an audit or a rescue is asked about.
 
-- A chain is refused just if it has a repeated or unknown name, a hotel with no plans, a plan that's
-  joined to itself, a restriction that ends before it begins, has no weekdays or has no date on one
-  of them, or a waiver that's too long, has no labels or has one that's on no restriction for its
-  hotel or that hotel's plans, closures aside. Otherwise it keeps what it was given.
-- A hotel gets just its listed plans, in order, or those of them that the guest chose. It gets just
-  the listed joins among those. It, and each of its plans, gets just the chain's restrictions that
-  name it or hold for all, and it gets just its own waivers. So with or without a choice of plans, it
-  allows the stays that the chain permits, and no others. Asking for a hotel fails only for an
-  unknown hotel or plan.
+Rules:
+- `Chain.new` keeps what it's given. It refuses these mistakes, and no others:
+  - a hotel or plan that's unknown or listed twice, a hotel with no plans, or a plan joined to itself;
+  - a restriction that ends before it begins, has no weekdays, or has no date on one of them;
+  - a waiver that's too long, has no labels, or has a label that's on no restriction for its hotel or
+    that hotel's plans, closures aside.
+- A hotel gets just the plans, joins, restrictions and waivers that the chain gives it, with its plans
+  in order. If the guest chose some plans, it gets only those. Either way, it allows the stays that the
+  chain permits, and no others. Asking for a hotel fails only for an unknown hotel or plan.
 - A waiver changes whether a stay is allowed only for its own dates and hotel. It never turns a stay
   away, and never sells a night that's closed for the hotel or for that night's plan.
-- A restriction covers just the days from its first through its last that fall on its weekdays, by
-  the standard library's calendar.
+- A restriction covers just the days from its first through its last that fall on its weekdays.
+
+Checks:
 - A stay is accepted if and only if some choice of plans allows it. The booking that's returned is
   allowed, and has the fewest changes of plan. Against any other with as few, it has the plan that's
   listed first on the first night where they differ.
@@ -183,30 +184,43 @@ again in the booking office's terms by `is_permitted` in src/promises.stet.
   their reasons and no others. Otherwise it gives every restriction that keeps a plan from taking
   the whole stay, and no others. A restriction that's waived for the stay is never a reason.
 - In an allowed booking, each night is on exactly one plan and the departure date is on none. No night
-  is one that's closed for the hotel or for its plan. It has no more nights on a plan, in however many
-  runs, than a maximum that applies to any of those runs allows, unless that's waived for the stay.
+  is closed for the hotel or for its plan. A guest can't get around a plan's maximum by leaving the
+  plan and returning to it.
 - Every alternative is allowed, has its plans picked as an accepted stay does, and is within the
   limits, so none arrives before the earliest date. They're ranked as NOTES.md says, and no allowed
   stay within the limits is left out unless the list is full of ones that rank ahead of it. A stay of
   the wanted length ranks ahead of a shorter one that arrives or leaves on the same day.
+
+Audits:
 - A night is reported if and only if it's in the span, it isn't closed for the hotel or on every
-  plan, and no allowed stay within the maximum length includes it. The nights come in order, once
-  each.
-- Whichever labels it avoids, a rescue's lost nights are the audit's. With all of its waivers added,
-  the chain is accepted and the same audit finds nothing. With any one left out, it finds something.
-- Each proposal is a stay on one plan that's within the maximum length, has no closed night and
-  doesn't arrive before the span. It has just the restrictions that are in its way and not yet waived,
-  and their labels once each. For one of its lost nights, no other such stay ranks ahead of it as
-  NOTES.md says, counting the lost nights from that one on. The proposals come in order of arrival.
-- A proposal has an avoided label only if, for one of its lost nights, every such stay needs one.
-- Reading the rules, making a chain, gathering a hotel, checking a stay, finding alternatives,
+  plan, and no allowed stay includes it. The nights come in order, once each. Any allowed stay counts,
+  even one that arrived in the past, so it may be too late to book a night that isn't reported.
+
+Rescues, whichever labels they avoid:
+- A rescue's lost nights are the audit's.
+- With all of its waivers added, the chain is accepted and the same audit finds nothing. With any one
+  left out, it finds something. That's proved for a hotel with all of its plans, as the command uses
+  it, and not for one that a library caller has limited to some plans or built by hand.
+- Each proposal is an *eligible* stay: one that's on a single plan, is within the maximum length, has
+  no closed night and doesn't arrive before the span. The proposals come in order of arrival.
+- A proposal lists just the restrictions that are in its way and not yet waived, and their labels
+  once each.
+- A proposal is the best eligible stay for one of its lost nights. They're ranked as NOTES.md says,
+  counting the lost nights from that one on.
+- A proposal has an avoided label only if every eligible stay for one of its lost nights needs one.
+  A stay that joins plans, or arrives before the span, might still do without.
+
+Finishing:
+- Reading the rules, making a chain, asking for a hotel, checking a stay, finding alternatives,
   auditing, rescuing and writing waivers as JSON all come to an end, and none of them panics. Nor does
-  the command, from when its arguments have been read until its lines are ready to print.
-- Once the command has an answer, it exits with 0 or 1 just if writing its output succeeded.
+  the command, from when its arguments have been read until its lines are ready to print. But no limit
+  on time or memory is proved, and a hotel with many joined plans can run out of memory.
+- Once the command has an answer, it exits with 0 or 1 if it could write it, and never otherwise.
 
 The proofs of what's answered begin at the values that `Chain.new` is given, and stop at the values
-that the library returns. They rely on the standard library's claims, and suppose that memory and
-time don't run out.
+that the library returns. They rely on the standard library's claims and its calendar. The exact
+meaning of "allowed" is `is_allowed` in src/hotels.stet, and again, in the booking office's terms,
+`is_permitted` in src/promises.stet.
 
 ## What's only tested
 
