@@ -2,7 +2,7 @@
 # Times hotels whose plans each have a maximum, and where a minimum for the whole chain is just out
 # of their reach. That's the slow case, since every way to share out the nights has to be ruled out.
 set -eu
-. test/scratch
+. test/timed
 
 # Writes chain.json for a number of plans, their maximum, the chain's minimum and its longest stay.
 # The last argument is 1 if a guest can move to an earlier plan as well as to a later one.
@@ -21,19 +21,6 @@ write_chain() {
       printf ",{\"label\":\"cap\",\"plan\":\"p%d\",\"rule\":\"max_nights\",\"nights\":%d,%s}", a, most, always
     print "]}"
   }' > chain.json
-}
-
-# Runs the program and checks its exit code and its last line. The limit is on seconds of the
-# processor's time, so load doesn't matter.
-expect() {
-  seconds=$1 expected_code=$2 last_line=$3
-  shift 3
-  code=0
-  (ulimit -t "$seconds"; "$PROGRAM" "$@") > out || code=$?
-  if [ "$code" != "$expected_code" ] || [ "$(tail -n 1 out)" != "$last_line" ]; then
-    echo "$*: exited with $code, after: $(tail -n 1 out)"
-    exit 1
-  fi
 }
 
 write_chain 4 7 29 30 1
