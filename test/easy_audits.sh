@@ -33,3 +33,28 @@ rescue at h: 2027-11-01 to 2027-11-02, 1 night on p0
   parade: no arrivals on 2027-11-01
 1 waiver for 1 unsellable night in 1 hotel
 END
+
+# Draws hotels with up to ten plans and about 250 restrictions. Each month has nights that only an
+# earlier arrival can have, nights with a minimum, and a closure on each plan. In every other hotel,
+# the plans' closures also leave two nights that only a short stay on joined plans can have.
+for hotel in $(seq 12); do
+  draw 5 10
+  count=$drawn
+  draw_caps "$count" 7 20
+  for month in 01 02 03 04 05 06 07 08 09 10 11 12; do
+    draw 2 6
+    restrict festival "2027-$month-02" "2027-$month-0$drawn" no_arrival
+    draw 2 7
+    minimum holiday "2027-$month-10" "2027-$month-12" "$drawn"
+    minimum weekend "2027-$month-24" "2027-$month-25" 2
+    restrict parade "2027-$month-25" "2027-$month-25" no_departure
+    for plan in $(seq 0 $((count - 1))); do
+      day=$((20 + 4 * (hotel % 2) + plan % 2))
+      restrict works "2027-$month-$day" "2027-$month-$day" closed "\"plan\":\"p$plan\""
+    done
+  done
+
+  write_joined 90 "$count"
+  expect 2 0 "$all_sold" audit $year
+  expect 2 0 "0 waivers for $all_sold" rescue $year
+done
