@@ -1,6 +1,6 @@
 // Finds open nights that the restrictions have made impossible to sell.
 import ./calendar { Day, Stay, first_day, last_day }
-import ./hotels { Booking, Hotel, each_night_has_one_plan, is_allowed, is_bookable }
+import ./hotels { Booking, Hotel, Plan, each_night_has_one_plan, is_allowed, is_bookable }
 import ./restrictions { Restriction }
 import ./search
 
@@ -62,12 +62,99 @@ pub fn unsellable_nights(hotel: Hotel, span: Stay) -> List<Day> {
 
   claim every i in 1..result.size { result[i - 1] < result[i] }
 
+  // Long stays on joined plans can be very slow to search where the plans have maximums, and few
+  // nights need one. So first cross off those that one plan can sell, and then shorter stays.
+  var unsold = List.filled_by(span.nights(), at => Day(span.arrival + at))
+  prove every night in span.arrival..span.departure {
+    unsold[night - span.arrival] == night and unsold.has(night)
+  }
+
+  if has_joins(hotel) and has_plan_maximums(hotel) {
+    cross_off(edit unsold, hotel, without_joins(hotel))
+    for max_nights in [8, 32] {
+      invariant every night in span.arrival..span.departure {
+        is_closed_on_purpose(hotel, night) or is_sellable(hotel, night) or unsold.has(night)
+      }
+
+      if max_nights >= hotel.max_nights { break }
+      cross_off(edit unsold, hotel, Hotel { ..copy hotel, max_nights })
+    }
+  }
+
+  unsellable_among(hotel, unsold)
+}
+
+fn has_joins(hotel: Hotel) -> Bool { hotel.plans.any(plan => not plan.continues_on.is_empty()) }
+
+fn has_plan_maximums(hotel: Hotel) -> Bool {
+  hotel.plans.any(plan => plan.restrictions.any(each => each.rule is :max_nights(_, _)))
+}
+
+fn without_joins(hotel: Hotel) -> Hotel {
+  claim is_narrower(result, hotel)
+
+  Hotel { ..hotel, plans: hotel.plans.map(plan => Plan { ..plan, continues_on: [] }) }
+}
+
+// It's the same hotel, but it may have fewer joins and a shorter maximum length.
+spec fn is_narrower(narrow: Hotel, hotel: Hotel) -> Bool {
+  narrow.max_nights <= hotel.max_nights
+    and narrow.restrictions == hotel.restrictions
+    and narrow.waivers == hotel.waivers
+    and narrow.plans.size == hotel.plans.size
+    and every at, plan in narrow.plans {
+      plan.restrictions == hotel.plans[at].restrictions
+        and every next in plan.continues_on { hotel.plans[at].continues_on.has(next) }
+    }
+}
+
+proof fn narrower_allows_less(narrow: Hotel, hotel: Hotel, booking: Booking) {
+  require is_narrower(narrow, hotel), is_allowed(narrow, booking)
+  claim is_allowed(hotel, booking)
+}
+
+spec fn are_nights_in_order(nights: [Day]) -> Bool {
+  every j, night in nights {
+    night < last_day and every i in 0..j { nights[i] < night }
+  }
+}
+
+// Removes the nights that are closed, or that the narrower hotel can sell.
+fn cross_off(edit nights: List<Day>, hotel: Hotel, narrow: Hotel) {
+  proved require are_nights_in_order(nights) and is_narrower(narrow, hotel)
+  claim are_nights_in_order(nights) and every night in nights { (old nights).has(night) }
+  claim every night in old nights {
+    is_closed_on_purpose(hotel, night) or is_sellable(hotel, night) or nights.has(night)
+  }
+
+  prove every booking: Booking {
+    if is_allowed(narrow, booking) { is_allowed(hotel, booking) }
+  } by {
+    narrower_allows_less(narrow, hotel, booking)
+  }
+
+  nights = unsellable_among(narrow, nights)
+}
+
+fn unsellable_among(hotel: Hotel, nights: [Day]) -> List<Day> {
+  proved require are_nights_in_order(nights)
+  claim are_nights_in_order(result)
+  claim every night in result {
+    nights.has(night) and not is_closed_on_purpose(hotel, night) and not is_sellable(hotel, night)
+  }
+
+  claim every night in nights {
+    is_closed_on_purpose(hotel, night) or is_sellable(hotel, night) or result.has(night)
+  }
+
   // The nights from this one up to `sold_until` can be sold, and no stay that arrives before
   // `untried` can sell any more.
-  var unsellable = List<Day>(), sold_until: Int = span.arrival, untried: Int = first_day
-  for night in span.arrival..span.departure {
-    invariant every later in night..sold_until { is_sellable(hotel, later) }
-    invariant all_leave_by(hotel, untried, max(night, sold_until))
+  var unsellable = List<Day>(), sold_until: Int = first_day, untried: Int = first_day
+  for at, night in nights {
+    invariant if nights.get(at) is some(next) {
+      all_leave_by(hotel, untried, max(next, sold_until))
+        and every later in next..sold_until { is_sellable(hotel, later) }
+    }
 
     if night < sold_until or not is_open(hotel, night) { continue }
 

@@ -30,6 +30,16 @@ test "a night that only joined plans can sell is unsellable without the join" {
   expect unsellable_in_march(hotel_with(minimum, [plan(early, [1]), plan(late)])) == []
 }
 
+test "a night that needs a stay on joined plans is sold, however long that has to be" {
+  nights = each(2, 8, 9, 32, 33, 40)
+  minimum = [during(-99, 99, :min_nights(nights, :any_night))]
+  one_night = plan([during(-99, 99, :max_nights(1, :any_night))], [1])
+  rest = plan([during(-99, 99, :max_nights(nights - 1, :any_night))])
+  hotel = Hotel { ..hotel_with(minimum, [one_night, rest]), max_nights: 40 }
+  expect unsellable_in_march(hotel) == []
+  expect unsellable_in_march(Hotel { ..hotel, max_nights: nights - 1 }).size == 31
+}
+
 test "the audit reaches each end of the calendar" {
   hotel = hotel_with([])
   expect unsellable_nights(hotel, Stay { arrival: first_day, departure: first_day + 9 }) == []
