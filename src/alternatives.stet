@@ -126,17 +126,18 @@ fn closest_stays(hotel: Hotel, wanted: Stay, limits: Limits) -> List<Stay> {
     }
   }
 
-  for reach in [8, 32] {
+  for reach in [8, 32, 512] {
     if reach >= limits.max_distance { break }
-    best = search_outward(hotel, wanted, Limits { ..limits, max_distance: reach })
+    best = search_by_length(hotel, wanted, Limits { ..limits, max_distance: reach })
     if best.size == limits.count and best.all(stay => score(wanted, stay) <= reach) { return best }
   }
 
-  search_outward(hotel, wanted, limits)
+  search_by_length(hotel, wanted, limits)
 }
 
-// Tries arrivals outward from the wanted one, until the shift alone is too far to make the list.
-fn search_outward(hotel: Hotel, wanted: Stay, limits: Limits) -> List<Stay> {
+// Tries the shorter stays from every arrival before any longer ones. Those usually fill the list,
+// however far off they are, and leave few of the longer ones a chance to get on it.
+fn search_by_length(hotel: Hotel, wanted: Stay, limits: Limits) -> List<Stay> {
   claim is_shortlist(hotel, wanted, limits, result)
   claim every stay: Stay {
     if is_bookable(hotel, stay) and limits.admit(wanted, stay) {
@@ -144,10 +145,49 @@ fn search_outward(hotel: Hotel, wanted: Stay, limits: Limits) -> List<Stay> {
     }
   }
 
-  var best = List<Stay>()
+  var best = List<Stay>(), least: Size = 1
+  for extra in [2, 8, 32] {
+    invariant is_shortlist(hotel, wanted, limits, best)
+    invariant every stay: Stay {
+      if is_bookable(hotel, stay) and limits.admit(wanted, stay) and stay.nights() < least {
+        is_accounted_for(wanted, best, limits.count, stay)
+      }
+    }
+
+    most = wanted.nights() + extra
+    if most >= hotel.max_nights or extra >= limits.max_distance { break }
+    search_outward(edit best, hotel, wanted, limits, Lengths { least, most })
+    least = most + 1
+  }
+
+  search_outward(edit best, hotel, wanted, limits, Lengths { least, most: last_day - first_day })
+  best
+}
+
+data Lengths { least: Size, most: Size }
+
+spec fn Lengths.has(self, stay: Stay) -> Bool { @least <= stay.departure - stay.arrival <= @most }
+
+// Tries arrivals outward from the wanted one, until the shift alone is too far to make the list.
+fn search_outward(
+  edit best: List<Stay>,
+  hotel: Hotel,
+  wanted: Stay,
+  limits: Limits,
+  lengths: Lengths,
+) {
+  proved require is_shortlist(hotel, wanted, limits, best)
+  claim is_shortlist(hotel, wanted, limits, best)
+  claim every stay: Stay {
+    if is_accounted_for(wanted, old best, limits.count, stay)
+        or (lengths.has(stay) and is_bookable(hotel, stay) and limits.admit(wanted, stay)) {
+      is_accounted_for(wanted, best, limits.count, stay)
+    }
+  }
+
   for shift in 0..min(limits.max_distance, last_day - first_day) + 1 {
     invariant every stay: Stay {
-      if is_bookable(hotel, stay) and limits.admit(wanted, stay) {
+      if lengths.has(stay) and is_bookable(hotel, stay) and limits.admit(wanted, stay) {
         if (stay.arrival - wanted.arrival).abs() < shift {
           is_accounted_for(wanted, best, limits.count, stay)
         }
@@ -156,21 +196,29 @@ fn search_outward(hotel: Hotel, wanted: Stay, limits: Limits) -> List<Stay> {
 
     if best.size == limits.count and best.all(stay => score(wanted, stay) < shift) { break }
 
-    add_arrival(edit best, hotel, wanted, limits, wanted.arrival - shift)
+    add_arrival(edit best, hotel, wanted, limits, lengths, wanted.arrival - shift)
     if shift > 0 {
-      add_arrival(edit best, hotel, wanted, limits, wanted.arrival + shift)
+      add_arrival(edit best, hotel, wanted, limits, lengths, wanted.arrival + shift)
     }
   }
-
-  best
 }
 
-fn add_arrival(edit best: List<Stay>, hotel: Hotel, wanted: Stay, limits: Limits, arrival: Int) {
+fn add_arrival(
+  edit best: List<Stay>,
+  hotel: Hotel,
+  wanted: Stay,
+  limits: Limits,
+  lengths: Lengths,
+  arrival: Int,
+) {
   proved require is_shortlist(hotel, wanted, limits, best)
   claim is_shortlist(hotel, wanted, limits, best)
   claim every stay: Stay {
     if is_accounted_for(wanted, old best, limits.count, stay)
-        or (stay.arrival == arrival and is_bookable(hotel, stay) and limits.admit(wanted, stay)) {
+        or (stay.arrival == arrival
+          and lengths.has(stay)
+          and is_bookable(hotel, stay)
+          and limits.admit(wanted, stay)) {
       is_accounted_for(wanted, best, limits.count, stay)
     }
   }
@@ -184,7 +232,9 @@ fn add_arrival(edit best: List<Stay>, hotel: Hotel, wanted: Stay, limits: Limits
   }
 
   reach = most - (arrival - wanted.arrival).abs()
-  found = search.stays_from(hotel, arrival, wanted.departure - reach, wanted.departure + reach)
+  soonest = max(wanted.departure - reach, arrival + lengths.least)
+  latest = min(wanted.departure + reach, arrival + lengths.most)
+  found = search.stays_from(hotel, arrival, soonest, latest)
   for at, candidate in found {
     invariant every stay: Stay {
       if is_accounted_for(wanted, old best, limits.count, stay)

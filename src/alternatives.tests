@@ -43,6 +43,25 @@ test "a short stay gets its alternatives quickly, where long ones are slow to se
   expect offered(hotel, stay(10, 13)) == [stay(9, 13), stay(9, 12), stay(11, 14)]
 }
 
+test "a far longer stay that's near goes ahead of a short one that's further off" {
+  least = each(4, 5, 10, 11, 34, 35)
+  hotel = Hotel { ..hotel_with([during(1, 40, :min_nights(least, :arrival))]), max_nights: 90 }
+  expect offered(hotel, stay(1, 3), Limits { earliest: march(1) })
+    == [stay(1, 1 + least), stay(1, 2 + least), stay(2, 2 + least)]
+}
+
+// Looking through the whole calendar for a short stay would run out of time.
+test "with no limit on distance, longer stays are found quickly where no short one is ever sold" {
+  for_good = during(1, last_day - march(0), :min_nights(14, :arrival))
+  hotel = Hotel {
+    ..hotel_with([during(1, 60, :closed)], List.filled(10, plan([for_good]))),
+    max_nights: 90,
+  }
+
+  expect offered(hotel, stay(1, 3), Limits { earliest: march(1), count: 1, max_distance: 1 << 56 })
+    == [stay(61, 75)]
+}
+
 // The short stay moves the dates by 7 days and scores 13, and the whole one by 10 and scores 10.
 test "a whole stay that's further off goes ahead of a short one that's near" {
   hotel = hotel_with([during(1, 14, :closed)])
