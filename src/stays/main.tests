@@ -15,6 +15,10 @@ fn printed(exit_code: u8, lines: [Str]) -> CommandResult {
   CommandResult { exit_code, stdout: lines.join("\n") + "\n" }
 }
 
+fn warned(result: CommandResult, warnings: [Str]) -> CommandResult {
+  CommandResult { ..result, stderr: warnings.map(each => "stays: warning: {each}\n").join("") }
+}
+
 fn rejected(message: Str) -> CommandResult {
   CommandResult { exit_code: 2, stderr: "stays: {message}\n" }
 }
@@ -724,7 +728,74 @@ test "a night that can't do without an avoided label is still rescued" with scen
       avoiding("rescue h.json 2027-05-10 2027-05-31", ["parade"]),
     )
     expect run_command("{command} --json")
-      == printed(1, ["[{waiver("h", "05-11", "05-12", ["parade"])}]"])
+      == warned(printed(1, ["[{waiver("h", "05-11", "05-12", ["parade"])}]"]), [
+        "the rescue at h, 2027-05-11 to 2027-05-12, doesn't avoid parade",
+      ])
+  })
+}
+
+fn parade_after_works() -> List<Text> {
+  [
+    restriction("works", "05-09", "05-09", `"rule": "closed"`),
+    restriction("parade", "05-10", "05-10", `"rule": "no_arrival"`),
+  ]
+}
+
+const parade_warning = "the rescue at h, 2027-05-10 to 2027-05-11, doesn't avoid parade"
+
+test "a rescue warns of a proposal that has an avoided label" with scenarios {
+  with_tool(() => {
+    write_two_plans(parade_after_works(), 7)
+    expect run_command(rescue_may) == printed(1, [
+      "rescue at h: 2027-05-10 to 2027-05-11, 1 night on promo",
+      "  parade: no arrivals on 2027-05-10",
+      one_for_one,
+    ])
+
+    command = rescue_may + each("", " --json")
+    expect run_command(avoiding(command, ["parade"]))
+      == warned(run_command(command), [parade_warning])
+  })
+}
+
+test "each warning has just its proposal's avoided labels, once each and in its order"
+    with scenarios {
+  with_tool(() => {
+    var rules = parade_after_works() + [restriction("works", "05-19", "05-19", `"rule": "closed"`)]
+    for label in ["race", "fair", "parade"] {
+      rules.push(restriction(label, "05-20", "05-20", `"rule": "no_arrival"`))
+    }
+
+    write_two_plans(rules, 7)
+    second = "the rescue at h, 2027-05-20 to 2027-05-21, doesn't avoid"
+    expect run_command(avoiding(rescue_may, ["parade", "race", "parade"]))
+      == warned(run_command(rescue_may), [parade_warning, "{second} race, parade"])
+    expect run_command(avoiding(rescue_may, ["fair"]))
+      == warned(run_command(rescue_may), ["{second} fair"])
+  })
+}
+
+test "no name or label can make a line of its own in a warning" with scenarios {
+  with_tool(() => {
+    write_file(
+      "odd.json",
+      example.replace("tulum", `tu\nlum`).replace("Semana Santa", `a\r\n\u001b[1mb`),
+    )
+    expect run_command(avoiding("rescue odd.json 2027-03-01 2027-03-31", [
+      "a\r\n\u{1b}[1mb",
+    ])).stderr
+      == "stays: warning: the rescue at tu\u{fffd}lum, 2027-03-25 to 2027-03-27,"
+        + " doesn't avoid a\u{fffd}\u{fffd}\u{fffd}[1mb\n"
+  })
+}
+
+test "the help says that an avoided label is a last resort, and brings a warning" with scenarios {
+  with_tool(() => {
+    expect run_command("rescue --help").stdout
+      .words()
+      .list()
+      .join(" ")
+      .contains("a last resort among stays on one plan, and with a warning")
   })
 }
 
