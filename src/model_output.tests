@@ -8,7 +8,7 @@ import ./model_rescues
 import ./restrictions { Restriction }
 import ./verdicts { Reason }
 
-pub data Expected { exit_code: u8, lines: List<Text> }
+pub data Expected { exit_code: u8, lines: List<Text>, warnings: List<Text> = [] }
 
 pub fn of_check(hotel: Hotel, stay: Stay, limits: Limits) -> Expected {
   if booking(hotel, stay) is some(text) {
@@ -47,7 +47,7 @@ pub fn of_audit(audited: [Hotel], span: Stay) -> Expected {
 }
 
 pub fn of_rescue(audited: [Hotel], span: Stay, avoid: [Text] = []) -> Expected {
-  var lines = List<Text>(), waivers = 0, lost = 0
+  var lines = List<Text>(), warnings = List<Text>(), waivers = 0, lost = 0
   for hotel in audited {
     lost += model.unsellable_nights(hotel, span).size
     for each in model_rescues.proposals(hotel, span, avoid) {
@@ -56,12 +56,25 @@ pub fn of_rescue(audited: [Hotel], span: Stay, avoid: [Text] = []) -> Expected {
       )
       lines += reason_lines(hotel, each.obstacles)
       waivers += 1
+
+      var unavoided = List<Text>()
+      for reason in each.obstacles {
+        if reason is :by_hotel(restriction) | :by_plan(_, restriction)
+            and avoid.has(restriction.label) {
+          unavoided.push_unique(restriction.label)
+        }
+      }
+
+      if unavoided.size > 0 {
+        stay = "{date(each.waiver.stay.arrival)} to {date(each.waiver.stay.departure)}"
+        warnings.push("the rescue at {hotel.name}, {stay}, doesn't avoid {unavoided.join(", ")}")
+      }
     }
   }
 
   nights = counted(lost, "unsellable night")
   lines.push("{counted(waivers, "waiver")} for {nights} in {counted(audited.size, "hotel")}")
-  Expected { exit_code: if lost == 0 { 0 } else { 1 }, lines }
+  Expected { exit_code: if lost == 0 { 0 } else { 1 }, lines, warnings }
 }
 
 fn booking(hotel: Hotel, stay: Stay) -> Text? {

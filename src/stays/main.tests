@@ -15,7 +15,7 @@ fn printed(exit_code: u8, lines: [Str]) -> CommandResult {
   CommandResult { exit_code, stdout: lines.join("\n") + "\n" }
 }
 
-fn warned(result: CommandResult, warnings: [Str]) -> CommandResult {
+fn warned(result: CommandResult, warnings: [Text]) -> CommandResult {
   CommandResult { ..result, stderr: warnings.map(each => "stays: warning: {each}\n").join("") }
 }
 
@@ -828,8 +828,10 @@ test "a label to avoid has to be on a restriction other than a closure" with sce
 }
 
 fn expect_output(command: Str, expected: Expected) {
-  expect run_command(command)
-    == CommandResult { exit_code: expected.exit_code, stdout: expected.lines.join("\n") + "\n" }
+  expect run_command(command) == warned(
+    CommandResult { exit_code: expected.exit_code, stdout: expected.lines.join("\n") + "\n" },
+    expected.warnings,
+  )
 }
 
 test "check prints what the model does, from a random rules file" (seed: u64) with scenarios {
