@@ -1,10 +1,7 @@
 # Notes
 
 ## Open questions
-- What should a rescue do with a lost night for which every stay needs an avoided label? The ticket
-  for `--avoid` says to pass over such stays, but that would leave the night lost, against rule 8. So
-  for that night alone it proposes a stay that needs the fewest avoided labels, and prints it like any
-  other. If the night should stay lost instead, rule 8 has to change.
+None.
 
 ## Rules that must always hold
 1. A stay is accepted only if it passes every restriction of the chain, the hotel and the plans that
@@ -24,6 +21,8 @@
    With any one left out, it finds something. That holds whichever labels are avoided.
 9. Avoiding labels never changes which nights are counted as lost. With none avoided, a rescue goes by
    its other criteria alone.
+10. The command never proposes an avoided label without a warning, and never warns of one that it
+    doesn't propose.
 
 ## Other rules
 - No hotel or plan relaxes a rule of the chain. Every layer applies, so the strictest wins. Only a
@@ -32,6 +31,8 @@
   for an arrival or a departure.
 - A plan's `max_nights` counts all of the stay's nights on that plan, in however many runs. It applies
   if it would apply to any one of those runs. A guest may return to a plan within its maximum.
+- A plan's maximum counts only that plan's nights, even if it's tested on arrival. A limit on the whole
+  stay belongs on the hotel.
 - A plan's other restrictions judge each unbroken run of nights on it as a stay of its own. So one
   night can't be had on a three-night plan by joining it to another.
 - A stay or an alternative is booked with as few changes of plan as possible. Among bookings with
@@ -74,6 +75,10 @@
   the plan that's listed first.
 - A stay needs the labels of the chain's, the hotel's and its plan's restrictions that refuse it,
   except those already waived for it. So it may need an avoided label on one plan and not on another.
+- A rescue sells every lost night, so an avoided label is a last resort. Its proposals never join
+  plans, even to avoid one.
+- Warnings are written before the answer, so they're there even if the answer can't be written in full.
+  If standard error can't be written, the answer and its exit code are the same as ever.
 - A stay that has to need an avoided label for one night may include other lost nights that could
   have done without it. Proposals for those are then dropped as usual.
 - Avoided labels match exactly. Their order plays no part, and one may be repeated. The command refuses

@@ -41,7 +41,7 @@ drives it.
 | `check --within DAYS` | How far one may move the dates, adding the arrival's change to the departure's, 120 by default. |
 | `check --earliest DATE` | Offer no earlier arrival. The default is today, in the local time zone. |
 | `audit --hotel NAME`, `rescue --hotel NAME` | Look at one hotel only. |
-| `rescue --avoid LABEL` | Pass over stays that need this label waived. It can be repeated. |
+| `rescue --avoid LABEL` | Waive this label only as a last resort, and with a warning. It can be repeated. |
 | `rescue --json` | Print only the proposed waivers, as one list in the form that the rules take. |
 
 It exits with 0 if the stay is accepted or no night is unsellable, 1 if not, and 2 for bad input or
@@ -52,14 +52,20 @@ list to any waivers that the rules already have. For each night it prefers the s
 fewest labels waived, and none arrives before the first date. No proposal can be left out. But a
 proposal never joins plans, and a different set might be smaller.
 
+Start a rescue from today. With an earlier first date it can propose a stay that has already begun,
+and that waiver would hide nights that nobody can still book.
+
 With `--avoid`, it passes over a stay that needs one of those labels on its plan, in any layer, however
 few it needs in all. A label that's already waived for the stay isn't needed. Each label has to match
 one on a restriction other than a closure, or the command exits with 2. That may be for any hotel, even
 with `--hotel`.
 
 **A proposal can still have an avoided label.** A rescue always sells every lost night. So if all of a
-night's stays need an avoided label, it proposes one that needs the fewest, and prints it like any
-other. That also happens when the only way around is to join plans, or to arrive before the first date.
+night's stays need an avoided label, it proposes one that needs the fewest. That also happens when the
+only way around is to join plans, or to arrive before the first date. Each such proposal gets a line on
+standard error that names its avoided labels, with or without `--json`:
+
+    stays: warning: the rescue at tulum, 2027-03-25 to 2027-03-27, doesn't avoid Semana Santa
 
 ## The rules file
 
@@ -117,7 +123,7 @@ pub fn waivers_to_add(rules: [u8], season: Stay) -> Text {
 `Stay.between` makes a stay from two dates, and `Chain.new` makes a chain with no file. A `Day` is
 a `time.Date`'s `day_number()`. `stays.waived_labels` gives the labels that are waived for a stay.
 `stays.rescue(hotel, season, ["parade"])` avoids a label. There, one that's on none of the hotel's
-restrictions does nothing.
+restrictions does nothing, and there's no warning, so look at each proposal's `waiver.labels`.
 
 ## Speed
 
@@ -230,6 +236,7 @@ meaning of "allowed" is `is_allowed` in src/hotels.stet, and again, in the booki
   right wording, and the right exit code for each answer and for bad input.
 - The order of a refusal's reasons, and that each is given once for each time that it's listed.
 - Which lost nights a rescue picks a stay for, and which of its proposals it drops.
+- That the command warns of each avoided label that it proposes, and of no other.
 - That the command refuses a label that it can't avoid. Finding those labels is proved.
 - That a rescue's answer doesn't change if avoided labels are repeated or reordered, or with one that's
   on none of the hotel's restrictions.

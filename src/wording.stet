@@ -2,6 +2,7 @@
 import ./alternatives { Limits }
 import ./calendar { Day, Period, Stay, Weekday, date_of }
 import ./candidates { Proposal }
+import ./chains { Grant }
 import ./hotels { Booking, Hotel }
 import ./restrictions { Restriction, Rule, Trigger }
 import ./verdicts { Reason, Verdict }
@@ -45,6 +46,19 @@ pub fn proposal_lines(hotel: Hotel, proposal: Proposal) -> List<Text> {
   with_reasons(heading, hotel, proposal.obstacles)
 }
 
+// Returns a line for each of the proposed waivers that has an avoided label.
+pub fn unavoided_lines(proposed: [Grant], avoided: Set<Text>) -> List<Text> {
+  var lines = List<Text>()
+  for grant in proposed {
+    labels = grant.waiver.labels.filter(label => avoided.has(label))
+    if labels.is_empty() { continue }
+    dates = dates_text(grant.waiver.stay)
+    lines.push("the rescue at {grant.hotel}, {dates}, doesn't avoid {labels.join(", ")}")
+  }
+
+  lines
+}
+
 pub fn audit_summary(lost_nights: Int, hotel_count: Int) -> Text {
   "{lost_nights.with_noun("unsellable night")} in {hotel_count.with_noun("hotel")}"
 }
@@ -71,9 +85,9 @@ pub fn offer_lines(hotel: Hotel, limits: Limits, offers: [Booking]) -> List<Text
   offers.map(offer => "alternative: {booking_text(hotel, offer)}")
 }
 
-fn stay_text(stay: Stay) -> Text {
-  "{date_of(stay.arrival)} to {date_of(stay.departure)}, {stay.nights().with_noun("night")}"
-}
+fn dates_text(stay: Stay) -> Text { "{date_of(stay.arrival)} to {date_of(stay.departure)}" }
+
+fn stay_text(stay: Stay) -> Text { "{dates_text(stay)}, {stay.nights().with_noun("night")}" }
 
 fn booking_text(hotel: Hotel, booking: Booking) -> Text {
   proved require is_on_plans_of(hotel, booking)

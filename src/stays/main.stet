@@ -36,8 +36,9 @@ data AuditOptions {
 }
 
 data RescueOptions {
-  hotel: Text?,        // look at this hotel only
-  avoid: List<Text>,   // waive this label only where a lost night leaves no choice
+  hotel: Text?,  // look at this hotel only
+  // waive this label only as a last resort among stays on one plan, and with a warning
+  avoid: List<Text>,
   json: Bool = false,  // print only the waivers, in the form that the rules take
 }
 
@@ -53,7 +54,7 @@ CheckOptions is cli.Cli {
 }
 
 // `is_clear` is false if a stay was refused, or a night can't be sold.
-data Answer { lines: List<Text>, is_clear: Bool }
+data Answer { lines: List<Text>, is_clear: Bool, warnings: List<Text> = [] }
 
 data BadInput { message: Text }
 
@@ -161,7 +162,8 @@ fn rescue_hotels(chain: Chain, span: Stay, options: RescueOptions) -> Answer {
 
   lines.push("{grants.size.with_noun("waiver")} for {wording.audit_summary(lost.size, names.size)}")
   if options.json { lines = [rules_file.waivers_json(grants)] }
-  Answer { lines, is_clear: lost.is_empty() }
+  warnings = wording.unavoided_lines(grants, Set.of(options.avoid))
+  Answer { lines, is_clear: lost.is_empty(), warnings }
 }
 
 // This is the local date, since an evening in Mexico is already tomorrow in UTC.
@@ -187,6 +189,11 @@ fn main() -> u8 {
     }
 
     return io.report(2, "stays: {system.unquoted_line(message)}")
+  }
+
+  // These come first, since a pipe that closes partway through the answer ends the program.
+  for warning in answer.warnings {
+    io.print_error("stays: warning: {printf.replace_control_chars(warning)}")
   }
 
   print_lines(answer.lines) catch e {

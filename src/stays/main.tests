@@ -823,7 +823,9 @@ test "a label to avoid has to be on a restriction other than a closure" with sce
 
     // This one is on both a closure and a minimum.
     write_two_plans(fair_week(), 7)
-    expect run_command(avoiding(rescue_may, ["fair"])) == run_command(rescue_may)
+    expect run_command(avoiding(rescue_may, ["fair"])) == warned(run_command(rescue_may), [
+      "the rescue at h, 2027-05-05 to 2027-05-07, doesn't avoid fair",
+    ])
   })
 }
 
