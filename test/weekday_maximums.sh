@@ -42,3 +42,26 @@ expect 10 1 '365 unsellable nights in 1 hotel' audit $year
 check 1 2027-07-01
 test "$(grep -c '^  on p., cap: ' out)" = 28
 tail -n 1 out | grep -q '^no alternative'
+
+# Draws hotels whose longest stay is near 30 nights, which is the slow case. In every other one, the
+# plans are all alike, and so compete for the same nights. Each week is like the next, so a check
+# finds some stay if and only if the audit finds no lost night.
+for hotel in $(seq 16); do
+  if [ $((hotel % 2)) = 0 ]; then
+    draw_caps 4 3 11
+  else
+    week=
+    for _ in $(seq 7); do draw 4 14; week="$week $drawn"; done
+    for plan in 0 1 2 3; do caps "$plan" $week; done
+  fi
+
+  draw 27 30
+  minimum monthly 2026-01-01 2028-12-31 "$drawn"
+  write_joined 30 4
+  check 1 2027-07-02
+  if grep -q '^alternative' out; then
+    expect 10 0 '0 unsellable nights in 1 hotel' audit $year
+  else
+    expect 10 1 '365 unsellable nights in 1 hotel' audit $year
+  fi
+done
