@@ -5,9 +5,9 @@ import ./preference { is_unbroken }
 import ./restrictions { Restriction, all_allow_total, allows_total }
 
 // No stay is longer than the calendar, so this is as good as no maximum.
-const no_limit = last_day - first_day
+pub const no_limit = last_day - first_day
 
-type Length = Int where 0 <= it <= no_limit
+pub type Length = Int where 0 <= it <= no_limit
 
 // The nights on a plan so far, and the tightest maximum that applies to any of their runs.
 pub data Tally { nights: Length = 0, limit: Length = no_limit }
