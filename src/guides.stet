@@ -1,0 +1,338 @@
+// Rules out routes that can't lead to a wanted booking in one share, and often the whole share.
+//
+// The nights that only some of the plans can take have to fit on those plans. So a guide has an
+// allowance for the nights on each of several groups of plans, and one for legs.
+import ./allowances { Allowance, Budget, Group, Price, is_within }
+import ./calendar { Day }
+import ./hotels { Booking, Leg, Plan, PlanIndex, nights_on }
+import ./preference { is_unbroken }
+import ./shares { Runs, Share }
+import ./tallies { Length, limit_on, no_limit, tally_of }
+
+pub data Guide { arrival: Day, share: Share, allowances: List<Allowance> }
+
+// Returns every group of the first five plans, and each of the others alone. Any groups would give
+// right answers, and each plan doubles their number.
+pub fn groups_of(plan_count: Size, counted: [PlanIndex]) -> List<Group> {
+  var members = List<List<PlanIndex>>()
+  for at, plan in counted {
+    if at < 5 { members += members.map(each => each + [plan]) }
+    members.push([plan])
+  }
+
+  members.map(each => List.filled_by(plan_count, plan => each.has(plan)))
+}
+
+// The booking is in the share, and has no more legs than are wanted for its length.
+pub spec fn is_wanted(runs: Runs, share: Share, most_legs: [Budget], booking: Booking) -> Bool {
+  share.holds(runs, booking)
+    and booking.stay.nights() < most_legs.size
+    and booking.legs.size <= most_legs[booking.stay.nights()]
+}
+
+// Returns none if it finds that the share has no booking that's wanted.
+pub fn Guide.new(runs: Runs, share: Share, groups: [Group], most_legs: [Budget]) -> Guide? {
+  proved require share.has_size(runs.plans.size) and most_legs.size == runs.window.nights() + 1
+  claim if result is some(guide) { guide.share == share }
+  claim every booking: Booking {
+    if is_wanted(runs, share, most_legs, booking) {
+      result is some(guide) and guide.leads_to(runs.plans, booking.legs)
+    }
+  }
+
+  leg_budgets = possible_lengths(runs, share, most_legs)
+  if leg_budgets.size < 2 { return none }
+  var found: List<Allowance> = [try Allowance(runs, share, :per_leg, leg_budgets)]
+  for group in groups {
+    invariant every booking: Booking {
+      if is_wanted(runs, share, most_legs, booking) {
+        every allowance in found { allowance.covers(booking) }
+      }
+    }
+
+    budgets = night_budgets(runs, share, group, leg_budgets)
+    found.push(try Allowance(runs, share, :per_night_on(copy group), budgets))
+  }
+
+  guide = Guide { arrival: runs.window.arrival, share, allowances: found }
+  prove every booking: Booking {
+    if is_wanted(runs, share, most_legs, booking) { guide.leads_to(runs.plans, booking.legs) }
+  } by {
+    leads_to_covered(guide, runs, booking, booking.legs.size)
+  }
+
+  guide
+}
+
+// Leaves out the lengths that the share's nights can't add up to.
+fn possible_lengths(runs: Runs, share: Share, most_legs: [Budget]) -> List<Budget> {
+  proved require share.has_size(runs.plans.size)
+  claim result.size <= most_legs.size and every booking: Booking {
+    if is_wanted(runs, share, most_legs, booking) {
+      is_within(result, :per_leg, booking) and result[booking.stay.nights()] >= 0
+    }
+  }
+
+  all = List.filled(runs.plans.size, true)
+  least = nights_in(all, share.least)
+  most = nights_in(all, share.most)
+  prove every booking: Booking {
+    if share.holds(runs, booking) { least <= booking.stay.nights() <= most }
+  } by {
+    share_bounds_group(runs, share, all, all, booking)
+  }
+
+  var budgets = List.filled_by(min(most + 1, most_legs.size), nights => if nights < least {
+    Budget(-1)
+  } else {
+    most_legs[nights]
+  })
+
+  last = budgets.find_last_where(budget => budget >= 0) else return []
+  budgets.truncate(last + 1)
+  budgets
+}
+
+// The group can have no more nights than the share gives it, or than the other plans leave it.
+fn night_budgets(runs: Runs, share: Share, group: Group, leg_budgets: [Budget]) -> List<Budget> {
+  proved require share.has_size(runs.plans.size)
+  claim result.size == leg_budgets.size and every booking: Booking {
+    if share.holds(runs, booking)
+        and booking.stay.nights() < leg_budgets.size
+        and leg_budgets[booking.stay.nights()] >= 0 {
+      is_within(result, :per_night_on(group), booking)
+    }
+  }
+
+  all = List.filled(runs.plans.size, true)
+  most = nights_in(group, share.most)
+  elsewhere = nights_in(all, share.least) - nights_in(group, share.least)
+  prove every booking: Booking {
+    if share.holds(runs, booking) {
+      Price.per_night_on(group).total(booking.legs) <= min(most, booking.stay.nights() - elsewhere)
+    }
+  } by {
+    share_bounds_group(runs, share, all, group, booking)
+  }
+
+  List.filled_by(
+    leg_budgets.size,
+    nights => Budget(
+      if leg_budgets[nights] < 0 or nights < elsewhere { -1 } else { min(most, nights - elsewhere) }
+    ),
+  )
+}
+
+// Adds up the group's nights, as far as the longest stay that there can be.
+fn nights_in(group: Group, nights: [Length]) -> Length {
+  claim never panics
+  claim terminates
+  claim result == min(sum_in(group, nights, nights.size), no_limit)
+
+  var total: Length = 0
+  for plan, each in nights {
+    invariant total == min(sum_in(group, nights, plan), no_limit)
+
+    if group.get(plan) == true { total = min(total + each, no_limit) }
+  }
+
+  total
+}
+
+// These two add up the group's nights on the first `count` plans.
+spec fn sum_in(group: Group, nights: [Length], count: Int) -> Int {
+  claim result >= 0
+
+  if not (0 < count <= nights.size) { return 0 }
+  sum_in(group, nights, count - 1)
+    + if group.get(count - 1) == true { nights[count - 1] } else { 0 }
+}
+
+spec fn booked_in(group: Group, legs: [Leg], count: Int) -> Int {
+  legs.sum(leg => if leg.plan < count and group.get(leg.plan) == true {
+    leg.stay.nights()
+  } else {
+    0
+  })
+}
+
+// These are the legs' nights on each counted plan, and 0 for the others.
+pub spec fn Guide.are_nights(self, nights: [Length], legs: [Leg]) -> Bool {
+  @share.has_size(nights.size) and every plan, each in nights {
+    each == if @share.is_counted[plan] { nights_on(legs, plan) } else { 0 }
+  }
+}
+
+// Returns a route's nights with the leg added, or none if the share doesn't allow that.
+pub fn Guide.with_leg(self, before: [Length], leg: Leg, limit: Length) -> List<Length>? {
+  proved require @share.has_size(before.size) and leg.plan < before.size
+  claim never panics
+  claim terminates
+
+  if not @share.is_counted[leg.plan] { return copy before }
+  total = before[leg.plan] + leg.stay.nights()
+  if not (total <= @share.most[leg.plan] <= limit) { return none }
+  var nights = copy before
+  nights[leg.plan] = total
+  nights
+}
+
+// A route with these nights and this last leg is within every allowance.
+pub fn Guide.admits(self, nights: [Length], last: Leg, leg_count: Int) -> Bool {
+  claim never panics
+  claim terminates
+
+  @allowances.all(allowance => {
+    cost = match allowance.price {
+      :per_leg => leg_count
+      :per_night_on(group) => nights_in(group, nights)
+    }
+
+    cost <= allowance.after(last.plan, last.stay.departure - @arrival)
+  })
+}
+
+// The legs' nights on each counted plan. It's none if the guide rules them out along the way.
+pub spec fn Guide.follow(self, plans: [Plan], legs: [Leg]) -> List<Length>? {
+  claim if result is some(nights) { nights.size == plans.size and @share.has_size(plans.size) }
+
+  if not @share.has_size(plans.size) { return none }
+  last = legs.last() else return List.filled(@share.most.size, Length(0))
+  before = try @follow(plans, legs[..legs.size - 1])
+  if last.plan >= plans.size { return none }
+  nights = try @with_leg(before, last, limit_on(last.stay, plans[last.plan].restrictions))
+  if @admits(nights, last, min(legs.size, no_limit)) { nights } else { none }
+}
+
+pub spec fn Guide.leads_to(self, plans: [Plan], legs: [Leg]) -> Bool {
+  @follow(plans, legs) is not none
+}
+
+// A route that follows the guide keeps to the maximums of each counted plan.
+pub proof fn followers_keep_maximums(guide: Guide, plans: [Plan], legs: [Leg], plan: Int) {
+  require guide.share.has_size(plans.size), 0 <= plan < plans.size, guide.share.is_counted[plan]
+  decreases legs.size
+  claim if guide.follow(plans, legs) is some(nights) {
+    tally_of(plans, legs, plan) is some(tally)
+      and tally.nights == nights[plan]
+      and guide.share.most[plan] <= tally.limit
+  }
+
+  if legs.size > 0 {
+    followers_keep_maximums(guide, plans, legs[..legs.size - 1], plan)
+  }
+}
+
+proof fn leads_to_covered(guide: Guide, runs: Runs, booking: Booking, count: Int) {
+  require guide.share.holds(runs, booking), guide.arrival == runs.window.arrival
+  require every allowance in guide.allowances { allowance.covers(booking) }
+  require 0 <= count <= booking.legs.size
+  decreases count
+  claim guide.follow(runs.plans, booking.legs[..count]) is some(nights)
+    and guide.are_nights(nights, booking.legs[..count])
+
+  if count > 0 {
+    leads_to_covered(guide, runs, booking, count - 1)
+    legs = booking.legs[..count]
+    last = booking.legs[count - 1]
+    legs_fill_the_stay(booking.legs)
+    prove legs[..count - 1] == booking.legs[..count - 1]
+    prove nights_on(legs, last.plan) <= nights_on(booking.legs, last.plan)
+    prove runs.has(last)
+    prove runs.cap_of(last) == shares.cap_in(runs.window, runs.plans[last.plan], last.stay)
+    if guide.follow(runs.plans, booking.legs[..count - 1]) is some(before) {
+      added = guide.with_leg(before, last, limit_on(last.stay, runs.plans[last.plan].restrictions))
+      prove added is some(nights) and guide.are_nights(nights, legs)
+      if added is some(nights) { admits_covered(guide, nights, booking, count) }
+    }
+  }
+}
+
+proof fn admits_covered(guide: Guide, nights: List<Length>, booking: Booking, count: Int) {
+  require guide.arrival == booking.stay.arrival, 0 < count <= booking.legs.size
+  require every allowance in guide.allowances { allowance.covers(booking) }
+  require guide.are_nights(nights, booking.legs[..count])
+  claim guide.admits(nights, booking.legs[count - 1], count)
+
+  legs = booking.legs[..count]
+  prove every allowance in guide.allowances {
+    match allowance.price {
+      :per_leg => count == allowance.price.total(legs)
+      :per_night_on(group) => nights_in(group, nights) <= allowance.price.total(legs)
+    }
+  } by {
+    if allowance.price is :per_night_on(group) {
+      sums_compare(group, nights, legs, nights.size)
+      prove booked_in(group, legs, nights.size) <= allowance.price.total(legs)
+    }
+  }
+}
+
+proof fn one_more_plan(group: Group, legs: [Leg], plan: Size) {
+  claim booked_in(group, legs, plan + 1)
+    == booked_in(group, legs, plan)
+      + if group.get(plan) == true { nights_on(legs, plan) } else { 0 }
+}
+
+proof fn sums_compare(group: Group, nights: List<Length>, legs: [Leg], count: Int) {
+  require 0 <= count <= nights.size
+  decreases count
+  claim if every plan, each in nights { each <= nights_on(legs, plan) } {
+    sum_in(group, nights, count) <= booked_in(group, legs, count)
+  }
+
+  claim if every plan, each in nights { each >= nights_on(legs, plan) } {
+    sum_in(group, nights, count) >= booked_in(group, legs, count)
+  }
+
+  if count > 0 {
+    sums_compare(group, nights, legs, count - 1)
+    one_more_plan(group, legs, count - 1)
+  }
+}
+
+// A group is over its least by no more than all of the plans are.
+proof fn excess_is_shared(all: Group, group: Group, least: List<Length>, legs: [Leg], count: Int) {
+  require 0 <= count <= least.size, all.size == least.size, every is_in in all { is_in }
+  require every plan, each in least { each <= nights_on(legs, plan) }
+  decreases count
+  claim booked_in(group, legs, count) - sum_in(group, least, count)
+    <= booked_in(all, legs, count) - sum_in(all, least, count)
+  claim sum_in(group, least, count) <= sum_in(all, least, count)
+
+  if count > 0 {
+    excess_is_shared(all, group, least, legs, count - 1)
+    one_more_plan(group, legs, count - 1)
+    one_more_plan(all, legs, count - 1)
+  }
+}
+
+proof fn share_bounds_group(runs: Runs, share: Share, all: Group, group: Group, booking: Booking) {
+  spec total = Price.per_night_on(group).total(booking.legs)
+
+  require share.holds(runs, booking), all.size == runs.plans.size, every is_in in all { is_in }
+
+  claim nights_in(all, share.least) <= booking.stay.nights() <= nights_in(all, share.most)
+  claim total <= nights_in(group, share.most)
+  claim total - nights_in(group, share.least) <= booking.stay.nights() - nights_in(all, share.least)
+
+  legs = booking.legs
+  legs_fill_the_stay(legs)
+  prove booked_in(all, legs, all.size) == booking.stay.nights()
+  prove booked_in(group, legs, all.size) == total
+  prove total <= booking.stay.nights()
+  sums_compare(all, share.least, legs, all.size)
+  sums_compare(all, share.most, legs, all.size)
+  sums_compare(group, share.most, legs, all.size)
+  excess_is_shared(all, group, share.least, legs, all.size)
+}
+
+pub proof fn legs_fill_the_stay(legs: [Leg]) {
+  require legs.size > 0, is_unbroken(legs)
+  decreases legs.size
+  claim legs.size <= legs.sum(leg => leg.stay.nights())
+  claim legs.sum(leg => leg.stay.nights())
+    == legs[legs.size - 1].stay.departure - legs[0].stay.arrival
+
+  if legs.size > 1 { legs_fill_the_stay(legs[..legs.size - 1]) }
+}
