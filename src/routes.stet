@@ -3,25 +3,35 @@
 // There are exponentially many ways to do that. But how a booking can go on depends only on its
 // last plan, its departure and its tallies, so it's enough to keep the best for each of those.
 import ./calendar { Day, Stay }
+import ./guides { Guide }
 import ./hotels { Booking, Leg, Plan, PlanIndex, is_as_good, joins, suits_plan }
 import ./preference { have_same_stay, is_ahead, is_unbroken }
 import ./restrictions { passes }
-import ./tallies { Counter, Tally, limit_on, tally_of }
+import ./tallies { Counter, Length, Tally, limit_on, no_limit, tally_of }
 
 // Which booking of a stay is wanted. Far fewer routes are kept if any will do.
 pub type Pick = best | first_found
 
-// It's a search for stays that arrive on the window's first day, and leave within it.
-pub data Search { plans: List<Plan>, window: Stay, pick: Pick, counters: List<Counter> }
+// It's a search for stays that arrive on the window's first day, and leave within it. With a guide,
+// it keeps to the guide's share, and needs no counters for the plans that are counted there.
+pub data Search {
+  plans: List<Plan>,
+  window: Stay,
+  pick: Pick,
+  counters: List<Counter>,
+  guide: Guide? = none,
+}
 
-// The legs of a booking so far, with a tally for each of the search's counters.
-data Route { legs: List<Leg>, tallies: List<Tally> }
+// The legs of a booking so far, with a tally for each of the search's counters, and the nights that
+// its guide counts.
+data Route { legs: List<Leg>, tallies: List<Tally>, nights: List<Length> }
 
 // The routes that can go on to some plan on one day.
 data Start { day: Day, routes: List<Route> }
 
 pub spec fn Search.is_valid(self) -> Bool {
   every counter in @counters { counter.suits(@plans) }
+    and if @guide is some(guide) { guide.share.has_size(@plans.size) }
 }
 
 pub spec fn Search.counts(self, plan: Int) -> Bool {
@@ -43,6 +53,12 @@ pub fn Search.count(edit self, added: [PlanIndex]) {
 pub spec fn Search.reaches(self, legs: [Leg], day: Int) -> Bool {
   runs_between(@plans, legs, @window.arrival, day)
     and every counter in @counters { tally_of(@plans, legs, counter.plan) is not none }
+    and @guided_nights(legs) is not none
+}
+
+pub spec fn Search.guided_nights(self, legs: [Leg]) -> List<Length>? {
+  guide = @guide else return List<Length>()
+  guide.follow(@plans, legs)
 }
 
 pub spec fn runs_between(plans: [Plan], legs: [Leg], arrival: Int, day: Int) -> Bool {
@@ -57,11 +73,16 @@ pub spec fn Search.prefers(self, legs: [Leg], rival: [Leg]) -> Bool {
   @pick is :first_found or is_as_good(legs, rival)
 }
 
-// Returns a booking for each departure that has one.
-pub fn Search.bookings(self) -> List<Booking> {
+// Returns a booking for each departure that has one. It gives up, and returns none, if it would
+// have to keep more than `most_routes` for some plan and day.
+pub fn Search.bookings(self, most_routes: Size? = none) -> List<Booking>? {
   proved require @is_valid()
-  claim every booking in result { @is_found(booking) }
-  claim @has_bookings_before(result, @window.departure + 1)
+  claim if most_routes is none { result is not none }
+  claim if result is some(found) {
+    every booking in found { @is_found(booking) }
+  }
+
+  claim if result is some(found) { @has_bookings_before(found, @window.departure + 1) }
 
   var starts = @first_starts(), bookings = List<Booking>()
   for departure in @window.arrival + 1..@window.departure + 1 {
@@ -72,6 +93,7 @@ pub fn Search.bookings(self) -> List<Booking> {
     }
 
     ended = @all_ending(departure, starts)
+    if most_routes is some(most) and ended.any(routes => routes.size > most) { return none }
     if @best_of(ended, departure) is some(legs) {
       bookings.push(Booking { stay: Stay { arrival: @window.arrival, departure }, legs })
     }
@@ -100,6 +122,7 @@ pub spec fn Search.has_bookings_before(self, bookings: [Booking], end: Int) -> B
 
 spec fn Search.is_route(self, route: Route, day: Int) -> Bool {
   @reaches(route.legs, day)
+    and @guided_nights(route.legs) == route.nights
     and route.tallies.size == @counters.size
     and every at, counter in @counters {
       tally_of(@plans, route.legs, counter.plan) == route.tallies[at]
@@ -112,6 +135,8 @@ spec fn Search.covers(self, legs: [Leg], rival: [Leg], day: Int) -> Bool {
 
   @window.arrival <= day <= @window.departure
     and @prefers(legs, rival)
+    and (@guide is none
+      or (@guided_nights(legs) == @guided_nights(rival) and legs.size <= rival.size))
     and every counter in @counters {
       counter.leaves_as_much(@plans, legs, rival, @window.departure - day)
     }
@@ -175,9 +200,11 @@ spec fn Search.are_all_starts(self, by_plan: [List<Start>], end: Int) -> Bool {
 
 // Returns the starts for each plan. On the day of arrival, a guest can take any.
 fn Search.first_starts(self) -> List<List<Start>> {
+  proved require @is_valid()
   claim @are_all_starts(result, @window.arrival + 1)
 
-  empty = Route { legs: [], tallies: List.filled(@counters.size, Tally {}) }
+  nights = List.filled(if @guide is none { 0 } else { @plans.size }, Length(0))
+  empty = Route { legs: [], tallies: List.filled(@counters.size, Tally {}), nights }
   List.filled(@plans.size, [Start { day: @window.arrival, routes: [empty] }])
 }
 
@@ -291,10 +318,10 @@ fn Search.offer_leg(self, edit front: Front, starts: [Route], leg: Leg) {
 }
 
 spec fn Search.goes_on(self, start: Route, leg: Leg, rival: [Leg]) -> Bool {
-  @covers(start.legs + [leg], rival, leg.stay.departure)
+  @covers(start.legs + [leg], rival, leg.stay.departure) and @guided_nights(rival) is not none
 }
 
-// Returns none if the leg would make too many nights on its plan.
+// Returns none if the leg would make too many nights on its plan, or the guide rules it out.
 fn Search.extended(self, start: Route, leg: Leg, limit: Int) -> Route? {
   proved require @is_route(start, leg.stay.arrival) and can_move(@plans, start.legs, leg.plan)
   proved require suits_plan(@plans, leg)
@@ -304,7 +331,8 @@ fn Search.extended(self, start: Route, leg: Leg, limit: Int) -> Route? {
   }
 
   claim if result is none {
-    any counter in @counters { tally_of(@plans, start.legs + [leg], counter.plan) is none }
+    @guided_nights(start.legs + [leg]) is none
+      or any counter in @counters { tally_of(@plans, start.legs + [leg], counter.plan) is none }
   }
 
   var tallies = copy start.tallies
@@ -314,7 +342,13 @@ fn Search.extended(self, start: Route, leg: Leg, limit: Int) -> Route? {
     }
   }
 
-  Route { legs: start.legs + [leg], tallies }
+  var nights = List<Length>()
+  if @guide is some(guide) {
+    nights = try guide.with_leg(start.nights, leg, limit)
+    if not guide.admits(nights, leg, min(start.legs.size + 1, no_limit)) { return none }
+  }
+
+  Route { legs: start.legs + [leg], tallies, nights }
 }
 
 // Returns the routes that can go on to the plan, of those that end on the day.
@@ -383,8 +417,9 @@ fn Search.best_of(self, ended: [List<Route>], day: Day) -> List<Leg>? {
   best
 }
 
-// The routes to one day that are worth keeping. One can seldom outdo another unless their tallies
-// have the same weights, so `groups` has their positions by a hash of those.
+// The routes to one day that are worth keeping. One can seldom outdo another unless they have the
+// same nights and their tallies the same weights, so `groups` has their positions by a hash of
+// those.
 type Front { routes: List<Route> = [], groups: Map<Int, List<Size>> = Map() }
   claim every _, group in @groups {
     every at in group { at < @routes.size }
@@ -397,7 +432,7 @@ fn Search.is_settled(self, front: Front, day: Day) -> Bool {
     every rival: List<Leg> { @is_matched(front.routes, rival, day) }
   }
 
-  @pick is :first_found and @counters.is_empty() and not front.routes.is_empty()
+  @pick is :first_found and @counters.is_empty() and @guide is none and not front.routes.is_empty()
 }
 
 // Keeps the route, unless one that's there outdoes it.
@@ -413,6 +448,7 @@ fn Search.offer(self, edit front: Front, route: Route, day: Day) {
 
   left = @window.departure - day
   var hash = 0
+  for nights in route.nights { hash = hash *% 1_000_003 +% nights }
   for at, counter in @counters {
     hash = hash *% 1_000_003 +% counter.weight(route.tallies[at], left)
   }
@@ -431,6 +467,10 @@ fn Search.outdoes(self, route: Route, other: Route, day: Day) -> Bool {
   proved require @window.arrival < day <= @window.departure
   proved require @is_route(route, day) and @is_route(other, day)
   claim if result { @covers(route.legs, other.legs, day) }
+
+  if @guide is not none and (route.nights != other.nights or route.legs.size > other.legs.size) {
+    return false
+  }
 
   left = @window.departure - day
   for at, counter in @counters {

@@ -149,7 +149,8 @@ fn bookings_within(hotel: Hotel, window: Stay, soonest: Int, pick: Pick) -> List
     decreases uncounted.size
     invariant every plan in 0..hotel.plans.size { uncounted.has(plan) or search.counts(plan) }
 
-    var bookings = search.bookings()
+    var bookings =
+      search.bookings() else panic("a search with no limit on its routes doesn't give up")
     bookings.retain(
       each => each.stay.departure >= soonest and passes(each.stay, hotel.restrictions)
     )
