@@ -1,0 +1,53 @@
+// Small hotels seldom have enough routes for a search to go by shares, so these ask directly.
+import random
+import ./calendar { Period, Stay, Weekday }
+import ./hotels { Hotel, Leg }
+import ./model
+import ./restrictions { Restriction, Trigger }
+import ./samples { during, march, plan, stay }
+
+fn counting_all(plans: [Plan], window: Stay, pick: routes.Pick) -> Search {
+  var search = Search { plans, window, pick, counters: [] }
+  search.count(List.filled_by(plans.size, index => PlanIndex(index)))
+  search
+}
+
+fn every_draft(window: Stay) -> List<Booking> {
+  List.filled_by(window.nights(), more => {
+    wanted = Stay { arrival: window.arrival, departure: window.arrival + more + 1 }
+    Booking { stay: wanted, legs: [Leg { plan: 0, stay: wanted }] }
+  })
+}
+
+test "books just what the model allows, on the plans that it picks" (seed: u64, start: u8) {
+  drawn = each(
+    model.capped_hotel(seed, 2, 10),
+    model.capped_hotel(seed, 4, 5),
+    model.patchwork_hotel(seed),
+  )
+  hotel = Hotel { ..drawn, restrictions: [] }
+  window = stay(start % 10, start % 10 + hotel.max_nights)
+  drafts = every_draft(window)
+  best = rebook(counting_all(hotel.plans, window, :best), drafts)
+  expect best.map(booking => model.choice_of(booking))
+    == drafts.filter_map(draft => model.best_choice(hotel, draft.stay))
+
+  first = rebook(counting_all(hotel.plans, window, :first_found), drafts)
+  expect first.map(booking => booking.stay) == best.map(booking => booking.stay)
+}
+
+test "books what a single search does, with maximums by weekday" (seed: u64) {
+  var rng = random.new(seed), plans = List<Plan>()
+  for _ in 0..4 {
+    restrictions = Weekday.all.map(weekday => {
+      trigger: Trigger = if rng.below(3) == 0 { :arrival } else { :any_night }
+      period = Period { first: march(1), last: march(31), weekdays: [weekday] }
+      Restriction { label: "cap", period, rule: :max_nights(1 + rng.below(5), trigger) }
+    })
+
+    plans.push(plan(restrictions, List.filled_by(6, _ => PlanIndex(rng.below(4)))))
+  }
+
+  search = counting_all(plans, stay(1, 14), :best)
+  expect rebook(search, every_draft(search.window)) == search.bookings()
+}
