@@ -7,6 +7,7 @@ import ./hotels {
 import ./preference
 import ./restrictions { agree_within, near, obeys_all, passes }
 import ./routes { Pick, Search }
+import ./sharing { keeps_counted, keeps_all }
 import ./tallies { overruns, tally_of }
 
 // Returns the best of the allowed bookings for the stay, as `is_preferred` defines that.
@@ -145,15 +146,15 @@ fn bookings_within(hotel: Hotel, window: Stay, soonest: Int, pick: Pick) -> List
   // if its choices are allowed, they're the best.
   var search = Search { plans: plans_near(window, hotel.plans), window, pick, counters: [] }
   var uncounted = List.filled_by(hotel.plans.size, plan => PlanIndex(plan))
+  var bookings =
+    search.bookings() else panic("a search with no limit on its routes doesn't give up")
+  keep_sought(edit bookings, hotel, search, soonest)
   loop {
     decreases uncounted.size
+    invariant is_for(search, hotel) and search.window == window and search.pick == pick
     invariant every plan in 0..hotel.plans.size { uncounted.has(plan) or search.counts(plan) }
+    invariant are_drafts(bookings, hotel, search, soonest)
 
-    var bookings =
-      search.bookings() else panic("a search with no limit on its routes doesn't give up")
-    bookings.retain(
-      each => each.stay.departure >= soonest and passes(each.stay, hotel.restrictions)
-    )
     overrun = overrun_plans(search.plans, bookings, uncounted)
     if overrun.is_empty() {
       prove every booking in bookings { complies(hotel, booking) } by {
@@ -165,14 +166,6 @@ fn bookings_within(hotel: Hotel, window: Stay, soonest: Int, pick: Pick) -> List
         found_complies(hotel, search, booking)
       }
 
-      prove every rival: Booking {
-        if is_sought(rival.stay, window, soonest) and complies(hotel, rival) {
-          search.is_found(rival)
-        }
-      } by {
-        compliant_is_found(hotel, search, rival)
-      }
-
       return bookings
     }
 
@@ -181,7 +174,76 @@ fn bookings_within(hotel: Hotel, window: Stay, soonest: Int, pick: Pick) -> List
     search.count(added)
     prove uncounted.has(added[0]) and added.has(added[0])
     uncounted.retain(plan => not added.has(plan))
+    bookings = search_again(hotel, search, soonest, bookings)
   }
+}
+
+spec fn is_for(search: Search, hotel: Hotel) -> Bool {
+  search.is_valid()
+    and search.guide is none
+    and are_alike_within(search.window, search.plans, hotel.plans)
+}
+
+// The bookings comply, except perhaps with the maximums of plans that aren't counted.
+spec fn are_drafts(bookings: [Booking], hotel: Hotel, search: Search, soonest: Int) -> Bool {
+  every booking in bookings { keeps_counted(search, booking) }
+    and are_unbeaten(bookings, hotel, search.window, soonest, search.pick)
+}
+
+// They're for sought stays that the hotel permits, and stand for every such booking that complies.
+spec fn are_unbeaten(
+  bookings: [Booking],
+  hotel: Hotel,
+  window: Stay,
+  soonest: Int,
+  pick: Pick,
+) -> Bool {
+  every booking in bookings {
+    is_sought(booking.stay, window, soonest) and obeys_all(booking.stay, hotel.restrictions)
+  }
+    and every rival: Booking {
+      if is_sought(rival.stay, window, soonest) and complies(hotel, rival) {
+        any booking in bookings { booking.stay == rival.stay } and every booking in bookings {
+          if pick is :best and booking.stay == rival.stay { is_as_good(booking.legs, rival.legs) }
+        }
+      }
+    }
+}
+
+fn keep_sought(edit bookings: List<Booking>, hotel: Hotel, search: Search, soonest: Int) {
+  proved require is_for(search, hotel) and every booking in bookings { search.is_found(booking) }
+  proved require search.has_bookings_before(bookings, search.window.departure + 1)
+  claim are_drafts(bookings, hotel, search, soonest)
+
+  prove every rival: Booking {
+    if is_sought(rival.stay, search.window, soonest) and complies(hotel, rival) {
+      search.is_found(rival)
+    }
+  } by {
+    compliant_is_found(hotel, search, rival)
+  }
+
+  bookings.retain(each => each.stay.departure >= soonest and passes(each.stay, hotel.restrictions))
+}
+
+// Takes the bookings that the search found when it counted fewer plans.
+fn search_again(hotel: Hotel, search: Search, soonest: Int, drafts: [Booking]) -> List<Booking> {
+  proved require is_for(search, hotel)
+    and are_unbeaten(drafts, hotel, search.window, soonest, search.pick)
+  claim are_drafts(result, hotel, search, soonest)
+
+  prove every rival: Booking {
+    if is_sought(rival.stay, search.window, soonest) and complies(hotel, rival) {
+      keeps_all(search.plans, rival)
+    }
+  } by {
+    compliant_is_found(hotel, search, rival)
+  }
+
+  var bookings =
+    search.bookings(sharing.routes_worth_keeping(search)) else return sharing.rebook(search, drafts)
+  keep_sought(edit bookings, hotel, search, soonest)
+  bookings
 }
 
 // Returns those of the plans among `uncounted` on which one of the bookings has too many nights.
@@ -239,12 +301,10 @@ proof fn judge_alike(window: Stay, these: [Plan], those: [Plan], booking: Bookin
 }
 
 proof fn found_complies(hotel: Hotel, search: Search, booking: Booking) {
-  require are_alike_within(search.window, search.plans, hotel.plans), search.is_found(booking)
+  require are_alike_within(search.window, search.plans, hotel.plans),
+    is_sought(booking.stay, search.window, booking.stay.departure)
   require search.window.nights() <= hotel.max_nights, obeys_all(booking.stay, hotel.restrictions)
-  require every plan in 0..hotel.plans.size {
-    tally_of(search.plans, booking.legs, plan) is not none
-  }
-
+  require keeps_all(search.plans, booking)
   claim complies(hotel, booking)
 
   judge_alike(search.window, search.plans, hotel.plans, booking)
@@ -254,14 +314,14 @@ proof fn found_complies(hotel: Hotel, search: Search, booking: Booking) {
 }
 
 proof fn compliant_is_found(hotel: Hotel, search: Search, booking: Booking) {
-  require are_alike_within(search.window, search.plans, hotel.plans), search.is_valid()
+  require is_for(search, hotel)
   require complies(hotel, booking), is_sought(booking.stay, search.window, booking.stay.departure)
-  claim search.is_found(booking)
+  claim search.is_found(booking) and keeps_all(search.plans, booking)
 
   judge_alike(search.window, hotel.plans, search.plans, booking)
-  prove every counter in search.counters {
-    tally_of(search.plans, booking.legs, counter.plan) is not none
+  prove every plan in 0..search.plans.size {
+    tally_of(search.plans, booking.legs, plan) is not none
   } by {
-    tallies.tally_decides(search.plans, booking.legs, counter.plan)
+    tallies.tally_decides(search.plans, booking.legs, plan)
   }
 }
