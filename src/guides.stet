@@ -3,13 +3,13 @@
 // The nights that only some of the plans can take have to fit on those plans. So a guide has an
 // allowance for the nights on each of several groups of plans, and one for legs.
 import ./allowances { Allowance, Budget, Group, Price, is_within }
-import ./calendar { Day }
+import ./calendar { Stay }
 import ./hotels { Booking, Leg, Plan, PlanIndex, nights_on }
 import ./preference { is_unbroken }
 import ./shares { Runs, Share }
 import ./tallies { Length, limit_on, no_limit, tally_of }
 
-pub data Guide { arrival: Day, share: Share, allowances: List<Allowance> }
+pub data Guide { window: Stay, share: Share, allowances: List<Allowance> }
 
 // Returns every group of the first five plans, and each of the others alone. Any groups would give
 // right answers, and each plan doubles their number.
@@ -33,7 +33,7 @@ pub spec fn is_wanted(runs: Runs, share: Share, most_legs: [Budget], booking: Bo
 // Returns none if it finds that the share has no booking that's wanted.
 pub fn Guide.new(runs: Runs, share: Share, groups: [Group], most_legs: [Budget]) -> Guide? {
   proved require share.has_size(runs.plans.size) and most_legs.size == runs.window.nights() + 1
-  claim if result is some(guide) { guide.share == share }
+  claim if result is some(guide) { guide.window == runs.window and guide.share == share }
   claim every booking: Booking {
     if is_wanted(runs, share, most_legs, booking) {
       result is some(guide) and guide.leads_to(runs.plans, booking.legs)
@@ -54,7 +54,7 @@ pub fn Guide.new(runs: Runs, share: Share, groups: [Group], most_legs: [Budget])
     found.push(try Allowance(runs, share, :per_night_on(copy group), budgets))
   }
 
-  guide = Guide { arrival: runs.window.arrival, share, allowances: found }
+  guide = Guide { window: runs.window, share, allowances: found }
   prove every booking: Booking {
     if is_wanted(runs, share, most_legs, booking) { guide.leads_to(runs.plans, booking.legs) }
   } by {
@@ -156,10 +156,15 @@ spec fn booked_in(group: Group, legs: [Leg], count: Int) -> Int {
   })
 }
 
-// These are the legs' nights on each counted plan, and 0 for the others.
+// A plan that may have every night can't be overrun, so its nights needn't tell routes apart.
+pub fn Guide.tracks(self, plan: PlanIndex) -> Bool {
+  @share.is_counted[plan] and @share.most[plan] < @window.nights()
+}
+
+// These are the legs' nights on each tracked plan, and 0 for the others.
 pub spec fn Guide.are_nights(self, nights: [Length], legs: [Leg]) -> Bool {
   @share.has_size(nights.size) and every plan, each in nights {
-    each == if @share.is_counted[plan] { nights_on(legs, plan) } else { 0 }
+    each == if @tracks(plan) { nights_on(legs, plan) } else { 0 }
   }
 }
 
@@ -173,7 +178,7 @@ pub fn Guide.with_leg(self, before: [Length], leg: Leg, limit: Length) -> List<L
   total = before[leg.plan] + leg.stay.nights()
   if not (total <= @share.most[leg.plan] <= limit) { return none }
   var nights = copy before
-  nights[leg.plan] = total
+  if @tracks(leg.plan) { nights[leg.plan] = total }
   nights
 }
 
@@ -188,11 +193,11 @@ pub fn Guide.admits(self, nights: [Length], last: Leg, leg_count: Int) -> Bool {
       :per_night_on(group) => nights_in(group, nights)
     }
 
-    cost <= allowance.after(last.plan, last.stay.departure - @arrival)
+    cost <= allowance.after(last.plan, last.stay.departure - @window.arrival)
   })
 }
 
-// The legs' nights on each counted plan. It's none if the guide rules them out along the way.
+// The legs' nights on each tracked plan. It's none if the guide rules them out along the way.
 pub spec fn Guide.follow(self, plans: [Plan], legs: [Leg]) -> List<Length>? {
   claim if result is some(nights) { nights.size == plans.size and @share.has_size(plans.size) }
 
@@ -211,10 +216,12 @@ pub spec fn Guide.leads_to(self, plans: [Plan], legs: [Leg]) -> Bool {
 // A route that follows the guide keeps to the maximums of each counted plan.
 pub proof fn followers_keep_maximums(guide: Guide, plans: [Plan], legs: [Leg], plan: Int) {
   require guide.share.has_size(plans.size), 0 <= plan < plans.size, guide.share.is_counted[plan]
+  require nights_on(legs, plan) <= guide.window.nights()
   decreases legs.size
   claim if guide.follow(plans, legs) is some(nights) {
     tally_of(plans, legs, plan) is some(tally)
-      and tally.nights == nights[plan]
+      and tally.nights == nights_on(legs, plan)
+      and (if guide.tracks(plan) { tally.nights == nights[plan] })
       and guide.share.most[plan] <= tally.limit
   }
 
@@ -224,7 +231,7 @@ pub proof fn followers_keep_maximums(guide: Guide, plans: [Plan], legs: [Leg], p
 }
 
 proof fn leads_to_covered(guide: Guide, runs: Runs, booking: Booking, count: Int) {
-  require guide.share.holds(runs, booking), guide.arrival == runs.window.arrival
+  require guide.share.holds(runs, booking), guide.window == runs.window
   require every allowance in guide.allowances { allowance.covers(booking) }
   require 0 <= count <= booking.legs.size
   decreases count
@@ -249,7 +256,7 @@ proof fn leads_to_covered(guide: Guide, runs: Runs, booking: Booking, count: Int
 }
 
 proof fn admits_covered(guide: Guide, nights: List<Length>, booking: Booking, count: Int) {
-  require guide.arrival == booking.stay.arrival, 0 < count <= booking.legs.size
+  require guide.window.arrival == booking.stay.arrival, 0 < count <= booking.legs.size
   require every allowance in guide.allowances { allowance.covers(booking) }
   require guide.are_nights(nights, booking.legs[..count])
   claim guide.admits(nights, booking.legs[count - 1], count)

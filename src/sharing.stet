@@ -254,6 +254,7 @@ fn try_legs(
     prove every counter in search.counters {
       tally_of(search.plans, booking.legs, counter.plan) is not none
     } by {
+      tallies.nights_fit_the_stay(booking.legs, counter.plan)
       guides.followers_keep_maximums(followed, search.plans, booking.legs, counter.plan)
     }
   }
