@@ -146,7 +146,7 @@ fn search_by_length(hotel: Hotel, wanted: Stay, limits: Limits) -> List<Stay> {
   }
 
   var best = List<Stay>(), least: Size = 1
-  for extra in [2, 8, 32] {
+  for most in [4, 12, 36] {
     invariant is_shortlist(hotel, wanted, limits, best)
     invariant every stay: Stay {
       if is_bookable(hotel, stay) and limits.admit(wanted, stay) and stay.nights() < least {
@@ -154,8 +154,9 @@ fn search_by_length(hotel: Hotel, wanted: Stay, limits: Limits) -> List<Stay> {
       }
     }
 
-    most = wanted.nights() + extra
-    if most >= hotel.max_nights or extra >= limits.max_distance { break }
+    // A band is only worth a search of its own if it's well short of the longest stay in reach.
+    if 2 * most > min(hotel.max_nights, wanted.nights() + limits.max_distance) { break }
+    if most <= wanted.nights() { continue }
     search_outward(edit best, hotel, wanted, limits, Lengths { least, most })
     least = most + 1
   }

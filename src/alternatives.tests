@@ -44,7 +44,7 @@ test "a short stay gets its alternatives quickly, where long ones are slow to se
 }
 
 test "a far longer stay that's near goes ahead of a short one that's further off" {
-  least = each(4, 5, 10, 11, 34, 35)
+  least = each(4, 5, 10, 11, 12, 13, 34, 35, 36, 37)
   hotel = Hotel { ..hotel_with([during(1, 40, :min_nights(least, :arrival))]), max_nights: 90 }
   expect offered(hotel, stay(1, 3), Limits { earliest: march(1) })
     == [stay(1, 1 + least), stay(1, 2 + least), stay(2, 2 + least)]
