@@ -9,7 +9,8 @@ import ./tallies { Length, no_limit, tally_of }
 
 // Returns how many routes to one plan and day are worth keeping before it's likely to be quicker to
 // go by shares. Each plan that's counted multiplies the shares by its different maximums, and the
-// work on each by about four. The numbers come from timing random hotels, and change no answer.
+// work on each by about four. Longer stays and more plans make even one share cost more. The
+// numbers come from timing random hotels, and change no answer.
 pub fn routes_worth_keeping(search: Search) -> Size {
   proved require search.is_valid()
 
@@ -25,7 +26,9 @@ pub fn routes_worth_keeping(search: Search) -> Size {
     work = min(work * 4 * maximums.size.clamp(1, search.window.nights()), 25_000_000)
   }
 
-  32 + work / 8192
+  plans = search.plans.size.clamp(4, 16)
+  nights = search.window.nights()
+  work / 8192 + plans * plans * (1024 + nights * nights) / 512
 }
 
 // The booking's plans allow it, as far as the search counts them.
