@@ -149,12 +149,27 @@ fn bookings_within(hotel: Hotel, window: Stay, soonest: Int, pick: Pick) -> List
   var bookings =
     search.bookings() else panic("a search with no limit on its routes doesn't give up")
   keep_sought(edit bookings, hotel, search, soonest)
+
+  // If any booking will do, an easy one can stand in for one that overruns, and save counting a
+  // plan.
+  var spares = List<Booking>()
+  if pick is :first_found and not overrun_plans(search.plans, bookings, uncounted).is_empty() {
+    var thorough = copy search
+    thorough.count(uncounted)
+    spares = thorough.easy_bookings()
+    prove every spare in spares { keeps_all(search.plans, spare) } by {
+      prove every plan in 0..search.plans.size { uncounted[plan] == plan and thorough.counts(plan) }
+    }
+  }
+
   loop {
     decreases uncounted.size
     invariant is_for(search, hotel) and search.window == window and search.pick == pick
     invariant every plan in 0..hotel.plans.size { uncounted.has(plan) or search.counts(plan) }
     invariant are_drafts(bookings, hotel, search, soonest)
+    invariant every spare in spares { pick is :first_found and keeps_all(search.plans, spare) }
 
+    swap_in(edit bookings, spares, hotel, search, soonest)
     overrun = overrun_plans(search.plans, bookings, uncounted)
     if overrun.is_empty() {
       prove every booking in bookings { complies(hotel, booking) } by {
@@ -224,6 +239,29 @@ fn keep_sought(edit bookings: List<Booking>, hotel: Hotel, search: Search, soone
   }
 
   bookings.retain(each => each.stay.departure >= soonest and passes(each.stay, hotel.restrictions))
+}
+
+// Only its claims need more than the two lists.
+fn swap_in(
+  edit bookings: List<Booking>,
+  spares: [Booking],
+  hotel: Hotel,
+  search: Search,
+  soonest: Int,
+) {
+  proved require search.is_valid() and are_drafts(bookings, hotel, search, soonest)
+  proved require every spare in spares {
+    search.pick is :first_found and keeps_all(search.plans, spare)
+  }
+
+  claim are_drafts(bookings, hotel, search, soonest)
+
+  for edit booking in bookings {
+    if spares.first_where(each => each.stay == booking.stay) is some(spare) { booking = spare }
+  }
+
+  prove bookings.size == (old bookings).size
+    and every at, booking in old bookings { bookings[at].stay == booking.stay }
 }
 
 // Takes the bookings that the search found when it counted fewer plans.
