@@ -268,6 +268,7 @@ fn swap_in(
 fn search_again(hotel: Hotel, search: Search, soonest: Int, drafts: [Booking]) -> List<Booking> {
   proved require is_for(search, hotel)
     and are_unbeaten(drafts, hotel, search.window, soonest, search.pick)
+  proved require every draft in drafts { suits_plans(search.plans, draft) }
   claim are_drafts(result, hotel, search, soonest)
 
   prove every rival: Booking {

@@ -5,7 +5,7 @@ import ./hotels { Booking, Plan, PlanIndex, is_as_good, suits_plans }
 import ./preference { is_ahead }
 import ./routes { Search }
 import ./shares { Runs, Share }
-import ./tallies { Length, no_limit, tally_of }
+import ./tallies { Length, no_limit, overruns, tally_of }
 
 // Returns how many routes to one plan and day are worth keeping before it's likely to be quicker to
 // go by shares. Each plan that's counted multiplies the shares by its different maximums, and the
@@ -45,8 +45,10 @@ pub spec fn keeps_all(plans: [Plan], booking: Booking) -> Bool {
 
 // Does the search's job for the drafts' stays. A draft is a booking that may overrun a plan.
 pub fn rebook(search: Search, drafts: [Booking]) -> List<Booking> {
-  proved require search.is_valid()
-    and every draft in drafts { draft.stay.arrival == search.window.arrival }
+  proved require search.is_valid() and every draft in drafts {
+    draft.stay.arrival == search.window.arrival and suits_plans(search.plans, draft)
+  }
+
   claim never panics
   claim terminates
   claim every booking in result {
@@ -63,7 +65,7 @@ pub fn rebook(search: Search, drafts: [Booking]) -> List<Booking> {
 
   longest = drafts.max_by(draft => draft.stay.departure) else return []
   runs = Runs(search.plans, longest.stay)
-  var goals = List.filled_by(longest.stay.nights() + 1, nights => goal_for(drafts, nights))
+  var goals = List.filled_by(longest.stay.nights() + 1, nights => goal_for(search, drafts, nights))
   spec first = goals
   try_every_share(edit goals, search, runs)
   bookings = goals.filter_map(goal => if goal is :booked(booking) { booking } else { none })
@@ -93,12 +95,17 @@ pub fn rebook(search: Search, drafts: [Booking]) -> List<Booking> {
 // There's one for each length of stay. An open one has its draft's number of legs.
 type Goal = unwanted | open(Size) | booked(Booking)
 
-fn goal_for(drafts: [Booking], nights: Int) -> Goal {
-  claim result is not :booked(_)
-    and (result is :open(_)) == any draft in drafts { draft.stay.nights() == nights }
+fn goal_for(search: Search, drafts: [Booking], nights: Int) -> Goal {
+  proved require search.is_valid() and every draft in drafts { suits_plans(search.plans, draft) }
+  claim if result is :booked(booking) {
+    drafts.has(booking) and booking.stay.nights() == nights and keeps_counted(search, booking)
+  }
+
+  claim (result is not :unwanted) == any draft in drafts { draft.stay.nights() == nights }
 
   draft = drafts.first_where(each => each.stay.nights() == nights) else return :unwanted
-  :open(draft.legs.size)
+  is_over = search.counters.any(counter => overruns(search.plans, draft.legs, counter.plan))
+  if is_over { :open(draft.legs.size) } else { :booked(draft) }
 }
 
 spec fn are_goals(goals: [Goal], search: Search, runs: Runs) -> Bool {

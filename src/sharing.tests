@@ -1,7 +1,7 @@
 // Small hotels seldom have enough routes for a search to go by shares, so these ask directly.
 import random
 import ./calendar { Period, Stay, Weekday }
-import ./hotels { Hotel, Leg }
+import ./hotels { Hotel }
 import ./model
 import ./restrictions { Restriction, Trigger }
 import ./samples { during, march, plan, stay }
@@ -12,11 +12,9 @@ fn counting_all(plans: [Plan], window: Stay, pick: routes.Pick) -> Search {
   search
 }
 
-fn every_draft(window: Stay) -> List<Booking> {
-  List.filled_by(window.nights(), more => {
-    wanted = Stay { arrival: window.arrival, departure: window.arrival + more + 1 }
-    Booking { stay: wanted, legs: [Leg { plan: 0, stay: wanted }] }
-  })
+fn drafts_for(plans: [Plan], window: Stay) -> List<Booking> {
+  Search { plans, window, pick: :first_found, counters: [] }.bookings()
+    else panic("it has no limit")
 }
 
 test "books just what the model allows, on the plans that it picks" (seed: u64, start: u8) {
@@ -27,10 +25,11 @@ test "books just what the model allows, on the plans that it picks" (seed: u64, 
   )
   hotel = Hotel { ..drawn, restrictions: [] }
   window = stay(start % 10, start % 10 + hotel.max_nights)
-  drafts = every_draft(window)
+  drafts = drafts_for(hotel.plans, window)
+  stays = List.filled_by(hotel.max_nights, more => stay(start % 10, start % 10 + more + 1))
   best = rebook(counting_all(hotel.plans, window, :best), drafts)
   expect best.map(booking => model.choice_of(booking))
-    == drafts.filter_map(draft => model.best_choice(hotel, draft.stay))
+    == stays.filter_map(wanted => model.best_choice(hotel, wanted))
 
   first = rebook(counting_all(hotel.plans, window, :first_found), drafts)
   expect first.map(booking => booking.stay) == best.map(booking => booking.stay)
@@ -49,5 +48,5 @@ test "books what a single search does, with maximums by weekday" (seed: u64) {
   }
 
   search = counting_all(plans, stay(1, 14), :best)
-  expect rebook(search, every_draft(search.window)) == search.bookings()
+  expect rebook(search, drafts_for(plans, search.window)) == search.bookings()
 }
