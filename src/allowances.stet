@@ -59,12 +59,11 @@ pub fn Allowance.new(runs: Runs, share: Share, take price: Price, budgets: [Budg
   var most: List<List<Budget>> = List.filled(runs.plans.size, copy budgets)
   var before = List.filled(runs.plans.size, Budget(-1))
   for start in reverse 0..budgets.size - 1 {
-    invariant before.size == runs.plans.size and is_at_least(most, runs, budgets)
+    // From this day on, each budget leaves enough for any leg that could come next.
     invariant is_done_from(most, runs, share, price, start)
     invariant are_before(before, most, runs, share, price, start)
 
     for plan in 0..runs.plans.size {
-      invariant before.size == runs.plans.size
       invariant every done in 0..plan {
         is_before(before[done], most[done], runs, share, price, done, start)
       }
@@ -119,9 +118,6 @@ fn most_before(
   var most: Budget = -1, cost = price.of(plan, 0)
   for at, cap in caps {
     invariant cost == price.of(plan, at)
-    invariant every done in 1..at + 1 {
-      if caps[done - 1] >= needed { most >= after[start + done] - price.of(plan, done) }
-    }
 
     cost += nightly
     most = max(most, if cap >= needed { ends[at] - cost } else { -1 })
@@ -236,17 +232,7 @@ proof fn first_legs_are_covered(
 
   if booking.legs.get(at + 1) is some(next) {
     first_legs_are_covered(most, runs, share, price, budgets, booking, at + 1)
-    start = next.stay.arrival - runs.window.arrival
     prove can_take(runs, share, next)
     prove hotels.joins(runs.plans, booking.legs[at], next)
-    prove is_before(
-      most[booking.legs[at].plan][start],
-      most[next.plan],
-      runs,
-      share,
-      price,
-      next.plan,
-      start,
-    )
   }
 }

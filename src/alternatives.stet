@@ -147,7 +147,6 @@ fn search_by_length(hotel: Hotel, wanted: Stay, limits: Limits) -> List<Stay> {
 
   var best = List<Stay>(), least: Size = 1
   for most in [4, 12, 36] {
-    invariant is_shortlist(hotel, wanted, limits, best)
     invariant every stay: Stay {
       if is_bookable(hotel, stay) and limits.admit(wanted, stay) and stay.nights() < least {
         is_accounted_for(wanted, best, limits.count, stay)

@@ -72,10 +72,6 @@ pub fn unsellable_nights(hotel: Hotel, span: Stay) -> List<Day> {
   if has_joins(hotel) and has_plan_maximums(hotel) {
     cross_off(edit unsold, hotel, without_joins(hotel))
     for max_nights in [8, 32] {
-      invariant every night in span.arrival..span.departure {
-        is_closed_on_purpose(hotel, night) or is_sellable(hotel, night) or unsold.has(night)
-      }
-
       if max_nights >= hotel.max_nights { break }
       cross_off(edit unsold, hotel, Hotel { ..copy hotel, max_nights })
     }

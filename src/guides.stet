@@ -131,8 +131,6 @@ fn nights_in(group: Group, nights: [Length]) -> Length {
 
   var total: Length = 0
   for plan, each in nights {
-    invariant total == min(sum_in(group, nights, plan), no_limit)
-
     if group.get(plan) == true { total = min(total + each, no_limit) }
   }
 
@@ -242,8 +240,6 @@ proof fn leads_to_covered(guide: Guide, runs: Runs, booking: Booking, count: Int
     leads_to_covered(guide, runs, booking, count - 1)
     legs = booking.legs[..count]
     last = booking.legs[count - 1]
-    legs_fill_the_stay(booking.legs)
-    prove legs[..count - 1] == booking.legs[..count - 1]
     prove nights_on(legs, last.plan) <= nights_on(booking.legs, last.plan)
     prove runs.has(last)
     prove runs.cap_of(last) == shares.cap_in(runs.window, runs.plans[last.plan], last.stay)
@@ -268,10 +264,7 @@ proof fn admits_covered(guide: Guide, nights: List<Length>, booking: Booking, co
       :per_night_on(group) => nights_in(group, nights) <= allowance.price.total(legs)
     }
   } by {
-    if allowance.price is :per_night_on(group) {
-      sums_compare(group, nights, legs, nights.size)
-      prove booked_in(group, legs, nights.size) <= allowance.price.total(legs)
-    }
+    if allowance.price is :per_night_on(group) { sums_compare(group, nights, legs, nights.size) }
   }
 }
 
@@ -292,10 +285,7 @@ proof fn sums_compare(group: Group, nights: List<Length>, legs: [Leg], count: In
     sum_in(group, nights, count) >= booked_in(group, legs, count)
   }
 
-  if count > 0 {
-    sums_compare(group, nights, legs, count - 1)
-    one_more_plan(group, legs, count - 1)
-  }
+  if count > 0 { sums_compare(group, nights, legs, count - 1) }
 }
 
 // A group is over its least by no more than all of the plans are.
@@ -310,7 +300,6 @@ proof fn excess_is_shared(all: Group, group: Group, least: List<Length>, legs: [
   if count > 0 {
     excess_is_shared(all, group, least, legs, count - 1)
     one_more_plan(group, legs, count - 1)
-    one_more_plan(all, legs, count - 1)
   }
 }
 
@@ -327,7 +316,6 @@ proof fn share_bounds_group(runs: Runs, share: Share, all: Group, group: Group, 
   legs_fill_the_stay(legs)
   prove booked_in(all, legs, all.size) == booking.stay.nights()
   prove booked_in(group, legs, all.size) == total
-  prove total <= booking.stay.nights()
   sums_compare(all, share.least, legs, all.size)
   sums_compare(all, share.most, legs, all.size)
   sums_compare(group, share.most, legs, all.size)

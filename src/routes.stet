@@ -116,7 +116,6 @@ pub fn Search.easy_bookings(self) -> List<Booking> {
   for day in @window.arrival + 1..@window.departure + 1 {
     invariant starts.size == @plans.size
       and every plan, each in starts { @can_start(each, plan, day) }
-    invariant every booking in bookings { @is_found(booking) }
 
     ended = List
       .filled_by(@plans.size, plan => @lightest_on(plan, day, starts[plan]))

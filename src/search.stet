@@ -164,20 +164,15 @@ fn bookings_within(hotel: Hotel, window: Stay, soonest: Int, pick: Pick) -> List
 
   loop {
     decreases uncounted.size
-    invariant is_for(search, hotel) and search.window == window and search.pick == pick
     invariant every plan in 0..hotel.plans.size { uncounted.has(plan) or search.counts(plan) }
+
+    // No stay that complies has been lost, or left with a worse booking than it could have.
     invariant are_drafts(bookings, hotel, search, soonest)
-    invariant every spare in spares { pick is :first_found and keeps_all(search.plans, spare) }
 
     swap_in(edit bookings, spares, hotel, search, soonest)
     overrun = overrun_plans(search.plans, bookings, uncounted)
     if overrun.is_empty() {
       prove every booking in bookings { complies(hotel, booking) } by {
-        prove every plan in uncounted { tally_of(search.plans, booking.legs, plan) is not none }
-        prove every plan in 0..hotel.plans.size {
-          tally_of(search.plans, booking.legs, plan) is not none
-        }
-
         found_complies(hotel, search, booking)
       }
 
@@ -259,9 +254,6 @@ fn swap_in(
   for edit booking in bookings {
     if spares.first_where(each => each.stay == booking.stay) is some(spare) { booking = spare }
   }
-
-  prove bookings.size == (old bookings).size
-    and every at, booking in old bookings { bookings[at].stay == booking.stay }
 }
 
 // Takes the bookings that the search found when it counted fewer plans.

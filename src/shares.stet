@@ -183,10 +183,6 @@ pub fn Share.split(self, runs: Runs, plan: PlanIndex, levels: [Length]) -> List<
         if total <= level { levels[at] <= level }
       }
 
-      prove every leg in booking.legs {
-        if leg.plan == plan { levels[at] <= runs.cap_of(leg) }
-      }
-
       prove parts[at].holds(runs, booking)
     }
   }
@@ -222,10 +218,8 @@ pub proof fn runs_allow(runs: Runs, booking: Booking) {
     leg.stay.nights() <= nights_on(legs, leg.plan) <= runs.cap_of(leg)
   } by {
     if at > 0 { preference.legs_are_in_order(legs, 0, at) }
-    if at < legs.size - 1 { preference.legs_are_in_order(legs, at, legs.size - 1) }
     tallies.nights_fit_the_stay(legs, leg.plan)
     tally_keeps_limits(runs.plans, legs, leg.plan)
-    prove runs.has(leg) and suits_plan(runs.plans, leg)
     prove runs.cap_of(leg) == cap_in(runs.window, runs.plans[leg.plan], leg.stay)
   }
 }

@@ -16,8 +16,6 @@ pub fn routes_worth_keeping(search: Search) -> Size {
 
   var work = 1
   for counter in search.counters {
-    invariant 0 <= work <= 25_000_000
-
     maximums = Set.of(
       search.plans[counter.plan].restrictions.filter_map(
         each => if each.rule is :max_nights(most, _) { most } else { none }
@@ -66,7 +64,6 @@ pub fn rebook(search: Search, drafts: [Booking]) -> List<Booking> {
   longest = drafts.max_by(draft => draft.stay.departure) else return []
   runs = Runs(search.plans, longest.stay)
   var goals = List.filled_by(longest.stay.nights() + 1, nights => goal_for(search, drafts, nights))
-  spec first = goals
   try_every_share(edit goals, search, runs)
   bookings = goals.filter_map(goal => if goal is :booked(booking) { booking } else { none })
 
@@ -76,17 +73,12 @@ pub fn rebook(search: Search, drafts: [Booking]) -> List<Booking> {
     }
   } by {
     shares.runs_allow(runs, rival)
-    prove first[rival.stay.nights()] is not :unwanted
   }
 
   prove every booking in bookings {
     any nights, goal in goals {
       goal is :booked(found) and found == booking and booking.stay.nights() == nights
     }
-  }
-
-  prove every goal in goals {
-    if goal is :booked(booking) { bookings.has(booking) }
   }
 
   bookings
@@ -230,8 +222,6 @@ fn try_share(edit goals: List<Goal>, search: Search, runs: Runs, share: Share, g
   }
 
   for extra in [0, 2, 6] {
-    invariant are_goals(goals, search, runs) and improves_on(goals, old goals, search)
-
     few = most_legs(goals, search, extra)
     if few == most_legs(goals, search) { break }
     try_legs(edit goals, search, runs, share, groups, few)
@@ -269,16 +259,7 @@ fn try_legs(
     }
   }
 
-  prove every rival: Booking {
-    if guides.is_wanted(runs, share, legs, rival) {
-      guided.is_found(rival) and any booking in found {
-        booking.stay == rival.stay and search.prefers(booking.legs, rival.legs)
-      }
-    }
-  }
-
   for at, booking in found {
-    invariant are_goals(goals, search, runs) and improves_on(goals, old goals, search)
     invariant every rival: Booking {
       if any done in found[..at] {
         done.stay == rival.stay and search.prefers(done.legs, rival.legs)
