@@ -136,32 +136,52 @@ to 30 nights, takes about 4 seconds. A short gap between closures costs little, 
 maximum. In such a hotel, one night has taken 0.2 seconds at 90, 3 at 180 and 45 at 365. With a
 maximum of many thousands, even an audit that finds nothing can be very slow.
 
-It costs more where a guest can return to a plan that has a maximum. With four such plans, all joined
-both ways, and stays of up to 30 nights, a check or a year's audit takes 10 seconds at most. Most take
-well under one. The slowest that was found with one maximum on each plan took 4, and with a different
-maximum for each day, 8.
+Where every open night can be sold by a stay on a single plan, a year's audit or rescue of a hotel takes
+2 seconds at most, with up to ten joined plans, a few hundred restrictions and stays of 90 nights. So
+does a check of up to a week in a closed season there. Most take a few hundredths of a second.
 
-Beyond that, time and memory grow steeply with the number of such plans and the length of a stay. It's
-worst when their maximums add up to about the stay's length, or a little less. These all had their
-plans joined both ways:
+It costs more where a stay has to be shared among plans that have maximums. With four such plans and
+stays of up to 30 nights, a check or a year's audit takes 10 seconds at most, even if the maximums differ
+by weekday. Most take under one. **Three kinds of hotel of that size are known to reach or pass that
+limit** in a year's audit. Each was found with a chain minimum of 30 nights:
+
+- The plans all have the same maximum, but it's drawn afresh for each date, from 3 to 14 or from 1 to
+  20. That took 8 to 12 seconds, and a check up to 8.
+- The maximums run from 5 on Monday to 11 on Sunday, and all 10,950 stays of the year have a waiver that
+  doesn't help. That took 12, since each waived stay gets a search of its own. It took 5 with a waiver
+  for each day, and 2 with none.
+- The plans join only through the first, both ways, and have these maximums. Those with a star are tested
+  on arrival. That took 6, or 11 on a busy machine, and was the slowest of thousands of weekday tables.
+
+  | | mon | tue | wed | thu | fri | sat | sun |
+  |-|-|-|-|-|-|-|-|
+  | first | 7 | 7 | 11* | 3* | 7 | 6 | 10 |
+  | second | 11 | 13 | 4 | 9* | 5 | 7 | 12 |
+  | third | 13 | 8 | 7 | 11* | 9 | 5 | 7 |
+  | fourth | 9 | 15 | 10 | 12* | 14 | 4 | 12 |
+
+Beyond that size, time and memory can grow steeply with the number of such plans and the length of a
+stay. It's worst when their maximums vary, and add up to about the stay's length. These all had their
+plans joined both ways, and no waivers:
 
 | Plans | Maximum on each | `max_nights` | Job | Took |
 |-|-|-|-|-|
-| 5 | 5 | 30 | A year's audit, with a chain minimum of 29 | 7 s |
-| 6 | 4 | 30 | The same | 22 s |
-| 4 | 14 | 60 | A year's audit, with a chain minimum of 59 | 52 s |
-| 4 | 22 | 90 | A year's audit, with a chain minimum of 89 | Over 70 s and 800 MB |
-| 4 | 22 | 90 | A check of 90 nights, with its alternatives | 18 s and 250 MB |
-| 10 | 3 | 30 | A check of 30 nights | 28 s and 4.5 GB |
-
-Those times are without waivers. A waived stay that can't be had otherwise gets a search of its own.
-On four such plans, an audit that took 3 seconds took 5 with a waiver for each day that didn't help,
-and 10 with one for every stay of the year.
+| 5 | 5 | 30 | A year's audit, with a chain minimum of 29 | 1 s |
+| 6 | 4 | 30 | The same | 1 s |
+| 5 | 3 to 9, by weekday | 30 | A year's audit, with a chain minimum of 30 | 30 s |
+| 4 | 14 | 60 | A year's audit, with a chain minimum of 59 | 1 s |
+| 4 | 22 | 90 | A year's audit, with a chain minimum of 89 | 3 s |
+| 4 | 22 | 90 | A check of 90 nights, with its alternatives | 0.1 s |
+| 4 | 15 to 33, by weekday | 90 | The same | 10 s and 80 MB |
+| 6 | 14 | 90 | The same | 3 s |
+| 10 | 14 | 90 | A check of 90 nights | 2 s and 180 MB |
+| 10 | 3 | 30 | A check of 30 nights | 0.1 s |
 
 With four plans and stays of up to 30 nights, a year's rescue of a hotel takes at most 5 seconds more
-than its audit, with or without `--avoid`. The extra time grows with the number of restrictions around
-the lost nights. With every night lost, it was 0.1 seconds for 2,000 restrictions of a day each, and 2
-to 4 for 86,000. Avoiding half of those 86,000 labels added about one more.
+than its audit, with or without `--avoid`, unless the hotel has tens of thousands of restrictions. The
+extra time grows with the number of them around the lost nights. With every night lost, it was 0.1
+seconds for 2,000 restrictions of a day each. For 86,000 it was 2 to 4 with some on the plans, and about
+10 with all on the chain. Avoiding half of 86,000 labels added about one more.
 
 ## What's proved
 
@@ -246,8 +266,9 @@ meaning of "allowed" is `is_allowed` in src/hotels.stet, and again, in the booki
 - That the default for `--within` is 120, and that a refusal of the rules names the restriction or the
   waiver.
 - Speed. test/large.sh runs a chain with 336,000 restrictions, test/long_stays.sh a hotel with stays
-  of a year, test/maximums.sh four joined plans with maximums, and test/rescue.sh a year of lost
-  nights, but nothing bounds a call's time.
+  of a year, and test/rescue.sh a year of lost nights. Joined plans with maximums are timed by
+  test/maximums.sh, test/weekday_maximums.sh, test/easy_audits.sh and test/short_offers.sh, the last
+  three on drawn hotels too. But nothing bounds a call's time.
 
 Bookings, reasons, alternatives, audits and rescues are also compared with a slow model, which tries
 every plan for every night. That's done on small random hotels, and from random rules files through to
