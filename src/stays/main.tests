@@ -1,17 +1,26 @@
 // These tests run the real main on a simulated machine.
 import random
 import server/scenarios { CommandResult, move_clock, run_command, write_file }
+import /src/hotels { Hotel }
 import /src/model_chains { Supplied, date }
 import /src/model_output { Expected }
 import /src/samples { march, stay }
+import ./sample_rules {
+  cap, cap_line, capped_parade_days, easter_line, easter_waiver, example, fair_week, june_clash,
+  maximum, minimum, on_plan, parade_after_works, parade_days, restriction, short_stays_line, waiver,
+  write_example, write_two_plans,
+}
 
-const example: [u8] = embed "../../examples/chain.json"
+const rescue_may = "rescue h.json 2027-05-01 2027-05-31"
+const rescue_year = "rescue chain.json 2027-01-01 2027-12-31"
+const one_for_one = "1 waiver for 1 unsellable night in 1 hotel"
+const parade_warning = "the rescue at h, 2027-05-10 to 2027-05-11, doesn't avoid parade"
 
 fn with_tool(scene: fn()) {
   scenarios.run(main, autostart: false, files: [("chain.json", example)], scene)
 }
 
-fn printed(exit_code: u8, lines: [Str]) -> CommandResult {
+fn printed(exit_code: u8, lines: [Text]) -> CommandResult {
   CommandResult { exit_code, stdout: lines.join("\n") + "\n" }
 }
 
@@ -21,6 +30,38 @@ fn warned(result: CommandResult, warnings: [Text]) -> CommandResult {
 
 fn rejected(message: Str) -> CommandResult {
   CommandResult { exit_code: 2, stderr: "stays: {message}\n" }
+}
+
+fn avoiding(command: Str, labels: [Text]) -> Text {
+  command + labels.map(label => " --avoid \"{label}\"").join("")
+}
+
+fn expect_output(command: Str, expected: Expected) {
+  expect run_command(command)
+    == warned(printed(expected.exit_code, expected.lines), expected.warnings)
+}
+
+fn write_random_chain(edit rng: random.Rng, has_waivers: Bool) -> Supplied {
+  chain = model_chains.either_chain(edit rng, has_waivers)
+  write_file("random.json", model_chains.file_of(chain))
+  chain
+}
+
+// What an audit or a rescue is asked about, as the command takes it and as the model does.
+data Question { arguments: Text, hotels: List<Hotel>, span: Stay }
+
+// Draws a span, and asks about it for the whole chain and for one of its hotels.
+fn random_questions(edit rng: random.Rng, chain: Supplied) -> List<Question> {
+  first = rng.below(8)
+  last = first + rng.below(10)
+  arguments = "random.json {date(march(first))} {date(march(last))}"
+  span = stay(first, last + 1)
+  all = chain.listings.map(listing => model_chains.hotel_of(chain, listing, []))
+  one = all[rng.below(all.size)]
+  [
+    Question { arguments, hotels: all, span },
+    Question { arguments: "{arguments} --hotel {one.name}", hotels: [one], span },
+  ]
 }
 
 test "an accepted stay shows its plans" with scenarios {
@@ -53,7 +94,7 @@ test "a refused stay shows its reasons" with scenarios {
 test "a refusal comes with the closest alternatives" with scenarios {
   with_tool(() => {
     request = "check chain.json oaxaca 2027-07-19 2027-07-21"
-    refusal = [
+    refusal: List<Text> = [
       "refused: 2027-07-19 to 2027-07-21, 2 nights",
       "  Guelaguetza: no arrivals from 2027-07-19 through 2027-07-26 (mon)",
     ]
@@ -134,16 +175,14 @@ test "a mistake in one hotel refuses the whole file" with scenarios {
 
 test "an audit lists each night that can't be sold, through the last one" with scenarios {
   with_tool(() => {
-    easter =
-      "  Semana Santa: at least 3 nights if staying any night from 2027-03-25 through 2027-03-27"
     expect run_command(
       each("audit chain.json 2027-01-01 2027-12-31", "audit chain.json 2027-03-25 2027-03-26")
     )
       == printed(1, [
         "unsellable: 2027-03-25 at tulum",
-        easter,
+        easter_line,
         "unsellable: 2027-03-26 at tulum",
-        easter,
+        easter_line,
         "2 unsellable nights in 2 hotels",
       ])
     expect run_command("audit chain.json 2027-01-01 2027-12-31 --hotel oaxaca")
@@ -201,32 +240,6 @@ test "an option that takes one value is refused if it's given twice" with scenar
   })
 }
 
-// A restriction in 2027. `rule` is its other fields.
-fn restriction(label: Str, from: Str, through: Str, rule: Str) -> Text {
-  `{"label": "`
-    + label
-    + `", "from": "2027-`
-    + from
-    + `", "through": "2027-`
-    + through
-    + `", `
-    + rule
-    + "}"
-}
-
-// Writes h.json, in which one hotel has promo and then flex, joined both ways.
-fn write_two_plans(restrictions: [Text], max_nights: Int = 12, waivers: [Text] = []) {
-  write_file(
-    "h.json",
-    "\{\"max_nights\": {max_nights}, \"waivers\": [{waivers.join(", ")}], "
-      + `"hotels": [{"name": "h", "plans": ["promo", "flex"], `
-      + `"joins": [{"from": "promo", "to": "flex"}, {"from": "flex", "to": "promo"}]}], `
-      + `"restrictions": [`
-      + restrictions.join(", ")
-      + "]}",
-  )
-}
-
 test "a restriction whose dates miss its weekdays refuses the rules" with scenarios {
   with_tool(() => {
     command = each("check h.json h 2027-07-20 2027-07-21", "audit h.json 2027-07-01 2027-07-31")
@@ -245,7 +258,7 @@ test "a guest who wants a week in a closure is offered a week" with scenarios {
   with_tool(() => {
     write_two_plans([restriction("works", "09-01", "09-30", `"rule": "closed"`)])
     request = "check h.json h 2027-09-10 2027-09-17 --earliest 2027-01-07"
-    refusal = [
+    refusal: List<Text> = [
       "refused: 2027-09-10 to 2027-09-17, 7 nights",
       "  works: closed from 2027-09-01 through 2027-09-30",
     ]
@@ -282,29 +295,13 @@ test "by default, a whole stay can move past a long closure" with scenarios {
   })
 }
 
-fn maximum(plan: Str, nights: Int, tested_on: Str) -> Text {
-  "\"plan\": \"{plan}\", \"rule\": \"max_nights\", \"nights\": {nights}, "
-    + "\"tested_on\": \"{tested_on}\""
-}
-
-fn promo_cap() -> Text {
-  restriction("promo cap", "05-01", "05-31", maximum("promo", 3, "any_night"))
-}
-
-fn flex_cap() -> Text {
-  restriction("flex cap", "05-01", "05-31", maximum("flex", 1, "any_night"))
-}
-
-const flex_cap_line =
-  "  on flex, flex cap: at most 1 night if staying any night from 2027-05-01 through 2027-05-31"
-
 test "a night on another plan doesn't get a guest around a plan's maximum" with scenarios {
   with_tool(() => {
-    write_two_plans([promo_cap(), flex_cap()])
+    write_two_plans([cap("promo", 3), cap("flex", 1)])
     expect run_command("check h.json h 2027-05-10 2027-05-17 --earliest 2027-01-07") == printed(1, [
       "refused: 2027-05-10 to 2027-05-17, 7 nights",
-      "  on promo, promo cap: at most 3 nights if staying any night from 2027-05-01 through 2027-05-31",
-      flex_cap_line,
+      cap_line("promo", "3 nights"),
+      cap_line("flex", "1 night"),
       "alternative: 2027-05-10 to 2027-05-14, 4 nights on promo, then flex from 2027-05-13",
       "alternative: 2027-05-11 to 2027-05-15, 4 nights on promo, then flex from 2027-05-14",
       "alternative: 2027-05-12 to 2027-05-16, 4 nights on promo, then flex from 2027-05-15",
@@ -315,7 +312,7 @@ test "a night on another plan doesn't get a guest around a plan's maximum" with 
 test "a night that can only be sold by breaking a plan's maximum is unsellable" with scenarios {
   with_tool(() => {
     congress = restriction("congress", "05-15", "05-15", minimum(5, "any_night"))
-    write_two_plans([promo_cap(), flex_cap(), congress])
+    write_two_plans([cap("promo", 3), cap("flex", 1), congress])
     expect run_command("audit h.json 2027-05-01 2027-05-31") == printed(1, [
       "unsellable: 2027-05-15 at h",
       "  congress: at least 5 nights if staying any night on 2027-05-15",
@@ -327,9 +324,9 @@ test "a night that can only be sold by breaking a plan's maximum is unsellable" 
 test "a maximum that applies to a later run counts the earlier nights too" with scenarios {
   with_tool(() => {
     write_two_plans([
-      flex_cap(),
-      restriction("blackout", "05-05", "05-05", `"plan": "promo", "rule": "closed"`),
-      restriction("late cap", "05-06", "05-06", maximum("promo", 3, "arrival")),
+      cap("flex", 1),
+      restriction("blackout", "05-05", "05-05", on_plan("promo", `"rule": "closed"`)),
+      restriction("late cap", "05-06", "05-06", on_plan("promo", maximum(3, "arrival"))),
     ])
     returning = "4 nights on promo, then flex from 2027-05-05, then promo from 2027-05-06"
     expect run_command("check h.json h 2027-05-03 2027-05-07")
@@ -337,7 +334,7 @@ test "a maximum that applies to a later run counts the earlier nights too" with 
     expect run_command("check h.json h 2027-05-03 2027-05-08 --earliest 2027-01-07") == printed(1, [
       "refused: 2027-05-03 to 2027-05-08, 5 nights",
       "  on promo, blackout: closed on 2027-05-05",
-      flex_cap_line,
+      cap_line("flex", "1 night"),
       "alternative: 2027-05-03 to 2027-05-07, {returning}",
       "alternative: 2027-05-04 to 2027-05-08, {returning}",
       "alternative: 2027-05-01 to 2027-05-06, 5 nights on promo, then flex from 2027-05-05",
@@ -348,8 +345,8 @@ test "a maximum that applies to a later run counts the earlier nights too" with 
 test "a joined stay keeps the promotion for as long as it can" with scenarios {
   with_tool(() => {
     write_two_plans([
-      restriction("blackout", "07-16", "07-31", `"plan": "promo", "rule": "closed"`),
-      restriction("sold out", "07-10", "07-10", `"plan": "flex", "rule": "closed"`),
+      restriction("blackout", "07-16", "07-31", on_plan("promo", `"rule": "closed"`)),
+      restriction("sold out", "07-10", "07-10", on_plan("flex", `"rule": "closed"`)),
     ])
     expect run_command(
       "check h.json h 2027-07-10 2027-07-18" + each("", " --plan flex --plan promo")
@@ -359,23 +356,6 @@ test "a joined stay keeps the promotion for as long as it can" with scenarios {
       ])
   })
 }
-
-// A waiver in 2027.
-fn waiver(hotel: Str, arrival: Str, departure: Str, labels: [Str]) -> Text {
-  "\{\"hotel\":\"{hotel}\",\"arrival\":\"2027-{arrival}\",\"departure\":\"2027-{departure}\","
-    + "\"labels\":[{labels.map(label => "\"{label}\"").join(",")}]}"
-}
-
-// Writes waived.json, which is the example chain with these waivers.
-fn write_example(waivers: [Text]) {
-  added = "\"waivers\": [{waivers.join(", ")}], \"hotels\""
-  write_file("waived.json", example.replace(`"hotels"`, added))
-}
-
-fn easter_waiver() -> Text { waiver("tulum", "03-25", "03-27", ["Semana Santa"]) }
-
-const easter_line =
-  "  Semana Santa: at least 3 nights if staying any night from 2027-03-25 through 2027-03-27"
 
 test "a waiver sells Tulum's two lost nights, and no other stay" with scenarios {
   with_tool(() => {
@@ -402,22 +382,6 @@ test "a waiver sells Tulum's two lost nights, and no other stay" with scenarios 
   })
 }
 
-fn minimum(nights: Int, tested_on: Str) -> Text {
-  "\"rule\": \"min_nights\", \"nights\": {nights}, \"tested_on\": \"{tested_on}\""
-}
-
-// These leave a gap of two nights, 5 and 6 May.
-fn fair_week() -> List<Text> {
-  [
-    restriction("wedding", "05-03", "05-04", `"rule": "closed"`),
-    restriction("group", "05-07", "05-08", `"rule": "closed"`),
-    restriction("flex minimum", "05-01", "05-31", `"plan": "flex", ` + minimum(2, "any_night")),
-    restriction("fair", "05-05", "05-06", minimum(3, "any_night")),
-    restriction("fair", "05-06", "05-06", `"plan": "promo", "rule": "closed"`),
-    restriction("quiet day", "05-07", "05-07", `"rule": "no_departure"`),
-  ]
-}
-
 test "waivers add up, and leave a closure that has one of their labels" with scenarios {
   with_tool(() => {
     write_two_plans(fair_week(), 7, [
@@ -437,18 +401,18 @@ test "waivers add up, and leave a closure that has one of their labels" with sce
 
 test "a waiver lifts a plan's maximum from all of the stay's runs on it" with scenarios {
   with_tool(() => {
-    blackout = restriction("blackout", "05-13", "05-13", `"plan": "promo", "rule": "closed"`)
+    blackout = restriction("blackout", "05-13", "05-13", on_plan("promo", `"rule": "closed"`))
     waivers = [waiver("h", "05-10", "05-17", ["promo cap"])]
-    write_two_plans([promo_cap(), flex_cap(), blackout], 7, waivers)
+    write_two_plans([cap("promo", 3), cap("flex", 1), blackout], 7, waivers)
     waived = "2027-05-10 to 2027-05-17, 7 nights on promo, then flex from 2027-05-13,"
       + " then promo from 2027-05-14, waiving promo cap"
     expect run_command("check h.json h 2027-05-10 2027-05-17") == printed(0, ["accepted: {waived}"])
     expect run_command("check h.json h 2027-05-10 2027-05-16 --earliest 2027-01-07 --offers 1")
       == printed(1, [
         "refused: 2027-05-10 to 2027-05-16, 6 nights",
-        "  on promo, promo cap: at most 3 nights if staying any night from 2027-05-01 through 2027-05-31",
+        cap_line("promo", "3 nights"),
         "  on promo, blackout: closed on 2027-05-13",
-        flex_cap_line,
+        cap_line("flex", "1 night"),
         "alternative: {waived}",
       ])
   })
@@ -537,7 +501,7 @@ test "a rescue takes a longer stay, on a later plan, if that needs fewer labels"
         restriction("works", "05-01", "05-09", `"rule": "closed"`),
         restriction("festival", "05-10", "05-10", `"rule": "no_arrival"`),
         restriction("May minimum", "05-01", "05-31", minimum(4, "arrival")),
-        restriction("promo minimum", "05-01", "05-31", `"plan": "promo", ` + minimum(5, "arrival")),
+        restriction("promo minimum", "05-01", "05-31", on_plan("promo", minimum(5, "arrival"))),
       ],
       7,
     )
@@ -551,14 +515,7 @@ test "a rescue takes a longer stay, on a later plan, if that needs fewer labels"
 
 test "a rescue takes the most lost nights that it can, and then the shortest stay" with scenarios {
   with_tool(() => {
-    at_most_three = `"rule": "max_nights", "nights": 3, "tested_on": "any_night"`
-    write_two_plans(
-      [
-        restriction("congress", "06-01", "06-10", minimum(5, "any_night")),
-        restriction("short stays", "06-01", "06-10", at_most_three),
-      ],
-      7,
-    )
+    write_two_plans(june_clash(), 7)
     expect run_command("rescue h.json 2027-06-01 2027-06-30") == printed(1, [
       "rescue at h: 2027-06-01 to 2027-06-08, 7 nights on promo",
       "  short stays: at most 3 nights if staying any night from 2027-06-01 through 2027-06-10",
@@ -607,39 +564,6 @@ test "a label that isn't safe to print still reads back from a rescue's JSON" wi
   })
 }
 
-fn chain_maximum(nights: Int) -> Text {
-  "\"rule\": \"max_nights\", \"nights\": {nights}, \"tested_on\": \"any_night\""
-}
-
-// These lose the night of 11 May.
-fn parade_days() -> List<Text> {
-  [
-    restriction("parade", "05-10", "05-11", `"rule": "no_arrival"`),
-    restriction("short stays", "05-10", "05-11", chain_maximum(2)),
-  ]
-}
-
-fn capped_parade_days() -> List<Text> {
-  parade_days() + [
-    restriction("promo cap", "05-01", "05-31", maximum("promo", 2, "any_night")),
-    restriction("flex cap", "05-01", "05-31", maximum("flex", 2, "any_night")),
-  ]
-}
-
-fn avoiding(command: Str, labels: [Text]) -> Text {
-  command + labels.map(label => " --avoid \"{label}\"").join("")
-}
-
-const rescue_may = "rescue h.json 2027-05-01 2027-05-31"
-const one_for_one = "1 waiver for 1 unsellable night in 1 hotel"
-
-const short_stays_line =
-  "  short stays: at most 2 nights if staying any night from 2027-05-10 through 2027-05-11"
-
-fn cap_line(plan: Str) -> Text {
-  "  on {plan}, {plan} cap: at most 2 nights if staying any night from 2027-05-01 through 2027-05-31"
-}
-
 test "a rescue that avoids the parade waives a limit on length instead" with scenarios {
   with_tool(() => {
     write_two_plans(parade_days(), 7)
@@ -664,10 +588,15 @@ test "a stay that's passed over on one plan is proposed on another" with scenari
   with_tool(() => {
     write_two_plans(capped_parade_days(), 7)
     dates = "rescue at h: 2027-05-09 to 2027-05-12, 3 nights"
-    expect run_command(avoiding(rescue_may, ["parade"]))
-      == printed(1, ["{dates} on promo", short_stays_line, cap_line("promo"), one_for_one])
+    expect run_command(avoiding(rescue_may, ["parade"])) == printed(1, [
+      "{dates} on promo",
+      short_stays_line,
+      cap_line("promo", "2 nights"),
+      one_for_one,
+    ])
 
-    on_flex = printed(1, ["{dates} on flex", short_stays_line, cap_line("flex"), one_for_one])
+    on_flex =
+      printed(1, ["{dates} on flex", short_stays_line, cap_line("flex", "2 nights"), one_for_one])
     expect run_command(avoiding(rescue_may, ["parade", "promo cap"])) == on_flex
     expect run_command(avoiding(rescue_may, ["promo cap", "parade"])) == on_flex
   })
@@ -678,7 +607,7 @@ test "an avoided label that's already waived for a stay doesn't count against it
     write_two_plans(capped_parade_days(), 7, [waiver("h", "05-09", "05-14", ["short stays"])])
     expect run_command(avoiding(rescue_may, ["parade", "short stays"])) == printed(1, [
       "rescue at h: 2027-05-09 to 2027-05-14, 5 nights on promo",
-      cap_line("promo"),
+      cap_line("promo", "2 nights"),
       one_for_one,
     ])
   })
@@ -686,13 +615,7 @@ test "an avoided label that's already waived for a stay doesn't count against it
 
 test "either of two restrictions that clash can be avoided throughout" with scenarios {
   with_tool(() => {
-    write_two_plans(
-      [
-        restriction("congress", "06-01", "06-10", minimum(5, "any_night")),
-        restriction("short stays", "06-01", "06-10", chain_maximum(3)),
-      ],
-      7,
-    )
+    write_two_plans(june_clash(), 7)
     june = "rescue h.json 2027-06-01 2027-06-30"
     period = "if staying any night from 2027-06-01 through 2027-06-10"
     short_stays = "  short stays: at most 3 nights {period}"
@@ -733,15 +656,6 @@ test "a night that can't do without an avoided label is still rescued" with scen
       ])
   })
 }
-
-fn parade_after_works() -> List<Text> {
-  [
-    restriction("works", "05-09", "05-09", `"rule": "closed"`),
-    restriction("parade", "05-10", "05-10", `"rule": "no_arrival"`),
-  ]
-}
-
-const parade_warning = "the rescue at h, 2027-05-10 to 2027-05-11, doesn't avoid parade"
 
 test "a rescue warns of a proposal that has an avoided label" with scenarios {
   with_tool(() => {
@@ -799,8 +713,6 @@ test "the help says that an avoided label is a last resort, and brings a warning
   })
 }
 
-const rescue_year = "rescue chain.json 2027-01-01 2027-12-31"
-
 test "avoiding a label that isn't needed, even another hotel's, changes nothing" with scenarios {
   with_tool(() => {
     expect run_command(avoiding(rescue_year, ["villa weeks"])) == run_command(rescue_year)
@@ -829,18 +741,10 @@ test "a label to avoid has to be on a restriction other than a closure" with sce
   })
 }
 
-fn expect_output(command: Str, expected: Expected) {
-  expect run_command(command) == warned(
-    CommandResult { exit_code: expected.exit_code, stdout: expected.lines.join("\n") + "\n" },
-    expected.warnings,
-  )
-}
-
 test "check prints what the model does, from a random rules file" (seed: u64) with scenarios {
   with_tool(() => {
     var rng = random.new(seed)
-    chain = model_chains.either_chain(edit rng, has_waivers: each(false, true))
-    write_file("random.json", model_chains.file_of(chain))
+    chain = write_random_chain(edit rng, has_waivers: each(false, true))
     for _ in 0..12 {
       listing = chain.listings[rng.below(chain.listings.size)]
       plans = model_chains.random_plans(edit rng, listing)
@@ -866,50 +770,32 @@ test "check prints what the model does, from a random rules file" (seed: u64) wi
 test "audit prints what the model does, from a random rules file" (seed: u64) with scenarios {
   with_tool(() => {
     var rng = random.new(seed)
-    chain = model_chains.either_chain(edit rng, has_waivers: each(false, true))
-    write_file("random.json", model_chains.file_of(chain))
-    first = rng.below(8)
-    last = first + rng.below(10)
-    command = "audit random.json {date(march(first))} {date(march(last))}"
-    span = stay(first, last + 1)
-    all = chain.listings.map(listing => model_chains.hotel_of(chain, listing, []))
-    expect_output(command, model_output.of_audit(all, span))
-
-    one = all[rng.below(all.size)]
-    expect_output("{command} --hotel {one.name}", model_output.of_audit([one], span))
+    chain = write_random_chain(edit rng, has_waivers: each(false, true))
+    for asked in random_questions(edit rng, chain) {
+      expect_output("audit {asked.arguments}", model_output.of_audit(asked.hotels, asked.span))
+    }
   })
 }
 
 test "rescue prints what the model does, from a random rules file" (seed: u64) with scenarios {
   with_tool(() => {
     var rng = random.new(seed)
-    chain = model_chains.either_chain(edit rng, has_waivers: each(false, true))
-    write_file("random.json", model_chains.file_of(chain))
-    first = rng.below(8)
-    last = first + rng.below(10)
-    command = "rescue random.json {date(march(first))} {date(march(last))}"
-    span = stay(first, last + 1)
-    all = chain.listings.map(listing => model_chains.hotel_of(chain, listing, []))
-    expect_output(command, model_output.of_rescue(all, span))
-
-    one = all[rng.below(all.size)]
-    expect_output("{command} --hotel {one.name}", model_output.of_rescue([one], span))
-
-    avoid = model_chains.random_avoid(edit rng, chain)
-    expect_output(avoiding(command, avoid), model_output.of_rescue(all, span, avoid))
-    expect_output(
-      avoiding("{command} --hotel {one.name}", avoid),
-      model_output.of_rescue([one], span, avoid),
-    )
+    chain = write_random_chain(edit rng, has_waivers: each(false, true))
+    questions = random_questions(edit rng, chain)
+    for avoid in [List<Text>(), model_chains.random_avoid(edit rng, chain)] {
+      for asked in questions {
+        expected = model_output.of_rescue(asked.hotels, asked.span, avoid)
+        expect_output(avoiding("rescue {asked.arguments}", avoid), expected)
+      }
+    }
   })
 }
 
 test "with a rescue's JSON added to the rules, the audit finds nothing" (seed: u64) with scenarios {
   with_tool(() => {
     var rng = random.new(seed)
-    chain = model_chains.either_chain(edit rng, has_waivers: true)
+    chain = write_random_chain(edit rng, has_waivers: true)
     arguments = "random.json {date(march(2))} {date(march(14))}"
-    write_file("random.json", model_chains.file_of(chain))
     avoid = each(List<Text>(), model_chains.random_avoid(edit rng, chain))
     listed = run_command(avoiding("rescue {arguments} --json", avoid)).stdout
     unwaived = model_chains.file_of(Supplied { ..chain, waivers: [] })
