@@ -78,12 +78,7 @@ test "the search stops at each end of the calendar" {
 }
 
 test "offers the closest stays that the model allows" (seed: u64, request_seed: u64) {
-  hotel = each(
-    model.random_hotel(seed),
-    model.patchwork_hotel(seed),
-    model.capped_hotel(seed),
-    model.waived_hotel(seed),
-  )
+  hotel = model.each_hotel(seed)
   var rng = random.new(request_seed)
   start = rng.below(12)
   end = start + 1 + rng.below(7)

@@ -47,12 +47,7 @@ test "the audit reaches each end of the calendar" {
 }
 
 test "reports just the open nights that the model can't sell" (seed: u64, start: u8) {
-  hotel = each(
-    model.random_hotel(seed),
-    model.patchwork_hotel(seed),
-    model.capped_hotel(seed),
-    model.waived_hotel(seed),
-  )
+  hotel = model.each_hotel(seed)
   span = stay(start % 8, 8 + start / 32)
   expect unsellable_nights(hotel, span) == model.unsellable_nights(hotel, span)
 }

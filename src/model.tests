@@ -10,6 +10,11 @@ import ./samples { during, march }
 import ./verdicts { Reason }
 import ./waivers { Waiver }
 
+// Runs the calling test once for each kind of hotel.
+pub fn each_hotel(seed: u64) -> Hotel {
+  each(random_hotel(seed), patchwork_hotel(seed), capped_hotel(seed), waived_hotel(seed))
+}
+
 // The restrictions all begin from 1 to 10 March, so that they often overlap.
 pub fn random_hotel(seed: u64) -> Hotel {
   var rng = random.new(seed), plans = List<Plan>()

@@ -1,4 +1,5 @@
-// A slow model of a rescue, which follows the tickets' words a step at a time.
+// A slow model of a rescue, and hotels that lose many nights. The model ranks every stay for each
+// lost night afresh, as NOTES.md describes, and drops the spare proposals only at the end.
 import random
 import ./calendar { Day, Stay }
 import ./candidates { Proposal }

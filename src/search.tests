@@ -107,12 +107,7 @@ test "a long stay is booked quickly on ten plans that all join and each have a m
 }
 
 test "books just what the model allows, on the plans that it picks" (seed: u64) {
-  hotel = each(
-    model.random_hotel(seed),
-    model.patchwork_hotel(seed),
-    model.capped_hotel(seed),
-    model.waived_hotel(seed),
-  )
+  hotel = model.each_hotel(seed)
   for arrival in 0..=12 {
     for nights in 1..=6 {
       wanted = stay(arrival, arrival + nights)

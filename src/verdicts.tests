@@ -19,12 +19,7 @@ test "if only the plans are in the way, a refusal has the reasons of each" {
 }
 
 test "refuses just what the model does, with the same reasons in the same order" (seed: u64) {
-  hotel = each(
-    model.random_hotel(seed),
-    model.patchwork_hotel(seed),
-    model.capped_hotel(seed),
-    model.waived_hotel(seed),
-  )
+  hotel = model.each_hotel(seed)
   for arrival in 0..=12 {
     for nights in 1..=6 {
       wanted = stay(arrival, arrival + nights)
