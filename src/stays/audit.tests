@@ -1,7 +1,7 @@
 // Tests what `stays audit` prints.
 import server/scenarios { run_command, write_file }
 import ./main { printed, with_tool }
-import ./sample_rules { cap, easter_line, minimum, restriction, write_two_plans }
+import ./sample_rules { cap, easter_line, minimum, on_plan, restriction, write_two_plans }
 
 test "a stay in the past is judged like any other, and counts in an audit" with scenarios {
   with_tool(() => {
@@ -47,6 +47,24 @@ test "a night that can only be sold by breaking a plan's maximum is unsellable" 
     expect run_command("audit h.json 2027-05-01 2027-05-31") == printed(1, [
       "unsellable: 2027-05-15 at h",
       "  congress: at least 5 nights if staying any night on 2027-05-15",
+      "1 unsellable night in 1 hotel",
+    ])
+  })
+}
+
+test "a night is reported only once it's lost on every plan" with scenarios {
+  with_tool(() => {
+    congress = restriction("congress", "05-10", "05-10", on_plan("promo", minimum(8, "any_night")))
+    write_two_plans([congress], 7)
+    expect run_command("audit h.json 2027-05-01 2027-05-31")
+      == printed(0, ["0 unsellable nights in 1 hotel"])
+
+    full = restriction("full", "05-10", "05-10", on_plan("flex", `"rule": "closed"`))
+    write_two_plans([congress, full], 7)
+    expect run_command("audit h.json 2027-05-01 2027-05-31") == printed(1, [
+      "unsellable: 2027-05-10 at h",
+      "  on promo, congress: at least 8 nights if staying any night on 2027-05-10",
+      "  on flex, full: closed on 2027-05-10",
       "1 unsellable night in 1 hotel",
     ])
   })

@@ -3,8 +3,8 @@ import time
 import server/scenarios { move_clock, run_command }
 import ./main { printed, with_tool }
 import ./sample_rules {
-  cap, cap_line, easter_line, easter_waiver, fair_week, maximum, on_plan, restriction, waiver,
-  write_example, write_two_plans,
+  cap, cap_line, easter_line, easter_waiver, fair_week, maximum, minimum, on_plan, restriction,
+  waiver, write_example, write_two_plans,
 }
 
 test "an accepted stay shows its plans" with scenarios {
@@ -83,6 +83,20 @@ test "alternatives begin today, by the local date" with scenarios {
   })
 }
 
+test "a leap day is a night like any other" with scenarios {
+  with_tool(() => {
+    leap = restriction("leap", "02-29", "02-29", minimum(3, "any_night")).replace("2027", "2028")
+    write_two_plans([leap], 7)
+    expect run_command("check h.json h 2028-02-28 2028-03-01 --earliest 2027-01-08") == printed(1, [
+      "refused: 2028-02-28 to 2028-03-01, 2 nights",
+      "  leap: at least 3 nights if staying any night on 2028-02-29",
+      "alternative: 2028-02-27 to 2028-03-01, 3 nights on promo",
+      "alternative: 2028-02-28 to 2028-03-02, 3 nights on promo",
+      "alternative: 2028-02-27 to 2028-02-29, 2 nights on promo",
+    ])
+  })
+}
+
 test "a guest who wants a week in a closure is offered a week" with scenarios {
   with_tool(() => {
     write_two_plans([restriction("works", "09-01", "09-30", `"rule": "closed"`)])
@@ -155,6 +169,28 @@ test "a maximum that applies to a later run counts the earlier nights too" with 
       "alternative: 2027-05-03 to 2027-05-07, {returning}",
       "alternative: 2027-05-04 to 2027-05-08, {returning}",
       "alternative: 2027-05-01 to 2027-05-06, 5 nights on promo, then flex from 2027-05-05",
+    ])
+  })
+}
+
+test "a maximum on arrival limits the whole stay if it's the chain's, but not if it's a plan's"
+    with scenarios {
+  with_tool(() => {
+    request = "check h.json h 2027-05-10 2027-05-15 --earliest 2027-01-08"
+    full = restriction("full", "05-10", "05-10", on_plan("flex", `"rule": "closed"`))
+    short = maximum(3, "arrival")
+    write_two_plans([full, restriction("short", "05-10", "05-10", on_plan("promo", short))], 7)
+    expect run_command(request) == printed(0, [
+      "accepted: 2027-05-10 to 2027-05-15, 5 nights on promo, then flex from 2027-05-13",
+    ])
+
+    write_two_plans([full, restriction("short", "05-10", "05-10", short)], 7)
+    expect run_command(request) == printed(1, [
+      "refused: 2027-05-10 to 2027-05-15, 5 nights",
+      "  short: at most 3 nights if arriving on 2027-05-10",
+      "alternative: 2027-05-09 to 2027-05-15, 6 nights on promo",
+      "alternative: 2027-05-09 to 2027-05-14, 5 nights on promo",
+      "alternative: 2027-05-11 to 2027-05-16, 5 nights on promo",
     ])
   })
 }
@@ -242,5 +278,15 @@ test "a waiver over a closed night is no mistake, and doesn't sell it" with scen
       "refused: 2027-03-25 to 2027-03-29, 4 nights",
       "  private wedding: closed from 2027-03-27 through 2027-03-28",
     ])
+  })
+}
+
+test "a stay shows a waived label that it didn't need, even of a plan that's left out"
+    with scenarios {
+  with_tool(() => {
+    weeks = restriction("weeks", "05-01", "05-31", on_plan("flex", minimum(7, "any_night")))
+    write_two_plans([weeks], 7, [waiver("h", "05-10", "05-12", ["weeks"])])
+    expect run_command("check h.json h 2027-05-10 2027-05-12" + each("", " --plan promo"))
+      == printed(0, ["accepted: 2027-05-10 to 2027-05-12, 2 nights on promo, waiving weeks"])
   })
 }

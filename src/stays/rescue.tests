@@ -3,8 +3,8 @@ import server/scenarios { run_command, write_file }
 import ./main { avoiding, printed, rejected, warned, with_tool }
 import ./sample_rules {
   cap_line, capped_parade_days, easter_line, easter_waiver, example, fair_week, june_clash, minimum,
-  on_plan, parade_after_works, parade_days, restriction, short_stays_line, waiver, write_example,
-  write_two_plans,
+  on_plan, parade_after_works, parade_days, restriction, short_stays_line, waiver, write_chain,
+  write_example, write_two_plans,
 }
 
 const rescue_may = "rescue h.json 2027-05-01 2027-05-31"
@@ -238,6 +238,50 @@ test "each warning has just its proposal's avoided labels, once each and in its 
       == warned(run_command(rescue_may), [parade_warning, "{second} race, parade"])
     expect run_command(avoiding(rescue_may, ["fair"]))
       == warned(run_command(rescue_may), ["{second} fair"])
+  })
+}
+
+test "a rescue doesn't join plans to avoid a label, though that would work" with scenarios {
+  with_tool(() => {
+    rules = [
+      restriction("parade", "05-10", "05-10", `"rule": "no_arrival"`),
+      restriction("congress", "05-10", "05-10", minimum(8, "any_night")),
+      restriction("full", "05-10", "05-10", on_plan("flex", `"rule": "closed"`)),
+      restriction("works", "05-09", "05-09", on_plan("promo", `"rule": "closed"`)),
+    ]
+    write_two_plans(rules, 7)
+    proposed = printed(1, [
+      "rescue at h: 2027-05-10 to 2027-05-11, 1 night on promo",
+      "  parade: no arrivals on 2027-05-10",
+      "  congress: at least 8 nights if staying any night on 2027-05-10",
+      one_for_one,
+    ])
+    expect run_command(avoiding(rescue_may, ["parade"])) == warned(proposed, [parade_warning])
+
+    write_two_plans(rules, 7, [waiver("h", "05-09", "05-11", ["congress"])])
+    expect run_command("audit h.json 2027-05-01 2027-05-31")
+      == printed(0, ["0 unsellable nights in 1 hotel"])
+    expect run_command("check h.json h 2027-05-09 2027-05-11") == printed(0, [
+      "accepted: 2027-05-09 to 2027-05-11, 2 nights on flex, then promo from 2027-05-10, waiving congress",
+    ])
+  })
+}
+
+test "warnings come in the order that the hotels are listed" with scenarios {
+  with_tool(() => {
+    hotels = `{"name": "tulum", "plans": ["promo"]}, {"name": "oaxaca", "plans": ["promo"]}`
+    write_chain(hotels, parade_after_works(), 7)
+    proposed = printed(1, [
+      "rescue at tulum: 2027-05-10 to 2027-05-11, 1 night on promo",
+      "  parade: no arrivals on 2027-05-10",
+      "rescue at oaxaca: 2027-05-10 to 2027-05-11, 1 night on promo",
+      "  parade: no arrivals on 2027-05-10",
+      "2 waivers for 2 unsellable nights in 2 hotels",
+    ])
+    expect run_command(avoiding(rescue_may, ["parade"])) == warned(proposed, [
+      "the rescue at tulum, 2027-05-10 to 2027-05-11, doesn't avoid parade",
+      "the rescue at oaxaca, 2027-05-10 to 2027-05-11, doesn't avoid parade",
+    ])
   })
 }
 

@@ -9,17 +9,20 @@ pub fn write_example(waivers: [Text]) {
   write_file("waived.json", example.replace(`"hotels"`, added))
 }
 
-// Writes h.json, in which one hotel has promo and then flex, joined both ways.
-pub fn write_two_plans(restrictions: [Text], max_nights: Int = 12, waivers: [Text] = []) {
+// Writes h.json. `hotels` is the items of that list.
+pub fn write_chain(hotels: Str, restrictions: [Text], max_nights: Int, waivers: [Text] = []) {
   write_file(
     "h.json",
     "\{\"max_nights\": {max_nights}, \"waivers\": [{waivers.join(", ")}], "
-      + `"hotels": [{"name": "h", "plans": ["promo", "flex"], `
-      + `"joins": [{"from": "promo", "to": "flex"}, {"from": "flex", "to": "promo"}]}], `
-      + `"restrictions": [`
-      + restrictions.join(", ")
-      + "]}",
+      + "\"hotels\": [{hotels}], \"restrictions\": [{restrictions.join(", ")}]}",
   )
+}
+
+// Writes h.json, in which one hotel has promo and then flex, joined both ways.
+pub fn write_two_plans(restrictions: [Text], max_nights: Int = 12, waivers: [Text] = []) {
+  hotel = `{"name": "h", "plans": ["promo", "flex"], `
+    + `"joins": [{"from": "promo", "to": "flex"}, {"from": "flex", "to": "promo"}]}`
+  write_chain(hotel, restrictions, max_nights, waivers)
 }
 
 // `rule` is the restriction's other fields.
