@@ -2,7 +2,10 @@
 # Times audits and rescues of hotels whose nights are easy to sell, though their longest stays would
 # be very slow to search.
 set -eu
-. test/timed
+. test/expect
+. test/write_chain
+. test/draw
+. test/scratch
 
 year='chain.json 2027-01-01 2027-12-31'
 all_sold='0 unsellable nights in 1 hotel'
@@ -10,8 +13,10 @@ all_sold='0 unsellable nights in 1 hotel'
 for count in 6 10; do
   for plan in $(seq 0 $((count - 1))); do cap "$plan" 14; done
   write_joined 90 "$count"
-  expect 2 0 "$all_sold" audit chain.json 2027-06-01 2027-06-01
-  expect 2 0 "$all_sold" audit $year
+  expect_exit 0 within 2 audit chain.json 2027-06-01 2027-06-01
+  expect_last_line "$all_sold"
+  expect_exit 0 within 2 audit $year
+  expect_last_line "$all_sold"
 done
 
 cap 0 7; cap 1 7; cap 2 14; cap 3 14; cap 4 28; cap 5 28
@@ -20,14 +25,14 @@ minimum Easter 2027-03-25 2027-03-27 3
 restrict parade 2027-11-01 2027-11-01 no_arrival
 write_joined 90 6
 
-run 2 1 audit $year
+expect_exit 1 within 2 audit $year
 diff - out <<'END'
 unsellable: 2027-11-01 at h
   parade: no arrivals on 2027-11-01
 1 unsellable night in 1 hotel
 END
 
-run 2 1 rescue $year
+expect_exit 1 within 2 rescue $year
 diff - out <<'END'
 rescue at h: 2027-11-01 to 2027-11-02, 1 night on p0
   parade: no arrivals on 2027-11-01
@@ -55,6 +60,8 @@ for hotel in $(seq 12); do
   done
 
   write_joined 90 "$count"
-  expect 2 0 "$all_sold" audit $year
-  expect 2 0 "0 waivers for $all_sold" rescue $year
+  expect_exit 0 within 2 audit $year
+  expect_last_line "$all_sold"
+  expect_exit 0 within 2 rescue $year
+  expect_last_line "0 waivers for $all_sold"
 done

@@ -2,6 +2,7 @@
 # Runs each command on a large chain: 50 hotels with 10 plans that all join, and a restriction for
 # each plan on the first 28 days of each month, for two years. That's 336,000 restrictions.
 set -eu
+. test/expect
 . test/scratch
 
 # A plan is closed on every tenth day, so a long stay has to join plans. The 15th of each month has
@@ -30,25 +31,20 @@ awk 'BEGIN {
   print "]}"
 }' > chain.json
 
-code=0
-"$PROGRAM" audit chain.json 2027-01-01 2028-12-31 > out || code=$?
-test "$code" = 1
-test "$(tail -n 1 out)" = '1,200 unsellable nights in 50 hotels'
+expect_exit 1 "$PROGRAM" audit chain.json 2027-01-01 2028-12-31
+expect_last_line '1,200 unsellable nights in 50 hotels'
 test "$(grep -c '^unsellable: ....-..-15 ' out)" = 1200
 
-"$PROGRAM" check chain.json h49 2027-01-16 2027-02-15 > out
+expect_exit 0 "$PROGRAM" check chain.json h49 2027-01-16 2027-02-15
 grep -q '^accepted: 2027-01-16 to 2027-02-15, 30 nights on p., then ' out
 
-code=0
-"$PROGRAM" check chain.json h49 2027-01-15 2027-02-14 --earliest 2027-01-01 > out || code=$?
-test "$code" = 1
+expect_exit 1 "$PROGRAM" check chain.json h49 2027-01-15 2027-02-14 --earliest 2027-01-01
 grep -m 1 '^alternative' out | grep -q '^alternative: 2027-01-16 to 2027-02-15, 30 nights'
 
-code=0
-"$PROGRAM" rescue chain.json 2027-01-01 2028-12-31 --json > waivers || code=$?
-test "$code" = 1
+expect_exit 1 "$PROGRAM" rescue chain.json 2027-01-01 2028-12-31 --json
+mv out waivers
 test "$(grep -o '"hotel"' waivers | wc -l)" -eq 1200
 
 { printf '{"waivers": %s, ' "$(cat waivers)"; tail -c +2 chain.json; } > waived.json
-"$PROGRAM" audit waived.json 2027-01-01 2028-12-31 > out
+expect_exit 0 "$PROGRAM" audit waived.json 2027-01-01 2028-12-31
 test "$(cat out)" = '0 unsellable nights in 50 hotels'

@@ -2,6 +2,7 @@
 # Audits a hotel that sells stays of up to a year, on 10 plans that all join and each have a minimum
 # for the first 28 days of each month. Two closures on every plan leave a gap of one night.
 set -eu
+. test/expect
 . test/scratch
 
 awk 'BEGIN {
@@ -30,11 +31,7 @@ function restrict(plan, from, through, rule) {
   printf "\"from\":\"%s\",\"through\":\"%s\",\"rule\":%s}\n", from, through, rule
 }' > chain.json
 
-# It needs a small fraction of a second. This limits time on the processor, so load doesn't matter.
-ulimit -t 3
-
-code=0
-"$PROGRAM" audit chain.json 2027-01-01 2028-12-31 > out || code=$?
-test "$code" = 1
+# It needs a small fraction of a second.
+expect_exit 1 within 3 audit chain.json 2027-01-01 2028-12-31
 test "$(head -n 1 out)" = 'unsellable: 2028-03-10 at h'
-test "$(tail -n 1 out)" = '1 unsellable night in 1 hotel'
+expect_last_line '1 unsellable night in 1 hotel'

@@ -3,6 +3,7 @@
 # plan have ten minimums for every day, each with its own label and too long for any stay. So every
 # night is lost and gets a waiver of its own, after all the stays around it have been weighed.
 set -eu
+. test/expect
 . test/scratch
 
 awk 'BEGIN {
@@ -18,39 +19,31 @@ awk 'BEGIN {
     }
 }' > restrictions
 
-write_chain() {
+write_with_waivers() {
   echo '{"max_nights": 30, "hotels": [{"name": "h", "plans": ["p1", "p2", "p3", "p4"]}],'
   echo '"restrictions": ['; cat restrictions
   echo '], "waivers":'; cat waivers
   echo '}'
 } > chain.json
 
-# A rescue may take 5 seconds more than its audit. This gives it 5 in all, on the processor, so load
-# doesn't matter.
-ulimit -t 5
-
+# A rescue may take 5 seconds more than its audit. This gives it 5 in all.
 echo '[]' > waivers
-write_chain
-code=0
-"$PROGRAM" rescue chain.json 2027-01-01 2027-12-31 > out || code=$?
-test "$code" = 1
-test "$(tail -n 1 out)" = '365 waivers for 365 unsellable nights in 1 hotel'
+write_with_waivers
+expect_exit 1 within 5 rescue chain.json 2027-01-01 2027-12-31
+expect_last_line '365 waivers for 365 unsellable nights in 1 hotel'
 
-code=0
-"$PROGRAM" rescue chain.json 2027-01-01 2027-12-31 --json > waivers || code=$?
-test "$code" = 1
-write_chain
-"$PROGRAM" audit chain.json 2027-01-01 2027-12-31 > out
+expect_exit 1 within 5 rescue chain.json 2027-01-01 2027-12-31 --json
+mv out waivers
+write_with_waivers
+expect_exit 0 within 5 audit chain.json 2027-01-01 2027-12-31
 test "$(cat out)" = '0 unsellable nights in 1 hotel'
 
 # The same limit holds when all of the first three plans' labels are avoided, which is 10,950.
 echo '[]' > waivers
-write_chain
+write_with_waivers
 avoid=$(awk -F '"' '/"plan":"p[123]"/ { print "--avoid=" $4 }' restrictions)
 IFS='
 '
-code=0
-"$PROGRAM" rescue chain.json 2027-01-01 2027-12-31 $avoid > out || code=$?
-test "$code" = 1
-test "$(tail -n 1 out)" = '365 waivers for 365 unsellable nights in 1 hotel'
+expect_exit 1 within 5 rescue chain.json 2027-01-01 2027-12-31 $avoid
+expect_last_line '365 waivers for 365 unsellable nights in 1 hotel'
 test "$(grep -c '^rescue at h: .* on p4$' out)" = 365

@@ -1,23 +1,9 @@
 #!/bin/sh
 # Tests the output and exit codes of the built program, $PROGRAM.
 set -eu
+example=$PWD/examples/chain.json
+. test/expect
 . test/scratch
-
-# Runs a command, saves what it prints in the files out and err, and checks its exit code.
-expect_exit() {
-  expected_code=$1
-  shift
-  code=0
-  "$@" > out 2> err || code=$?
-  if [ "$code" != "$expected_code" ]; then
-    echo "$*: expected exit code $expected_code, but got $code: $(cat err)"
-    exit 1
-  fi
-}
-
-expect_text() {
-  grep -qF -- "$2" "$1" || { echo "expected '$2' in $1, but got: $(cat "$1")"; exit 1; }
-}
 
 cat > chain.json <<'END'
 {
@@ -48,11 +34,28 @@ expect_exit 1 "$PROGRAM" check chain.json oaxaca 2001-01-01 2001-02-01
 expect_text out 'no alternative that arrives on or after'
 expect_text out 'moves the two dates by at most 120 days in all'
 
-# An answer that can't be written is an error, whatever the answer was.
-to_full_disk() { "$PROGRAM" "$@" > /dev/full; }
+answer_to_full_disk() { "$PROGRAM" "$@" > /dev/full; }
+warnings_to_full_disk() { "$PROGRAM" "$@" 2> /dev/full; }
 if [ -c /dev/full ]; then
+  # An answer that can't be written is an error, whatever the answer was.
   for departure in 2027-03-27 2027-03-28; do
-    expect_exit 2 to_full_disk check chain.json oaxaca 2027-03-25 "$departure"
+    expect_exit 2 answer_to_full_disk check chain.json oaxaca 2027-03-25 "$departure"
     expect_text err "the answer couldn't be written"
   done
+
+  # A warning comes first, so it's there even then.
+  cp "$example" example.json
+  year='example.json 2027-01-01 2027-12-31'
+  expect_exit 2 answer_to_full_disk rescue $year --avoid 'Semana Santa' --json
+  sed "s/\(couldn't be written\): .*/\1/" err > messages
+  diff - messages <<'END'
+stays: warning: the rescue at tulum, 2027-03-25 to 2027-03-27, doesn't avoid Semana Santa
+stays: the answer couldn't be written
+END
+
+  # A warning that can't be written doesn't change the answer.
+  expect_exit 1 warnings_to_full_disk rescue $year --avoid 'Semana Santa' --json
+  diff - out <<'END'
+[{"hotel":"tulum","arrival":"2027-03-25","departure":"2027-03-27","labels":["Semana Santa"]}]
+END
 fi

@@ -2,9 +2,12 @@
 # Times checks whose alternatives are short but far off, in hotels whose longest stays would be very
 # slow to search.
 set -eu
-. test/timed
+. test/expect
+. test/write_chain
+. test/draw
+. test/scratch
 
-refuse() { run 2 1 check chain.json h "$@" --earliest 2027-01-08; }
+refuse() { expect_exit 1 within 2 check chain.json h "$@" --earliest 2027-01-08; }
 
 cap 0 7; cap 1 7; cap 2 14; cap 3 14; cap 4 28; cap 5 28
 restrict 'low season' 2027-09-01 2027-10-31 closed

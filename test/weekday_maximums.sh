@@ -1,7 +1,10 @@
 #!/bin/sh
 # Times hotels with four joined plans, maximums that differ by weekday, and stays of up to 30 nights.
 set -eu
-. test/timed
+. test/expect
+. test/write_chain
+. test/draw
+. test/scratch
 
 # caps PLAN MON TUE WED THU FRI SAT SUN
 caps() {
@@ -12,7 +15,7 @@ caps() {
   done
 }
 
-check() { run 10 "$1" check chain.json h 2027-06-01 "$2" --earliest 2027-01-08; }
+check() { expect_exit "$1" within 10 check chain.json h 2027-06-01 "$2" --earliest 2027-01-08; }
 year='chain.json 2027-01-01 2027-12-31'
 
 caps 0 6 7 8 9 10 11 12
@@ -38,7 +41,8 @@ minimum monthly 2026-01-01 2028-12-31 30
 for plan in 0 1 2 3; do caps "$plan" 5 6 7 8 9 10 11; done
 write_joined 30 4
 
-expect 10 1 '365 unsellable nights in 1 hotel' audit $year
+expect_exit 1 within 10 audit $year
+expect_last_line '365 unsellable nights in 1 hotel'
 check 1 2027-07-01
 test "$(grep -c '^  on p., cap: ' out)" = 28
 tail -n 1 out | grep -q '^no alternative'
@@ -60,8 +64,10 @@ for hotel in $(seq 16); do
   write_joined 30 4
   check 1 2027-07-02
   if grep -q '^alternative' out; then
-    expect 10 0 '0 unsellable nights in 1 hotel' audit $year
+    expect_exit 0 within 10 audit $year
+    expect_last_line '0 unsellable nights in 1 hotel'
   else
-    expect 10 1 '365 unsellable nights in 1 hotel' audit $year
+    expect_exit 1 within 10 audit $year
+    expect_last_line '365 unsellable nights in 1 hotel'
   fi
 done
