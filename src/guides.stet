@@ -5,7 +5,7 @@
 import ./allowances { Allowance, Budget, Group, Price, is_within }
 import ./calendar { Stay }
 import ./hotels { Booking, Leg, Plan, PlanIndex, nights_on }
-import ./preference { is_unbroken }
+import ./leg_facts
 import ./shares { Runs, Share }
 import ./tallies { Length, limit_on, no_limit, tally_of }
 
@@ -313,21 +313,11 @@ proof fn share_bounds_group(runs: Runs, share: Share, all: Group, group: Group, 
   claim total - nights_in(group, share.least) <= booking.stay.nights() - nights_in(all, share.least)
 
   legs = booking.legs
-  legs_fill_the_stay(legs)
+  leg_facts.legs_fill_the_stay(legs)
   prove booked_in(all, legs, all.size) == booking.stay.nights()
   prove booked_in(group, legs, all.size) == total
   sums_compare(all, share.least, legs, all.size)
   sums_compare(all, share.most, legs, all.size)
   sums_compare(group, share.most, legs, all.size)
   excess_is_shared(all, group, share.least, legs, all.size)
-}
-
-pub proof fn legs_fill_the_stay(legs: [Leg]) {
-  require legs.size > 0, is_unbroken(legs)
-  decreases legs.size
-  claim legs.size <= legs.sum(leg => leg.stay.nights())
-  claim legs.sum(leg => leg.stay.nights())
-    == legs[legs.size - 1].stay.departure - legs[0].stay.arrival
-
-  if legs.size > 1 { legs_fill_the_stay(legs[..legs.size - 1]) }
 }

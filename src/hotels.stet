@@ -1,6 +1,6 @@
 // A hotel with its rate plans, and the definition of a booking that it allows.
 import ./calendar { Day, Stay, last_day }
-import ./preference
+import ./leg_facts
 import ./restrictions { Nights, Restriction, all_allow_total, obeys_all }
 import ./waivers { Waiver, in_force, is_waived, unwaived }
 
@@ -251,7 +251,7 @@ pub proof fn nobody_overstays_a_plan(
   prove any leg in booking.legs { leg.plan == plan and leg.stay.has_night(night) }
 
   if booking.legs.find_where(leg => leg.plan == plan and leg.stay.has_night(night)) is some(at) {
-    preference.plan_up_to(booking.legs, at, night - 1)
+    leg_facts.plan_up_to(booking.legs, at, night - 1)
     prove keeps_maximums(as_waived(hotel, booking.stay).plans, booking.legs, booking.legs[at])
   }
 
@@ -263,7 +263,7 @@ spec fn nights_slept(legs: [Leg], plan: Int, first: Int, end: Int) -> Int {
 }
 
 proof fn legs_add_up(legs: [Leg], plan: Int) {
-  require legs.size > 0, preference.is_unbroken(legs)
+  require legs.size > 0, leg_facts.is_unbroken(legs)
   decreases legs.size
   claim nights_slept(legs, plan, legs[0].stay.arrival, legs[legs.size - 1].stay.departure)
     == nights_on(legs, plan)
@@ -273,7 +273,7 @@ proof fn legs_add_up(legs: [Leg], plan: Int) {
   before = legs[..legs.size - 1]
   if legs.size > 1 {
     legs_add_up(before, plan)
-    preference.legs_are_in_order(legs, 0, legs.size - 1)
+    leg_facts.legs_are_in_order(legs, 0, legs.size - 1)
   }
 
   prove nights_slept(legs, plan, first, last.stay.arrival)

@@ -5,7 +5,8 @@
 import ./calendar { Day, Stay }
 import ./guides { Guide }
 import ./hotels { Booking, Leg, Plan, PlanIndex, is_as_good, joins, suits_plan }
-import ./preference { have_same_stay, is_ahead, is_unbroken }
+import ./leg_facts
+import ./preference { is_ahead }
 import ./restrictions { passes }
 import ./tallies { Counter, Length, Tally, limit_on, no_limit, tally_of }
 
@@ -597,7 +598,7 @@ proof fn same_leg_keeps_cover(search: Search, legs: [Leg], rival: [Leg], leg: Le
     counter.leaves_as_much(search.plans, legs + [leg], rival + [leg], left)
   } by {
     // The nights on the plan are no more than the stay has had so far.
-    tallies.nights_fit_the_stay(legs, counter.plan)
+    leg_facts.nights_fit_the_stay(legs, counter.plan)
 
     // The same leg takes the same room from both.
     tallies.same_leg_keeps_room(counter, search.plans, legs, rival, leg, left)

@@ -4,10 +4,10 @@ import ./hotels {
   Booking, Hotel, Leg, Plan, PlanIndex, complies, is_allowed, is_as_good, is_bookable, is_preferred,
   keeps_maximums, nights_on, suits_plans,
 }
-import ./preference
+import ./leg_facts
 import ./restrictions { agree_within, near, obeys_all, passes }
 import ./routes { Pick, Search }
-import ./sharing { keeps_counted, keeps_all }
+import ./sharing { keeps_all, keeps_counted }
 import ./tallies { overruns, tally_of }
 
 // Returns the best of the allowed bookings for the stay, as `is_preferred` defines that.
@@ -326,8 +326,8 @@ proof fn judge_alike(window: Stay, these: [Plan], those: [Plan], booking: Bookin
       and leg.stay.departure <= window.departure
       and 0 <= nights_on(legs, leg.plan) <= window.nights()
   } by {
-    if at > 0 { preference.legs_are_in_order(legs, 0, at) }
-    tallies.nights_fit_the_stay(legs, leg.plan)
+    if at > 0 { leg_facts.legs_are_in_order(legs, 0, at) }
+    leg_facts.nights_fit_the_stay(legs, leg.plan)
   }
 }
 

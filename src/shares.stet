@@ -3,8 +3,8 @@
 // Which of a plan's maximums apply depends on which nights it gets. But once it's settled between
 // which two of them its total lies, there's one limit to keep to, and each run is allowed or not.
 import ./calendar { Stay }
-import ./hotels { Booking, Leg, Plan, PlanIndex, nights_on, suits_plan, suits_plans }
-import ./preference
+import ./hotels { Booking, Leg, Plan, PlanIndex, nights_on, suits_plans }
+import ./leg_facts
 import ./restrictions { passes }
 import ./tallies { Length, limit_on, tally_of }
 
@@ -217,24 +217,9 @@ pub proof fn runs_allow(runs: Runs, booking: Booking) {
   prove every at, leg in legs {
     leg.stay.nights() <= nights_on(legs, leg.plan) <= runs.cap_of(leg)
   } by {
-    if at > 0 { preference.legs_are_in_order(legs, 0, at) }
-    tallies.nights_fit_the_stay(legs, leg.plan)
-    tally_keeps_limits(runs.plans, legs, leg.plan)
+    if at > 0 { leg_facts.legs_are_in_order(legs, 0, at) }
+    leg_facts.nights_fit_the_stay(legs, leg.plan)
+    tallies.tally_is_exact(runs.plans, legs, leg.plan)
     prove runs.cap_of(leg) == cap_in(runs.window, runs.plans[leg.plan], leg.stay)
   }
-}
-
-proof fn tally_keeps_limits(plans: [Plan], legs: [Leg], plan: Int) {
-  require 0 <= plan < plans.size
-  decreases legs.size
-  claim if tally_of(plans, legs, plan) is some(tally) {
-    nights_on(legs, plan) == tally.nights and tally.nights <= tally.limit and every leg in legs {
-      if leg.plan == plan {
-        leg.stay.nights() <= tally.nights
-          and tally.limit <= limit_on(leg.stay, plans[plan].restrictions)
-      }
-    }
-  }
-
-  if legs.size > 0 { tally_keeps_limits(plans, legs[..legs.size - 1], plan) }
 }

@@ -1,7 +1,8 @@
 // Books stays one share at a time, where a single search would have too many routes to keep.
 import ./allowances { Budget, Group }
 import ./guides { Guide }
-import ./hotels { Booking, Plan, PlanIndex, is_as_good, suits_plans }
+import ./hotels { Booking, Plan, PlanIndex, suits_plans }
+import ./leg_facts
 import ./preference { is_ahead }
 import ./routes { Search }
 import ./shares { Runs, Share }
@@ -202,7 +203,7 @@ fn most_legs(goals: [Goal], search: Search, extra: Length = no_limit) -> List<Bu
       rival.legs.size <= result[rival.stay.nights()]
     }
   } by {
-    guides.legs_fill_the_stay(rival.legs)
+    leg_facts.legs_fill_the_stay(rival.legs)
   }
 
   List.filled_by(goals.size, nights => Budget(match goals[nights] {
@@ -254,7 +255,7 @@ fn try_legs(
     prove every counter in search.counters {
       tally_of(search.plans, booking.legs, counter.plan) is not none
     } by {
-      tallies.nights_fit_the_stay(booking.legs, counter.plan)
+      leg_facts.nights_fit_the_stay(booking.legs, counter.plan)
       guides.followers_keep_maximums(followed, search.plans, booking.legs, counter.plan)
     }
   }

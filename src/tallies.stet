@@ -1,7 +1,7 @@
 // Counts a guest's nights on a plan against that plan's maximums.
 import ./calendar { Stay, first_day, last_day }
 import ./hotels { Leg, Plan, PlanIndex, keeps_maximums, nights_on }
-import ./preference { is_unbroken }
+import ./leg_facts { is_unbroken }
 import ./restrictions { Restriction, all_allow_total, allows_total }
 
 // No stay is longer than the calendar, so this is as good as no maximum.
@@ -149,12 +149,18 @@ spec fn all_allow(plans: [Plan], legs: [Leg], plan: Int, total: Int) -> Bool {
   }
 }
 
-proof fn tally_is_exact(plans: [Plan], legs: [Leg], plan: Int) {
+// A tally has all of the plan's nights, and a limit that's as tight as any of their runs'.
+pub proof fn tally_is_exact(plans: [Plan], legs: [Leg], plan: Int) {
   require 0 <= plan < plans.size
   decreases legs.size
   claim nights_on(legs, plan) >= 0
   claim if tally_of(plans, legs, plan) is some(tally) {
-    tally.nights == nights_on(legs, plan) and tally.nights <= tally.limit
+    tally.nights == nights_on(legs, plan) and tally.nights <= tally.limit and every leg in legs {
+      if leg.plan == plan {
+        leg.stay.nights() <= tally.nights
+          and tally.limit <= limit_on(leg.stay, plans[plan].restrictions)
+      }
+    }
   }
 
   if legs.size > 0 { tally_is_exact(plans, legs[..legs.size - 1], plan) }
@@ -173,16 +179,6 @@ proof fn tally_allows(plans: [Plan], legs: [Leg], plan: Int, total: Int) {
   }
 }
 
-pub proof fn nights_fit_the_stay(legs: [Leg], plan: Int) {
-  require is_unbroken(legs)
-  decreases legs.size
-  claim 0
-    <= nights_on(legs, plan)
-    <= if legs.size == 0 { 0 } else { legs[legs.size - 1].stay.departure - legs[0].stay.arrival }
-
-  if legs.size > 0 { nights_fit_the_stay(legs[..legs.size - 1], plan) }
-}
-
 // A tally runs out just if the legs break one of the plan's maximums, as the hotel defines that.
 pub proof fn tally_decides(plans: [Plan], legs: [Leg], plan: Int) {
   require 0 <= plan < plans.size, is_unbroken(legs)
@@ -190,7 +186,7 @@ pub proof fn tally_decides(plans: [Plan], legs: [Leg], plan: Int) {
     if leg.plan == plan { keeps_maximums(plans, legs, leg) }
   }
 
-  nights_fit_the_stay(legs, plan)
+  leg_facts.nights_fit_the_stay(legs, plan)
   tally_is_exact(plans, legs, plan)
   tally_allows(plans, legs, plan, nights_on(legs, plan))
 }
