@@ -2,7 +2,7 @@
 //
 // The nights that only some of the plans can take have to fit on those plans. So a guide has an
 // allowance for the nights on each of several groups of plans, and one for legs.
-import ./allowances { Allowance, Budget, Group, Price, is_within }
+import ./allowances { Allowance, Budget, Group, Measure, is_within }
 import ./calendar { Stay }
 import ./hotels { Booking, Leg, Plan, PlanIndex, nights_on }
 import ./leg_facts
@@ -42,7 +42,7 @@ pub fn Guide.new(runs: Runs, share: Share, groups: [Group], most_legs: [Budget])
 
   leg_budgets = possible_lengths(runs, share, most_legs)
   if leg_budgets.size < 2 { return none }
-  var found: List<Allowance> = [try Allowance(runs, share, :per_leg, leg_budgets)]
+  var found: List<Allowance> = [try Allowance(runs, share, :legs, leg_budgets)]
   for group in groups {
     invariant every booking: Booking {
       if is_wanted(runs, share, most_legs, booking) {
@@ -51,7 +51,7 @@ pub fn Guide.new(runs: Runs, share: Share, groups: [Group], most_legs: [Budget])
     }
 
     budgets = night_budgets(runs, share, group, leg_budgets)
-    found.push(try Allowance(runs, share, :per_night_on(copy group), budgets))
+    found.push(try Allowance(runs, share, :nights_on(copy group), budgets))
   }
 
   guide = Guide { window: runs.window, share, allowances: found }
@@ -69,20 +69,20 @@ fn possible_lengths(runs: Runs, share: Share, most_legs: [Budget]) -> List<Budge
   proved require share.has_size(runs.plans.size)
   claim result.size <= most_legs.size and every booking: Booking {
     if is_wanted(runs, share, most_legs, booking) {
-      is_within(result, :per_leg, booking) and result[booking.stay.nights()] >= 0
+      is_within(result, :legs, booking) and result[booking.stay.nights()] >= 0
     }
   }
 
   all = List.filled(runs.plans.size, true)
   least = nights_in(all, share.least)
-  most = nights_in(all, share.most)
+  limit = nights_in(all, share.limit)
   prove every booking: Booking {
-    if share.holds(runs, booking) { least <= booking.stay.nights() <= most }
+    if share.holds(runs, booking) { least <= booking.stay.nights() <= limit }
   } by {
     share_bounds_group(runs, share, all, all, booking)
   }
 
-  var budgets = List.filled_by(min(most + 1, most_legs.size), nights => if nights < least {
+  var budgets = List.filled_by(min(limit + 1, most_legs.size), nights => if nights < least {
     Budget(-1)
   } else {
     most_legs[nights]
@@ -100,16 +100,16 @@ fn night_budgets(runs: Runs, share: Share, group: Group, leg_budgets: [Budget]) 
     if share.holds(runs, booking)
         and booking.stay.nights() < leg_budgets.size
         and leg_budgets[booking.stay.nights()] >= 0 {
-      is_within(result, :per_night_on(group), booking)
+      is_within(result, :nights_on(group), booking)
     }
   }
 
   all = List.filled(runs.plans.size, true)
-  most = nights_in(group, share.most)
+  limit = nights_in(group, share.limit)
   elsewhere = nights_in(all, share.least) - nights_in(group, share.least)
   prove every booking: Booking {
     if share.holds(runs, booking) {
-      Price.per_night_on(group).total(booking.legs) <= min(most, booking.stay.nights() - elsewhere)
+      Measure.nights_on(group).total(booking.legs) <= min(limit, booking.stay.nights() - elsewhere)
     }
   } by {
     share_bounds_group(runs, share, all, group, booking)
@@ -118,7 +118,11 @@ fn night_budgets(runs: Runs, share: Share, group: Group, leg_budgets: [Budget]) 
   List.filled_by(
     leg_budgets.size,
     nights => Budget(
-      if leg_budgets[nights] < 0 or nights < elsewhere { -1 } else { min(most, nights - elsewhere) }
+      if leg_budgets[nights] < 0 or nights < elsewhere {
+        -1
+      } else {
+        min(limit, nights - elsewhere)
+      }
     ),
   )
 }
@@ -156,7 +160,7 @@ spec fn booked_in(group: Group, legs: [Leg], count: Int) -> Int {
 
 // A plan that may have every night can't be overrun, so its nights needn't tell routes apart.
 pub fn Guide.tracks(self, plan: PlanIndex) -> Bool {
-  @share.is_counted[plan] and @share.most[plan] < @window.nights()
+  @share.is_counted[plan] and @share.limit[plan] < @window.nights()
 }
 
 // These are the legs' nights on each tracked plan, and 0 for the others.
@@ -174,7 +178,7 @@ pub fn Guide.with_leg(self, before: [Length], leg: Leg, limit: Length) -> List<L
 
   if not @share.is_counted[leg.plan] { return copy before }
   total = before[leg.plan] + leg.stay.nights()
-  if not (total <= @share.most[leg.plan] <= limit) { return none }
+  if not (total <= @share.limit[leg.plan] <= limit) { return none }
   var nights = copy before
   if @tracks(leg.plan) { nights[leg.plan] = total }
   nights
@@ -186,12 +190,12 @@ pub fn Guide.admits(self, nights: [Length], last: Leg, leg_count: Int) -> Bool {
   claim terminates
 
   @allowances.all(allowance => {
-    cost = match allowance.price {
-      :per_leg => leg_count
-      :per_night_on(group) => nights_in(group, nights)
+    used = match allowance.measure {
+      :legs => leg_count
+      :nights_on(group) => nights_in(group, nights)
     }
 
-    cost <= allowance.after(last.plan, last.stay.departure - @window.arrival)
+    used <= allowance.after(last.plan, last.stay.departure - @window.arrival)
   })
 }
 
@@ -200,7 +204,7 @@ pub spec fn Guide.follow(self, plans: [Plan], legs: [Leg]) -> List<Length>? {
   claim if result is some(nights) { nights.size == plans.size and @share.has_size(plans.size) }
 
   if not @share.has_size(plans.size) { return none }
-  last = legs.last() else return List.filled(@share.most.size, Length(0))
+  last = legs.last() else return List.filled(@share.limit.size, Length(0))
   before = try @follow(plans, legs[..legs.size - 1])
   if last.plan >= plans.size { return none }
   nights = try @with_leg(before, last, limit_on(last.stay, plans[last.plan].restrictions))
@@ -220,7 +224,7 @@ pub proof fn followers_keep_maximums(guide: Guide, plans: [Plan], legs: [Leg], p
     tally_of(plans, legs, plan) is some(tally)
       and tally.nights == nights_on(legs, plan)
       and (if guide.tracks(plan) { tally.nights == nights[plan] })
-      and guide.share.most[plan] <= tally.limit
+      and guide.share.limit[plan] <= tally.limit
   }
 
   if legs.size > 0 {
@@ -242,7 +246,7 @@ proof fn leads_to_covered(guide: Guide, runs: Runs, booking: Booking, count: Int
     last = booking.legs[count - 1]
     prove nights_on(legs, last.plan) <= nights_on(booking.legs, last.plan)
     prove runs.has(last)
-    prove runs.cap_of(last) == shares.cap_in(runs.window, runs.plans[last.plan], last.stay)
+    prove runs.limit_of(last) == shares.limit_in(runs.window, runs.plans[last.plan], last.stay)
     if guide.follow(runs.plans, booking.legs[..count - 1]) is some(before) {
       added = guide.with_leg(before, last, limit_on(last.stay, runs.plans[last.plan].restrictions))
       prove added is some(nights) and guide.are_nights(nights, legs)
@@ -259,12 +263,12 @@ proof fn admits_covered(guide: Guide, nights: List<Length>, booking: Booking, co
 
   legs = booking.legs[..count]
   prove every allowance in guide.allowances {
-    match allowance.price {
-      :per_leg => count == allowance.price.total(legs)
-      :per_night_on(group) => nights_in(group, nights) <= allowance.price.total(legs)
+    match allowance.measure {
+      :legs => count == allowance.measure.total(legs)
+      :nights_on(group) => nights_in(group, nights) <= allowance.measure.total(legs)
     }
   } by {
-    if allowance.price is :per_night_on(group) { sums_compare(group, nights, legs, nights.size) }
+    if allowance.measure is :nights_on(group) { sums_compare(group, nights, legs, nights.size) }
   }
 }
 
@@ -304,12 +308,12 @@ proof fn excess_is_shared(all: Group, group: Group, least: List<Length>, legs: [
 }
 
 proof fn share_bounds_group(runs: Runs, share: Share, all: Group, group: Group, booking: Booking) {
-  spec total = Price.per_night_on(group).total(booking.legs)
+  spec total = Measure.nights_on(group).total(booking.legs)
 
   require share.holds(runs, booking), all.size == runs.plans.size, every is_in in all { is_in }
 
-  claim nights_in(all, share.least) <= booking.stay.nights() <= nights_in(all, share.most)
-  claim total <= nights_in(group, share.most)
+  claim nights_in(all, share.least) <= booking.stay.nights() <= nights_in(all, share.limit)
+  claim total <= nights_in(group, share.limit)
   claim total - nights_in(group, share.least) <= booking.stay.nights() - nights_in(all, share.least)
 
   legs = booking.legs
@@ -317,7 +321,7 @@ proof fn share_bounds_group(runs: Runs, share: Share, all: Group, group: Group, 
   prove booked_in(all, legs, all.size) == booking.stay.nights()
   prove booked_in(group, legs, all.size) == total
   sums_compare(all, share.least, legs, all.size)
-  sums_compare(all, share.most, legs, all.size)
-  sums_compare(group, share.most, legs, all.size)
+  sums_compare(all, share.limit, legs, all.size)
+  sums_compare(group, share.limit, legs, all.size)
   excess_is_shared(all, group, share.least, legs, all.size)
 }

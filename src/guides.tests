@@ -1,12 +1,12 @@
 import ./samples { during, plan, stay }
 
 // Each of three plans allows three of five nights, or just one if it's among the first two.
-fn guide_for(most: [Length], most_legs: [Budget]) -> Guide? {
+fn guide_for(limit: [Length], most_legs: [Budget]) -> Guide? {
   capped = plan(
     [during(1, 2, :max_nights(1, :any_night)), during(1, 5, :max_nights(3, :any_night))],
     [0, 1, 2],
   )
-  share = Share { least: [0, 0, 0], most, is_counted: [true, true, true] }
+  share = Share { least: [0, 0, 0], limit, is_counted: [true, true, true] }
   Guide(Runs(List.filled(3, capped), stay(1, 6)), share, groups_of(3, [0, 1, 2]), most_legs)
 }
 

@@ -7,7 +7,7 @@ import ./hotels {
 import ./leg_facts
 import ./restrictions { agree_within, near, obeys_all, passes }
 import ./routes { Pick, Search }
-import ./sharing { keeps_all, keeps_counted }
+import ./search_by_shares { keeps_all, keeps_counted }
 import ./tallies { overruns, tally_of }
 
 // Returns the best of the allowed bookings for the stay, as `is_preferred` defines that.
@@ -271,8 +271,8 @@ fn search_again(hotel: Hotel, search: Search, soonest: Int, drafts: [Booking]) -
     compliant_is_found(hotel, search, rival)
   }
 
-  var bookings =
-    search.bookings(sharing.routes_worth_keeping(search)) else return sharing.rebook(search, drafts)
+  var bookings = search.bookings(search_by_shares.routes_worth_keeping(search))
+    else return search_by_shares.rebook(search, drafts)
   keep_sought(edit bookings, hotel, search, soonest)
   bookings
 }

@@ -9,15 +9,15 @@ fn sample_runs() -> Runs {
   Runs([promo, plan([during(1, 31, :closed)])], stay(1, 5))
 }
 
-test "a run's cap is its tightest maximum or else the window's length, and 0 if it's refused" {
-  expect sample_runs().caps[0] == [[2, 2, 0, 0], [3, 3, 0], [4, 0], [0]]
+test "a run's limit is its tightest maximum or else the window's length, and 0 if it's refused" {
+  expect sample_runs().limits[0] == [[2, 2, 0, 0], [3, 3, 0], [4, 0], [0]]
 }
 
-test "a share is split at each of a plan's caps" {
+test "a share is split at each of a plan's limits" {
   runs = sample_runs()
-  levels = [runs.levels(0), runs.levels(1)]
-  whole = Share.whole(runs, levels)
-  expect whole == Share { least: [0, 0], most: [4, 0], is_counted: [false, false] }
-  expect whole.split(runs, 0, levels[0]).map(part => "{part.least[0]} to {part.most[0]}")
+  limits = [runs.different_limits(0), runs.different_limits(1)]
+  whole = Share.whole(runs, limits)
+  expect whole == Share { least: [0, 0], limit: [4, 0], is_counted: [false, false] }
+  expect whole.split(runs, 0, limits[0]).map(part => "{part.least[0]} to {part.limit[0]}")
     == ["0 to 2", "3 to 3", "4 to 4"]
 }

@@ -1,4 +1,7 @@
 // Counts a guest's nights on a plan against that plan's maximums.
+//
+// A *maximum* is the number in one `max_nights` restriction. A *limit* is how many nights a guest
+// may have on a plan, given which of its maximums apply. The search uses only these two words.
 import ./calendar { Stay, first_day, last_day }
 import ./hotels { Leg, Plan, PlanIndex, keeps_maximums, nights_on }
 import ./leg_facts { is_unbroken }
@@ -20,10 +23,10 @@ pub fn limit_on(run: Stay, restrictions: [Restriction]) -> Length {
 
   var limit: Length = no_limit
   for restriction in restrictions {
-    if restriction.rule is :max_nights(most, trigger)
-        and most < limit
+    if restriction.rule is :max_nights(maximum, trigger)
+        and maximum < limit
         and restriction.is_triggered(trigger, run) {
-      limit = most
+      limit = maximum
     }
   }
 
@@ -33,8 +36,8 @@ pub fn limit_on(run: Stay, restrictions: [Restriction]) -> Length {
 spec fn is_limit(limit: Int, run: Stay, restrictions: [Restriction]) -> Bool {
   all_allow_total(restrictions, run, limit)
     and (limit == no_limit or any restriction in restrictions {
-      restriction.rule is :max_nights(most, _)
-        and most == limit
+      restriction.rule is :max_nights(maximum, _)
+        and maximum == limit
         and not allows_total(restriction, run, limit + 1)
     })
 }
@@ -79,7 +82,9 @@ pub spec fn Counter.suits(self, plans: [Plan]) -> Bool {
 
 spec fn are_between(restrictions: [Restriction], tightest: Int, loosest: Int) -> Bool {
   every restriction in restrictions {
-    if restriction.rule is :max_nights(most, _) and most < no_limit { tightest <= most <= loosest }
+    if restriction.rule is :max_nights(maximum, _) and maximum < no_limit {
+      tightest <= maximum <= loosest
+    }
   }
 }
 
@@ -89,9 +94,9 @@ pub fn Counter.new(plans: [Plan], plan: PlanIndex) -> Counter {
 
   var tightest: Length = no_limit, loosest: Length = 0
   for restriction in plans[plan].restrictions {
-    if restriction.rule is :max_nights(most, _) and most < no_limit {
-      tightest = min(tightest, most)
-      loosest = max(loosest, most)
+    if restriction.rule is :max_nights(maximum, _) and maximum < no_limit {
+      tightest = min(tightest, maximum)
+      loosest = max(loosest, maximum)
     }
   }
 

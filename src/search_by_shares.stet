@@ -1,4 +1,7 @@
 // Books stays one share at a time, where a single search would have too many routes to keep.
+//
+// shares.stet says what a share is, and splits one into smaller ones. For each, guides.stet either
+// rules it out or makes a guide, which keeps a search of routes.stet within it.
 import ./allowances { Budget, Group }
 import ./guides { Guide }
 import ./hotels { Booking, Plan, PlanIndex, suits_plans }
@@ -19,7 +22,7 @@ pub fn routes_worth_keeping(search: Search) -> Size {
   for counter in search.counters {
     maximums = Set.of(
       search.plans[counter.plan].restrictions.filter_map(
-        each => if each.rule is :max_nights(most, _) { most } else { none }
+        each => if each.rule is :max_nights(maximum, _) { maximum } else { none }
       )
     )
     work = min(work * 4 * maximums.size.clamp(1, search.window.nights()), 25_000_000)
@@ -142,7 +145,7 @@ spec fn Branch.suits(self, search: Search) -> Bool {
 }
 
 // Splits the shares by one plan after another, and drops each as soon as it has nothing to add.
-// Those with the highest maximums come first.
+// Those with the highest limits come first.
 fn try_every_share(edit goals: List<Goal>, search: Search, runs: Runs) {
   proved require search.is_valid() and are_goals(goals, search, runs)
   claim never panics
@@ -152,11 +155,11 @@ fn try_every_share(edit goals: List<Goal>, search: Search, runs: Runs) {
     if runs.allow(rival) { is_met(goals, search, rival) }
   }
 
-  levels = List.filled_by(runs.plans.size, plan => runs.levels(plan))
+  limits = List.filled_by(runs.plans.size, plan => runs.different_limits(plan))
   groups = guides.groups_of(runs.plans.size, search.counters.map(counter => counter.plan))
-  var untried: List<Branch> = [Branch { share: Share.whole(runs, levels), depth: 0 }]
+  var untried: List<Branch> = [Branch { share: Share.whole(runs, limits), depth: 0 }]
   while not untried.is_empty() {
-    decreases untried.sum(branch => branch_count(search, levels, branch.depth))
+    decreases untried.sum(branch => branch_count(search, limits, branch.depth))
     invariant are_goals(goals, search, runs) and improves_on(goals, old goals, search)
     invariant every branch in untried { branch.suits(search) }
     invariant every rival: Booking {
@@ -168,9 +171,9 @@ fn try_every_share(edit goals: List<Goal>, search: Search, runs: Runs) {
     Branch { share, depth } = untried.remove(untried.size - 1)
     if Guide(runs, share, groups, most_legs(goals, search)) is none { continue }
     if search.counters.get(depth) is some(counter) {
-      parts = share.split(runs, counter.plan, levels[counter.plan])
+      parts = share.split(runs, counter.plan, limits[counter.plan])
         .map(part => Branch { share: part, depth: depth + 1 })
-      proof counts_alike(search, levels, parts, depth + 1)
+      proof counts_alike(search, limits, parts, depth + 1)
       untried += parts
     } else {
       try_share(edit goals, search, runs, share, groups)
@@ -179,19 +182,19 @@ fn try_every_share(edit goals: List<Goal>, search: Search, runs: Runs) {
 }
 
 // A branch at this depth, and all that it can be split into.
-spec fn branch_count(search: Search, levels: [List<Length>], depth: Int) -> Int {
+spec fn branch_count(search: Search, limits: [List<Length>], depth: Int) -> Int {
   decreases search.counters.size - depth
   claim result >= 1
 
   counter = search.counters.get(depth) else return 1
-  each = levels.get(counter.plan) else return 1
-  1 + each.size * branch_count(search, levels, depth + 1)
+  each = limits.get(counter.plan) else return 1
+  1 + each.size * branch_count(search, limits, depth + 1)
 }
 
-proof fn counts_alike(search: Search, levels: [List<Length>], parts: [Branch], depth: Int) {
+proof fn counts_alike(search: Search, limits: [List<Length>], parts: [Branch], depth: Int) {
   require every part in parts { part.depth == depth }
-  claim parts.sum(branch => branch_count(search, levels, branch.depth))
-    == parts.size * branch_count(search, levels, depth)
+  claim parts.sum(branch => branch_count(search, limits, branch.depth))
+    == parts.size * branch_count(search, limits, depth)
 }
 
 // Returns the most legs that are of any use for each length, up to `extra` more than its draft has.
