@@ -116,6 +116,13 @@ spec fn is_shortlist(hotel: Hotel, wanted: Stay, limits: Limits, stays: [Stay]) 
     and every stay in stays { is_bookable(hotel, stay) and limits.admit(wanted, stay) }
 }
 
+// The distances, in days, within which to look before going as far as the guest allows. The first
+// two are about a week and a month, where most alternatives are. The last keeps a huge
+// `max_distance` from scanning the whole calendar for a short stay that's never sold, before it
+// tries a longer one. They're rough steps that only affect speed, since a pass's list is kept only
+// if nothing further off could get on it.
+const nearby_distances: List<Size> = [8, 32, 512]
+
 // Looks nearby first. That usually fills the list, and saves searching stays that are far longer
 // than the one wanted, which can be slow where plans have maximums.
 fn closest_stays(hotel: Hotel, wanted: Stay, limits: Limits) -> List<Stay> {
@@ -126,7 +133,7 @@ fn closest_stays(hotel: Hotel, wanted: Stay, limits: Limits) -> List<Stay> {
     }
   }
 
-  for reach in [8, 32, 512] {
+  for reach in nearby_distances {
     if reach >= limits.max_distance { break }
     best = search_by_length(hotel, wanted, Limits { ..limits, max_distance: reach })
     if best.size == limits.count and best.all(stay => score(wanted, stay) <= reach) { return best }
@@ -134,6 +141,10 @@ fn closest_stays(hotel: Hotel, wanted: Stay, limits: Limits) -> List<Stay> {
 
   search_by_length(hotel, wanted, limits)
 }
+
+// The longest stay in each band of lengths: a few nights, and then three times as many each time.
+// They're rough steps that only affect speed, since the last search takes every length that's left.
+const band_ends: List<Size> = [4, 12, 36]
 
 // Tries the shorter stays from every arrival before any longer ones. Those usually fill the list,
 // however far off they are, and leave few of the longer ones a chance to get on it.
@@ -146,7 +157,7 @@ fn search_by_length(hotel: Hotel, wanted: Stay, limits: Limits) -> List<Stay> {
   }
 
   var best = List<Stay>(), least: Size = 1
-  for most in [4, 12, 36] {
+  for most in band_ends {
     invariant every stay: Stay {
       if is_bookable(hotel, stay) and limits.admit(wanted, stay) and stay.nights() < least {
         is_accounted_for(wanted, best, limits.count, stay)

@@ -1,7 +1,7 @@
 // Finds open nights that the restrictions have made impossible to sell.
 import ./calendar { Day, Stay, first_day, last_day }
 import ./hotels { Booking, Hotel, Plan, each_night_has_one_plan, is_allowed, is_bookable }
-import ./restrictions { Restriction }
+import ./restrictions { Nights, Restriction }
 import ./search
 
 // A night that's closed for the whole hotel, or on every plan, was closed on purpose.
@@ -45,6 +45,10 @@ pub spec fn is_sellable(hotel: Hotel, night: Int) -> Bool {
   }
 }
 
+// The maximum lengths to try before the hotel's own, which are about a week and a month. They're
+// rough steps that only affect speed, since a night that they don't sell gets the full search.
+const short_maximums: List<Nights> = [8, 32]
+
 // Returns, in order, the open nights of `span` that no allowed stay includes. A stay counts even if
 // it begins before the span or ends after it.
 pub fn unsellable_nights(hotel: Hotel, span: Stay) -> List<Day> {
@@ -71,7 +75,7 @@ pub fn unsellable_nights(hotel: Hotel, span: Stay) -> List<Day> {
 
   if has_joins(hotel) and has_plan_maximums(hotel) {
     cross_off(edit unsold, hotel, without_joins(hotel))
-    for max_nights in [8, 32] {
+    for max_nights in short_maximums {
       if max_nights >= hotel.max_nights { break }
       cross_off(edit unsold, hotel, Hotel { ..copy hotel, max_nights })
     }
@@ -143,10 +147,10 @@ fn unsellable_among(hotel: Hotel, nights: [Day]) -> List<Day> {
     is_closed_on_purpose(hotel, night) or is_sellable(hotel, night) or result.has(night)
   }
 
-  // The nights from this one up to `sold_until` can be sold, and no stay that arrives before
-  // `untried` can sell any more.
   var unsellable = List<Day>(), sold_until: Int = first_day, untried: Int = first_day
   for at, night in nights {
+    // Any nights from this one up to `sold_until` can be sold. A stay that arrives before `untried`
+    // has no later night than those, so it needn't be tried again.
     invariant if nights.get(at) is some(next) {
       all_leave_by(hotel, untried, max(next, sold_until))
         and every later in next..sold_until { is_sellable(hotel, later) }

@@ -216,6 +216,11 @@ fn most_legs(goals: [Goal], search: Search, extra: Length = no_limit) -> List<Bu
   }))
 }
 
+// How many more legs than its draft a booking may have, in each pass before the one with no bound.
+// Leaving a plan and returning to it takes two. They're rough steps that only affect speed, since
+// that last pass finds whatever these miss.
+const extra_legs: List<Length> = [0, 2, 6]
+
 // Where there are many ways to book a stay, some have few legs, and far fewer routes lead to those.
 fn try_share(edit goals: List<Goal>, search: Search, runs: Runs, share: Share, groups: [Group]) {
   proved require are_goals(goals, search, runs)
@@ -225,7 +230,7 @@ fn try_share(edit goals: List<Goal>, search: Search, runs: Runs, share: Share, g
     if share.holds(runs, rival) { is_met(goals, search, rival) }
   }
 
-  for extra in [0, 2, 6] {
+  for extra in extra_legs {
     few = most_legs(goals, search, extra)
     if few == most_legs(goals, search) { break }
     try_legs(edit goals, search, runs, share, groups, few)
