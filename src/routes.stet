@@ -25,10 +25,10 @@ pub data Search {
 
 // The legs of a booking so far, with a tally for each of the search's counters, and the nights that
 // its guide counts.
-data Route { legs: List<Leg>, tallies: List<Tally>, nights: List<Length> }
+pub data Route { legs: List<Leg>, tallies: List<Tally>, nights: List<Length> }
 
 // The routes that can go on to some plan on one day.
-data Start { day: Day, routes: List<Route> }
+pub data Start { day: Day, routes: List<Route> }
 
 pub spec fn Search.is_valid(self) -> Bool {
   every counter in @counters { counter.suits(@plans) }
@@ -105,84 +105,6 @@ pub fn Search.bookings(self, most_routes: Size? = none) -> List<Booking>? {
   bookings
 }
 
-// Returns some of the bookings, quickly. For each plan and day it keeps just one route, the one
-// that has used the least of the plans' maximums.
-pub fn Search.easy_bookings(self) -> List<Booking> {
-  proved require @is_valid()
-  claim every booking in result { @is_found(booking) }
-
-  var starts: List<List<Start>> =
-    List.filled(@plans.size, [Start { day: @window.arrival, routes: [@empty_route()] }])
-  var bookings = List<Booking>()
-  for day in @window.arrival + 1..@window.departure + 1 {
-    invariant starts.size == @plans.size
-      and every plan, each in starts { @can_start(each, plan, day) }
-
-    ended = List
-      .filled_by(@plans.size, plan => @lightest_on(plan, day, starts[plan]))
-      .filter_map(route => route)
-    prove every route in ended { @is_route(route, day) }
-    first = ended.first() else continue
-    bookings.push(Booking {
-      stay: Stay { arrival: @window.arrival, departure: day },
-      legs: first.legs,
-    })
-
-    for next in 0..@plans.size {
-      invariant starts.size == @plans.size
-        and every plan, each in starts { @can_start(each, plan, day + 1) }
-
-      if ended.filter(route => @may_move(route.legs, next)).min_by(route => route.load())
-          is some(route) {
-        starts[next].push(Start { day, routes: [route] })
-      }
-    }
-  }
-
-  bookings
-}
-
-spec fn Search.can_start(self, starts: [Start], plan: PlanIndex, before: Int) -> Bool {
-  every start in starts {
-    start.day < before and every route in start.routes {
-      @is_route(route, start.day) and can_move(@plans, route.legs, plan)
-    }
-  }
-}
-
-fn Search.may_move(self, legs: [Leg], next: PlanIndex) -> Bool {
-  claim result == can_move(@plans, legs, next)
-
-  last = legs.last() else return true
-  last.plan != next and @plans.get(last.plan) is some(plan) and plan.continues_on.has(next)
-}
-
-fn Search.lightest_on(self, plan: PlanIndex, day: Day, starts: [Start]) -> Route? {
-  proved require plan < @plans.size and @can_start(starts, plan, day)
-  claim if result is some(route) { @is_route(route, day) }
-
-  restrictions = @plans[plan].restrictions
-  var routes = List<Route>()
-  for start in starts {
-    invariant every route in routes { @is_route(route, day) }
-
-    leg = Leg { plan, stay: Stay { arrival: start.day, departure: day } }
-    if not passes(leg.stay, restrictions) { continue }
-    routes += start.routes.filter_map(
-      route => @extended(route, leg, limit_on(leg.stay, restrictions))
-    )
-  }
-
-  routes.min_by(route => route.load())
-}
-
-// It's lowest if the nights are spread over plans that allow many more.
-fn Route.load(self) -> F64 {
-  var load = 0.0
-  for tally in @tallies { load += (F64(tally.nights) / F64(tally.limit + 1)).powi(2) }
-  load
-}
-
 pub spec fn Search.is_found(self, booking: Booking) -> Bool {
   booking.stay.arrival == @window.arrival
     and booking.stay.departure <= @window.departure
@@ -199,7 +121,7 @@ pub spec fn Search.has_bookings_before(self, bookings: [Booking], end: Int) -> B
   }
 }
 
-spec fn Search.is_route(self, route: Route, day: Int) -> Bool {
+pub spec fn Search.is_route(self, route: Route, day: Int) -> Bool {
   @reaches(route.legs, day)
     and @guided_nights(route.legs) == route.nights
     and route.tallies.size == @counters.size
@@ -229,7 +151,7 @@ spec fn ends_on(legs: [Leg], plan: Int) -> Bool {
   legs.size > 0 and legs[legs.size - 1].plan == plan
 }
 
-spec fn can_move(plans: [Plan], legs: [Leg], next: PlanIndex) -> Bool {
+pub spec fn can_move(plans: [Plan], legs: [Leg], next: PlanIndex) -> Bool {
   last = legs.last() else return true
   last.plan != next and last.plan < plans.size and plans[last.plan].continues_on.has(next)
 }
@@ -278,7 +200,7 @@ spec fn Search.are_all_starts(self, by_plan: [List<Start>], end: Int) -> Bool {
 }
 
 // Returns the starts for each plan. On the day of arrival, a guest can take any.
-fn Search.first_starts(self) -> List<List<Start>> {
+pub fn Search.first_starts(self) -> List<List<Start>> {
   proved require @is_valid()
   claim @are_all_starts(result, @window.arrival + 1)
 
@@ -404,7 +326,7 @@ spec fn Search.goes_on(self, start: Route, leg: Leg, rival: [Leg]) -> Bool {
 }
 
 // Returns none if the leg would make too many nights on its plan, or the guide rules it out.
-fn Search.extended(self, start: Route, leg: Leg, limit: Int) -> Route? {
+pub fn Search.extended(self, start: Route, leg: Leg, limit: Int) -> Route? {
   proved require @is_route(start, leg.stay.arrival) and can_move(@plans, start.legs, leg.plan)
   proved require suits_plan(@plans, leg)
     and limit == limit_on(leg.stay, @plans[leg.plan].restrictions)

@@ -20,12 +20,3 @@ test "a guided search finds the best booking in the guide's share" {
   expect search.bookings()?.last()?.legs
     == [Leg { plan: 0, stay: stay(1, 2) }, Leg { plan: 1, stay: stay(2, 5) }]
 }
-
-// A search that kept every route on these ten plans would run out of time.
-test "where the maximums leave plenty to spare, there's an easy booking for every departure" {
-  all = List.filled_by(10, index => PlanIndex(index))
-  plans = List.filled(10, plan([during(1, 99, :max_nights(14, :any_night))], all))
-  var search = Search { plans, window: stay(1, 91), pick: :first_found, counters: [] }
-  search.count(all)
-  expect search.easy_bookings().size == 90
-}

@@ -1,5 +1,6 @@
 // Finds the rate plans on which a stay can be booked.
 import ./calendar { Day, Stay, last_day }
+import ./easy_bookings
 import ./hotels {
   Booking, Hotel, Leg, Plan, PlanIndex, complies, is_allowed, is_as_good, is_bookable, is_preferred,
   keeps_maximums, nights_on, suits_plans,
@@ -7,8 +8,8 @@ import ./hotels {
 import ./leg_facts
 import ./restrictions { agree_within, near, obeys_all, passes }
 import ./routes { Pick, Search }
-import ./search_by_shares { keeps_all, keeps_counted }
-import ./tallies { overruns, tally_of }
+import ./search_by_shares { keeps_counted }
+import ./tallies { keeps_all, overruns, tally_of }
 
 // Returns the best of the allowed bookings for the stay, as `is_preferred` defines that.
 pub fn book(hotel: Hotel, stay: Stay) -> Booking? {
@@ -154,12 +155,7 @@ fn bookings_within(hotel: Hotel, window: Stay, soonest: Int, pick: Pick) -> List
   // plan.
   var spares = List<Booking>()
   if pick is :first_found and not overrun_plans(search.plans, bookings, uncounted).is_empty() {
-    var thorough = copy search
-    thorough.count(uncounted)
-    spares = thorough.easy_bookings()
-    prove every spare in spares { keeps_all(search.plans, spare) } by {
-      prove every plan in 0..search.plans.size { uncounted[plan] == plan and thorough.counts(plan) }
-    }
+    spares = easy_bookings.find(search.plans, window)
   }
 
   loop {

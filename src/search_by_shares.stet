@@ -9,7 +9,7 @@ import ./leg_facts
 import ./preference { is_ahead }
 import ./routes { Search }
 import ./shares { Runs, Share }
-import ./tallies { Length, no_limit, overruns, tally_of }
+import ./tallies { Length, keeps_all, no_limit, overruns, tally_of }
 
 // Returns how many routes to one plan and day are worth keeping before it's likely to be quicker to
 // go by shares. Each plan that's counted multiplies the shares by its different maximums, and the
@@ -38,11 +38,6 @@ pub spec fn keeps_counted(search: Search, booking: Booking) -> Bool {
   suits_plans(search.plans, booking) and every counter in search.counters {
     tally_of(search.plans, booking.legs, counter.plan) is not none
   }
-}
-
-pub spec fn keeps_all(plans: [Plan], booking: Booking) -> Bool {
-  suits_plans(plans, booking)
-    and every plan in 0..plans.size { tally_of(plans, booking.legs, plan) is not none }
 }
 
 // Does the search's job for the drafts' stays. A draft is a booking that may overrun a plan.

@@ -3,7 +3,7 @@
 // A *maximum* is the number in one `max_nights` restriction. A *limit* is how many nights a guest
 // may have on a plan, given which of its maximums apply. The search uses only these two words.
 import ./calendar { Stay, first_day, last_day }
-import ./hotels { Leg, Plan, PlanIndex, keeps_maximums, nights_on }
+import ./hotels { Booking, Leg, Plan, PlanIndex, keeps_maximums, nights_on, suits_plans }
 import ./leg_facts { is_unbroken }
 import ./restrictions { Restriction, all_allow_total, allows_total }
 
@@ -55,6 +55,12 @@ pub spec fn tally_of(plans: [Plan], legs: [Leg], plan: Int) -> Tally? {
   before = try tally_of(plans, legs[..legs.size - 1], plan)
   if last.plan != plan or plan >= plans.size { return before }
   before.with_run(last.stay, limit_on(last.stay, plans[plan].restrictions))
+}
+
+// The plans allow the booking, run by run and in total.
+pub spec fn keeps_all(plans: [Plan], booking: Booking) -> Bool {
+  suits_plans(plans, booking)
+    and every plan in 0..plans.size { tally_of(plans, booking.legs, plan) is not none }
 }
 
 // The legs have more nights on the plan than one of its maximums allows.
