@@ -74,9 +74,18 @@ pub spec fn Search.prefers(self, legs: [Leg], rival: [Leg]) -> Bool {
   @pick is :first_found or is_as_good(legs, rival)
 }
 
-// Returns a booking for each departure that has one. It gives up, and returns none, if it would
-// have to keep more than `most_routes` for some plan and day.
-pub fn Search.bookings(self, most_routes: Size? = none) -> List<Booking>? {
+// Returns a booking for each departure that has one.
+pub fn Search.bookings(self) -> List<Booking> {
+  proved require @is_valid()
+  claim every booking in result { @is_found(booking) }
+  claim @has_bookings_before(result, @window.departure + 1)
+
+  @try_bookings(none) else panic("a search with no limit on its routes doesn't give up")
+}
+
+// Does the same, but gives up and returns none if it would have to keep more than `most_routes` for
+// some plan and day.
+pub fn Search.try_bookings(self, most_routes: Size?) -> List<Booking>? {
   proved require @is_valid()
   claim if most_routes is none { result is not none }
   claim if result is some(found) {

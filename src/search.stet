@@ -147,8 +147,7 @@ fn bookings_within(hotel: Hotel, window: Stay, soonest: Int, pick: Pick) -> List
   // if its choices are allowed, they're the best.
   var search = Search { plans: plans_near(window, hotel.plans), window, pick, counters: [] }
   var uncounted = List.filled_by(hotel.plans.size, plan => PlanIndex(plan))
-  var bookings =
-    search.bookings() else panic("a search with no limit on its routes doesn't give up")
+  var bookings = search.bookings()
   keep_sought(edit bookings, hotel, search, soonest)
 
   // If any booking will do, an easy one can stand in for one that overruns, and save counting a
@@ -267,7 +266,7 @@ fn search_again(hotel: Hotel, search: Search, soonest: Int, drafts: [Booking]) -
     compliant_is_found(hotel, search, rival)
   }
 
-  var bookings = search.bookings(search_by_shares.routes_worth_keeping(search))
+  var bookings = search.try_bookings(search_by_shares.routes_worth_keeping(search))
     else return search_by_shares.rebook(search, drafts)
   keep_sought(edit bookings, hotel, search, soonest)
   bookings

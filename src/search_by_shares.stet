@@ -253,7 +253,7 @@ fn try_legs(
   guide = Guide(runs, share, groups, legs) else return
   spec followed = guide
   guided = Search { plans: runs.plans, window: runs.window, pick: search.pick, counters: [], guide }
-  found = guided.bookings() else panic("a search with no limit on its routes doesn't give up")
+  found = guided.bookings()
   prove every booking in found { keeps_counted(search, booking) } by {
     prove every counter in search.counters {
       tally_of(search.plans, booking.legs, counter.plan) is not none

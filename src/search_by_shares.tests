@@ -14,7 +14,6 @@ fn counting_all(plans: [Plan], window: Stay, pick: routes.Pick) -> Search {
 
 fn drafts_for(plans: [Plan], window: Stay) -> List<Booking> {
   Search { plans, window, pick: :first_found, counters: [] }.bookings()
-    else panic("it has no limit")
 }
 
 test "books just what the model allows, on the plans that it picks" (seed: u64, start: u8) {
