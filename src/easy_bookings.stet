@@ -3,9 +3,11 @@
 // It goes a day at a time, as routes.stet does. But for each plan and day it keeps just one route,
 // the one that has used the least of the plans' maximums.
 import ./calendar { Day, Stay }
+import ./counters { Counters }
 import ./hotels { Booking, Leg, Plan, PlanIndex }
+import ./meters { Route }
 import ./restrictions { passes }
-import ./routes { Route, Search, Start, can_move }
+import ./routes { Search, Start, can_move }
 import ./tallies { keeps_all, limit_on }
 
 // Returns bookings for some of the stays that arrive on the window's first day, and leave within
@@ -17,14 +19,10 @@ pub fn find(plans: [Plan], window: Stay) -> List<Booking> {
       and keeps_all(plans, booking)
   }
 
-  all = List.filled_by(plans.size, plan => PlanIndex(plan))
-  var search = Search { plans, window, pick: :first_found, counters: [] }
-  search.count(all)
-  prove every plan in 0..plans.size { all[plan] == plan and search.counts(plan) }
-  lightest_bookings(search)
+  lightest_bookings(Search { plans, window, pick: :first_found, meter: Counters.for_all(plans) })
 }
 
-fn lightest_bookings(search: Search) -> List<Booking> {
+fn lightest_bookings(search: Search<Counters>) -> List<Booking> {
   proved require search.is_valid()
   claim every booking in result { search.is_found(booking) }
 
@@ -55,7 +53,12 @@ fn lightest_bookings(search: Search) -> List<Booking> {
   bookings
 }
 
-spec fn can_start(search: Search, starts: [Start], plan: PlanIndex, before: Int) -> Bool {
+spec fn can_start(
+  search: Search<Counters>,
+  starts: [Start<Counters>],
+  plan: PlanIndex,
+  before: Int,
+) -> Bool {
   every start in starts {
     start.day < before and every route in start.routes {
       search.is_route(route, start.day) and can_move(search.plans, route.legs, plan)
@@ -70,12 +73,18 @@ fn may_move(plans: [Plan], legs: [Leg], next: PlanIndex) -> Bool {
   last.plan != next and plans.get(last.plan) is some(plan) and plan.continues_on.has(next)
 }
 
-fn lightest_on(search: Search, plan: PlanIndex, day: Day, starts: [Start]) -> Route? {
+fn lightest_on(
+  search: Search<Counters>,
+  plan: PlanIndex,
+  day: Day,
+  starts: [Start<Counters>],
+) -> Route<Counters>? {
+  proved require search.is_valid()
   proved require plan < search.plans.size and can_start(search, starts, plan, day)
   claim if result is some(route) { search.is_route(route, day) }
 
   restrictions = search.plans[plan].restrictions
-  var ended = List<Route>()
+  var ended = List<Route<Counters>>()
   for start in starts {
     invariant every route in ended { search.is_route(route, day) }
 
@@ -90,8 +99,8 @@ fn lightest_on(search: Search, plan: PlanIndex, day: Day, starts: [Start]) -> Ro
 }
 
 // It's lowest if the nights are spread over plans that allow many more.
-fn load(route: Route) -> F64 {
+fn load(route: Route<Counters>) -> F64 {
   var total = 0.0
-  for tally in route.tallies { total += (F64(tally.nights) / F64(tally.limit + 1)).powi(2) }
+  for tally in route.reading { total += (F64(tally.nights) / F64(tally.limit + 1)).powi(2) }
   total
 }

@@ -6,6 +6,7 @@ import ./allowances { Allowance, Budget, Group, Measure, is_within }
 import ./calendar { Stay }
 import ./hotels { Booking, Leg, Plan, PlanIndex, nights_on }
 import ./leg_facts
+import ./meters { Meter, Route }
 import ./shares { Runs, Share }
 import ./tallies { Length, limit_on, no_limit, tally_of }
 
@@ -36,7 +37,7 @@ pub fn Guide.new(runs: Runs, share: Share, groups: [Group], most_legs: [Budget])
   claim if result is some(guide) { guide.window == runs.window and guide.share == share }
   claim every booking: Booking {
     if is_wanted(runs, share, most_legs, booking) {
-      result is some(guide) and guide.leads_to(runs.plans, booking.legs)
+      result is some(guide) and guide.allows(runs.plans, booking.legs)
     }
   }
 
@@ -56,9 +57,9 @@ pub fn Guide.new(runs: Runs, share: Share, groups: [Group], most_legs: [Budget])
 
   guide = Guide { window: runs.window, share, allowances: found }
   prove every booking: Booking {
-    if is_wanted(runs, share, most_legs, booking) { guide.leads_to(runs.plans, booking.legs) }
+    if is_wanted(runs, share, most_legs, booking) { guide.allows(runs.plans, booking.legs) }
   } by {
-    leads_to_covered(guide, runs, booking, booking.legs.size)
+    allows_covered(guide, runs, booking, booking.legs.size)
   }
 
   guide
@@ -211,8 +212,46 @@ pub spec fn Guide.follow(self, plans: [Plan], legs: [Leg]) -> List<Length>? {
   if @admits(nights, last, min(legs.size, no_limit)) { nights } else { none }
 }
 
-pub spec fn Guide.leads_to(self, plans: [Plan], legs: [Leg]) -> Bool {
-  @follow(plans, legs) is not none
+// A route's reading is its nights on each tracked plan. Its legs count against an allowance too.
+pub Guide is Meter {
+  Reading = List<Length>
+
+  spec fn suits(self, plans: [Plan]) -> Bool { @share.has_size(plans.size) }
+
+  spec fn allows(self, plans: [Plan], legs: [Leg]) -> Bool { @follow(plans, legs) is not none }
+
+  spec fn reads(self, plans: [Plan], legs: [Leg], reading: List<Length>) -> Bool {
+    @follow(plans, legs) == reading
+  }
+
+  spec fn leaves_as_much(self, plans: [Plan], legs: [Leg], rival: [Leg], left: Size) -> Bool {
+    @follow(plans, legs) == @follow(plans, rival) and legs.size <= rival.size
+  }
+
+  fn first_reading(self) -> List<Length> { List.filled(@share.limit.size, Length(0)) }
+
+  fn next_reading(
+    self,
+    plans: [Plan],
+    route: Route<Guide>,
+    leg: Leg,
+    limit: Length,
+  ) -> List<Length>? {
+    nights = try @with_leg(route.reading, leg, limit)
+    if @admits(nights, leg, min(route.legs.size + 1, no_limit)) { nights } else { none }
+  }
+
+  fn outlasts(self, plans: [Plan], route: Route<Guide>, other: Route<Guide>, left: Size) -> Bool {
+    route.reading == other.reading and route.legs.size <= other.legs.size
+  }
+
+  fn hash(self, plans: [Plan], route: Route<Guide>, left: Size) -> Int {
+    var hash = 0
+    for nights in route.reading { hash = hash *% 1_000_003 +% nights }
+    hash
+  }
+
+  fn is_idle(self) -> Bool { false }
 }
 
 // A route that follows the guide keeps to the maximums of each counted plan.
@@ -232,7 +271,7 @@ pub proof fn followers_keep_maximums(guide: Guide, plans: [Plan], legs: [Leg], p
   }
 }
 
-proof fn leads_to_covered(guide: Guide, runs: Runs, booking: Booking, count: Int) {
+proof fn allows_covered(guide: Guide, runs: Runs, booking: Booking, count: Int) {
   require guide.share.holds(runs, booking), guide.window == runs.window
   require every allowance in guide.allowances { allowance.covers(booking) }
   require 0 <= count <= booking.legs.size
@@ -241,7 +280,7 @@ proof fn leads_to_covered(guide: Guide, runs: Runs, booking: Booking, count: Int
     and guide.are_nights(nights, booking.legs[..count])
 
   if count > 0 {
-    leads_to_covered(guide, runs, booking, count - 1)
+    allows_covered(guide, runs, booking, count - 1)
     legs = booking.legs[..count]
     last = booking.legs[count - 1]
     prove nights_on(legs, last.plan) <= nights_on(booking.legs, last.plan)

@@ -1,65 +1,29 @@
 // Splits stays among rate plans, whatever the hotel's own restrictions say of them.
 //
 // There are exponentially many ways to do that. But how a booking can go on depends only on its
-// last plan, its departure and its tallies, so it's enough to keep the best for each of those.
+// last plan, its departure and what its meter reads, so it's enough to keep the best for each of
+// those. The meter is all that knows of a guest's total on a plan, and meters.stet describes it.
 import ./calendar { Day, Stay }
-import ./guides { Guide }
 import ./hotels { Booking, Leg, Plan, PlanIndex, is_as_good, joins, suits_plan }
-import ./leg_facts
+import ./meters { Meter, Route }
 import ./preference { is_ahead }
 import ./restrictions { passes }
-import ./tallies { Counter, Length, Tally, limit_on, no_limit, tally_of }
+import ./tallies { limit_on }
 
 // Which booking of a stay is wanted. Far fewer routes are kept if any will do.
 pub type Pick = best | first_found
 
-// It's a search for stays that arrive on the window's first day, and leave within it. With a guide,
-// it keeps to the guide's share, and needs no counters for the plans that are counted there.
-pub data Search {
-  plans: List<Plan>,
-  window: Stay,
-  pick: Pick,
-  counters: List<Counter>,
-  guide: Guide? = none,
-}
-
-// The legs of a booking so far, with a tally for each of the search's counters, and the nights that
-// its guide counts.
-pub data Route { legs: List<Leg>, tallies: List<Tally>, nights: List<Length> }
+// It's a search for stays that arrive on the window's first day, and leave within it.
+pub data Search<M: Meter> { plans: List<Plan>, window: Stay, pick: Pick, meter: M }
 
 // The routes that can go on to some plan on one day.
-pub data Start { day: Day, routes: List<Route> }
+pub data Start<M: Meter> { day: Day, routes: List<Route<M>> }
 
-pub spec fn Search.is_valid(self) -> Bool {
-  every counter in @counters { counter.suits(@plans) }
-    and if @guide is some(guide) { guide.share.has_size(@plans.size) }
-}
+pub spec fn Search.is_valid(self) -> Bool { @meter.suits(@plans) }
 
-pub spec fn Search.counts(self, plan: Int) -> Bool {
-  any counter in @counters { counter.plan == plan }
-}
-
-// Has the search keep to the maximums of these plans too.
-pub fn Search.count(edit self, added: [PlanIndex]) {
-  proved require @is_valid() and every plan in added { plan < @plans.size }
-  claim @is_valid() and identical(self, Search { ..old self, counters: @counters })
-  claim every plan: PlanIndex {
-    if (old self).counts(plan) or added.has(plan) { @counts(plan) }
-  }
-
-  for plan in added { @counters.push(Counter(@plans, plan)) }
-}
-
-// The legs run from the arrival to the day, and the plans allow them, as far as they're counted.
+// The legs run from the arrival to the day, and both their plans and the meter allow them.
 pub spec fn Search.reaches(self, legs: [Leg], day: Int) -> Bool {
-  runs_between(@plans, legs, @window.arrival, day)
-    and every counter in @counters { tally_of(@plans, legs, counter.plan) is not none }
-    and @guided_nights(legs) is not none
-}
-
-pub spec fn Search.guided_nights(self, legs: [Leg]) -> List<Length>? {
-  guide = @guide else return List<Length>()
-  guide.follow(@plans, legs)
+  runs_between(@plans, legs, @window.arrival, day) and @meter.allows(@plans, legs)
 }
 
 pub spec fn runs_between(plans: [Plan], legs: [Leg], arrival: Int, day: Int) -> Bool {
@@ -130,13 +94,8 @@ pub spec fn Search.has_bookings_before(self, bookings: [Booking], end: Int) -> B
   }
 }
 
-pub spec fn Search.is_route(self, route: Route, day: Int) -> Bool {
-  @reaches(route.legs, day)
-    and @guided_nights(route.legs) == route.nights
-    and route.tallies.size == @counters.size
-    and every at, counter in @counters {
-      tally_of(@plans, route.legs, counter.plan) == route.tallies[at]
-    }
+pub spec fn Search.is_route(self, route: Route<M>, day: Int) -> Bool {
+  @reaches(route.legs, day) and @meter.reads(@plans, route.legs, route.reading)
 }
 
 // However the rival goes on from the day, the legs can go on in the same way, to as good a booking.
@@ -145,14 +104,10 @@ spec fn Search.covers(self, legs: [Leg], rival: [Leg], day: Int) -> Bool {
 
   @window.arrival <= day <= @window.departure
     and @prefers(legs, rival)
-    and (@guide is none
-      or (@guided_nights(legs) == @guided_nights(rival) and legs.size <= rival.size))
-    and every counter in @counters {
-      counter.leaves_as_much(@plans, legs, rival, @window.departure - day)
-    }
+    and @meter.leaves_as_much(@plans, legs, rival, @window.departure - day)
 }
 
-spec fn Search.is_matched(self, routes: [Route], rival: [Leg], day: Int) -> Bool {
+spec fn Search.is_matched(self, routes: [Route<M>], rival: [Leg], day: Int) -> Bool {
   any route in routes { @covers(route.legs, rival, day) }
 }
 
@@ -166,7 +121,7 @@ pub spec fn can_move(plans: [Plan], legs: [Leg], next: PlanIndex) -> Bool {
 }
 
 // These routes end on the plan on the day, and stand for all that do.
-spec fn Search.are_ends(self, routes: [Route], plan: Int, day: Int) -> Bool {
+spec fn Search.are_ends(self, routes: [Route<M>], plan: Int, day: Int) -> Bool {
   every route in routes { @is_route(route, day) and ends_on(route.legs, plan) }
     and every rival: List<Leg> {
       if @reaches(rival, day) and ends_on(rival, plan) { @is_matched(routes, rival, day) }
@@ -174,21 +129,21 @@ spec fn Search.are_ends(self, routes: [Route], plan: Int, day: Int) -> Bool {
 }
 
 // These routes can go on to the plan on the day, and stand for all that can.
-spec fn Search.are_starts(self, routes: [Route], plan: PlanIndex, day: Int) -> Bool {
+spec fn Search.are_starts(self, routes: [Route<M>], plan: PlanIndex, day: Int) -> Bool {
   every route in routes { @is_route(route, day) and can_move(@plans, route.legs, plan) }
     and every rival: List<Leg> {
       if @reaches(rival, day) and can_move(@plans, rival, plan) { @is_matched(routes, rival, day) }
     }
 }
 
-spec fn Search.are_all_ends(self, by_plan: [List<Route>], day: Int) -> Bool {
+spec fn Search.are_all_ends(self, by_plan: [List<Route<M>>], day: Int) -> Bool {
   opaque
 
   by_plan.size == @plans.size and every plan, routes in by_plan { @are_ends(routes, plan, day) }
 }
 
 // These are the plan's starts for each day before `end` that has any.
-spec fn Search.are_starts_before(self, starts: [Start], plan: PlanIndex, end: Int) -> Bool {
+spec fn Search.are_starts_before(self, starts: [Start<M>], plan: PlanIndex, end: Int) -> Bool {
   every start in starts {
     @window.arrival <= start.day < end and @are_starts(start.routes, plan, start.day)
   }
@@ -201,7 +156,7 @@ spec fn Search.are_starts_before(self, starts: [Start], plan: PlanIndex, end: In
     }
 }
 
-spec fn Search.are_all_starts(self, by_plan: [List<Start>], end: Int) -> Bool {
+spec fn Search.are_all_starts(self, by_plan: [List<Start<M>>], end: Int) -> Bool {
   opaque
 
   by_plan.size == @plans.size
@@ -209,19 +164,15 @@ spec fn Search.are_all_starts(self, by_plan: [List<Start>], end: Int) -> Bool {
 }
 
 // Returns the starts for each plan. On the day of arrival, a guest can take any.
-pub fn Search.first_starts(self) -> List<List<Start>> {
+pub fn Search.first_starts(self) -> List<List<Start<M>>> {
   proved require @is_valid()
   claim @are_all_starts(result, @window.arrival + 1)
 
-  List.filled(@plans.size, [Start { day: @window.arrival, routes: [@empty_route()] }])
+  route = Route<M> { legs: [], reading: @meter.first_reading() }
+  List.filled(@plans.size, [Start { day: @window.arrival, routes: [route] }])
 }
 
-fn Search.empty_route(self) -> Route {
-  nights = List.filled(if @guide is none { 0 } else { @plans.size }, Length(0))
-  Route { legs: [], tallies: List.filled(@counters.size, Tally {}), nights }
-}
-
-fn Search.add_starts(self, edit by_plan: List<List<Start>>, day: Day, ended: [List<Route>]) {
+fn Search.add_starts(self, edit by_plan: List<List<Start<M>>>, day: Day, ended: [List<Route<M>>]) {
   proved require @window.arrival < day <= @window.departure
   proved require @are_all_starts(by_plan, day) and @are_all_ends(ended, day)
   claim @are_all_starts(by_plan, day + 1)
@@ -233,10 +184,10 @@ fn Search.add_starts(self, edit by_plan: List<List<Start>>, day: Day, ended: [Li
 
 fn Search.add_start(
   self,
-  edit starts: List<Start>,
+  edit starts: List<Start<M>>,
   plan: PlanIndex,
   day: Day,
-  take routes: List<Route>,
+  take routes: List<Route<M>>,
 ) {
   proved require @window.arrival < day and @are_starts_before(starts, plan, day)
   proved require @are_starts(routes, plan, day)
@@ -245,7 +196,7 @@ fn Search.add_start(
   if not routes.is_empty() { starts.push(Start { day, routes }) }
 }
 
-fn Search.all_ending(self, day: Day, starts: [List<Start>]) -> List<List<Route>> {
+fn Search.all_ending(self, day: Day, starts: [List<Start<M>>]) -> List<List<Route<M>>> {
   proved require @is_valid() and @window.arrival < day <= @window.departure
   proved require @are_all_starts(starts, day)
   claim @are_all_ends(result, day)
@@ -254,7 +205,7 @@ fn Search.all_ending(self, day: Day, starts: [List<Start>]) -> List<List<Route>>
 }
 
 // Returns the routes whose last leg is on the plan, and ends on the day.
-fn Search.ending_on(self, plan: PlanIndex, day: Day, starts: [Start]) -> List<Route> {
+fn Search.ending_on(self, plan: PlanIndex, day: Day, starts: [Start<M>]) -> List<Route<M>> {
   proved require @is_valid() and plan < @plans.size and @window.arrival < day <= @window.departure
   proved require @are_starts_before(starts, plan, day)
   claim @are_ends(result, plan, day)
@@ -268,7 +219,7 @@ fn Search.ending_on(self, plan: PlanIndex, day: Day, starts: [Start]) -> List<Ro
     prove @reaches(before, rival[rival.size - 1].stay.arrival) and can_move(@plans, before, plan)
   }
 
-  var front = Front {}
+  var front = Front<M> {}
   for at, start in starts {
     invariant every rival: List<Leg> {
       if @reaches(rival, day)
@@ -288,7 +239,7 @@ fn Search.ending_on(self, plan: PlanIndex, day: Day, starts: [Start]) -> List<Ro
 }
 
 // Offers each of the starts with the leg added, where the leg's plan allows that.
-fn Search.offer_leg(self, edit front: Front, starts: [Route], leg: Leg) {
+fn Search.offer_leg(self, edit front: Front<M>, starts: [Route<M>], leg: Leg) {
   spec day = leg.stay.departure
 
   proved require @is_valid() and leg.plan < @plans.size
@@ -330,12 +281,13 @@ fn Search.offer_leg(self, edit front: Front, starts: [Route], leg: Leg) {
   }
 }
 
-spec fn Search.goes_on(self, start: Route, leg: Leg, rival: [Leg]) -> Bool {
-  @covers(start.legs + [leg], rival, leg.stay.departure) and @guided_nights(rival) is not none
+spec fn Search.goes_on(self, start: Route<M>, leg: Leg, rival: [Leg]) -> Bool {
+  @covers(start.legs + [leg], rival, leg.stay.departure) and @meter.allows(@plans, rival)
 }
 
-// Returns none if the leg would make too many nights on its plan, or the guide rules it out.
-pub fn Search.extended(self, start: Route, leg: Leg, limit: Int) -> Route? {
+// Returns none if the meter rules the leg out.
+pub fn Search.extended(self, start: Route<M>, leg: Leg, limit: Int) -> Route<M>? {
+  proved require @is_valid()
   proved require @is_route(start, leg.stay.arrival) and can_move(@plans, start.legs, leg.plan)
   proved require suits_plan(@plans, leg)
     and limit == limit_on(leg.stay, @plans[leg.plan].restrictions)
@@ -343,33 +295,18 @@ pub fn Search.extended(self, start: Route, leg: Leg, limit: Int) -> Route? {
     route.legs == start.legs + [leg] and @is_route(route, leg.stay.departure)
   }
 
-  claim if result is none {
-    @guided_nights(start.legs + [leg]) is none
-      or any counter in @counters { tally_of(@plans, start.legs + [leg], counter.plan) is none }
-  }
+  claim if result is none { not @meter.allows(@plans, start.legs + [leg]) }
 
-  var tallies = copy start.tallies
-  for at, counter in @counters {
-    if counter.plan == leg.plan {
-      tallies[at] = try start.tallies[at].with_run(leg.stay, limit)
-    }
-  }
-
-  var nights = List<Length>()
-  if @guide is some(guide) {
-    nights = try guide.with_leg(start.nights, leg, limit)
-    if not guide.admits(nights, leg, min(start.legs.size + 1, no_limit)) { return none }
-  }
-
-  Route { legs: start.legs + [leg], tallies, nights }
+  reading = try @meter.next_reading(@plans, start, leg, limit)
+  Route { legs: start.legs + [leg], reading }
 }
 
 // Returns the routes that can go on to the plan, of those that end on the day.
-fn Search.moving_to(self, next: PlanIndex, day: Day, ended: [List<Route>]) -> List<Route> {
+fn Search.moving_to(self, next: PlanIndex, day: Day, ended: [List<Route<M>>]) -> List<Route<M>> {
   proved require @window.arrival < day <= @window.departure and @are_all_ends(ended, day)
   claim @are_starts(result, next, day)
 
-  var front = Front {}
+  var front = Front<M> {}
   for plan, routes in ended {
     invariant every route in front.routes {
       @is_route(route, day) and can_move(@plans, route.legs, next)
@@ -383,7 +320,7 @@ fn Search.moving_to(self, next: PlanIndex, day: Day, ended: [List<Route>]) -> Li
   take front.routes
 }
 
-fn Search.offer_all(self, edit front: Front, routes: [Route], day: Day) {
+fn Search.offer_all(self, edit front: Front<M>, routes: [Route<M>], day: Day) {
   proved require @window.arrival < day <= @window.departure
   proved require every kept in front.routes { @is_route(kept, day) }
   proved require every route in routes { @is_route(route, day) }
@@ -397,7 +334,7 @@ fn Search.offer_all(self, edit front: Front, routes: [Route], day: Day) {
   for route in routes { @offer(edit front, route, day) }
 }
 
-fn Search.best_of(self, ended: [List<Route>], day: Day) -> List<Leg>? {
+fn Search.best_of(self, ended: [List<Route<M>>], day: Day) -> List<Leg>? {
   proved require @window.arrival < day and @are_all_ends(ended, day)
   claim if result is some(legs) { @reaches(legs, day) }
   claim every rival: List<Leg> {
@@ -430,26 +367,25 @@ fn Search.best_of(self, ended: [List<Route>], day: Day) -> List<Leg>? {
   best
 }
 
-// The routes to one day that are worth keeping. One can seldom outdo another unless they have the
-// same nights and their tallies the same weights, so `groups` has their positions by a hash of
-// those.
-type Front { routes: List<Route> = [], groups: Map<Int, List<Size>> = Map() }
+// The routes to one day that are worth keeping. One can seldom outdo another unless their
+// readings are alike, so `groups` has their positions by the meter's hash.
+type Front<M: Meter> { routes: List<Route<M>> = [], groups: Map<Int, List<Size>> = Map() }
   claim every _, group in @groups {
     every at in group { at < @routes.size }
   }
 
 // No other route could be worth keeping.
-fn Search.is_settled(self, front: Front, day: Day) -> Bool {
+fn Search.is_settled(self, front: Front<M>, day: Day) -> Bool {
   proved require @window.arrival <= day <= @window.departure
   claim if result {
     every rival: List<Leg> { @is_matched(front.routes, rival, day) }
   }
 
-  @pick is :first_found and @counters.is_empty() and @guide is none and not front.routes.is_empty()
+  @pick is :first_found and @meter.is_idle() and not front.routes.is_empty()
 }
 
 // Keeps the route, unless one that's there outdoes it.
-fn Search.offer(self, edit front: Front, route: Route, day: Day) {
+fn Search.offer(self, edit front: Front<M>, route: Route<M>, day: Day) {
   proved require @window.arrival < day <= @window.departure and @is_route(route, day)
   proved require every kept in front.routes { @is_route(kept, day) }
   claim every kept in front.routes { kept == route or (old front.routes).has(kept) }
@@ -459,13 +395,7 @@ fn Search.offer(self, edit front: Front, route: Route, day: Day) {
     }
   }
 
-  left = @window.departure - day
-  var hash = 0
-  for nights in route.nights { hash = hash *% 1_000_003 +% nights }
-  for at, counter in @counters {
-    hash = hash *% 1_000_003 +% counter.weight(route.tallies[at], left)
-  }
-
+  hash = @meter.hash(@plans, route, @window.departure - day)
   edit group = front.groups.get_or_insert(hash, [])
   if group.any(at => @outdoes(front.routes[at], route, day)) { return }
   if group.first_where(at => @outdoes(route, front.routes[at], day)) is some(at) {
@@ -476,29 +406,32 @@ fn Search.offer(self, edit front: Front, route: Route, day: Day) {
   }
 }
 
-fn Search.outdoes(self, route: Route, other: Route, day: Day) -> Bool {
+fn Search.outdoes(self, route: Route<M>, other: Route<M>, day: Day) -> Bool {
   proved require @window.arrival < day <= @window.departure
   proved require @is_route(route, day) and @is_route(other, day)
   claim if result { @covers(route.legs, other.legs, day) }
 
-  if @guide is not none and (route.nights != other.nights or route.legs.size > other.legs.size) {
-    return false
-  }
-
-  left = @window.departure - day
-  for at, counter in @counters {
-    if not counter.is_as_free(route.tallies[at], other.tallies[at], left) { return false }
-  }
-
-  @pick is :first_found or is_ahead(route.legs, other.legs)
+  @meter.outlasts(@plans, route, other, @window.departure - day)
+    and (@pick is :first_found or is_ahead(route.legs, other.legs))
 }
 
-proof fn covering_is_transitive(search: Search, a: [Leg], b: [Leg], c: [Leg], day: Int) {
+proof fn covering_is_transitive<M: Meter>(
+  search: Search<M>,
+  a: [Leg],
+  b: [Leg],
+  c: [Leg],
+  day: Int,
+) {
   about search.covers(a, b, day), search.covers(b, c, day)
   claim if search.covers(a, b, day) and search.covers(b, c, day) { search.covers(a, c, day) }
 }
 
-proof fn last_leg_is_matched(search: Search, starts: [Route], rival: List<Leg>, leg: Leg) {
+proof fn last_leg_is_matched<M: Meter>(
+  search: Search<M>,
+  starts: [Route<M>],
+  rival: List<Leg>,
+  leg: Leg,
+) {
   require search.is_valid(), leg.stay.departure <= search.window.departure
   require search.are_starts(starts, leg.plan, leg.stay.arrival)
   require search.reaches(rival, leg.stay.departure), rival.last() == leg
@@ -514,24 +447,12 @@ proof fn last_leg_is_matched(search: Search, starts: [Route], rival: List<Leg>, 
   }
 }
 
-proof fn same_leg_keeps_cover(search: Search, legs: [Leg], rival: [Leg], leg: Leg) {
+proof fn same_leg_keeps_cover<M: Meter>(search: Search<M>, legs: [Leg], rival: [Leg], leg: Leg) {
   require search.is_valid(), leg.stay.departure <= search.window.departure
   require search.reaches(legs, leg.stay.arrival), search.reaches(rival, leg.stay.arrival)
   require search.reaches(rival + [leg], leg.stay.departure)
   require search.covers(legs, rival, leg.stay.arrival)
   claim search.covers(legs + [leg], rival + [leg], leg.stay.departure)
 
-  left = search.window.departure - leg.stay.departure
   if search.pick is :best { preference.same_leg_keeps_order(legs, rival, leg) }
-
-  // The legs keep their lead in room on each counted plan too.
-  prove every counter in search.counters {
-    counter.leaves_as_much(search.plans, legs + [leg], rival + [leg], left)
-  } by {
-    // The nights on the plan are no more than the stay has had so far.
-    leg_facts.nights_fit_the_stay(legs, counter.plan)
-
-    // The same leg takes the same room from both.
-    tallies.same_leg_keeps_room(counter, search.plans, legs, rival, leg, left)
-  }
 }

@@ -1,5 +1,6 @@
 // Finds the rate plans on which a stay can be booked.
 import ./calendar { Day, Stay, last_day }
+import ./counters { Counters }
 import ./easy_bookings
 import ./hotels {
   Booking, Hotel, Leg, Plan, PlanIndex, complies, is_allowed, is_as_good, is_bookable, is_preferred,
@@ -145,7 +146,7 @@ fn bookings_within(hotel: Hotel, window: Stay, soonest: Int, pick: Pick) -> List
   // Each plan that's counted multiplies the routes, and few need to be. So a plan is only counted
   // once a booking has gone over its maximum. A search that counts less has more to choose from, so
   // if its choices are allowed, they're the best.
-  var search = Search { plans: plans_near(window, hotel.plans), window, pick, counters: [] }
+  var search = Search { plans: plans_near(window, hotel.plans), window, pick, meter: Counters {} }
   var uncounted = List.filled_by(hotel.plans.size, plan => PlanIndex(plan))
   var bookings = search.bookings()
   keep_sought(edit bookings, hotel, search, soonest)
@@ -159,7 +160,7 @@ fn bookings_within(hotel: Hotel, window: Stay, soonest: Int, pick: Pick) -> List
 
   loop {
     decreases uncounted.size
-    invariant every plan in 0..hotel.plans.size { uncounted.has(plan) or search.counts(plan) }
+    invariant every plan in 0..hotel.plans.size { uncounted.has(plan) or search.meter.counts(plan) }
 
     // No stay that complies has been lost, or left with a worse booking than it could have.
     invariant are_drafts(bookings, hotel, search, soonest)
@@ -176,21 +177,24 @@ fn bookings_within(hotel: Hotel, window: Stay, soonest: Int, pick: Pick) -> List
 
     // The last plan has whatever nights the others don't, so counting it too only cuts routes out.
     added = if overrun.size + 1 == uncounted.size { uncounted } else { overrun }
-    search.count(added)
+    search.meter.add(search.plans, added)
     prove uncounted.has(added[0]) and added.has(added[0])
     uncounted.retain(plan => not added.has(plan))
     bookings = search_again(hotel, search, soonest, bookings)
   }
 }
 
-spec fn is_for(search: Search, hotel: Hotel) -> Bool {
-  search.is_valid()
-    and search.guide is none
-    and are_alike_within(search.window, search.plans, hotel.plans)
+spec fn is_for(search: Search<Counters>, hotel: Hotel) -> Bool {
+  search.is_valid() and are_alike_within(search.window, search.plans, hotel.plans)
 }
 
 // The bookings comply, except perhaps with the maximums of plans that aren't counted.
-spec fn are_drafts(bookings: [Booking], hotel: Hotel, search: Search, soonest: Int) -> Bool {
+spec fn are_drafts(
+  bookings: [Booking],
+  hotel: Hotel,
+  search: Search<Counters>,
+  soonest: Int,
+) -> Bool {
   every booking in bookings { keeps_counted(search, booking) }
     and are_unbeaten(bookings, hotel, search.window, soonest, search.pick)
 }
@@ -215,7 +219,7 @@ spec fn are_unbeaten(
     }
 }
 
-fn keep_sought(edit bookings: List<Booking>, hotel: Hotel, search: Search, soonest: Int) {
+fn keep_sought(edit bookings: List<Booking>, hotel: Hotel, search: Search<Counters>, soonest: Int) {
   proved require is_for(search, hotel) and every booking in bookings { search.is_found(booking) }
   proved require search.has_bookings_before(bookings, search.window.departure + 1)
   claim are_drafts(bookings, hotel, search, soonest)
@@ -236,7 +240,7 @@ fn swap_in(
   edit bookings: List<Booking>,
   spares: [Booking],
   hotel: Hotel,
-  search: Search,
+  search: Search<Counters>,
   soonest: Int,
 ) {
   proved require search.is_valid() and are_drafts(bookings, hotel, search, soonest)
@@ -252,7 +256,12 @@ fn swap_in(
 }
 
 // Takes the bookings that the search found when it counted fewer plans.
-fn search_again(hotel: Hotel, search: Search, soonest: Int, drafts: [Booking]) -> List<Booking> {
+fn search_again(
+  hotel: Hotel,
+  search: Search<Counters>,
+  soonest: Int,
+  drafts: [Booking],
+) -> List<Booking> {
   proved require is_for(search, hotel)
     and are_unbeaten(drafts, hotel, search.window, soonest, search.pick)
   proved require every draft in drafts { suits_plans(search.plans, draft) }
@@ -326,7 +335,7 @@ proof fn judge_alike(window: Stay, these: [Plan], those: [Plan], booking: Bookin
   }
 }
 
-proof fn found_complies(hotel: Hotel, search: Search, booking: Booking) {
+proof fn found_complies(hotel: Hotel, search: Search<Counters>, booking: Booking) {
   require are_alike_within(search.window, search.plans, hotel.plans),
     is_sought(booking.stay, search.window, booking.stay.departure)
   require search.window.nights() <= hotel.max_nights, obeys_all(booking.stay, hotel.restrictions)
@@ -339,7 +348,7 @@ proof fn found_complies(hotel: Hotel, search: Search, booking: Booking) {
   }
 }
 
-proof fn compliant_is_found(hotel: Hotel, search: Search, booking: Booking) {
+proof fn compliant_is_found(hotel: Hotel, search: Search<Counters>, booking: Booking) {
   require is_for(search, hotel)
   require complies(hotel, booking), is_sought(booking.stay, search.window, booking.stay.departure)
   claim search.is_found(booking) and keeps_all(search.plans, booking)

@@ -167,8 +167,13 @@ test "in the capped hotels, the total on a plan often decides, and guests often 
     for arrival in 0..=12 {
       wanted = stay(arrival, arrival + 5)
       if not passes(wanted, hotel.restrictions) { continue }
-      by_runs = Search { plans: hotel.plans, window: wanted, pick: :best, counters: [] }.bookings()
-        .first_where(each => each.stay == wanted)
+      by_runs = Search {
+        plans: hotel.plans,
+        window: wanted,
+        pick: :best,
+        meter: Counters {},
+      }.bookings().first_where(each => each.stay == wanted)
+
       booking = book(hotel, wanted)
       if by_runs is not none and booking is none { refused += 1 }
       if booking is some(found) {

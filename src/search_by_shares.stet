@@ -3,6 +3,7 @@
 // shares.stet says what a share is, and splits one into smaller ones. For each, guides.stet either
 // rules it out or makes a guide, which keeps a search of routes.stet within it.
 import ./allowances { Budget, Group }
+import ./counters { Counters }
 import ./guides { Guide }
 import ./hotels { Booking, Plan, PlanIndex, suits_plans }
 import ./leg_facts
@@ -15,11 +16,11 @@ import ./tallies { Length, keeps_all, no_limit, overruns, tally_of }
 // go by shares. Each plan that's counted multiplies the shares by its different maximums, and the
 // work on each by about four. Longer stays and more plans make even one share cost more. The
 // numbers come from timing random hotels, and change no answer.
-pub fn routes_worth_keeping(search: Search) -> Size {
+pub fn routes_worth_keeping(search: Search<Counters>) -> Size {
   proved require search.is_valid()
 
   var work = 1
-  for counter in search.counters {
+  for counter in search.meter.list {
     maximums = Set.of(
       search.plans[counter.plan].restrictions.filter_map(
         each => if each.rule is :max_nights(maximum, _) { maximum } else { none }
@@ -34,14 +35,12 @@ pub fn routes_worth_keeping(search: Search) -> Size {
 }
 
 // The booking's plans allow it, as far as the search counts them.
-pub spec fn keeps_counted(search: Search, booking: Booking) -> Bool {
-  suits_plans(search.plans, booking) and every counter in search.counters {
-    tally_of(search.plans, booking.legs, counter.plan) is not none
-  }
+pub spec fn keeps_counted(search: Search<Counters>, booking: Booking) -> Bool {
+  suits_plans(search.plans, booking) and search.meter.allows(search.plans, booking.legs)
 }
 
 // Does the search's job for the drafts' stays. A draft is a booking that may overrun a plan.
-pub fn rebook(search: Search, drafts: [Booking]) -> List<Booking> {
+pub fn rebook(search: Search<Counters>, drafts: [Booking]) -> List<Booking> {
   proved require search.is_valid() and every draft in drafts {
     draft.stay.arrival == search.window.arrival and suits_plans(search.plans, draft)
   }
@@ -86,7 +85,7 @@ pub fn rebook(search: Search, drafts: [Booking]) -> List<Booking> {
 // There's one for each length of stay. An open one has its draft's number of legs.
 type Goal = unwanted | open(Size) | booked(Booking)
 
-fn goal_for(search: Search, drafts: [Booking], nights: Int) -> Goal {
+fn goal_for(search: Search<Counters>, drafts: [Booking], nights: Int) -> Goal {
   proved require search.is_valid() and every draft in drafts { suits_plans(search.plans, draft) }
   claim if result is :booked(booking) {
     drafts.has(booking) and booking.stay.nights() == nights and keeps_counted(search, booking)
@@ -95,11 +94,11 @@ fn goal_for(search: Search, drafts: [Booking], nights: Int) -> Goal {
   claim (result is not :unwanted) == any draft in drafts { draft.stay.nights() == nights }
 
   draft = drafts.first_where(each => each.stay.nights() == nights) else return :unwanted
-  is_over = search.counters.any(counter => overruns(search.plans, draft.legs, counter.plan))
+  is_over = search.meter.list.any(counter => overruns(search.plans, draft.legs, counter.plan))
   if is_over { :open(draft.legs.size) } else { :booked(draft) }
 }
 
-spec fn are_goals(goals: [Goal], search: Search, runs: Runs) -> Bool {
+spec fn are_goals(goals: [Goal], search: Search<Counters>, runs: Runs) -> Bool {
   runs.plans == search.plans
     and goals.size == runs.window.nights() + 1
     and every nights, goal in goals {
@@ -112,7 +111,7 @@ spec fn are_goals(goals: [Goal], search: Search, runs: Runs) -> Bool {
 }
 
 // The rival's stay isn't wanted, or has a booking that's as good.
-spec fn is_met(goals: [Goal], search: Search, rival: Booking) -> Bool {
+spec fn is_met(goals: [Goal], search: Search<Counters>, rival: Booking) -> Bool {
   if rival.stay.nights() >= goals.size { return true }
   match goals[rival.stay.nights()] {
     :unwanted => true
@@ -122,7 +121,7 @@ spec fn is_met(goals: [Goal], search: Search, rival: Booking) -> Bool {
 }
 
 // The same stays are wanted, and none has a worse booking.
-spec fn improves_on(goals: [Goal], before: [Goal], search: Search) -> Bool {
+spec fn improves_on(goals: [Goal], before: [Goal], search: Search<Counters>) -> Bool {
   goals.size == before.size
     and every nights, goal in goals { (goal is :unwanted) == (before[nights] is :unwanted) }
     and every rival: Booking {
@@ -133,15 +132,18 @@ spec fn improves_on(goals: [Goal], before: [Goal], search: Search) -> Bool {
 // A share, in which the plans of this many of the search's counters are counted.
 data Branch { share: Share, depth: Size }
 
-spec fn Branch.suits(self, search: Search) -> Bool {
-  @share.has_size(search.plans.size) and @depth <= search.counters.size and every at in 0..@depth {
-    search.counters[at].plan < search.plans.size and @share.is_counted[search.counters[at].plan]
-  }
+spec fn Branch.suits(self, search: Search<Counters>) -> Bool {
+  @share.has_size(search.plans.size)
+    and @depth <= search.meter.list.size
+    and every at in 0..@depth {
+      search.meter.list[at].plan < search.plans.size
+        and @share.is_counted[search.meter.list[at].plan]
+    }
 }
 
 // Splits the shares by one plan after another, and drops each as soon as it has nothing to add.
 // Those with the highest limits come first.
-fn try_every_share(edit goals: List<Goal>, search: Search, runs: Runs) {
+fn try_every_share(edit goals: List<Goal>, search: Search<Counters>, runs: Runs) {
   proved require search.is_valid() and are_goals(goals, search, runs)
   claim never panics
   claim terminates
@@ -151,7 +153,7 @@ fn try_every_share(edit goals: List<Goal>, search: Search, runs: Runs) {
   }
 
   limits = List.filled_by(runs.plans.size, plan => runs.different_limits(plan))
-  groups = guides.groups_of(runs.plans.size, search.counters.map(counter => counter.plan))
+  groups = guides.groups_of(runs.plans.size, search.meter.list.map(counter => counter.plan))
   var untried: List<Branch> = [Branch { share: Share.whole(runs, limits), depth: 0 }]
   while not untried.is_empty() {
     decreases untried.sum(branch => branch_count(search, limits, branch.depth))
@@ -165,7 +167,7 @@ fn try_every_share(edit goals: List<Goal>, search: Search, runs: Runs) {
 
     Branch { share, depth } = untried.remove(untried.size - 1)
     if Guide(runs, share, groups, most_legs(goals, search)) is none { continue }
-    if search.counters.get(depth) is some(counter) {
+    if search.meter.list.get(depth) is some(counter) {
       parts = share.split(runs, counter.plan, limits[counter.plan])
         .map(part => Branch { share: part, depth: depth + 1 })
       proof counts_alike(search, limits, parts, depth + 1)
@@ -177,23 +179,28 @@ fn try_every_share(edit goals: List<Goal>, search: Search, runs: Runs) {
 }
 
 // A branch at this depth, and all that it can be split into.
-spec fn branch_count(search: Search, limits: [List<Length>], depth: Int) -> Int {
-  decreases search.counters.size - depth
+spec fn branch_count(search: Search<Counters>, limits: [List<Length>], depth: Int) -> Int {
+  decreases search.meter.list.size - depth
   claim result >= 1
 
-  counter = search.counters.get(depth) else return 1
+  counter = search.meter.list.get(depth) else return 1
   each = limits.get(counter.plan) else return 1
   1 + each.size * branch_count(search, limits, depth + 1)
 }
 
-proof fn counts_alike(search: Search, limits: [List<Length>], parts: [Branch], depth: Int) {
+proof fn counts_alike(
+  search: Search<Counters>,
+  limits: [List<Length>],
+  parts: [Branch],
+  depth: Int,
+) {
   require every part in parts { part.depth == depth }
   claim parts.sum(branch => branch_count(search, limits, branch.depth))
     == parts.size * branch_count(search, limits, depth)
 }
 
 // Returns the most legs that are of any use for each length, up to `extra` more than its draft has.
-fn most_legs(goals: [Goal], search: Search, extra: Length = no_limit) -> List<Budget> {
+fn most_legs(goals: [Goal], search: Search<Counters>, extra: Length = no_limit) -> List<Budget> {
   proved require goals.size <= no_limit + 1
   claim result.size == goals.size
   claim every rival: Booking {
@@ -217,9 +224,15 @@ fn most_legs(goals: [Goal], search: Search, extra: Length = no_limit) -> List<Bu
 const extra_legs: List<Length> = [0, 2, 6]
 
 // Where there are many ways to book a stay, some have few legs, and far fewer routes lead to those.
-fn try_share(edit goals: List<Goal>, search: Search, runs: Runs, share: Share, groups: [Group]) {
+fn try_share(
+  edit goals: List<Goal>,
+  search: Search<Counters>,
+  runs: Runs,
+  share: Share,
+  groups: [Group],
+) {
   proved require are_goals(goals, search, runs)
-    and Branch { share, depth: search.counters.size }.suits(search)
+    and Branch { share, depth: search.meter.list.size }.suits(search)
   claim are_goals(goals, search, runs) and improves_on(goals, old goals, search)
   claim every rival: Booking {
     if share.holds(runs, rival) { is_met(goals, search, rival) }
@@ -236,14 +249,14 @@ fn try_share(edit goals: List<Goal>, search: Search, runs: Runs, share: Share, g
 
 fn try_legs(
   edit goals: List<Goal>,
-  search: Search,
+  search: Search<Counters>,
   runs: Runs,
   share: Share,
   groups: [Group],
   legs: [Budget],
 ) {
   proved require are_goals(goals, search, runs)
-    and Branch { share, depth: search.counters.size }.suits(search)
+    and Branch { share, depth: search.meter.list.size }.suits(search)
   proved require legs.size == goals.size
   claim are_goals(goals, search, runs) and improves_on(goals, old goals, search)
   claim every rival: Booking {
@@ -251,15 +264,14 @@ fn try_legs(
   }
 
   guide = Guide(runs, share, groups, legs) else return
-  spec followed = guide
-  guided = Search { plans: runs.plans, window: runs.window, pick: search.pick, counters: [], guide }
+  guided = Search { plans: runs.plans, window: runs.window, pick: search.pick, meter: guide }
   found = guided.bookings()
   prove every booking in found { keeps_counted(search, booking) } by {
-    prove every counter in search.counters {
+    prove every counter in search.meter.list {
       tally_of(search.plans, booking.legs, counter.plan) is not none
     } by {
       leg_facts.nights_fit_the_stay(booking.legs, counter.plan)
-      guides.followers_keep_maximums(followed, search.plans, booking.legs, counter.plan)
+      guides.followers_keep_maximums(guided.meter, search.plans, booking.legs, counter.plan)
     }
   }
 
@@ -277,7 +289,7 @@ fn try_legs(
 }
 
 // Only its claims need the search and the runs.
-fn offer(edit goals: List<Goal>, search: Search, runs: Runs, booking: Booking) {
+fn offer(edit goals: List<Goal>, search: Search<Counters>, runs: Runs, booking: Booking) {
   proved require are_goals(goals, search, runs) and keeps_counted(search, booking)
   proved require booking.stay.arrival == runs.window.arrival and booking.stay.nights() < goals.size
   claim are_goals(goals, search, runs) and improves_on(goals, old goals, search)

@@ -6,14 +6,12 @@ import ./model
 import ./restrictions { Restriction, Trigger }
 import ./samples { during, march, plan, stay }
 
-fn counting_all(plans: [Plan], window: Stay, pick: routes.Pick) -> Search {
-  var search = Search { plans, window, pick, counters: [] }
-  search.count(List.filled_by(plans.size, index => PlanIndex(index)))
-  search
+fn counting_all(plans: [Plan], window: Stay, pick: routes.Pick) -> Search<Counters> {
+  Search { plans, window, pick, meter: Counters.for_all(plans) }
 }
 
 fn drafts_for(plans: [Plan], window: Stay) -> List<Booking> {
-  Search { plans, window, pick: :first_found, counters: [] }.bookings()
+  Search { plans, window, pick: :first_found, meter: Counters {} }.bookings()
 }
 
 test "books just what the model allows, on the plans that it picks" (seed: u64, start: u8) {

@@ -79,78 +79,6 @@ pub fn overruns(plans: [Plan], legs: [Leg], plan: PlanIndex) -> Bool {
   false
 }
 
-// A plan whose nights are counted, and the range that its maximums are in.
-pub data Counter { plan: PlanIndex, tightest: Length, loosest: Length }
-
-pub spec fn Counter.suits(self, plans: [Plan]) -> Bool {
-  @plan < plans.size and are_between(plans[@plan].restrictions, @tightest, @loosest)
-}
-
-spec fn are_between(restrictions: [Restriction], tightest: Int, loosest: Int) -> Bool {
-  every restriction in restrictions {
-    if restriction.rule is :max_nights(maximum, _) and maximum < no_limit {
-      tightest <= maximum <= loosest
-    }
-  }
-}
-
-pub fn Counter.new(plans: [Plan], plan: PlanIndex) -> Counter {
-  proved require plan < plans.size
-  claim result.plan == plan and result.suits(plans)
-
-  var tightest: Length = no_limit, loosest: Length = 0
-  for restriction in plans[plan].restrictions {
-    if restriction.rule is :max_nights(maximum, _) and maximum < no_limit {
-      tightest = min(tightest, maximum)
-      loosest = max(loosest, maximum)
-    }
-  }
-
-  Counter { plan, tightest, loosest }
-}
-
-// The nights so far, as they matter to a maximum that may yet apply in the `left` nights to come.
-// Counts that can't reach the tightest are all alike, and so are those that fill the loosest.
-pub fn Counter.weight(self, tally: Tally, left: Size) -> Int {
-  min(max(tally.nights, @tightest - left), @loosest)
-}
-
-// Whatever runs can be added to `other` in the nights that are left can be added to `tally` too.
-pub fn Counter.is_as_free(self, tally: Tally, other: Tally, left: Size) -> Bool {
-  @weight(tally, left) <= @weight(other, left)
-    and tally.limit - tally.nights >= min(other.limit - other.nights, left)
-}
-
-// Neither of the legs has too many nights on the counter's plan, and the first has as much room
-// left.
-pub spec fn Counter.leaves_as_much(
-  self,
-  plans: [Plan],
-  legs: [Leg],
-  other: [Leg],
-  left: Size,
-) -> Bool {
-  tally_of(plans, legs, @plan) is some(tally)
-    and tally_of(plans, other, @plan) is some(rival)
-    and @is_as_free(tally, rival, left)
-}
-
-// Where one guest has as much room as another, they still do after the same leg.
-pub proof fn same_leg_keeps_room(
-  counter: Counter,
-  plans: [Plan],
-  legs: [Leg],
-  other: [Leg],
-  leg: Leg,
-  left: Size,
-) {
-  require counter.suits(plans), left + leg.stay.nights() <= no_limit
-  require counter.leaves_as_much(plans, legs, other, left + leg.stay.nights())
-  require nights_on(legs, counter.plan) + leg.stay.nights() + left <= no_limit
-  require tally_of(plans, other + [leg], counter.plan) is not none
-  claim counter.leaves_as_much(plans, legs + [leg], other + [leg], left)
-}
-
 // Every maximum that applies to one of the legs on the plan allows this many nights.
 spec fn all_allow(plans: [Plan], legs: [Leg], plan: Int, total: Int) -> Bool {
   every leg in legs {
