@@ -1,4 +1,19 @@
 // Finds the rate plans on which a stay can be booked.
+//
+// The hard part is a plan's maximum, which counts nights from all over the stay. So the search
+// works on *drafts*: bookings that pass every restriction run by run, but may overrun a plan in
+// total. `bookings_within` takes these steps, cheapest first, until no draft overruns.
+//
+// 1. Search with no plan counted (routes.stet). That keeps very few routes, and is usually enough.
+// 2. If any booking will do, look for easy ones (easy_bookings.stet). That's quick but may miss
+//    some. Each that it finds stands in for its stay's draft, which can save counting a plan.
+// 3. Count the plans that are still overrun (counters.stet), and search again. Each plan that's
+//    counted multiplies the routes, so the others are left until a draft overruns them too.
+// 4. If that search has too many routes, go one share at a time instead (search_by_shares.stet).
+//    That costs more to set up, but rules out most routes unseen.
+//
+// A search that counts less has more to choose from, so once its choices are allowed, they're the
+// best.
 import ./calendar { Day, Stay, last_day }
 import ./counters { Counters }
 import ./easy_bookings
@@ -9,7 +24,7 @@ import ./hotels {
 import ./leg_facts
 import ./restrictions { agree_within, near, obeys_all, passes }
 import ./routes { Pick, Search }
-import ./search_by_shares { keeps_counted }
+import ./search_by_shares { keeps_counted, routes_worth_keeping }
 import ./tallies { keeps_all, overruns, tally_of }
 
 // Returns the best of the allowed bookings for the stay, as `is_preferred` defines that.
@@ -128,7 +143,7 @@ fn latest_permitted(hotel: Hotel, arrival: Day, soonest: Int, latest: Int) -> Da
 }
 
 // Returns a booking for each stay that complies, of those that arrive on the window's first
-// day, and leave within it but not before `soonest`.
+// day, and leave within it but not before `soonest`. This file's header gives its steps.
 fn bookings_within(hotel: Hotel, window: Stay, soonest: Int, pick: Pick) -> List<Booking> {
   proved require window.nights() <= hotel.max_nights
   claim every booking in result {
@@ -143,44 +158,33 @@ fn bookings_within(hotel: Hotel, window: Stay, soonest: Int, pick: Pick) -> List
     }
   }
 
-  // Each plan that's counted multiplies the routes, and few need to be. So a plan is only counted
-  // once a booking has gone over its maximum. A search that counts less has more to choose from, so
-  // if its choices are allowed, they're the best.
   var search = Search { plans: plans_near(window, hotel.plans), window, pick, meter: Counters {} }
   var uncounted = List.filled_by(hotel.plans.size, plan => PlanIndex(plan))
-  var bookings = search.bookings()
-  keep_sought(edit bookings, hotel, search, soonest)
-
-  // If any booking will do, an easy one can stand in for one that overruns, and save counting a
-  // plan.
-  var spares = List<Booking>()
-  if pick is :first_found and not overrun_plans(search.plans, bookings, uncounted).is_empty() {
-    spares = easy_bookings.find(search.plans, window)
-  }
-
+  var drafts = drafts_among(search.bookings(), hotel, search, soonest)
+  stand_ins = stand_ins_for(drafts, search, uncounted)
   loop {
     decreases uncounted.size
     invariant every plan in 0..hotel.plans.size { uncounted.has(plan) or search.meter.counts(plan) }
 
     // No stay that complies has been lost, or left with a worse booking than it could have.
-    invariant are_drafts(bookings, hotel, search, soonest)
+    invariant are_drafts(drafts, hotel, search, soonest) and all_keep_counted(drafts, search)
 
-    swap_in(edit bookings, spares, hotel, search, soonest)
-    overrun = overrun_plans(search.plans, bookings, uncounted)
+    swap_in(edit drafts, stand_ins, hotel, search, soonest)
+    overrun = overrun_plans(search.plans, drafts, uncounted)
     if overrun.is_empty() {
-      prove every booking in bookings { complies(hotel, booking) } by {
-        found_complies(hotel, search, booking)
+      prove every draft in drafts { complies(hotel, draft) } by {
+        found_complies(hotel, search, draft)
       }
 
-      return bookings
+      return drafts
     }
 
-    // The last plan has whatever nights the others don't, so counting it too only cuts routes out.
-    added = if overrun.size + 1 == uncounted.size { uncounted } else { overrun }
-    search.meter.add(search.plans, added)
-    prove uncounted.has(added[0]) and added.has(added[0])
-    uncounted.retain(plan => not added.has(plan))
-    bookings = search_again(hotel, search, soonest, bookings)
+    start_counting(edit search.meter, edit uncounted, search.plans, overrun)
+    drafts = if search.try_bookings(routes_worth_keeping(search)) is some(found) {
+      drafts_among(found, hotel, search, soonest)
+    } else {
+      redraft_by_shares(drafts, hotel, search, soonest)
+    }
   }
 }
 
@@ -188,41 +192,41 @@ spec fn is_for(search: Search<Counters>, hotel: Hotel) -> Bool {
   search.is_valid() and are_alike_within(search.window, search.plans, hotel.plans)
 }
 
-// The bookings comply, except perhaps with the maximums of plans that aren't counted.
+// They're drafts of sought stays, and stand for every such booking that complies.
 spec fn are_drafts(
-  bookings: [Booking],
+  drafts: [Booking],
   hotel: Hotel,
   search: Search<Counters>,
   soonest: Int,
 ) -> Bool {
-  every booking in bookings { keeps_counted(search, booking) }
-    and are_unbeaten(bookings, hotel, search.window, soonest, search.pick)
-}
-
-// They're for sought stays that the hotel permits, and stand for every such booking that complies.
-spec fn are_unbeaten(
-  bookings: [Booking],
-  hotel: Hotel,
-  window: Stay,
-  soonest: Int,
-  pick: Pick,
-) -> Bool {
-  every booking in bookings {
-    is_sought(booking.stay, window, soonest) and obeys_all(booking.stay, hotel.restrictions)
+  every draft in drafts {
+    is_sought(draft.stay, search.window, soonest)
+      and obeys_all(draft.stay, hotel.restrictions)
+      and suits_plans(search.plans, draft)
   }
     and every rival: Booking {
-      if is_sought(rival.stay, window, soonest) and complies(hotel, rival) {
-        any booking in bookings { booking.stay == rival.stay } and every booking in bookings {
-          if pick is :best and booking.stay == rival.stay { is_as_good(booking.legs, rival.legs) }
+      if is_sought(rival.stay, search.window, soonest) and complies(hotel, rival) {
+        any draft in drafts { draft.stay == rival.stay } and every draft in drafts {
+          if draft.stay == rival.stay { search.prefers(draft.legs, rival.legs) }
         }
       }
     }
 }
 
-fn keep_sought(edit bookings: List<Booking>, hotel: Hotel, search: Search<Counters>, soonest: Int) {
-  proved require is_for(search, hotel) and every booking in bookings { search.is_found(booking) }
-  proved require search.has_bookings_before(bookings, search.window.departure + 1)
-  claim are_drafts(bookings, hotel, search, soonest)
+spec fn all_keep_counted(drafts: [Booking], search: Search<Counters>) -> Bool {
+  every draft in drafts { keeps_counted(search, draft) }
+}
+
+// Takes what the search found, and keeps the stays that are sought and that the hotel permits.
+fn drafts_among(
+  take found: List<Booking>,
+  hotel: Hotel,
+  search: Search<Counters>,
+  soonest: Int,
+) -> List<Booking> {
+  proved require is_for(search, hotel) and every booking in found { search.is_found(booking) }
+  proved require search.has_bookings_before(found, search.window.departure + 1)
+  claim are_drafts(result, hotel, search, soonest) and all_keep_counted(result, search)
 
   prove every rival: Booking {
     if is_sought(rival.stay, search.window, soonest) and complies(hotel, rival) {
@@ -232,40 +236,81 @@ fn keep_sought(edit bookings: List<Booking>, hotel: Hotel, search: Search<Counte
     compliant_is_found(hotel, search, rival)
   }
 
-  bookings.retain(each => each.stay.departure >= soonest and passes(each.stay, hotel.restrictions))
+  var drafts = take found
+  drafts.retain(each => each.stay.departure >= soonest and passes(each.stay, hotel.restrictions))
+  drafts
+}
+
+// Returns easy bookings, unless only the best will do or no draft needs one.
+fn stand_ins_for(
+  drafts: [Booking],
+  search: Search<Counters>,
+  uncounted: [PlanIndex],
+) -> List<Booking> {
+  proved require every plan in uncounted { plan < search.plans.size }
+  claim every stand_in in result {
+    search.pick is :first_found and keeps_all(search.plans, stand_in)
+  }
+
+  if search.pick is :best or overrun_plans(search.plans, drafts, uncounted).is_empty() { return [] }
+  easy_bookings.find(search.plans, search.window)
 }
 
 // Only its claims need more than the two lists.
 fn swap_in(
-  edit bookings: List<Booking>,
-  spares: [Booking],
+  edit drafts: List<Booking>,
+  stand_ins: [Booking],
   hotel: Hotel,
   search: Search<Counters>,
   soonest: Int,
 ) {
-  proved require search.is_valid() and are_drafts(bookings, hotel, search, soonest)
-  proved require every spare in spares {
-    search.pick is :first_found and keeps_all(search.plans, spare)
+  proved require search.is_valid()
+  proved require are_drafts(drafts, hotel, search, soonest) and all_keep_counted(drafts, search)
+  proved require every stand_in in stand_ins {
+    search.pick is :first_found and keeps_all(search.plans, stand_in)
   }
 
-  claim are_drafts(bookings, hotel, search, soonest)
+  claim are_drafts(drafts, hotel, search, soonest) and all_keep_counted(drafts, search)
 
-  for edit booking in bookings {
-    if spares.first_where(each => each.stay == booking.stay) is some(spare) { booking = spare }
+  for edit draft in drafts {
+    if stand_ins.first_where(each => each.stay == draft.stay) is some(stand_in) { draft = stand_in }
   }
 }
 
-// Takes the bookings that the search found when it counted fewer plans.
-fn search_again(
+// Moves the overrun plans from `uncounted` to the counters.
+fn start_counting(
+  edit counters: Counters,
+  edit uncounted: List<PlanIndex>,
+  plans: [Plan],
+  overrun: [PlanIndex],
+) {
+  proved require counters.suits(plans) and every plan in uncounted { plan < plans.size }
+  proved require overrun.size > 0 and every plan in overrun { uncounted.has(plan) }
+  claim counters.suits(plans) and uncounted.size < (old uncounted).size
+  claim every plan in uncounted { plan < plans.size }
+  claim every plan: PlanIndex {
+    if (old counters).counts(plan) or (old uncounted).has(plan) {
+      counters.counts(plan) or uncounted.has(plan)
+    }
+  }
+
+  // The last plan has whatever nights the others don't, so counting it too only cuts routes out.
+  added = if overrun.size + 1 == uncounted.size { copy uncounted } else { copy overrun }
+  counters.add(plans, added)
+  prove uncounted.has(added[0]) and added.has(added[0])
+  uncounted.retain(plan => not added.has(plan))
+}
+
+// Takes the drafts from when fewer plans were counted. Only its claims need the hotel and
+// `soonest`.
+fn redraft_by_shares(
+  drafts: [Booking],
   hotel: Hotel,
   search: Search<Counters>,
   soonest: Int,
-  drafts: [Booking],
 ) -> List<Booking> {
-  proved require is_for(search, hotel)
-    and are_unbeaten(drafts, hotel, search.window, soonest, search.pick)
-  proved require every draft in drafts { suits_plans(search.plans, draft) }
-  claim are_drafts(result, hotel, search, soonest)
+  proved require is_for(search, hotel) and are_drafts(drafts, hotel, search, soonest)
+  claim are_drafts(result, hotel, search, soonest) and all_keep_counted(result, search)
 
   prove every rival: Booking {
     if is_sought(rival.stay, search.window, soonest) and complies(hotel, rival) {
@@ -275,10 +320,7 @@ fn search_again(
     compliant_is_found(hotel, search, rival)
   }
 
-  var bookings = search.try_bookings(search_by_shares.routes_worth_keeping(search))
-    else return search_by_shares.rebook(search, drafts)
-  keep_sought(edit bookings, hotel, search, soonest)
-  bookings
+  search_by_shares.rebook(search, drafts)
 }
 
 // Returns those of the plans among `uncounted` on which one of the bookings has too many nights.

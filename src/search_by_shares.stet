@@ -39,7 +39,8 @@ pub spec fn keeps_counted(search: Search<Counters>, booking: Booking) -> Bool {
   suits_plans(search.plans, booking) and search.meter.allows(search.plans, booking.legs)
 }
 
-// Does the search's job for the drafts' stays. A draft is a booking that may overrun a plan.
+// Does the search's job for the drafts' stays. As in search.stet, a draft is a booking that may
+// overrun a plan.
 pub fn rebook(search: Search<Counters>, drafts: [Booking]) -> List<Booking> {
   proved require search.is_valid() and every draft in drafts {
     draft.stay.arrival == search.window.arrival and suits_plans(search.plans, draft)
