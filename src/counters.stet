@@ -1,6 +1,5 @@
 // The meter that keeps a tally of a route's nights on each of some plans.
 import ./hotels { Leg, Plan, PlanIndex, nights_on }
-import ./leg_facts
 import ./meters { Meter, Route }
 import ./restrictions { Restriction }
 import ./tallies { Length, Tally, no_limit, tally_of }
@@ -27,9 +26,7 @@ pub fn Counters.add(edit self, plans: [Plan], added: [PlanIndex]) {
 pub fn Counters.for_all(plans: [Plan]) -> Counters {
   claim result.suits(plans) and every plan in 0..plans.size { result.counts(plan) }
 
-  list = List.filled_by(plans.size, plan => Counter(plans, plan))
-  prove every plan in 0..plans.size { list[plan].plan == plan }
-  Counters { list }
+  Counters { list: List.filled_by(plans.size, plan => Counter(plans, plan)) }
 }
 
 pub Counters is Meter {

@@ -281,14 +281,10 @@ proof fn allows_covered(guide: Guide, runs: Runs, booking: Booking, count: Int) 
 
   if count > 0 {
     allows_covered(guide, runs, booking, count - 1)
-    legs = booking.legs[..count]
     last = booking.legs[count - 1]
-    prove nights_on(legs, last.plan) <= nights_on(booking.legs, last.plan)
-    prove runs.has(last)
     prove runs.limit_of(last) == shares.limit_in(runs.window, runs.plans[last.plan], last.stay)
     if guide.follow(runs.plans, booking.legs[..count - 1]) is some(before) {
       added = guide.with_leg(before, last, limit_on(last.stay, runs.plans[last.plan].restrictions))
-      prove added is some(nights) and guide.are_nights(nights, legs)
       if added is some(nights) { admits_covered(guide, nights, booking, count) }
     }
   }
