@@ -1,4 +1,5 @@
-// Rules out routes that can't lead to a wanted booking in one share, and often the whole share.
+// The meter that keeps a search within one share. It rules out routes that can't lead to a wanted
+// booking, and making it often rules out the whole share.
 //
 // The nights that only some of the plans can take have to fit on those plans. So a guide has an
 // allowance for the nights on each of several groups of plans, and one for legs.
