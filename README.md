@@ -183,7 +183,7 @@ These are the known limits:
   of weekday tables, on plans that join only through the first, took 6, or 11 on a busy machine.
 - With more plans that have maximums, or longer stays, time and memory can grow steeply. It's worst when
   the maximums vary, and add up to about the stay's length. With weekday maximums, a year's audit of five
-  plans took 30 seconds, and a check of 90 nights on four took 10. One on ten plans took 180 MB.
+  plans took 30 seconds, and a check of 90 nights on four took 10. One on ten plans took 150 MB.
 - Tens of thousands of restrictions around the lost nights can take a rescue past its 5 seconds. With
   86,000 on the chain, it took about 10 more than the audit.
 - A lost night that isn't in a short gap between closures costs steeply more as `max_nights` grows, so
